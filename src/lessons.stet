@@ -11,3 +11,10 @@ pub data Revision { number: Int, piece_count: Size }
 
 // Some pieces of one revision, as they travel by either route.
 pub data Bundle { lesson: LessonId, revision: Revision, pieces: List<Size> }
+
+// These two ranges keep a number of bytes times a number of days inside an Int.
+pub const max_bytes = 100_000_000_000_000
+pub const max_days = 10_000
+
+pub type ByteCount = Int where 0 <= it <= max_bytes
+pub type DayCount = Int where 1 <= it <= max_days

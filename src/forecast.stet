@@ -34,6 +34,8 @@ pub fn Forecast.pieces_today(self) -> Size { min(@per_day, @left) }
 
 // Counts from this morning to the end of `day`.
 pub fn Forecast.pieces_by(self, day: Day) -> Int {
+  claim if result > 0 and day <= @period_end { @pieces_today() > 0 }
+
   if day < @today { return 0 }
 
   this_period = min(@left, @per_day * (min(day, @period_end) - @today + 1))

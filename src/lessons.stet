@@ -12,6 +12,8 @@ pub data Revision { number: Int, piece_count: Size }
 // Some pieces of one revision, as they travel by either route.
 pub data Bundle { lesson: LessonId, revision: Revision, pieces: List<Size> }
 
+pub spec fn piece_total(bundles: [Bundle]) -> Int { bundles.sum(bundle => bundle.pieces.size) }
+
 // These two ranges keep a number of bytes times a number of days inside an Int.
 pub const max_bytes = 100_000_000_000_000
 pub const max_days = 10_000

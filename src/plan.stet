@@ -1,0 +1,118 @@
+// Chooses which pieces travel by each route, for one family.
+import bitset { BitSet }
+import ./forecast { Forecast }
+import ./lessons { Bundle, Day, LessonId, Revision, piece_total }
+
+// Pieces of a lesson that the family lacks.
+pub data Need {
+  lesson: LessonId,
+  revision: Revision,
+  due: Day,  // the last day that's on time
+  pieces: BitSet,
+} where pieces.count() > 0
+
+fn Need.size(self) -> Size { @pieces.count() }
+
+spec fn can_finish(need: Need, forecast: Forecast) -> Bool {
+  need.size() <= forecast.pieces_by(need.due)
+}
+
+data Triage { in_time: List<Need> = [], too_late: List<Need> = [] }
+
+// Takes the needs earliest first, and accepts each that the link can finish on time after those
+// that it has already accepted. So a hopeless lesson can't make a later one miss its day too.
+fn triage(needs: [Need], forecast: Forecast) -> Triage {
+  // If any lesson can be finished on time, one that's at least as early is accepted first.
+  claim every need in needs {
+    if can_finish(need, forecast) {
+      result.in_time.size > 0 and result.in_time[0].due <= need.due
+    }
+  }
+
+  claim every need in result.in_time {
+    can_finish(need, forecast) and any given in needs { identical(given, need) }
+  }
+
+  // The link never takes on more than it can deliver in time.
+  claim every at, need in result.in_time {
+    result.in_time[..at + 1].sum(each => each.size()) <= forecast.pieces_by(need.due)
+  }
+
+  by_due = needs.sorted_by(each => each.due)
+  var sorted = Triage {}, accepted = 0
+  for at, need in by_due {
+    invariant accepted == sorted.in_time.sum(each => each.size())
+    invariant every done in by_due[..at] {
+      if can_finish(done, forecast) {
+        sorted.in_time.size > 0 and sorted.in_time[0].due <= done.due
+      }
+    }
+
+    invariant if sorted.in_time.size > 0 {
+      every later in by_due[at..] { sorted.in_time[0].due <= later.due }
+    }
+
+    if accepted + need.size() <= forecast.pieces_by(need.due) {
+      accepted += need.size()
+      sorted.in_time.push(need)
+    } else {
+      sorted.too_late.push(need)
+    }
+  }
+
+  sorted
+}
+
+// Takes pieces from the front of the queue until there's no more room.
+fn pack(queue: [Need], room: Size) -> List<Bundle> {
+  claim piece_total(result) <= room
+  claim (result.size > 0) == (room > 0 and queue.size > 0)
+  claim if result.size > 0 { result[0].lesson == queue[0].lesson }
+
+  var bundles = List<Bundle>(), left = room
+  for need in queue {
+    invariant piece_total(bundles) + left == room
+
+    if left == 0 { break }
+    var pieces = need.pieces.list()
+    pieces.truncate(left)
+    left -= pieces.size
+    bundles.push(Bundle { lesson: need.lesson, revision: need.revision, pieces })
+  }
+
+  bundles
+}
+
+// Returns today's pieces for the link: first for the lessons that it can finish on time, and then
+// for those that will be late. Only lessons that are due in this billing period and can be finished
+// may use the link's reserve.
+pub fn for_link(needs: [Need], forecast: Forecast) -> List<Bundle> {
+  claim piece_total(result) <= forecast.pieces_today()
+
+  // If the link sends anything, it begins with the earliest lesson that it can finish on time.
+  claim every need in needs {
+    if can_finish(need, forecast) and result.size > 0 {
+      any first in needs {
+        first.lesson == result[0].lesson and can_finish(first, forecast) and first.due <= need.due
+      }
+    }
+  }
+
+  // It doesn't sit idle while it could be saving a lesson that's due in this billing period.
+  claim every need in needs {
+    if can_finish(need, forecast) and need.due <= forecast.period_end { result.size > 0 }
+  }
+
+  Triage { in_time, too_late } = triage(needs, forecast)
+  urgent = in_time.filter(need => need.due <= forecast.period_end).sum(need => need.size())
+  room = max(min(urgent, forecast.pieces_today()), forecast.spare_today())
+  prove if in_time.size > 0 { (in_time + too_late)[0].lesson == in_time[0].lesson }
+  prove if in_time.size > 0 { can_finish(in_time[0], forecast) and in_time[0].size() > 0 }
+  prove if in_time.size > 0 { forecast.pieces_by(in_time[0].due) > 0 }
+  prove if in_time.size > 0 and in_time[0].due <= forecast.period_end { urgent > 0 and room > 0 }
+  prove if in_time.size > 0 {
+    any first in needs { identical(first, in_time[0]) }
+  }
+
+  pack(in_time + too_late, room)
+}

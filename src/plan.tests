@@ -1,0 +1,42 @@
+fn need(lesson: Int, due: Day, piece_count: Size) -> Need {
+  Need {
+    lesson: LessonId(lesson),
+    revision: Revision { number: 1, piece_count },
+    due,
+    pieces: BitSet.new().complement(piece_count),
+  }
+}
+
+// A link on day 1 of a 30-day period.
+fn link(per_day: Size, left: Size = 1000) -> Forecast {
+  Forecast { today: 1, per_day, left, period_end: 30, per_period: 1000, period_days: 30 }
+}
+
+// Returns each bundle's lesson and its number of pieces.
+fn summary(bundles: [Bundle]) -> List<(Int, Int)> {
+  bundles.map(bundle => (Int(bundle.lesson), Int(bundle.pieces.size)))
+}
+
+test "the earliest lesson goes first, whatever the order of the list" {
+  expect summary(for_link([need(1, 9, 8), need(2, 3, 4)], link(10))) == [(2, 4), (1, 6)]
+  expect summary(for_link([need(1, 3, 8), need(2, 3, 4)], link(10))) == [(1, 8), (2, 2)]
+  expect for_link([], link(10)).is_empty()
+}
+
+test "a lesson that can't be on time gives way to one that can" {
+  expect summary(for_link([need(1, 2, 20), need(2, 9, 4)], link(10))) == [(1, 10)]
+  expect summary(for_link([need(1, 2, 21), need(2, 9, 4)], link(10))) == [(2, 4), (1, 6)]
+  expect summary(for_link([need(1, 0, 1), need(2, 9_999, 4)], link(10))) == [(2, 4), (1, 1)]
+}
+
+test "the cap can make a lesson hopeless, as the speed can" {
+  expect summary(for_link([need(1, 20, 9), need(2, 25, 8)], link(10, left: 8))) == [(2, 8)]
+}
+
+test "the reserve is only for lessons that can be saved in this period" {
+  nearly_spent = link(10, left: 252)
+  expect summary(for_link([need(1, 30, 50)], nearly_spent)) == [(1, 10)]
+  expect summary(for_link([need(1, 31, 50)], nearly_spent)) == [(1, 2)]
+  expect summary(for_link([need(1, 0, 50)], nearly_spent)) == [(1, 2)]
+  expect summary(for_link([need(1, 0, 50), need(2, 5, 3)], nearly_spent)) == [(2, 3)]
+}

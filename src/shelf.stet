@@ -10,6 +10,8 @@ pub type Shelf {
   // The lesson is only ever open in a revision whose pieces are all here.
   claim if @open is some(revision) { is_whole(@held, revision) }
 
+pub fn Shelf.new() -> Shelf { Shelf {} }
+
 spec fn holds(held: Map<Revision, BitSet>, revision: Revision, piece: Int) -> Bool {
   held.get(revision) is some(pieces) and pieces.has(piece)
 }

@@ -1,0 +1,42 @@
+// A family's account of what it has, which is all that the school ever learns about its computer.
+// Each one is complete in itself, so it doesn't matter how many earlier ones were lost.
+import bitset { BitSet }
+import ./lessons { Day, LessonId, Revision }
+
+// What a family has of the newest revision that it has seen.
+pub type Stock = whole(Revision) | partial(Revision, BitSet)
+
+pub data Inventory { written: Day = 0, lessons: Map<LessonId, Stock> = Map() }
+
+const header_bytes = 32
+const lesson_bytes = 8
+
+// A lesson that's still arriving takes a bit for each piece.
+fn partial_bytes(piece_count: Size) -> Int { lesson_bytes + piece_count.ceil_div(8) }
+
+// Its size on the link.
+pub fn Inventory.bytes(self) -> Size {
+  var total = header_bytes
+  for _, stock in @lessons {
+    total += match stock {
+      :whole(_) => lesson_bytes
+      :partial(revision, _) => partial_bytes(revision.piece_count)
+    }
+  }
+
+  total
+}
+
+// Takes the number of pieces in each lesson's largest revision.
+pub fn largest_inventory_bytes(piece_counts: [Size]) -> Int {
+  header_bytes + piece_counts.sum(count => partial_bytes(count))
+}
+
+// Returns the pieces that the family still needs to have this revision or a newer one.
+pub fn Inventory.missing(self, lesson: LessonId, revision: Revision) -> BitSet {
+  match @lessons.get(lesson) {
+    some(:whole(held)) if held.number >= revision.number => BitSet.new()
+    some(:partial(held, pieces)) if held == revision => pieces.complement(revision.piece_count)
+    else => BitSet.new().complement(revision.piece_count)
+  }
+}

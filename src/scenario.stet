@@ -1,0 +1,139 @@
+// The scenario file, which describes a school's calendar, its families and their routes.
+import json { Json }
+import settings { SizeBase }
+import ./lessons { ByteCount, DayCount, Revision }
+
+// The simulator keeps track of every piece, so this keeps a run within a few gigabytes of memory.
+pub const max_pieces = 100_000_000
+
+// An amount of data, written as 4096 or "1.5GB".
+pub data Amount { bytes: ByteCount }
+
+pub Amount is Shown, FromText {
+  is_number = true
+  misfit = "must be a size such as 300MB, of at most 100TB"
+
+  fn text(self) -> Text { "{@bytes}" }
+
+  fn read(text: Str) -> Amount? {
+    Amount { bytes: try ByteCount.of(try SizeBase.decimal.parse_size(text)) }
+  }
+}
+
+pub type Name = Text where not it.is_blank(), "can't be blank"
+pub type PositiveAmount = Amount where it.bytes >= 1, "can't be 0"
+
+pub data Scenario {
+  days: DayCount,
+  piece_size: PositiveAmount = Amount { bytes: 1_000_000 },
+  courses: List<Course>,
+  families: List<Household>,
+}
+
+pub Scenario is Json
+
+pub data Course { name: Name, units: List<Unit> }
+pub data Unit { name: Name, starts: DayCount, lessons: List<Lesson> }
+
+pub data Lesson {
+  name: Name,
+  size: PositiveAmount,
+  published: DayCount = 1,
+  revised: List<Release> = [],
+}
+  where are_in_order(published, revised),
+    "each revision must come on a later day than the one before"
+
+pub data Release { day: DayCount, size: PositiveAmount }
+
+pub data Household { name: Name, courses: List<Name>, link: Link = no_link }
+
+pub data Link { per_day: Amount, cap: Amount, period_days: DayCount = 30 }
+
+pub const no_link = Link { per_day: Amount { bytes: 0 }, cap: Amount { bytes: 0 } }
+
+fn are_in_order(published: Int, revised: [Release]) -> Bool {
+  every at, release in revised {
+    release.day > if at == 0 { published } else { revised[at - 1].day }
+  }
+}
+
+// One lesson in a family's calendar. Its title is "course/unit/lesson".
+pub data Entry { title: Text, unit_starts: DayCount, editions: List<Edition> }
+
+pub data Edition { published: DayCount, revision: Revision }
+
+// Lists a family's lessons. A lesson's position here is its id for that family.
+pub fn Scenario.calendar(self, household: Household) -> List<Entry> {
+  var entries = List<Entry>()
+  for course in @courses {
+    if not household.courses.has(course.name) { continue }
+    for unit in course.units {
+      for lesson in unit.lessons {
+        title = "{course.name}/{unit.name}/{lesson.name}"
+        entries.push(Entry { title, unit_starts: unit.starts, editions: @editions(lesson) })
+      }
+    }
+  }
+
+  entries
+}
+
+fn Scenario.editions(self, lesson: Lesson) -> List<Edition> {
+  var releases: List<Release> = [Release { day: lesson.published, size: lesson.size }]
+  releases.extend(lesson.revised)
+  List.filled_by(releases.size, at => {
+    piece_count = releases[at].size.bytes.ceil_div(@piece_size.bytes)
+    Edition { published: releases[at].day, revision: Revision { number: at + 1, piece_count } }
+  })
+}
+
+pub data Invalid { message: Text }
+
+pub fn parse(source: [u8]) -> Scenario {
+  scenario = json.decode_strict<Scenario>(source) catch e { fail Invalid { message: "{e}" } }
+  check_names(scenario)
+  check_piece_total(scenario)
+  scenario
+}
+
+fn check_names(scenario: Scenario) {
+  course_names = scenario.courses.map(course => course.name)
+  check_distinct("courses", course_names)
+  for course in scenario.courses {
+    check_distinct("units of {course.name}", course.units.map(unit => unit.name))
+    for unit in course.units {
+      check_distinct("lessons of {unit.name}", unit.lessons.map(lesson => lesson.name))
+    }
+  }
+
+  check_distinct("families", scenario.families.map(household => household.name))
+  for household in scenario.families {
+    if household.courses.first_where(name => not course_names.has(name)) is some(unknown) {
+      fail Invalid { message: "{household.name} takes {unknown}, which isn't a course" }
+    }
+  }
+}
+
+fn check_distinct(what: Str, names: [Name]) {
+  var seen = Set<Text>()
+  for name in names {
+    if not seen.add(name) { fail Invalid { message: "two {what} are named {name}" } }
+  }
+}
+
+fn check_piece_total(scenario: Scenario) {
+  var total = 0
+  for household in scenario.families {
+    for entry in scenario.calendar(household) {
+      for edition in entry.editions {
+        total += edition.revision.piece_count
+        if total > max_pieces {
+          fail Invalid {
+            message: "the families need over {max_pieces.with_commas()} pieces: raise piece_size",
+          }
+        }
+      }
+    }
+  }
+}

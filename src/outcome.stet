@@ -1,0 +1,42 @@
+// What a simulation found.
+import ./lessons { Day }
+import ./scenario { Entry }
+
+pub data Outcome { days: Int, families: List<FamilyOutcome> }
+
+pub data FamilyOutcome {
+  name: Text,
+  lessons: List<LessonOutcome>,
+  link_cap: Int,
+  link_bytes_by_period: List<Int>,
+}
+
+pub data LessonOutcome { title: Text, unit_starts: Day, revisions: List<RevisionOutcome> }
+
+// A piece that came by both routes counts for the one that brought it first.
+pub data RevisionOutcome {
+  number: Int,
+  published: Day,
+  pieces: Int,
+  by_link: Int = 0,
+  usable: Day? = none,
+}
+
+// Leaves out the revisions that are published after the simulation ends.
+pub fn LessonOutcome.new(entry: Entry, last_day: Day) -> LessonOutcome {
+  published = entry.editions.filter(edition => edition.published <= last_day)
+  LessonOutcome {
+    title: entry.title,
+    unit_starts: entry.unit_starts,
+    revisions: published.map(edition => RevisionOutcome {
+      number: edition.revision.number,
+      published: edition.published,
+      pieces: edition.revision.piece_count,
+    }),
+  }
+}
+
+// The first day on which the lesson could be opened, in any revision.
+pub fn LessonOutcome.first_usable(self) -> Day? {
+  @revisions.filter_map(revision => revision.usable).min()
+}

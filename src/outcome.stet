@@ -40,3 +40,20 @@ pub fn LessonOutcome.new(entry: Entry, last_day: Day) -> LessonOutcome {
 pub fn LessonOutcome.first_usable(self) -> Day? {
   @revisions.filter_map(revision => revision.usable).min()
 }
+
+pub type Verdict =
+  | on_time
+  | outdated  // usable in time, but not in the newest revision that there was then
+  | late(days: Int)
+  | missed  // still not usable when the simulation ended
+  | not_due
+
+pub fn LessonOutcome.verdict(self, last_day: Day) -> Verdict {
+  due = @unit_starts - 1
+  newest = @revisions.last_where(revision => revision.published <= due)
+  if newest?.usable is some(day) and day <= due { return :on_time }
+  if due > last_day { return :not_due }
+
+  first = @first_usable() else return :missed
+  if first > due { :late(first - due) } else { :outdated }
+}

@@ -3,15 +3,30 @@ import bitset { BitSet }
 import ./forecast { Forecast }
 import ./lessons { Bundle, Day, LessonId, Revision, piece_total }
 
-// Pieces of a lesson that the family lacks.
+// Pieces of a lesson that the family lacks, and that no parcel will bring on time.
 pub data Need {
   lesson: LessonId,
   revision: Revision,
   due: Day,  // the last day that's on time
   pieces: BitSet,
+  in_post: BitSet = BitSet.new(),  // those of the pieces that a parcel will bring too late
+  post_arrives: Day = 0,           // when the last such parcel should have come
 } where pieces.count() > 0
 
 fn Need.size(self) -> Size { @pieces.count() }
+
+// The part of the need that isn't in any parcel.
+fn Need.unposted(self) -> Need? {
+  var pieces = copy @pieces
+  pieces.remove_all(@in_post)
+  if pieces.is_empty() { return none }
+  Need { lesson: @lesson, revision: @revision, due: @due, pieces }
+}
+
+// The pieces that are in the post go last, since they may yet arrive that way.
+fn Need.sending_order(self) -> List<Size> {
+  if @unposted() is some(rest) { rest.pieces.list() + @in_post.list() } else { @in_post.list() }
+}
 
 spec fn can_finish(need: Need, forecast: Forecast) -> Bool {
   need.size() <= forecast.pieces_by(need.due)
@@ -74,13 +89,27 @@ fn pack(queue: [Need], room: Size) -> List<Bundle> {
     invariant piece_total(bundles) + left == room
 
     if left == 0 { break }
-    var pieces = need.pieces.list()
+    var pieces = need.sending_order()
     pieces.truncate(left)
     left -= pieces.size
     bundles.push(Bundle { lesson: need.lesson, revision: need.revision, pieces })
   }
 
   bundles
+}
+
+// Of the lessons that will be late, the link repeats what's in the post only if it can finish
+// first.
+fn catch_up(too_late: [Need], in_time: [Need], forecast: Forecast) -> List<Need> {
+  var queue = List<Need>(), ahead = in_time.sum(need => need.size())
+  for need in too_late {
+    beats_post = ahead + need.size() <= forecast.pieces_by(need.post_arrives - 1)
+    wanted = (if beats_post { some(need) } else { need.unposted() }) else continue
+    ahead += wanted.size()
+    queue.push(wanted)
+  }
+
+  queue
 }
 
 // Returns today's pieces for the link: first for the lessons that it can finish on time, and then
@@ -104,9 +133,10 @@ pub fn for_link(needs: [Need], forecast: Forecast) -> List<Bundle> {
   }
 
   Triage { in_time, too_late } = triage(needs, forecast)
+  queue = in_time + catch_up(too_late, in_time, forecast)
   urgent = in_time.filter(need => need.due <= forecast.period_end).sum(need => need.size())
   room = max(min(urgent, forecast.pieces_today()), forecast.spare_today())
-  prove if in_time.size > 0 { (in_time + too_late)[0].lesson == in_time[0].lesson }
+  prove if in_time.size > 0 { queue[0].lesson == in_time[0].lesson }
   prove if in_time.size > 0 { can_finish(in_time[0], forecast) and in_time[0].size() > 0 }
   prove if in_time.size > 0 { forecast.pieces_by(in_time[0].due) > 0 }
   prove if in_time.size > 0 and in_time[0].due <= forecast.period_end { urgent > 0 and room > 0 }
@@ -114,5 +144,26 @@ pub fn for_link(needs: [Need], forecast: Forecast) -> List<Bundle> {
     any first in needs { identical(first, in_time[0]) }
   }
 
-  pack(in_time + too_late, room)
+  pack(queue, room)
+}
+
+// Finds what the link can bring at half its strength, so that it keeps room for rescues. A drive
+// can't help before it `arrives`, so the link is given at least that long for each lesson.
+fn triage_for_mail(needs: [Need], forecast: Forecast, arrives: Day) -> Triage {
+  unposted = needs.filter_map(need => need.unposted()).sorted_by(need => need.due)
+  triage(unposted.map(need => Need { ..need, due: max(need.due, arrives) }), forecast.halved())
+}
+
+// Returns the day by which the family needs a drive, or none if the link can do without one.
+pub fn drive_deadline(needs: [Need], forecast: Forecast, arrives: Day) -> Day? {
+  triage_for_mail(needs, forecast, arrives).too_late.first()?.due
+}
+
+// A drive takes what the link can't bring. Any room that's left costs nothing, so it's filled with
+// what the link could.
+pub fn for_drive(needs: [Need], forecast: Forecast, arrives: Day, room: Size) -> List<Bundle> {
+  claim piece_total(result) <= room
+
+  Triage { in_time, too_late } = triage_for_mail(needs, forecast, arrives)
+  pack(too_late + in_time, room)
 }

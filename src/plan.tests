@@ -40,3 +40,31 @@ test "the reserve is only for lessons that can be saved in this period" {
   expect summary(for_link([need(1, 0, 50)], nearly_spent)) == [(1, 2)]
   expect summary(for_link([need(1, 0, 50), need(2, 5, 3)], nearly_spent)) == [(2, 3)]
 }
+
+fn posted(take wanted: Need, pieces: [Size], post_arrives: Day) -> Need {
+  Need { ..wanted, in_post: BitSet.of(pieces), post_arrives }
+}
+
+test "the link races a late parcel only if it can win" {
+  racing = for_link([posted(need(1, 0, 4), [0, 1, 2], 3)], link(2))
+  expect racing.map(bundle => bundle.pieces) == [[3, 0]]
+
+  waiting = for_link([posted(need(1, 0, 4), [0, 1, 2], 2)], link(2))
+  expect waiting.map(bundle => bundle.pieces) == [[3]]
+}
+
+test "a drive is wanted when the link would need over half of its strength" {
+  expect drive_deadline([need(1, 20, 100)], link(10), 10) is none
+  expect drive_deadline([need(1, 20, 101)], link(10), 10) == 20
+}
+
+test "no drive is wanted for a late lesson that the link would bring as soon" {
+  expect drive_deadline([need(1, 2, 50)], link(10), 10) is none
+  expect drive_deadline([need(1, 2, 51)], link(10), 10) == 10
+}
+
+test "a drive takes what the link can't bring first, and nothing that's in the post" {
+  needs = [need(1, 12, 30), posted(need(2, 15, 300), [0, 1], 20), need(3, 40, 500)]
+  expect summary(for_drive(needs, link(10), 10, 400)) == [(2, 298), (3, 102)]
+  expect summary(for_drive(needs, link(10), 10, 900)) == [(2, 298), (3, 500), (1, 30)]
+}

@@ -1,22 +1,40 @@
 // The school's dealings with one family: what it should have, what it last said it has, and what
 // to send it next.
+import bitset { BitSet }
 import ./forecast { Forecast }
 import ./inventory { Inventory }
 import ./lessons { Bundle, ByteCount, Day, LessonId, Revision, piece_total }
 import ./meter { Meter }
 import ./plan { Need }
 
+// After this many days without a check-in, the mail is planned as if there were no link.
+const silent_days = 5
+
 // What the school knows about the ways to reach a family.
-pub data Routes { piece_bytes: ByteCount, link_bytes_per_day: ByteCount } where piece_bytes >= 1
+pub data Routes {
+  piece_bytes: ByteCount,
+  link_bytes_per_day: ByteCount,
+  days_allowed_for_post: Int,  // each way, including a margin for small delays
+} where piece_bytes >= 1
 
 // The newest revision of a lesson, and the last day on which it would be on time.
 pub data Assignment { revision: Revision, due: Day }
+
+// The school's record of a parcel that it's still counting on.
+data Manifest {
+  drive: Int,
+  expected_by: Day,
+  back_by: Day,
+  contents: Map<(LessonId, Revision), BitSet>,
+}
 
 pub type Account {
   pub readonly routes: Routes,
   pub readonly meter: Meter,
   assigned: Map<LessonId, Assignment> = Map(),
   inventory: Inventory = Inventory {},
+  manifests: List<Manifest> = [],
+  last_heard: Day = 0,
 }
 
 pub fn Account.new(routes: Routes, meter: Meter) -> Account { Account { routes, meter } }
@@ -26,18 +44,41 @@ pub fn Account.assign(edit self, lesson: LessonId, assignment: Assignment) {
   @assigned[lesson] = assignment
 }
 
-pub fn Account.hear_check_in(edit self, take inventory: Inventory) { @inventory = inventory }
+pub fn Account.hear_check_in(edit self, take inventory: Inventory) {
+  @last_heard = inventory.written
+  @learn(inventory)
+}
+
+// An inventory on a returned drive may be weeks older than what the link has told the school.
+pub fn Account.learn(edit self, take inventory: Inventory) {
+  if inventory.written >= @inventory.written { @inventory = inventory }
+}
 
 fn Account.forecast(self, today: Day) -> Forecast {
-  Forecast(today, @meter, @routes.link_bytes_per_day, @routes.piece_bytes)
+  speed = if today - @last_heard >= silent_days { 0 } else { @routes.link_bytes_per_day }
+  Forecast(today, @meter, speed, @routes.piece_bytes)
 }
 
 fn Account.needs(self) -> List<Need> {
-  @assigned.filter_map((lesson, assignment) => {
-    pieces = @inventory.missing(lesson, assignment.revision)
-    if pieces.is_empty() { return none }
-    Need { lesson, revision: assignment.revision, due: assignment.due, pieces }
-  })
+  @assigned.filter_map((lesson, assignment) => @need(lesson, assignment))
+}
+
+fn Account.need(self, lesson: LessonId, assignment: Assignment) -> Need? {
+  Assignment { revision, due } = assignment
+  var pieces = @inventory.missing(lesson, revision), in_post = BitSet.new(), post_arrives = 0
+  for manifest in @manifests {
+    carried = manifest.contents.get((lesson, revision)) else continue
+    if manifest.expected_by <= due {
+      pieces.remove_all(carried)
+    } else {
+      in_post.add_all(carried)
+      post_arrives = max(post_arrives, manifest.expected_by)
+    }
+  }
+
+  if pieces.is_empty() { return none }
+  in_post.retain_all(pieces)
+  Need { lesson, revision, due, pieces, in_post, post_arrives }
 }
 
 // Returns the day's pieces for the link, which have been paid for. It's only called after that
@@ -49,4 +90,51 @@ pub fn Account.answer_check_in(edit self, today: Day) -> List<Bundle> {
   bytes = bundles.sum(bundle => bundle.pieces.size) * @routes.piece_bytes
   if not @meter.charge(today, bytes) { panic("a plan fits in what's left of the allowance") }
   bundles
+}
+
+pub fn Account.parcels_expected(self) -> Int { @manifests.size }
+
+fn Account.expected_by(self, mailed: Day) -> Day { mailed + @routes.days_allowed_for_post }
+
+pub fn Account.back_by(self, mailed: Day) -> Day { mailed + 2 * @routes.days_allowed_for_post }
+
+pub fn Account.drive_deadline(self, today: Day) -> Day? {
+  plan.drive_deadline(@needs(), @forecast(today), @expected_by(today))
+}
+
+// Returns the pieces for a drive that's mailed today, and counts on them from now on.
+pub fn Account.load_drive(
+  edit self,
+  today: Day,
+  drive: Int,
+  drive_bytes: ByteCount,
+) -> List<Bundle> {
+  claim piece_total(result) * @routes.piece_bytes <= drive_bytes
+
+  expected_by = @expected_by(today)
+  load = plan.for_drive(@needs(), @forecast(today), expected_by, drive_bytes / @routes.piece_bytes)
+  contents = Map.of(load, bundle => ((bundle.lesson, bundle.revision), BitSet.of(bundle.pieces)))
+  @manifests.push(Manifest { drive, expected_by, back_by: @back_by(today), contents })
+  load
+}
+
+// Stops counting on parcels that have done their job or gone missing, and returns the drives that
+// are missing. Their pieces then count as needs again, for either route to take.
+pub fn Account.review_parcels(edit self, today: Day) -> List<Int> {
+  awaited = @manifests.filter(manifest => @is_awaited(manifest))
+  @manifests = awaited.filter(manifest => not @is_overdue(manifest, today))
+  awaited.filter(manifest => @is_overdue(manifest, today)).map(manifest => manifest.drive)
+}
+
+// Is there anything in the parcel that the family still needs?
+fn Account.is_awaited(self, manifest: Manifest) -> Bool {
+  manifest.contents.any((key, carried) => {
+    (lesson, revision) = key
+    @assigned[lesson].revision == revision and @inventory.missing(lesson, revision).has_any(carried)
+  })
+}
+
+// If the family can't be heard, the only sign of a missing parcel is that its drive isn't back.
+fn Account.is_overdue(self, manifest: Manifest, today: Day) -> Bool {
+  @inventory.written >= manifest.expected_by or today >= manifest.back_by
 }

@@ -8,7 +8,7 @@ const second = Revision { number: 2, piece_count: 4 }
 
 // The link carries two pieces a day, and the family needs four.
 fn account_with(due: Day, cap: ByteCount = 1000) -> Account {
-  routes = Routes { piece_bytes: 10, link_bytes_per_day: 25 }
+  routes = Routes { piece_bytes: 10, link_bytes_per_day: 25, days_allowed_for_post: 10 }
   var account = Account(routes, divide_cap(cap, 30, 0).school)
   account.assign(maps, Assignment { revision: first, due })
   account
@@ -42,4 +42,58 @@ test "nothing is sent that the cap can't pay for" {
   var account = account_with(40, cap: 19)
   expect account.answer_check_in(1) == [bundle(first, [0])]
   expect account.answer_check_in(2).is_empty()
+}
+
+test "the link leaves alone what a parcel will bring on time" {
+  var account = account_with(11)
+  expect account.load_drive(1, 0, 39) == [bundle(first, [0, 1, 2])]
+  expect account.answer_check_in(1) == [bundle(first, [3])]
+}
+
+test "the link rescues what a parcel would bring a day too late" {
+  var account = account_with(10)
+  _ = account.load_drive(1, 0, 40)
+  expect account.answer_check_in(1) == [bundle(first, [0, 1])]
+}
+
+test "a parcel is missing once a check-in on its last day doesn't show its pieces" {
+  var account = account_with(20)
+  _ = account.load_drive(1, 7, 40)
+  account.hear_check_in(holding(10, []))
+  expect account.review_parcels(10).is_empty() and account.answer_check_in(10).is_empty()
+
+  account.hear_check_in(holding(11, []))
+  expect account.review_parcels(11) == [7]
+  expect account.answer_check_in(11) == [bundle(first, [0, 1])]
+}
+
+test "with no check-ins, a parcel is missing once its drive should have been back" {
+  var account = account_with(40)
+  _ = account.load_drive(1, 7, 40)
+  expect account.review_parcels(20).is_empty() and account.drive_deadline(20) is none
+  expect account.review_parcels(21) == [7] and account.drive_deadline(21) == 40
+}
+
+test "a parcel that has arrived or been revised is forgotten, and isn't missing" {
+  var account = account_with(40)
+  _ = account.load_drive(1, 0, 20)
+  account.learn(holding(11, [0, 1]))
+  expect account.review_parcels(21).is_empty() and account.parcels_expected() == 0
+
+  _ = account.load_drive(21, 0, 20)
+  account.assign(maps, Assignment { revision: second, due: 40 })
+  expect account.review_parcels(41).is_empty() and account.parcels_expected() == 0
+}
+
+test "an old inventory on a returned drive doesn't undo a newer check-in" {
+  var account = account_with(20)
+  account.hear_check_in(holding(9, [0, 1, 2]))
+  account.learn(holding(4, [0]))
+  expect account.answer_check_in(9) == [bundle(first, [3])]
+}
+
+test "the mail takes over from a link that has been silent for five days" {
+  var account = account_with(40)
+  account.hear_check_in(holding(3, []))
+  expect account.drive_deadline(7) is none and account.drive_deadline(8) == 40
 }

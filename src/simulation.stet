@@ -34,7 +34,12 @@ fn World.new(scenario: Scenario) -> World {
     calendar = scenario.calendar(household)
     terms = household.link
     meters = divide_cap(terms.cap.bytes, terms.period_days, largest_check_in(calendar))
-    routes = Routes { piece_bytes, link_bytes_per_day: terms.per_day.bytes }
+    routes = Routes {
+      piece_bytes,
+      link_bytes_per_day: terms.per_day.bytes,
+      days_allowed_for_post: 0,
+    }
+
     world.accounts.push(Account(routes, meters.school))
     world.homes.push(Home {
       household,

@@ -22,14 +22,15 @@ fn with_tool(scene: fn()) {
 test "the report says when each revision of each lesson became usable" with scenarios {
   expected = """
     Ng
-    lesson            starts  rev  published  usable  pieces  by link  result
-    geo/rivers/maps        5    1          1       2      20       20  on time, in an old revision
-                                2          4       6      30       30
-    geo/rivers/film        5    1          1      10      50       50  6 days late
-    geo/coasts/tides      20    -          -       -       -        -  not due yet
-    Link use by period: 100.0 MB (cap 1.0 GB).
+    lesson            starts  rev  published  usable  pieces  by link  by mail  result
+    geo/rivers/maps        5    1          1       2      20       20        0  on time, in an old revision
+                                2          4       6      30       30        0
+    geo/rivers/film        5    1          1      10      50       50        0  6 days late
+    geo/coasts/tides      20    -          -       -       -        -        -  not due yet
+    Link use by period: 100.0 MB (cap 1.0 GB). Parcels mailed: 0.
 
     Lessons after 12 days: 1 on time in an old revision, 1 late, 1 not due yet.
+    Drives: 0 at the school, 0 away, 0 overdue.
 
     """
   with_tool(() => {

@@ -2,13 +2,17 @@
 import ./lessons { Day }
 import ./scenario { Entry }
 
-pub data Outcome { days: Int, families: List<FamilyOutcome> }
+pub data Outcome { days: Int, families: List<FamilyOutcome>, drives: Drives }
+
+// Where the school believes its drives to be at the end. An overdue one should have been back.
+pub data Drives { at_school: Int, away: Int, overdue: Int }
 
 pub data FamilyOutcome {
   name: Text,
   lessons: List<LessonOutcome>,
   link_cap: Int,
   link_bytes_by_period: List<Int>,
+  parcels_mailed: Int,
 }
 
 pub data LessonOutcome { title: Text, unit_starts: Day, revisions: List<RevisionOutcome> }
@@ -19,6 +23,7 @@ pub data RevisionOutcome {
   published: Day,
   pieces: Int,
   by_link: Int = 0,
+  by_mail: Int = 0,
   usable: Day? = none,
 }
 

@@ -1,23 +1,24 @@
 // Writes an outcome for people to read.
 import printf
 import unicode
-import ./outcome { FamilyOutcome, LessonOutcome, Outcome, Verdict }
+import ./outcome { Drives, FamilyOutcome, LessonOutcome, Outcome, Verdict }
 
 pub fn render(outcome: Outcome) -> Text {
   var sections = outcome.families.map(family => family_section(family, outcome.days))
-  sections.push(summary(outcome))
+  sections.push(lesson_summary(outcome) + drive_summary(outcome.drives))
   sections.join("\n")
 }
 
 fn family_section(family: FamilyOutcome, last_day: Int) -> Text {
   var rows: List<List<Text>> = [
-    ["lesson", "starts", "rev", "published", "usable", "pieces", "by link", "result"],
+    ["lesson", "starts", "rev", "published", "usable", "pieces", "by link", "by mail", "result"],
   ]
   for lesson in family.lessons { rows.append(lesson_rows(lesson, last_day)) }
 
   name = printf.replace_control_chars(family.name)
-  lessons = unicode.format_table(rows, [:left, :right, :right, :right, :right, :right, :right])
-  "{name}\n{lessons}{link_line(family)}\n"
+  lessons =
+    unicode.format_table(rows, [:left, :right, :right, :right, :right, :right, :right, :right])
+  "{name}\n{lessons}{link_line(family)} Parcels mailed: {family.parcels_mailed}.\n"
 }
 
 // Returns a row for each revision. The first also has what's true of the whole lesson.
@@ -32,8 +33,9 @@ fn lesson_rows(lesson: LessonOutcome, last_day: Int) -> List<List<Text>> {
     if revision.usable is some(day) { "{day}" } else { "-" },
     "{revision.pieces}",
     "{revision.by_link}",
+    "{revision.by_mail}",
   ])
-  if rows.is_empty() { rows.push(["", "", "-", "-", "-", "-", "-"]) }
+  if rows.is_empty() { rows.push(["", "", "-", "-", "-", "-", "-", "-"]) }
 
   rows[0][0] = lesson.title
   rows[0][1] = starts
@@ -58,7 +60,11 @@ fn link_line(family: FamilyOutcome) -> Text {
   "Link use by period: {used} (cap {printf.format_size(family.link_cap, :decimal)})."
 }
 
-fn summary(outcome: Outcome) -> Text {
+fn drive_summary(drives: Drives) -> Text {
+  "Drives: {drives.at_school} at the school, {drives.away} away, {drives.overdue} overdue.\n"
+}
+
+fn lesson_summary(outcome: Outcome) -> Text {
   verdicts = outcome.families.flat_map(family => {
     family.lessons.map(lesson => lesson.verdict(outcome.days))
   })

@@ -1,5 +1,5 @@
 // Small scenarios for tests. Sizes are given in pieces.
-import ./scenario { Amount, Course, Household, Lesson, Link, Release, Scenario, Unit }
+import ./scenario { Amount, Course, Drives, Household, Lesson, Link, Mail, Release, Scenario, Unit }
 
 pub fn pieces(count: Int) -> Amount { Amount { bytes: count * 1_000_000 } }
 
@@ -19,10 +19,20 @@ pub fn link(per_day: Int, cap: Int = 9999) -> Link {
   Link { per_day: pieces(per_day), cap: pieces(cap + 1) }
 }
 
-pub fn household(link: Link, name: Str = "Ng") -> Household {
-  Household { name, courses: ["geo"], link }
+pub fn household(link: Link, mail: Mail = Mail { days: 10 }) -> Household {
+  Household { name: "Ng", courses: ["geo"], link, mail }
 }
 
-pub fn term(take units: List<Unit>, take families: List<Household>) -> Scenario {
-  Scenario { days: 90, courses: [Course { name: "geo", units }], families }
+pub fn term(
+  take units: List<Unit>,
+  take families: List<Household>,
+  drives: Int = 0,
+  drive_size: Int = 1000,
+) -> Scenario {
+  Scenario {
+    days: 90,
+    drives: Drives { count: drives, size: pieces(drive_size) },
+    courses: [Course { name: "geo", units }],
+    families,
+  }
 }

@@ -1,7 +1,8 @@
 // The scenario file, which describes a school's calendar, its families and their routes.
 import json { Json }
 import settings { SizeBase }
-import ./lessons { ByteCount, DayCount, Revision }
+import ./lessons { ByteCount, DayCount, Revision, max_days }
+import ./pool { DriveCount }
 
 // The simulator keeps track of every piece, so this keeps a run within a few gigabytes of memory.
 pub const max_pieces = 100_000_000
@@ -20,17 +21,22 @@ pub Amount is Shown, FromText {
   }
 }
 
+pub type Delay = Int where 0 <= it <= max_days
 pub type Name = Text where not it.is_blank(), "can't be blank"
 pub type PositiveAmount = Amount where it.bytes >= 1, "can't be 0"
 
 pub data Scenario {
   days: DayCount,
   piece_size: PositiveAmount = Amount { bytes: 1_000_000 },
+  drives: Drives = Drives { count: 0, size: Amount { bytes: 0 } },
+  grace_days: Delay = 3,  // how much longer than usual the school allows for a parcel
   courses: List<Course>,
   families: List<Household>,
-}
+} where drives.count == 0 or drives.size.bytes >= piece_size.bytes, "a drive must hold a piece"
 
 pub Scenario is Json
+
+pub data Drives { count: DriveCount, size: Amount }
 
 pub data Course { name: Name, units: List<Unit> }
 pub data Unit { name: Name, starts: DayCount, lessons: List<Lesson> }
@@ -46,7 +52,9 @@ pub data Lesson {
 
 pub data Release { day: DayCount, size: PositiveAmount }
 
-pub data Household { name: Name, courses: List<Name>, link: Link = no_link }
+pub data Household { name: Name, courses: List<Name>, link: Link = no_link, mail: Mail = Mail {} }
+
+pub data Mail { days: DayCount = 14 }  // each way
 
 pub data Link { per_day: Amount, cap: Amount, period_days: DayCount = 30 }
 

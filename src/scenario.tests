@@ -35,6 +35,8 @@ test "a mistake in a scenario is named" {
   expect problem("2.5MB", "0").ends_with("can't be 0")
   expect problem(`"day": 4`, `"day": 1`).ends_with("a later day than the one before")
   expect problem(`"days": 30`, `"days": 0`).ends_with("must be 1 to 10000")
+  expect problem(`"days": 30`, `"days": 30, "drives": {"count": 1, "size": 999999}`)
+    .contains("a drive must hold a piece")
   expect problem("link", "lnk").contains("lnk")
 }
 

@@ -5,9 +5,11 @@ import ./family { Family }
 import ./inventory { largest_inventory_bytes }
 import ./lessons { Bundle, Day, LessonId }
 import ./meter { divide_cap }
-import ./outcome { FamilyOutcome, LessonOutcome, Outcome }
+import ./outcome { Drives, FamilyOutcome, LessonOutcome, Outcome }
+import ./post { Post }
 import ./satellite { Satellite }
 import ./scenario { Entry, Household, Scenario }
+import ./school { School }
 
 // A family's node, its routes, and the record of what reached it.
 type Home {
@@ -15,11 +17,14 @@ type Home {
   calendar: List<Entry>,
   node: Family,
   link: Satellite,
+  post: Post,
   lessons: List<LessonOutcome>,
 }
 
-// A family has the same position in `accounts` and in `homes`.
-type World { today: Day = 0, accounts: List<Account> = [], homes: List<Home> = [] }
+// A family has the same position in `homes` as in the school's accounts.
+type World { today: Day = 0, school: School, homes: List<Home> }
+
+type Route = link | mail
 
 pub fn run(scenario: Scenario) -> Outcome {
   var world = World(scenario)
@@ -28,7 +33,7 @@ pub fn run(scenario: Scenario) -> Outcome {
 }
 
 fn World.new(scenario: Scenario) -> World {
-  var world = World {}
+  var accounts = List<Account>(), homes = List<Home>()
   piece_bytes = scenario.piece_size.bytes
   for household in scenario.families {
     calendar = scenario.calendar(household)
@@ -37,20 +42,21 @@ fn World.new(scenario: Scenario) -> World {
     routes = Routes {
       piece_bytes,
       link_bytes_per_day: terms.per_day.bytes,
-      days_allowed_for_post: 0,
+      days_allowed_for_post: household.mail.days + scenario.grace_days,
     }
 
-    world.accounts.push(Account(routes, meters.school))
-    world.homes.push(Home {
+    accounts.push(Account(routes, meters.school))
+    homes.push(Home {
       household,
       calendar,
       node: Family(meters.family),
       link: Satellite(terms, piece_bytes, scenario.days),
+      post: Post(household.mail),
       lessons: calendar.map(entry => LessonOutcome(entry, scenario.days)),
     })
   }
 
-  world
+  World { school: School(accounts, scenario.drives.count, scenario.drives.size.bytes), homes }
 }
 
 fn largest_check_in(calendar: [Entry]) -> Int {
@@ -63,9 +69,16 @@ fn largest_check_in(calendar: [Entry]) -> Int {
 fn World.run_day(edit self) {
   @today += 1
   @publish()
+  var heard = List<Int>()
   for family in 0..@homes.size {
-    if @check_in(family) { @answer(family) }
+    @copy_drives(family)
+    if @check_in(family) { heard.push(family) }
+    @take_back_drives(family)
   }
+
+  // Drives are loaded first, so that the link doesn't start on what they'll bring.
+  @mail_drives()
+  for family in heard { @answer(family) }
 }
 
 fn World.publish(edit self) {
@@ -73,8 +86,21 @@ fn World.publish(edit self) {
     for lesson, entry in home.calendar {
       edition = entry.editions.last_where(each => each.published == @today) else continue
       assignment = Assignment { revision: edition.revision, due: entry.unit_starts - 1 }
-      @accounts[family].assign(LessonId(lesson), assignment)
+      @school.accounts[family].assign(LessonId(lesson), assignment)
     }
+  }
+}
+
+// The family copies each drive in its mailbox, and mails it straight back with an inventory.
+fn World.copy_drives(edit self, family: Int) {
+  deliveries = @homes[family].post.collect_deliveries(@today)
+  for delivery in deliveries {
+    for bundle in delivery.parcel.load { @store(family, bundle, :mail) }
+  }
+
+  edit home = @homes[family]
+  for delivery in deliveries {
+    home.post.send_back(@today, delivery, home.node.inventory(@today))
   }
 }
 
@@ -83,26 +109,43 @@ fn World.check_in(edit self, family: Int) -> Bool {
   edit home = @homes[family]
   inventory = home.node.check_in(@today) else return false
   if not home.link.carry(@today, inventory.bytes()) { return false }
-  @accounts[family].hear_check_in(inventory)
+  @school.accounts[family].hear_check_in(inventory)
   true
 }
 
-fn World.answer(edit self, family: Int) {
-  for bundle in @accounts[family].answer_check_in(@today) {
-    arrived = @homes[family].link.carry_pieces(@today, bundle)
-    @store(family, arrived)
+fn World.take_back_drives(edit self, family: Int) {
+  for returned in @homes[family].post.collect_returns(@today) {
+    @school.take_back(family, returned.drive, returned.receipt)
   }
 }
 
-fn World.store(edit self, family: Int, bundle: Bundle) {
+fn World.mail_drives(edit self) {
+  for edit account in @school.accounts { _ = account.review_parcels(@today) }
+  for parcel in @school.mail_drives(@today) { @homes[parcel.family].post.send(@today, parcel) }
+}
+
+fn World.answer(edit self, family: Int) {
+  for bundle in @school.accounts[family].answer_check_in(@today) {
+    arrived = @homes[family].link.carry_pieces(@today, bundle)
+    @store(family, arrived, :link)
+  }
+}
+
+fn World.store(edit self, family: Int, bundle: Bundle, route: Route) {
   edit home = @homes[family]
   stored = home.node.store(bundle)
   edit record = home.lessons[Int(bundle.lesson)].revisions[bundle.revision.number - 1]
-  record.by_link += stored.new_pieces
+  match route {
+    :link => record.by_link += stored.new_pieces
+    :mail => record.by_mail += stored.new_pieces
+  }
+
   if stored.did_open { record.usable = @today }
 }
 
 fn World.outcome(self) -> Outcome {
+  loans = @school.pool.loans.filter_map(loan => loan)
+  overdue = loans.count(loan => loan.back_by <= @today)
   Outcome {
     days: @today,
     families: @homes.map(home => FamilyOutcome {
@@ -110,6 +153,12 @@ fn World.outcome(self) -> Outcome {
       lessons: home.lessons,
       link_cap: home.household.link.cap.bytes,
       link_bytes_by_period: home.link.billed,
+      parcels_mailed: home.post.parcels_mailed,
     }),
+    drives: Drives {
+      at_school: @school.pool.loans.size - loans.size,
+      away: loans.size - overdue,
+      overdue,
+    },
   }
 }

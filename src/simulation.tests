@@ -1,4 +1,5 @@
 import ./samples { household, link, revised, term, unit }
+import ./scenario { no_link }
 
 // For each of a family's lessons, returns the day on which each revision became usable, or 0.
 fn usable_days(outcome: Outcome, family: Int = 0) -> List<List<Int>> {
@@ -24,4 +25,41 @@ test "a spent cap stops the link until the next period" {
 test "a revision takes the place of one that's still on its way" {
   outcome = run(term([unit(20, 30, [revised(3, 20), revised(9, 10)])], [household(link(10))]))
   expect usable_days(outcome) == [[0, 4, 9]]
+}
+
+// For the first family, returns how many pieces of each revision came by link and by mail.
+fn routes(outcome: Outcome) -> List<(Int, Int)> {
+  outcome.families[0].lessons.flat_map(lesson => {
+    lesson.revisions.map(each => (each.by_link, each.by_mail))
+  })
+}
+
+test "the link brings the first unit while a drive brings the rest" {
+  outcome = run(term([unit(6, 40), unit(20, 500)], [household(link(10))], drives: 1))
+  expect usable_days(outcome) == [[4], [11]]
+  expect routes(outcome) == [(40, 0), (0, 500)]
+  expect outcome.drives == Drives { at_school: 1, away: 0, overdue: 0 }
+}
+
+test "a lesson that's too large for either route is divided between them" {
+  outcome = run(term([unit(15, 200)], [household(link(10))], drives: 1, drive_size: 120))
+  expect usable_days(outcome) == [[11]]
+  expect routes(outcome) == [(80, 120)]
+}
+
+test "no drive is mailed when the link will easily do" {
+  outcome = run(term([unit(30, 100)], [household(link(10))], drives: 1))
+  expect usable_days(outcome) == [[10]] and outcome.families[0].parcels_mailed == 0
+}
+
+test "one drive serves two families without links, one after the other" {
+  outcome = run(term([unit(40, 100)], [household(no_link), household(no_link)], drives: 1))
+  expect usable_days(outcome, 0) == [[11]] and usable_days(outcome, 1) == [[31]]
+  expect outcome.families.map(family => family.parcels_mailed) == [1, 1]
+}
+
+test "a revision goes by link, and the drive that follows it doesn't replace it" {
+  outcome = run(term([unit(20, 500, [revised(3, 20)])], [household(link(10))], drives: 2))
+  expect usable_days(outcome) == [[0, 4]]
+  expect routes(outcome) == [(0, 0), (20, 0)]
 }

@@ -1,4 +1,4 @@
-// lessons SCENARIO
+// lessons [OPTIONS] SCENARIO
 //
 // Simulates the scenario, and reports when each lesson became usable.
 import cli
@@ -11,6 +11,7 @@ import ./simulation
 // Simulates a school that sends its lessons by satellite link and mailed drives.
 data Options {
   scenario: cli.FileOrDash,  // a JSON file, or - for standard input
+  seed: Int?,                // use this seed for random losses, in place of the scenario's
 }
 
 Options is cli.Cli { scenario as "SCENARIO" }
@@ -21,9 +22,11 @@ fn main() -> u8 {
     return io.report(2, "lessons: {e}")
   }
 
-  given = scenario.parse(source) catch e {
+  var given = scenario.parse(source) catch e {
     return io.report(1, "lessons: {system.unquoted_line(e.message)}")
   }
+
+  if options.seed is some(seed) { given.seed = seed }
 
   output = report.render(simulation.run(given))
   io.with_stdout(add => add(output)) catch e {

@@ -47,3 +47,12 @@ test "a bad scenario exits with 1, and a missing one with 2" with scenarios {
       == CommandResult { exit_code: 2, stderr: "lessons: \"x\": no such file or folder\n" }
   })
 }
+
+test "a seed repeats its losses, and --seed overrides the scenario's" with scenarios {
+  lossy = term.replace(`"cap"`, `"loss_percent": 40, "cap"`)
+  with_tool(() => {
+    seeded = run_command("-", input: lossy.replace(`"days"`, `"seed": 7, "days"`))
+    expect seeded.exit_code == 0 and seeded == run_command("- --seed 7", input: lossy)
+    expect seeded != run_command("-", input: lossy)
+  })
+}

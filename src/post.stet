@@ -1,24 +1,37 @@
 // The simulated mail between the school and one family.
+import random { Rng }
 import ./inventory { Inventory }
 import ./lessons { Day }
 import ./scenario { Mail }
 import ./school { Parcel }
 
-pub data Delivery { arrives: Day, parcel: Parcel }
+pub data Delivery { number: Int, arrives: Day, parcel: Parcel }
 pub data Return { arrives: Day, drive: Int, receipt: Inventory }
 
 pub type Post {
   terms: Mail,
+  rng: Rng,
   pub readonly parcels_mailed: Int = 0,
   outward: List<Delivery> = [],
   homeward: List<Return> = [],
 }
 
-pub fn Post.new(terms: Mail) -> Post { Post { terms } }
+pub fn Post.new(terms: Mail, take rng: Rng) -> Post { Post { terms, rng } }
+
+// Returns the day on which a trip that begins today ends, or none if chance loses the drive.
+fn Post.travel(edit self, today: Day) -> Day? {
+  if @rng.below(100) < @terms.loss_percent { return none }
+  today + @terms.days + @rng.between(0, @terms.extra_days)
+}
 
 pub fn Post.send(edit self, today: Day, take parcel: Parcel) {
   @parcels_mailed += 1
-  @outward.push(Delivery { arrives: today + @terms.days, parcel })
+  number = @parcels_mailed
+  if @terms.lost.has(number) { return }
+
+  arrives = @travel(today) else return
+  held_up = @terms.delayed.filter(holdup => holdup.parcel == number).sum(holdup => holdup.days)
+  @outward.push(Delivery { number, arrives: arrives + held_up, parcel })
 }
 
 // Takes what's in the family's mailbox.
@@ -29,7 +42,10 @@ pub fn Post.collect_deliveries(edit self, today: Day) -> List<Delivery> {
 }
 
 pub fn Post.send_back(edit self, today: Day, delivery: Delivery, take receipt: Inventory) {
-  @homeward.push(Return { arrives: today + @terms.days, drive: delivery.parcel.drive, receipt })
+  if @terms.lost_returning.has(delivery.number) { return }
+
+  arrives = @travel(today) else return
+  @homeward.push(Return { arrives, drive: delivery.parcel.drive, receipt })
 }
 
 // Takes what's in the school's mailbox from this family.

@@ -22,11 +22,13 @@ pub Amount is Shown, FromText {
 }
 
 pub type Delay = Int where 0 <= it <= max_days
+pub type Percent = Int where 0 <= it <= 100
 pub type Name = Text where not it.is_blank(), "can't be blank"
 pub type PositiveAmount = Amount where it.bytes >= 1, "can't be 0"
 
 pub data Scenario {
   days: DayCount,
+  seed: Int = 1,
   piece_size: PositiveAmount = Amount { bytes: 1_000_000 },
   drives: Drives = Drives { count: 0, size: Amount { bytes: 0 } },
   grace_days: Delay = 3,  // how much longer than usual the school allows for a parcel
@@ -54,9 +56,32 @@ pub data Release { day: DayCount, size: PositiveAmount }
 
 pub data Household { name: Name, courses: List<Name>, link: Link = no_link, mail: Mail = Mail {} }
 
-pub data Mail { days: DayCount = 14 }  // each way
+// The parcels that are mailed to a family are numbered from 1.
+pub type ParcelNumber = Int where it >= 1
 
-pub data Link { per_day: Amount, cap: Amount, period_days: DayCount = 30 }
+pub data Mail {
+  days: DayCount = 14,        // each way
+  extra_days: Delay = 0,      // each trip takes up to this much longer, at random
+  loss_percent: Percent = 0,  // of trips
+  lost: List<ParcelNumber> = [],
+  lost_returning: List<ParcelNumber> = [],
+  delayed: List<Holdup> = [],
+}
+
+pub data Holdup { parcel: ParcelNumber, days: Delay }
+
+pub data Link {
+  per_day: Amount,
+  cap: Amount,
+  period_days: DayCount = 30,
+  loss_percent: Percent = 0,  // of messages
+  outages: List<Span> = [],
+}
+
+// Both days are included.
+pub data Span { from: DayCount, to: DayCount } where from <= to, "can't end before it begins"
+
+pub fn Span.covers(self, day: Int) -> Bool { @from <= day <= @to }
 
 pub const no_link = Link { per_day: Amount { bytes: 0 }, cap: Amount { bytes: 0 } }
 

@@ -1,5 +1,6 @@
 // Runs the nodes a day at a time, and carries their messages. No node sees another's state, or
 // anything of the scenario but its own settings and the lessons that have been published.
+import random
 import ./account { Account, Assignment, Routes }
 import ./family { Family }
 import ./inventory { largest_inventory_bytes }
@@ -35,7 +36,7 @@ pub fn run(scenario: Scenario) -> Outcome {
 fn World.new(scenario: Scenario) -> World {
   var accounts = List<Account>(), homes = List<Home>()
   piece_bytes = scenario.piece_size.bytes
-  for household in scenario.families {
+  for family, household in scenario.families {
     calendar = scenario.calendar(household)
     terms = household.link
     meters = divide_cap(terms.cap.bytes, terms.period_days, largest_check_in(calendar))
@@ -46,12 +47,15 @@ fn World.new(scenario: Scenario) -> World {
     }
 
     accounts.push(Account(routes, meters.school))
+
+    // Each route has its own random numbers, so that more traffic on one doesn't change another.
+    var seeds = random.stream(scenario.seed, family)
     homes.push(Home {
       household,
       calendar,
       node: Family(meters.family),
-      link: Satellite(terms, piece_bytes, scenario.days),
-      post: Post(household.mail),
+      link: Satellite(terms, piece_bytes, scenario.days, random.new(seeds.next())),
+      post: Post(household.mail, random.new(seeds.next())),
       lessons: calendar.map(entry => LessonOutcome(entry, scenario.days)),
     })
   }

@@ -1,5 +1,5 @@
 import ./samples { household, link, revised, term, unit }
-import ./scenario { no_link }
+import ./scenario { Holdup, Link, Mail, Span, no_link }
 
 // For each of a family's lessons, returns the day on which each revision became usable, or 0.
 fn usable_days(outcome: Outcome, family: Int = 0) -> List<List<Int>> {
@@ -62,4 +62,40 @@ test "a revision goes by link, and the drive that follows it doesn't replace it"
   outcome = run(term([unit(20, 500, [revised(3, 20)])], [household(link(10))], drives: 2))
   expect usable_days(outcome) == [[0, 4]]
   expect routes(outcome) == [(0, 0), (20, 0)]
+}
+
+test "a lost parcel's early lesson is rescued by link, and its later one mailed again" {
+  family = household(link(10), Mail { days: 10, lost: [1] })
+  outcome = run(term([unit(22, 80), unit(40, 500)], [family], drives: 2))
+  expect usable_days(outcome) == [[21], [24]]
+  expect routes(outcome) == [(80, 0), (0, 500)]
+  expect outcome.drives == Drives { at_school: 1, away: 0, overdue: 1 }
+}
+
+test "a parcel that was given up for lost turns up, changes nothing, and its drive comes back" {
+  family = household(no_link, Mail { days: 10, delayed: [Holdup { parcel: 1, days: 50 }] })
+  outcome = run(term([unit(50, 100, [revised(20, 100)])], [family], drives: 2))
+  expect usable_days(outcome) == [[0, 30]]
+  expect outcome.drives == Drives { at_school: 2, away: 0, overdue: 0 }
+}
+
+test "a drive that's lost on its way back is only sent again if the school can't hear the family" {
+  mail = Mail { days: 10, lost_returning: [1] }
+  outcome =
+    run(term([unit(20, 500)], [household(link(1), mail), household(no_link, mail)], drives: 3))
+  expect outcome.families.map(family => family.parcels_mailed) == [1, 2]
+  expect outcome.drives == Drives { at_school: 1, away: 0, overdue: 2 }
+}
+
+test "an outage costs none of the cap's pieces, and a long one brings a drive" {
+  family = household(Link { ..link(10), outages: [Span { from: 3, to: 60 }] })
+  outcome = run(term([unit(30, 100)], [family], drives: 1))
+  expect usable_days(outcome) == [[17]] and routes(outcome) == [(20, 80)]
+  expect outcome.families[0].link_bytes_by_period[0] / 1_000_000 == 20
+}
+
+test "a lossy link sends pieces again, and pays for them again" {
+  outcome = run(term([unit(30, 100)], [household(Link { ..link(10), loss_percent: 30 })]))
+  expect routes(outcome) == [(100, 0)]
+  expect outcome.families[0].link_bytes_by_period.sum() > 110_000_000
 }

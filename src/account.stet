@@ -1,5 +1,5 @@
 // The school's dealings with one family: what it should have, what it last said it has, and what
-// to send it next.
+// to send it next. All of it survives a crash, apart from when the family was last heard.
 import bitset { BitSet }
 import ./forecast { Forecast }
 import ./inventory { Inventory }
@@ -48,6 +48,9 @@ pub fn Account.hear_check_in(edit self, take inventory: Inventory) {
   @last_heard = inventory.written
   @learn(inventory)
 }
+
+// A school that was down heard nobody, which is no reason to think that their links are dead.
+pub fn Account.restart(edit self, today: Day) { @last_heard = today }
 
 // An inventory on a returned drive may be weeks older than what the link has told the school.
 pub fn Account.learn(edit self, take inventory: Inventory) {

@@ -34,14 +34,13 @@ pub fn Post.send(edit self, today: Day, take parcel: Parcel) {
   @outward.push(Delivery { number, arrives: arrives + held_up, parcel })
 }
 
-// Takes what's in the family's mailbox.
-pub fn Post.collect_deliveries(edit self, today: Day) -> List<Delivery> {
-  arrived = @outward.filter(delivery => delivery.arrives <= today)
-  @outward.retain(delivery => delivery.arrives > today)
-  arrived
+// Returns the drives that are at the family's home. Each stays there until it's sent back.
+pub fn Post.delivered(self, today: Day) -> List<Delivery> {
+  @outward.filter(delivery => delivery.arrives <= today)
 }
 
 pub fn Post.send_back(edit self, today: Day, delivery: Delivery, take receipt: Inventory) {
+  @outward.retain(each => each.number != delivery.number)
   if @terms.lost_returning.has(delivery.number) { return }
 
   arrives = @travel(today) else return

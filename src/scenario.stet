@@ -34,6 +34,7 @@ pub data Scenario {
   grace_days: Delay = 3,  // how much longer than usual the school allows for a parcel
   courses: List<Course>,
   families: List<Household>,
+  school_crashes: List<Span> = [],
 } where drives.count == 0 or drives.size.bytes >= piece_size.bytes, "a drive must hold a piece"
 
 pub Scenario is Json
@@ -54,7 +55,13 @@ pub data Lesson {
 
 pub data Release { day: DayCount, size: PositiveAmount }
 
-pub data Household { name: Name, courses: List<Name>, link: Link = no_link, mail: Mail = Mail {} }
+pub data Household {
+  name: Name,
+  courses: List<Name>,
+  link: Link = no_link,
+  mail: Mail = Mail {},
+  crashes: List<Span> = [],
+}
 
 // The parcels that are mailed to a family are numbered from 1.
 pub type ParcelNumber = Int where it >= 1

@@ -1,7 +1,8 @@
 // Runs the nodes a day at a time, and carries their messages. No node sees another's state, or
 // anything of the scenario but its own settings and the lessons that have been published.
-import random
+import random { Rng }
 import ./account { Account, Assignment, Routes }
+import ./crashes { Power, cut_short, power }
 import ./family { Family }
 import ./inventory { largest_inventory_bytes }
 import ./lessons { Bundle, Day, LessonId }
@@ -9,7 +10,7 @@ import ./meter { divide_cap }
 import ./outcome { Drives, FamilyOutcome, LessonOutcome, Outcome }
 import ./post { Post }
 import ./satellite { Satellite }
-import ./scenario { Entry, Household, Scenario }
+import ./scenario { Entry, Household, Scenario, Span }
 import ./school { School }
 
 // A family's node, its routes, and the record of what reached it.
@@ -19,11 +20,18 @@ type Home {
   node: Family,
   link: Satellite,
   post: Post,
+  crash_rng: Rng,
   lessons: List<LessonOutcome>,
 }
 
 // A family has the same position in `homes` as in the school's accounts.
-type World { today: Day = 0, school: School, homes: List<Home> }
+type World {
+  today: Day = 0,
+  school: School,
+  school_crashes: List<Span>,
+  school_last_ran: Day = 0,
+  homes: List<Home>,
+}
 
 type Route = link | mail
 
@@ -56,11 +64,13 @@ fn World.new(scenario: Scenario) -> World {
       node: Family(meters.family),
       link: Satellite(terms, piece_bytes, scenario.days, random.new(seeds.next())),
       post: Post(household.mail, random.new(seeds.next())),
+      crash_rng: random.new(seeds.next()),
       lessons: calendar.map(entry => LessonOutcome(entry, scenario.days)),
     })
   }
 
-  World { school: School(accounts, scenario.drives.count, scenario.drives.size.bytes), homes }
+  school = School(accounts, scenario.drives.count, scenario.drives.size.bytes)
+  World { school, school_crashes: scenario.school_crashes, homes }
 }
 
 fn largest_check_in(calendar: [Entry]) -> Int {
@@ -72,49 +82,46 @@ fn largest_check_in(calendar: [Entry]) -> Int {
 
 fn World.run_day(edit self) {
   @today += 1
-  @publish()
+  if @school_power() is not :off { @open_school() }
+
   var heard = List<Int>()
   for family in 0..@homes.size {
-    @copy_drives(family)
-    if @check_in(family) { heard.push(family) }
-    @take_back_drives(family)
+    if @copy_drives(family) and @check_in(family) { heard.push(family) }
   }
 
-  // Drives are loaded first, so that the link doesn't start on what they'll bring.
-  @mail_drives()
+  // Drives are loaded first, so that the link doesn't start on what they'll bring. A school that
+  // crashes today misses the post.
+  if @school_power() is :on { @mail_drives() }
   for family in heard { @answer(family) }
 }
 
-fn World.publish(edit self) {
-  for family, home in @homes {
-    for lesson, entry in home.calendar {
-      edition = entry.editions.last_where(each => each.published == @today) else continue
-      assignment = Assignment { revision: edition.revision, due: entry.unit_starts - 1 }
-      @school.accounts[family].assign(LessonId(lesson), assignment)
-    }
-  }
+fn World.school_power(self) -> Power { power(@school_crashes, @today) }
+
+fn World.family_power(self, family: Int) -> Power {
+  power(@homes[family].household.crashes, @today)
 }
 
-// The family copies each drive in its mailbox, and mails it straight back with an inventory.
-fn World.copy_drives(edit self, family: Int) {
-  deliveries = @homes[family].post.collect_deliveries(@today)
-  for delivery in deliveries {
-    for bundle in delivery.parcel.load { @store(family, bundle, :mail) }
+// The school catches up with what has been published or returned since it last ran.
+fn World.open_school(edit self) {
+  if power(@school_crashes, @today - 1) is not :on {
+    for edit account in @school.accounts { account.restart(@today) }
   }
 
-  edit home = @homes[family]
-  for delivery in deliveries {
-    home.post.send_back(@today, delivery, home.node.inventory(@today))
+  for family in 0..@homes.size {
+    @publish(family)
+    @take_back_drives(family)
   }
+
+  @school_last_ran = @today
 }
 
-// Returns true if the school heard from the family.
-fn World.check_in(edit self, family: Int) -> Bool {
-  edit home = @homes[family]
-  inventory = home.node.check_in(@today) else return false
-  if not home.link.carry(@today, inventory.bytes()) { return false }
-  @school.accounts[family].hear_check_in(inventory)
-  true
+fn World.publish(edit self, family: Int) {
+  for lesson, entry in @homes[family].calendar {
+    edition =
+      entry.editions.last_where(each => @school_last_ran < each.published <= @today) else continue
+    assignment = Assignment { revision: edition.revision, due: entry.unit_starts - 1 }
+    @school.accounts[family].assign(LessonId(lesson), assignment)
+  }
 }
 
 fn World.take_back_drives(edit self, family: Int) {
@@ -123,16 +130,58 @@ fn World.take_back_drives(edit self, family: Int) {
   }
 }
 
+// The family copies each drive that has come, and mails it straight back with an inventory. If it
+// crashes meanwhile, it keeps the drives and copies them again later. Returns true if it's still
+// running afterward.
+fn World.copy_drives(edit self, family: Int) -> Bool {
+  if @family_power(family) is :off { return false }
+
+  deliveries = @homes[family].post.delivered(@today)
+  if deliveries.is_empty() { return true }
+
+  @receive(family, deliveries.flat_map(delivery => delivery.parcel.load), :mail)
+  if @family_power(family) is :failing { return false }
+
+  edit home = @homes[family]
+  for delivery in deliveries {
+    home.post.send_back(@today, delivery, home.node.inventory(@today))
+  }
+
+  true
+}
+
+// Returns true if the school heard from the family.
+fn World.check_in(edit self, family: Int) -> Bool {
+  edit home = @homes[family]
+  inventory = home.node.check_in(@today) else return false
+  if not home.link.carry(@today, inventory.bytes()) { return false }
+  if @school_power() is :off { return false }
+
+  @school.accounts[family].hear_check_in(inventory)
+  true
+}
+
 fn World.mail_drives(edit self) {
   for edit account in @school.accounts { _ = account.review_parcels(@today) }
   for parcel in @school.mail_drives(@today) { @homes[parcel.family].post.send(@today, parcel) }
 }
 
 fn World.answer(edit self, family: Int) {
-  for bundle in @school.accounts[family].answer_check_in(@today) {
-    arrived = @homes[family].link.carry_pieces(@today, bundle)
-    @store(family, arrived, :link)
+  var bundles = @school.accounts[family].answer_check_in(@today)
+  if @school_power() is :failing { bundles = cut_short(bundles, edit @homes[family].crash_rng) }
+
+  arrived = bundles.map(bundle => @homes[family].link.carry_pieces(@today, bundle))
+  @receive(family, arrived, :link)
+}
+
+fn World.receive(edit self, family: Int, take bundles: List<Bundle>, route: Route) {
+  saved = if @family_power(family) is :failing {
+    cut_short(bundles, edit @homes[family].crash_rng)
+  } else {
+    bundles
   }
+
+  for bundle in saved { @store(family, bundle, route) }
 }
 
 fn World.store(edit self, family: Int, bundle: Bundle, route: Route) {

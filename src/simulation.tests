@@ -1,5 +1,5 @@
 import ./samples { household, link, revised, term, unit }
-import ./scenario { Holdup, Link, Mail, Span, no_link }
+import ./scenario { Holdup, Household, Link, Mail, Scenario, Span, no_link }
 
 // For each of a family's lessons, returns the day on which each revision became usable, or 0.
 fn usable_days(outcome: Outcome, family: Int = 0) -> List<List<Int>> {
@@ -98,4 +98,39 @@ test "a lossy link sends pieces again, and pays for them again" {
   outcome = run(term([unit(30, 100)], [household(Link { ..link(10), loss_percent: 30 })]))
   expect routes(outcome) == [(100, 0)]
   expect outcome.families[0].link_bytes_by_period.sum() > 110_000_000
+}
+
+test "a crash partway through a drive opens nothing, and the drive is copied again" {
+  family = Household { ..household(no_link), crashes: [Span { from: 11, to: 13 }] }
+  outcome = run(term([unit(30, 100)], [family], drives: 2))
+  expect usable_days(outcome) == [[14]] and routes(outcome) == [(0, 100)]
+  expect outcome.families[0].parcels_mailed == 1 and outcome.drives.at_school == 2
+}
+
+test "pieces that a crash kept from being saved are sent again" {
+  family = Household { ..household(link(10)), crashes: [Span { from: 2, to: 4 }] }
+  outcome = run(term([unit(30, 20)], [family]))
+  expect usable_days(outcome) == [[5]]
+  expect outcome.families[0].link_bytes_by_period[0] > 20_000_000
+}
+
+test "a school that crashes remembers what it has spent" {
+  crashing = Scenario {
+    ..term([unit(30, 20, [revised(4, 30)])], [household(link(10, cap: 40))]),
+    school_crashes: [Span { from: 3, to: 9 }],
+  }
+
+  outcome = run(crashing)
+  expect usable_days(outcome) == [[2, 31]]
+  expect outcome.families[0].link_bytes_by_period.map(bytes => bytes / 1_000_000) == [40, 10, 0]
+}
+
+test "a school that was down doesn't take its own silence for a dead link" {
+  family = household(Link { ..link(10), outages: [Span { from: 20, to: 21 }] })
+  crashing = Scenario {
+    ..term([unit(60, 50)], [family], drives: 1),
+    school_crashes: [Span { from: 1, to: 19 }],
+  }
+
+  expect run(crashing).families[0].parcels_mailed == 0
 }

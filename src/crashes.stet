@@ -11,6 +11,10 @@ pub fn power(crashes: [Span], day: Day) -> Power {
   if crashes.any(crash => crash.covers(day - 1)) { :off } else { :failing }
 }
 
+pub fn restarts(crashes: [Span], day: Day) -> Bool {
+  power(crashes, day) is :on and power(crashes, day - 1) is not :on
+}
+
 // Returns the part of a transfer that was done before the power failed, which is never all of it.
 pub fn cut_short(bundles: [Bundle], edit rng: Rng) -> List<Bundle> {
   var done = List<Bundle>()

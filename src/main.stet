@@ -12,6 +12,7 @@ import ./simulation
 data Options {
   scenario: cli.FileOrDash,  // a JSON file, or - for standard input
   seed: Int?,                // use this seed for random losses, in place of the scenario's
+  events: Bool,              // list what happened each day, before the report
 }
 
 Options is cli.Cli { scenario as "SCENARIO" }
@@ -28,7 +29,9 @@ fn main() -> u8 {
 
   if options.seed is some(seed) { given.seed = seed }
 
-  output = report.render(simulation.run(given))
+  outcome = simulation.run(given)
+  output =
+    (if options.events { report.timeline(outcome) + "\n" } else { "" }) + report.render(outcome)
   io.with_stdout(add => add(output)) catch e {
     return io.report(3, "lessons: the output is incomplete: {e}")
   }

@@ -56,3 +56,42 @@ test "a seed repeats its losses, and --seed overrides the scenario's" with scena
     expect seeded != run_command("-", input: lossy)
   })
 }
+
+const lost_parcel = `
+  {
+    "days": 20,
+    "drives": {"count": 2, "size": "1GB"},
+    "grace_days": 1,
+    "courses": [{"name": "geo", "units": [
+      {"name": "rivers", "starts": 8, "lessons": [{"name": "maps", "size": "15MB"}]},
+      {"name": "coasts", "starts": 15, "lessons": [{"name": "film", "size": "500MB"}]}
+    ]}],
+    "families": [{
+      "name": "Ng", "courses": ["geo"], "link": {"per_day": "10MB", "cap": "1GB"},
+      "mail": {"days": 4, "lost": [1]}, "crashes": [{"from": 9, "to": 10}]
+    }]
+  }
+  `
+
+test "--events tells the story of a lost parcel" with scenarios {
+  expected = """
+    day 1: Ng: parcel 1 is mailed with 515 pieces on drive 1
+    day 1: Ng: drive 1 is lost in the post
+    day 6: Ng: the school gives up on drive 1 and reassigns its pieces
+    day 6: Ng: parcel 2 is mailed with 515 pieces on drive 2
+    day 6: Ng: link sends 10 pieces of geo/rivers/maps rev 1, 10 received
+    day 7: Ng: link sends 5 pieces of geo/rivers/maps rev 1, 5 received
+    day 7: Ng: geo/rivers/maps opens in rev 1
+    day 9: Ng: crashes
+    day 11: Ng: restarts
+    day 11: Ng: geo/coasts/film opens in rev 1
+    day 11: Ng: drive 2 is copied and mailed back
+    day 15: Ng: drive 2 is back at the school
+
+    """
+  with_tool(() => {
+    plain = run_command("-", input: lost_parcel).stdout
+    expect run_command("- --events", input: lost_parcel)
+      == CommandResult { stdout: "{expected}\n{plain}" }
+  })
+}

@@ -1,8 +1,9 @@
 // What a simulation found.
+import ./events { Event }
 import ./lessons { Day }
 import ./scenario { Entry }
 
-pub data Outcome { days: Int, families: List<FamilyOutcome>, drives: Drives }
+pub data Outcome { days: Int, families: List<FamilyOutcome>, drives: Drives, events: List<Event> }
 
 // Where the school believes its drives to be at the end. An overdue one should have been back.
 pub data Drives { at_school: Int, away: Int, overdue: Int }

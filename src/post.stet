@@ -24,14 +24,16 @@ fn Post.travel(edit self, today: Day) -> Day? {
   today + @terms.days + @rng.between(0, @terms.extra_days)
 }
 
-pub fn Post.send(edit self, today: Day, take parcel: Parcel) {
+// Returns false if the drive will be lost on the way.
+pub fn Post.send(edit self, today: Day, take parcel: Parcel) -> Bool {
   @parcels_mailed += 1
   number = @parcels_mailed
-  if @terms.lost.has(number) { return }
+  if @terms.lost.has(number) { return false }
 
-  arrives = @travel(today) else return
+  arrives = @travel(today) else return false
   held_up = @terms.delayed.filter(holdup => holdup.parcel == number).sum(holdup => holdup.days)
   @outward.push(Delivery { number, arrives: arrives + held_up, parcel })
+  true
 }
 
 // Returns the drives that are at the family's home. Each stays there until it's sent back.
@@ -39,12 +41,14 @@ pub fn Post.delivered(self, today: Day) -> List<Delivery> {
   @outward.filter(delivery => delivery.arrives <= today)
 }
 
-pub fn Post.send_back(edit self, today: Day, delivery: Delivery, take receipt: Inventory) {
+// Returns false if the drive will be lost on the way.
+pub fn Post.send_back(edit self, today: Day, delivery: Delivery, take receipt: Inventory) -> Bool {
   @outward.retain(each => each.number != delivery.number)
-  if @terms.lost_returning.has(delivery.number) { return }
+  if @terms.lost_returning.has(delivery.number) { return false }
 
-  arrives = @travel(today) else return
+  arrives = @travel(today) else return false
   @homeward.push(Return { arrives, drive: delivery.parcel.drive, receipt })
+  true
 }
 
 // Takes what's in the school's mailbox from this family.

@@ -9,6 +9,10 @@ pub fn render(outcome: Outcome) -> Text {
   sections.join("\n")
 }
 
+pub fn timeline(outcome: Outcome) -> Text {
+  outcome.events.map(event => printf.replace_control_chars(event.line()) + "\n").join("")
+}
+
 fn family_section(family: FamilyOutcome, last_day: Int) -> Text {
   var rows: List<List<Text>> = [
     ["lesson", "starts", "rev", "published", "usable", "pieces", "by link", "by mail", "result"],

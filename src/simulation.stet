@@ -2,7 +2,8 @@
 // anything of the scenario but its own settings and the lessons that have been published.
 import random { Rng }
 import ./account { Account, Assignment, Routes }
-import ./crashes { Power, cut_short, power }
+import ./crashes { Power, cut_short, power, restarts }
+import ./events { Drive, Event, Happening, Mailing, Opening, Transfer }
 import ./family { Family }
 import ./inventory { largest_inventory_bytes }
 import ./lessons { Bundle, Day, LessonId }
@@ -31,6 +32,7 @@ type World {
   school_crashes: List<Span>,
   school_last_ran: Day = 0,
   homes: List<Home>,
+  events: List<Event> = [],
 }
 
 type Route = link | mail
@@ -82,6 +84,7 @@ fn largest_check_in(calendar: [Entry]) -> Int {
 
 fn World.run_day(edit self) {
   @today += 1
+  @log_crashes()
   if @school_power() is not :off { @open_school() }
 
   var heard = List<Int>()
@@ -103,7 +106,7 @@ fn World.family_power(self, family: Int) -> Power {
 
 // The school catches up with what has been published or returned since it last ran.
 fn World.open_school(edit self) {
-  if power(@school_crashes, @today - 1) is not :on {
+  if restarts(@school_crashes, @today) {
     for edit account in @school.accounts { account.restart(@today) }
   }
 
@@ -127,6 +130,7 @@ fn World.publish(edit self, family: Int) {
 fn World.take_back_drives(edit self, family: Int) {
   for returned in @homes[family].post.collect_returns(@today) {
     @school.take_back(family, returned.drive, returned.receipt)
+    @log(family, :returned(Drive(returned.drive)))
   }
 }
 
@@ -142,9 +146,11 @@ fn World.copy_drives(edit self, family: Int) -> Bool {
   @receive(family, deliveries.flat_map(delivery => delivery.parcel.load), :mail)
   if @family_power(family) is :failing { return false }
 
-  edit home = @homes[family]
+  receipt = @homes[family].node.inventory(@today)
   for delivery in deliveries {
-    home.post.send_back(@today, delivery, home.node.inventory(@today))
+    drive = Drive(delivery.parcel.drive)
+    @log(family, :copied(drive))
+    if not @homes[family].post.send_back(@today, delivery, receipt) { @log(family, :lost(drive)) }
   }
 
   true
@@ -162,16 +168,41 @@ fn World.check_in(edit self, family: Int) -> Bool {
 }
 
 fn World.mail_drives(edit self) {
-  for edit account in @school.accounts { _ = account.review_parcels(@today) }
-  for parcel in @school.mail_drives(@today) { @homes[parcel.family].post.send(@today, parcel) }
+  for family in 0..@homes.size {
+    for drive in @school.accounts[family].review_parcels(@today) {
+      @log(family, :missed(Drive(drive)))
+    }
+  }
+
+  for parcel in @school.mail_drives(@today) {
+    family = parcel.family
+    drive = Drive(parcel.drive)
+    pieces = parcel.load.sum(bundle => bundle.pieces.size)
+    will_arrive = @homes[family].post.send(@today, parcel)
+    number = @homes[family].post.parcels_mailed
+    @log(family, :mailed(Mailing { parcel: number, drive: drive.drive, pieces }))
+    if not will_arrive { @log(family, :lost(drive)) }
+  }
 }
 
 fn World.answer(edit self, family: Int) {
   var bundles = @school.accounts[family].answer_check_in(@today)
   if @school_power() is :failing { bundles = cut_short(bundles, edit @homes[family].crash_rng) }
 
-  arrived = bundles.map(bundle => @homes[family].link.carry_pieces(@today, bundle))
-  @receive(family, arrived, :link)
+  var arrivals = List<Bundle>()
+  for bundle in bundles {
+    arrived = @homes[family].link.carry_pieces(@today, bundle)
+    @log(family, :link_sent(Transfer {
+      lesson: @homes[family].calendar[Int(bundle.lesson)].title,
+      revision: bundle.revision.number,
+      pieces: bundle.pieces.size,
+      arrived: arrived.pieces.size,
+    }))
+
+    arrivals.push(arrived)
+  }
+
+  @receive(family, arrivals, :link)
 }
 
 fn World.receive(edit self, family: Int, take bundles: List<Bundle>, route: Route) {
@@ -193,7 +224,25 @@ fn World.store(edit self, family: Int, bundle: Bundle, route: Route) {
     :mail => record.by_mail += stored.new_pieces
   }
 
-  if stored.did_open { record.usable = @today }
+  if stored.did_open {
+    record.usable = @today
+    lesson = home.calendar[Int(bundle.lesson)].title
+    @log(family, :opened(Opening { lesson, revision: bundle.revision.number }))
+  }
+}
+
+fn World.log(edit self, family: Int?, take what: Happening) {
+  name = family.map(at => @homes[at].household.name)
+  @events.push(Event { day: @today, family: name, what })
+}
+
+fn World.log_crashes(edit self) {
+  if @school_power() is :failing { @log(none, :crashed) }
+  if restarts(@school_crashes, @today) { @log(none, :restarted) }
+  for family in 0..@homes.size {
+    if @family_power(family) is :failing { @log(family, :crashed) }
+    if restarts(@homes[family].household.crashes, @today) { @log(family, :restarted) }
+  }
 }
 
 fn World.outcome(self) -> Outcome {
@@ -213,5 +262,6 @@ fn World.outcome(self) -> Outcome {
       away: loans.size - overdue,
       overdue,
     },
+    events: @events,
   }
 }

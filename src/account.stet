@@ -5,7 +5,7 @@ import ./forecast { Forecast }
 import ./inventory { Inventory }
 import ./lessons { Bundle, ByteCount, Day, LessonId, Revision, piece_total }
 import ./meter { Meter }
-import ./plan { Need }
+import ./plan { DriveLoad, Need }
 
 // After this many days without a check-in, the mail is planned as if there were no link.
 const silent_days = 5
@@ -26,6 +26,7 @@ data Manifest {
   expected_by: Day,
   back_by: Day,
   contents: Map<(LessonId, Revision), BitSet>,
+  backups: Set<LessonId>,
 }
 
 pub type Account {
@@ -71,7 +72,7 @@ fn Account.need(self, lesson: LessonId, assignment: Assignment) -> Need? {
   var pieces = @inventory.missing(lesson, revision), in_post = BitSet.new(), post_arrives = 0
   for manifest in @manifests {
     carried = manifest.contents.get((lesson, revision)) else continue
-    if manifest.expected_by <= due {
+    if manifest.expected_by <= due and not manifest.backups.has(lesson) {
       pieces.remove_all(carried)
     } else {
       in_post.add_all(carried)
@@ -115,10 +116,18 @@ pub fn Account.load_drive(
   claim piece_total(result) * @routes.piece_bytes <= drive_bytes
 
   expected_by = @expected_by(today)
-  load = plan.for_drive(@needs(), @forecast(today), expected_by, drive_bytes / @routes.piece_bytes)
-  contents = Map.of(load, bundle => ((bundle.lesson, bundle.revision), BitSet.of(bundle.pieces)))
-  @manifests.push(Manifest { drive, expected_by, back_by: @back_by(today), contents })
-  load
+  room = drive_bytes / @routes.piece_bytes
+  DriveLoad { bundles, backups } =
+    plan.for_drive(@needs(), @forecast(today), expected_by, @expected_by(expected_by), room)
+  @manifests.push(Manifest {
+    drive,
+    expected_by,
+    back_by: @back_by(today),
+    contents: Map.of(bundles, each => ((each.lesson, each.revision), BitSet.of(each.pieces))),
+    backups: Set.of(backups),
+  })
+
+  bundles
 }
 
 // Stops counting on parcels that have done their job or gone missing, and returns the drives that

@@ -44,20 +44,23 @@ test "nothing is sent that the cap can't pay for" {
   expect account.answer_check_in(2).is_empty()
 }
 
+// With this cap the link could bring the lesson, but not easily.
+const tight_cap = 60
+
 test "the link leaves alone what a parcel will bring on time" {
-  var account = account_with(11)
+  var account = account_with(11, cap: tight_cap)
   expect account.load_drive(1, 0, 39) == [bundle(first, [0, 1, 2])]
   expect account.answer_check_in(1) == [bundle(first, [3])]
 }
 
 test "the link rescues what a parcel would bring a day too late" {
-  var account = account_with(10)
+  var account = account_with(10, cap: tight_cap)
   _ = account.load_drive(1, 0, 40)
   expect account.answer_check_in(1) == [bundle(first, [0, 1])]
 }
 
 test "a parcel is missing once a check-in on its last day doesn't show its pieces" {
-  var account = account_with(20)
+  var account = account_with(20, cap: tight_cap)
   _ = account.load_drive(1, 7, 40)
   account.hear_check_in(holding(10, []))
   expect account.review_parcels(10).is_empty() and account.answer_check_in(10).is_empty()

@@ -63,6 +63,7 @@ const lost_parcel = `
     "drives": {"count": 2, "size": "1GB"},
     "grace_days": 1,
     "courses": [{"name": "geo", "units": [
+      {"name": "intro", "starts": 4, "lessons": [{"name": "hello", "size": "25MB"}]},
       {"name": "rivers", "starts": 8, "lessons": [{"name": "maps", "size": "15MB"}]},
       {"name": "coasts", "starts": 15, "lessons": [{"name": "film", "size": "500MB"}]}
     ]}],
@@ -75,8 +76,12 @@ const lost_parcel = `
 
 test "--events tells the story of a lost parcel" with scenarios {
   expected = """
-    day 1: Ng: parcel 1 is mailed with 515 pieces on drive 1
+    day 1: Ng: parcel 1 is mailed with 540 pieces on drive 1
     day 1: Ng: drive 1 is lost in the post
+    day 1: Ng: link sends 10 pieces of geo/intro/hello rev 1, 10 received
+    day 2: Ng: link sends 10 pieces of geo/intro/hello rev 1, 10 received
+    day 3: Ng: link sends 5 pieces of geo/intro/hello rev 1, 5 received
+    day 3: Ng: geo/intro/hello opens in rev 1
     day 6: Ng: the school gives up on drive 1 and reassigns its pieces
     day 6: Ng: parcel 2 is mailed with 515 pieces on drive 2
     day 6: Ng: link sends 10 pieces of geo/rivers/maps rev 1, 10 received

@@ -3,13 +3,13 @@ import bitset { BitSet }
 import ./forecast { Forecast }
 import ./lessons { Bundle, Day, LessonId, Revision, piece_total }
 
-// Pieces of a lesson that the family lacks, and that no parcel will bring on time.
+// Pieces of a lesson that the family lacks, and that no parcel can be trusted to bring on time.
 pub data Need {
   lesson: LessonId,
   revision: Revision,
   due: Day,  // the last day that's on time
   pieces: BitSet,
-  in_post: BitSet = BitSet.new(),  // those of the pieces that a parcel will bring too late
+  in_post: BitSet = BitSet.new(),  // those of the pieces that are in a parcel all the same
   post_arrives: Day = 0,           // when the last such parcel should have come
 } where pieces.count() > 0
 
@@ -159,11 +159,24 @@ pub fn drive_deadline(needs: [Need], forecast: Forecast, arrives: Day) -> Day? {
   triage_for_mail(needs, forecast, arrives).too_late.first()?.due
 }
 
+// `backups` are the lessons that the link should go on sending, although they may be on the drive.
+pub data DriveLoad { bundles: List<Bundle>, backups: List<LessonId> }
+
 // A drive takes what the link can't bring. Any room that's left costs nothing, so it's filled with
-// what the link could.
-pub fn for_drive(needs: [Need], forecast: Forecast, arrives: Day, room: Size) -> List<Bundle> {
-  claim piece_total(result) <= room
+// what the link could. That spares the cap, but the link keeps any such lesson that's due before a
+// replacement for this parcel could arrive.
+pub fn for_drive(
+  needs: [Need],
+  forecast: Forecast,
+  arrives: Day,
+  replacement_arrives: Day,
+  room: Size,
+) -> DriveLoad {
+  claim piece_total(result.bundles) <= room
 
   Triage { in_time, too_late } = triage_for_mail(needs, forecast, arrives)
-  pack(too_late + in_time, room)
+  DriveLoad {
+    bundles: pack(too_late + in_time, room),
+    backups: in_time.filter(need => need.due < replacement_arrives).map(need => need.lesson),
+  }
 }

@@ -65,6 +65,11 @@ test "no drive is wanted for a late lesson that the link would bring as soon" {
 
 test "a drive takes what the link can't bring first, and nothing that's in the post" {
   needs = [need(1, 12, 30), posted(need(2, 15, 300), [0, 1], 20), need(3, 40, 500)]
-  expect summary(for_drive(needs, link(10), 10, 400)) == [(2, 298), (3, 102)]
-  expect summary(for_drive(needs, link(10), 10, 900)) == [(2, 298), (3, 500), (1, 30)]
+  expect summary(for_drive(needs, link(10), 10, 20, 400).bundles) == [(2, 298), (3, 102)]
+  expect summary(for_drive(needs, link(10), 10, 20, 900).bundles) == [(2, 298), (3, 500), (1, 30)]
+}
+
+test "the link keeps a lesson that it can bring if there'd be no time to replace the parcel" {
+  needs = [need(1, 19, 30), need(2, 20, 30), need(3, 19, 500)]
+  expect for_drive(needs, link(10), 10, 20, 900).backups == [LessonId(1)]
 }

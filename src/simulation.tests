@@ -66,9 +66,9 @@ test "a revision goes by link, and the drive that follows it doesn't replace it"
 
 test "a lost parcel's early lesson is rescued by link, and its later one mailed again" {
   family = household(link(10), Mail { days: 10, lost: [1] })
-  outcome = run(term([unit(22, 80), unit(40, 500)], [family], drives: 2))
-  expect usable_days(outcome) == [[21], [24]]
-  expect routes(outcome) == [(80, 0), (0, 500)]
+  outcome = run(term([unit(12, 50), unit(22, 80), unit(40, 500)], [family], drives: 2))
+  expect usable_days(outcome) == [[5], [21], [24]]
+  expect routes(outcome) == [(50, 0), (80, 0), (0, 500)]
   expect outcome.drives == Drives { at_school: 1, away: 0, overdue: 1 }
 }
 
@@ -133,4 +133,10 @@ test "a school that was down doesn't take its own silence for a dead link" {
   }
 
   expect run(crashing).families[0].parcels_mailed == 0
+}
+
+test "an early lesson that the link can easily bring doesn't depend on a parcel" {
+  family = household(link(10), Mail { days: 10, lost: [1] })
+  outcome = run(term([unit(15, 50), unit(40, 500)], [family], drives: 2))
+  expect usable_days(outcome) == [[5], [24]]
 }

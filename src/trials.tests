@@ -1,0 +1,196 @@
+// Runs generated terms, with every kind of fault, and checks the rules on what comes out.
+import ./outcome { Outcome }
+import ./samples { link, pieces, revised, term, unit }
+import ./scenario { Holdup, Household, Link, Mail, Release, Scenario, Span }
+import ./simulation
+
+type Few = Int where 0 <= it <= 3
+type Days = Int where 1 <= it <= 12
+type When = Int where 1 <= it <= 40
+type Pieces = Int where 1 <= it <= 60
+type Speed = Int where 0 <= it <= 12
+type Chance = Int where 0 <= it <= 60
+
+data LessonSketch { starts: When, size: Pieces, published: Days, revisions: [(Days, Pieces)?; 2] }
+
+data FamilySketch {
+  per_day: Speed,
+  cap: Pieces,
+  period_days: Days,
+  link_loss: Chance,
+  outage: (When, Days)?,
+  mail_days: Days,
+  extra_days: Few,
+  mail_loss: Chance,
+  holdup: When?,
+  crash: (When, Days)?,
+}
+
+data Sketch {
+  seed: u16,
+  drives: Few,
+  drive_size: Pieces,
+  grace_days: Few,
+  lessons: [LessonSketch; 4],
+  families: [FamilySketch; 3],
+  school_crash: (When, Days)?,
+}
+
+fn spans(sketch: (When, Days)?) -> List<Span> {
+  if sketch is some((from, days)) { [Span { from, to: from + days - 1 }] } else { [] }
+}
+
+fn build_family(name: Str, sketch: FamilySketch) -> Household {
+  Household {
+    name,
+    courses: ["geo"],
+    link: Link {
+      per_day: pieces(sketch.per_day),
+      cap: pieces(sketch.cap),
+      period_days: sketch.period_days,
+      loss_percent: sketch.link_loss,
+      outages: spans(sketch.outage),
+    },
+    mail: Mail {
+      days: sketch.mail_days,
+      extra_days: sketch.extra_days,
+      loss_percent: sketch.mail_loss,
+      delayed: if sketch.holdup is some(days) { [Holdup { parcel: 1, days }] } else { [] },
+    },
+    crashes: spans(sketch.crash),
+  }
+}
+
+fn build(sketch: Sketch) -> Scenario {
+  units = sketch.lessons.map(lesson => {
+    var day: Int = lesson.published, releases = List<Release>()
+    for (gap, size) in lesson.revisions.filter_map(revision => revision) {
+      day += gap
+      releases.push(revised(day, size))
+    }
+
+    unit(lesson.starts, lesson.size, releases, lesson.published)
+  })
+
+  families = List.filled_by(3, at => build_family("{at}", sketch.families[at]))
+  Scenario {
+    ..term(units, families, sketch.drives, sketch.drive_size),
+    seed: sketch.seed,
+    grace_days: sketch.grace_days,
+    school_crashes: spans(sketch.school_crash),
+  }
+}
+
+test "whatever fails, a link keeps to its cap and its speed" (sketch: Sketch) {
+  outcome = simulation.run(build(sketch))
+  for at, family in outcome.families {
+    terms = sketch.families[at]
+    expect family.link_bytes_by_period.all(bytes => bytes <= pieces(terms.cap).bytes)
+
+    var by_day = Map<Int, Int>()
+    for event in outcome.events {
+      if event.family == family.name and event.what is :link_sent(sent) {
+        by_day.get_or_insert(event.day, 0) += sent.pieces
+      }
+    }
+
+    expect by_day.all((_, count) => count <= terms.per_day)
+    expect by_day.values().sum() * 1_000_000 <= family.link_bytes_by_period.sum()
+  }
+}
+
+test "whatever fails, lessons open whole, and never go back" (sketch: Sketch) {
+  for family in simulation.run(build(sketch)).families {
+    for lesson in family.lessons {
+      expect lesson.revisions.filter_map(revision => revision.usable).is_sorted()
+      for revision in lesson.revisions {
+        expect (revision.usable is not none)
+          == (revision.by_link + revision.by_mail == revision.pieces)
+        expect revision.usable is none or revision.usable is some(day) and day >= revision.published
+      }
+    }
+  }
+}
+
+test "whatever fails, a drive is in one place, and is never empty or overfull" (sketch: Sketch) {
+  outcome = simulation.run(build(sketch))
+  var away = Set<Int>(), lost = Set<Int>()
+  for event in outcome.events {
+    match event.what {
+      :mailed(parcel) => {
+        expect 1 <= parcel.drive <= sketch.drives and 1 <= parcel.pieces <= sketch.drive_size
+        expect away.add(parcel.drive)
+      }
+      :lost(gone) => expect away.has(gone.drive) and lost.add(gone.drive)
+      :returned(back) => {
+        expect away.has(back.drive) and not lost.has(back.drive)
+        away.retain(drive => drive != back.drive)
+      }
+      else => {}
+    }
+  }
+
+  expect outcome.drives.at_school == sketch.drives - away.size
+}
+
+fn has_newest_of_everything(outcome: Outcome, family: Int) -> Bool {
+  outcome.families[family].lessons.all(lesson => lesson.revisions.last()?.usable is not none)
+}
+
+test "a family with a working link gets everything in the end, even if every drive is lost" (
+  sketch: Sketch,
+) {
+  var scenario = build(sketch)
+  scenario.days = 1500
+  scenario.families[0].link.per_day.bytes += pieces(2).bytes
+  scenario.families[0].link.cap.bytes += pieces(10).bytes
+  expect has_newest_of_everything(simulation.run(scenario), 0)
+}
+
+test "every family gets everything in the end while there's a drive left" (sketch: Sketch) {
+  var scenario = build(sketch)
+  scenario.days = 3000
+  scenario.drives.count += 4
+  scenario.drives.size.bytes += pieces(20).bytes
+  for edit family in scenario.families {
+    family.mail.loss_percent = 0
+    family.mail.lost = [2]
+  }
+
+  outcome = simulation.run(scenario)
+  expect [0, 1, 2].all(family => has_newest_of_everything(outcome, family))
+}
+
+// A slow model of the rescue rule, on a link that loses nothing: go through the lessons earliest
+// first, and keep each one whose pieces can still be given days before its unit.
+fn saved_by_model(lessons: [(When, Pieces)], per_day: Int, cap: Int) -> List<Bool> {
+  var slots = List<Int>()
+  for day in 1..=40 {
+    for _ in 0..per_day {
+      if slots.count(slot => (slot <= 30) == (day <= 30)) < cap { slots.push(day) }
+    }
+  }
+
+  var saved = List.filled(lessons.size, false), used = 0
+  for starts in 1..=40 {
+    for at, (unit_starts, size) in lessons {
+      if unit_starts == starts and slots.get(used + size - 1) is some(day) and day < starts {
+        saved[at] = true
+        used += size
+      }
+    }
+  }
+
+  saved
+}
+
+test "the lessons that are on time are those that a plain model saves" (
+  lessons: [(When, Pieces); 5],
+  per_day: Speed,
+  cap: Pieces,
+) {
+  units = lessons.map(((starts, size)) => unit(starts, size))
+  outcome = simulation.run(term(units, [samples.household(link(per_day, cap * 2))]))
+  on_time = outcome.families[0].lessons.map(lesson => lesson.verdict(90) is :on_time)
+  expect on_time == saved_by_model(lessons, per_day, cap * 2)
+}

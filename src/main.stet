@@ -3,6 +3,7 @@
 // Simulates the scenario, and reports when each lesson became usable.
 import cli
 import io
+import json
 import system
 import ./report
 import ./scenario
@@ -13,6 +14,7 @@ data Options {
   scenario: cli.FileOrDash,  // a JSON file, or - for standard input
   seed: Int?,                // use this seed for random losses, in place of the scenario's
   events: Bool,              // list what happened each day, before the report
+  json: Bool,                // print the results and the events as JSON
 }
 
 Options is cli.Cli { scenario as "SCENARIO" }
@@ -30,8 +32,14 @@ fn main() -> u8 {
   if options.seed is some(seed) { given.seed = seed }
 
   outcome = simulation.run(given)
-  output =
-    (if options.events { report.timeline(outcome) + "\n" } else { "" }) + report.render(outcome)
+  output = if options.json {
+    json.encode(outcome) + "\n"
+  } else if options.events {
+    report.timeline(outcome) + "\n" + report.render(outcome)
+  } else {
+    report.render(outcome)
+  }
+
   io.with_stdout(add => add(output)) catch e {
     return io.report(3, "lessons: the output is incomplete: {e}")
   }

@@ -1,4 +1,5 @@
 // These tests run the real main on a simulated machine.
+import json
 import server/scenarios { CommandResult, run_command }
 
 const term = `
@@ -98,5 +99,15 @@ test "--events tells the story of a lost parcel" with scenarios {
     plain = run_command("-", input: lost_parcel).stdout
     expect run_command("- --events", input: lost_parcel)
       == CommandResult { stdout: "{expected}\n{plain}" }
+  })
+}
+
+test "--json has the same results, and the events" with scenarios {
+  with_tool(() => {
+    printed = json.parse(run_command("- --json", input: lost_parcel).stdout)
+    maps = printed.at("families").item(0).at("lessons").item(1)
+    expect maps.at("title").text() == "geo/rivers/maps"
+    expect maps.at("revisions").item(0).at("usable").int() == 7
+    expect printed.at("events").item(1).at("what").at("type").text() == "lost"
   })
 }

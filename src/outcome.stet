@@ -1,9 +1,12 @@
 // What a simulation found.
+import json { Json }
 import ./events { Event }
 import ./lessons { Day }
 import ./scenario { Entry }
 
 pub data Outcome { days: Int, families: List<FamilyOutcome>, drives: Drives, events: List<Event> }
+
+pub Outcome is Json
 
 // Where the school believes its drives to be at the end. An overdue one should have been back.
 pub data Drives { at_school: Int, away: Int, overdue: Int }

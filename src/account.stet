@@ -4,7 +4,7 @@ import bitset { BitSet }
 import ./forecast { Forecast }
 import ./inventory { Inventory }
 import ./lessons { Bundle, ByteCount, Day, LessonId, Revision, piece_total }
-import ./meter { Meter }
+import ./meter { Meter, only_spends }
 import ./plan { DriveLoad, Need }
 
 // After this many days without a check-in, the mail is planned as if there were no link.
@@ -37,6 +37,7 @@ pub type Account {
   manifests: List<Manifest> = [],
   last_heard: Day = 0,
 }
+  claim every method { only_spends(old @meter, @meter) }
 
 pub fn Account.new(routes: Routes, meter: Meter) -> Account { Account { routes, meter } }
 
@@ -92,6 +93,7 @@ pub fn Account.answer_check_in(edit self, today: Day) -> List<Bundle> {
 
   bundles = plan.for_link(@needs(), @forecast(today))
   bytes = bundles.sum(bundle => bundle.pieces.size) * @routes.piece_bytes
+  prove bytes <= @meter.left(today)  // So the panic below can't happen.
   if not @meter.charge(today, bytes) { panic("a plan fits in what's left of the allowance") }
   bundles
 }

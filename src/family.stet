@@ -2,10 +2,11 @@
 // All of its state is on its disk, and survives a crash.
 import ./inventory { Inventory, Stock }
 import ./lessons { Bundle, Day, LessonId, Revision }
-import ./meter { Meter }
+import ./meter { Meter, only_spends }
 import ./shelf { Shelf }
 
 pub type Family { shelves: Map<LessonId, Shelf> = Map(), pub readonly meter: Meter }
+  claim every method { only_spends(old @meter, @meter) }
 
 pub fn Family.new(meter: Meter) -> Family { Family { meter } }
 

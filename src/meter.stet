@@ -11,6 +11,13 @@ pub type Meter {
 }
   claim every _, bytes in @used { bytes <= @allowance }
 
+// Nothing that was spent has been forgotten, and the terms are the same.
+pub spec fn only_spends(was: Meter, now: Meter) -> Bool {
+  now.allowance == was.allowance and now.period_days == was.period_days and every period: Int {
+    (now.used.get(period) else 0) >= (was.used.get(period) else 0)
+  }
+}
+
 pub data Meters { school: Meter, family: Meter }
 
 // Gives the family enough to check in every day, as far as the cap goes, and the school the rest.

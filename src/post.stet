@@ -2,10 +2,10 @@
 import random { Rng }
 import ./inventory { Inventory }
 import ./lessons { Day }
-import ./scenario { Mail }
+import ./scenario { Mail, ParcelNumber }
 import ./school { Parcel }
 
-pub data Delivery { number: Int, arrives: Day, parcel: Parcel }
+pub data Delivery { number: ParcelNumber, arrives: Day, parcel: Parcel }
 pub data Return { arrives: Day, drive: Int, receipt: Inventory }
 
 pub type Post {
@@ -27,7 +27,7 @@ fn Post.travel(edit self, today: Day) -> Day? {
 // Returns false if the drive will be lost on the way.
 pub fn Post.send(edit self, today: Day, take parcel: Parcel) -> Bool {
   @parcels_mailed += 1
-  number = @parcels_mailed
+  number = ParcelNumber(@parcels_mailed)
   if @terms.lost.has(number) { return false }
 
   arrives = @travel(today) else return false

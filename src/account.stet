@@ -20,12 +20,29 @@ pub data Routes {
 // The newest revision of a lesson, and the last day on which it would be on time.
 pub data Assignment { revision: Revision, due: Day }
 
+// The pieces from `from` up to but not including `to`. A BitSet takes room for all of the pieces
+// before its last, which is too much when one lesson is spread over many drives.
+data Run { from: Size, to: Size }
+
+fn runs_of(pieces: [Size]) -> List<Run> {
+  var runs = List<Run>()
+  for piece in pieces {
+    if edit runs.last() is some(run) and run.to == piece {
+      run.to += 1
+    } else {
+      runs.push(Run { from: piece, to: piece + 1 })
+    }
+  }
+
+  runs
+}
+
 // The school's record of a parcel that it's still counting on.
 data Manifest {
   drive: Int,
   expected_by: Day,
   back_by: Day,
-  contents: Map<(LessonId, Revision), BitSet>,
+  contents: Map<(LessonId, Revision), List<Run>>,
   backups: Set<LessonId>,
 }
 
@@ -70,17 +87,21 @@ fn Account.needs(self) -> List<Need> {
 
 fn Account.need(self, lesson: LessonId, assignment: Assignment) -> Need? {
   Assignment { revision, due } = assignment
-  var pieces = @inventory.missing(lesson, revision), in_post = BitSet.new(), post_arrives = 0
+  var pieces = @inventory.missing(lesson, revision)
+  if pieces.is_empty() { return none }
+
+  var trusted = BitSet.new(), in_post = BitSet.new(), post_arrives = 0
   for manifest in @manifests {
     carried = manifest.contents.get((lesson, revision)) else continue
     if manifest.expected_by <= due and not manifest.backups.has(lesson) {
-      pieces.remove_all(carried)
+      for run in carried { _ = trusted.add_range(run.from, run.to) }
     } else {
-      in_post.add_all(carried)
+      for run in carried { _ = in_post.add_range(run.from, run.to) }
       post_arrives = max(post_arrives, manifest.expected_by)
     }
   }
 
+  pieces.remove_all(trusted)
   if pieces.is_empty() { return none }
   in_post.retain_all(pieces)
   Need { lesson, revision, due, pieces, in_post, post_arrives }
@@ -125,7 +146,7 @@ pub fn Account.load_drive(
     drive,
     expected_by,
     back_by: @back_by(today),
-    contents: Map.of(bundles, each => ((each.lesson, each.revision), BitSet.of(each.pieces))),
+    contents: Map.of(bundles, each => ((each.lesson, each.revision), runs_of(each.pieces))),
     backups: Set.of(backups),
   })
 
@@ -144,7 +165,10 @@ pub fn Account.review_parcels(edit self, today: Day) -> List<Int> {
 fn Account.is_awaited(self, manifest: Manifest) -> Bool {
   manifest.contents.any((key, carried) => {
     (lesson, revision) = key
-    @assigned[lesson].revision == revision and @inventory.missing(lesson, revision).has_any(carried)
+    if @assigned[lesson].revision != revision { return false }
+
+    missing = @inventory.missing(lesson, revision)
+    carried.any(run => missing.count_in(run.from, run.to) > 0)
   })
 }
 

@@ -23,9 +23,23 @@ fn Need.unposted(self) -> Need? {
   Need { lesson: @lesson, revision: @revision, due: @due, pieces }
 }
 
-// The pieces that are in the post go last, since they may yet arrive that way.
-fn Need.sending_order(self) -> List<Size> {
-  if @unposted() is some(rest) { rest.pieces.list() + @in_post.list() } else { @in_post.list() }
+// Returns the pieces to send next. Those in the post go last, since they may yet arrive that way.
+fn Need.next_pieces(self, limit: Size) -> List<Size> {
+  claim result.size <= limit
+
+  var chosen = List<Size>()
+  if @unposted() is some(rest) { fill_from(rest.pieces, edit chosen, limit) }
+  fill_from(@in_post, edit chosen, limit)
+  chosen
+}
+
+fn fill_from(pieces: BitSet, edit chosen: List<Size>, limit: Size) {
+  claim chosen.size <= max(limit, old chosen.size)
+
+  for piece in pieces.iter() {
+    if chosen.size >= limit { return }
+    chosen.push(piece)
+  }
 }
 
 spec fn can_finish(need: Need, forecast: Forecast) -> Bool {
@@ -89,8 +103,7 @@ fn pack(queue: [Need], room: Size) -> List<Bundle> {
     invariant piece_total(bundles) + left == room
 
     if left == 0 { break }
-    var pieces = need.sending_order()
-    pieces.truncate(left)
+    pieces = need.next_pieces(left)
     left -= pieces.size
     bundles.push(Bundle { lesson: need.lesson, revision: need.revision, pieces })
   }

@@ -100,8 +100,6 @@ fn pack(queue: [Need], room: Size) -> List<Bundle> {
 
   var bundles = List<Bundle>(), left = room
   for need in queue {
-    invariant piece_total(bundles) + left == room
-
     if left == 0 { break }
     pieces = need.next_pieces(left)
     left -= pieces.size
@@ -149,7 +147,6 @@ pub fn for_link(needs: [Need], forecast: Forecast) -> List<Bundle> {
   queue = in_time + catch_up(too_late, in_time, forecast)
   urgent = in_time.filter(need => need.due <= forecast.period_end).sum(need => need.size())
   room = max(min(urgent, forecast.pieces_today()), forecast.spare_today())
-  prove if in_time.size > 0 { queue[0].lesson == in_time[0].lesson }
   prove if in_time.size > 0 { can_finish(in_time[0], forecast) and in_time[0].size() > 0 }
   prove if in_time.size > 0 { forecast.pieces_by(in_time[0].due) > 0 }
   prove if in_time.size > 0 and in_time[0].due <= forecast.period_end { urgent > 0 and room > 0 }

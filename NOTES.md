@@ -17,3 +17,28 @@
 4. The link goes first to the earliest lesson that it can still finish on time.
 5. The school never mails a drive that it doesn't have, or loads one with more than it holds.
 6. When a parcel goes missing, its pieces are sent again, by the link or on another drive.
+
+## Other rules that a user would notice
+- Lessons are simulated by their sizes. Every piece costs a whole `piece_size`, even a lesson's last.
+- Revisions share no pieces, so a revised lesson travels again in full.
+- A lesson is "on time, in an old revision" if it opened in time, but the newest revision from before
+  its unit didn't. A revision that's published after the unit begins doesn't change the result.
+- Lessons that are due on the same day go in the order in which they were first published.
+- The family's share of the cap is enough to check in daily with the largest inventory that its
+  calendar allows. `per_day` limits only the pieces. A link whose `per_day`, or whose remaining cap,
+  is less than a piece carries check-ins alone.
+- The school sends pieces only on a day when it has heard the family's check-in. After five days
+  without one, it plans the mail as if there were no link.
+- A quarter of the school's share is kept for lessons that are due in this billing period and can
+  still be saved. It's released in time to be used before the period ends.
+- A lesson that's already late, or is revised after its unit begins, waits on the link behind every
+  lesson that can still be on time. It goes on a drive if that would be sooner than the link at half
+  strength.
+- A parcel is trusted with a lesson if the usual `days` plus `grace_days` would bring it on time. But
+  the link keeps a lesson that it can easily bring if a replacement parcel would be too late.
+- A parcel is missing when an inventory from its last allowed day or later lacks its pieces, or when
+  its drive isn't back after twice that time. So a family with no link is sent a second copy if a
+  drive is lost on its way back.
+- A lost drive isn't replaced. One that turns up late is copied as usual, and rejoins the pool.
+- A crash strikes partway through its first day: only some of that day's pieces are sent or saved, and
+  nothing is mailed. A half-copied drive is copied again later. Disks survive crashes.

@@ -140,3 +140,14 @@ test "an early lesson that the link can easily bring doesn't depend on a parcel"
   outcome = run(term([unit(15, 50), unit(40, 500)], [family], drives: 2))
   expect usable_days(outcome) == [[5], [24]]
 }
+
+test "the mail's loss_percent and extra_days reach a family's drives" {
+  lossy = household(no_link, Mail { days: 10, loss_percent: 100 })
+  outcome = run(term([unit(30, 100)], [lossy], drives: 2))
+  expect usable_days(outcome) == [[0]] and outcome.drives.overdue == 2
+
+  slow = household(no_link, Mail { days: 10, extra_days: 2 })
+  outcome_of_many = run(term([unit(30, 100)], List.filled(30, slow), drives: 30))
+  expect Set.of(List.filled_by(30, family => usable_days(outcome_of_many, family)[0][0]))
+    == Set.of([11, 12, 13])
+}

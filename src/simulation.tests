@@ -151,3 +151,53 @@ test "the mail's loss_percent and extra_days reach a family's drives" {
   expect Set.of(List.filled_by(30, family => usable_days(outcome_of_many, family)[0][0]))
     == Set.of([11, 12, 13])
 }
+
+fn with_school_crash(take scenario: Scenario, from: Int, to: Int) -> Scenario {
+  scenario.school_crashes.push(Span { from, to })
+  scenario
+}
+
+fn mailing_days(outcome: Outcome) -> List<Day> {
+  outcome.events.filter(event => event.what is :mailed(_)).map(event => event.day)
+}
+
+test "a school mails nothing on the day that it crashes, or until it restarts" {
+  last_day = each(1, 4)
+  scenario = term([unit(30, 100)], [household(no_link)], drives: 1)
+  outcome = run(with_school_crash(scenario, 1, last_day))
+  expect mailing_days(outcome) == [last_day + 1]
+  expect usable_days(outcome) == [[last_day + 11]]
+}
+
+test "a school sends part of a day's pieces as it crashes, and none while it's off" {
+  outcome = run(with_school_crash(term([unit(30, 4000)], [household(link(1000))]), 2, 5))
+  sent = outcome.events.filter_map(event => {
+    if event.what is :link_sent(transfer) { some((event.day, transfer.pieces)) } else { none }
+  })
+
+  expect sent.map(((day, _)) => day) == [1, 2, 6, 7, 8]
+  expect sent[0].1 == 1000 and sent[1].1 < 1000
+}
+
+test "a school that's off doesn't hear the check-ins that would show a parcel to be missing" {
+  // The parcel is due by day 14. The link works while the school is off, and then never again.
+  family = household(
+    Link { ..link(1), outages: [Span { from: 17, to: 90 }] },
+    Mail { days: 10, lost: [1] },
+  )
+  outcome = run(with_school_crash(term([unit(60, 500)], [family], drives: 2), 13, 16))
+  expect mailing_days(outcome) == [1, 27]
+}
+
+test "a drive that comes back while the school is off waits for it" {
+  scenario = term([unit(60, 100)], [household(no_link)], drives: 1)
+  outcome = run(with_school_crash(scenario, 20, 23))
+  expect outcome.events
+      .filter(event => event.family is none or event.what is :returned(_))
+      .map(event => event.line())
+    == [
+      "day 20: school: crashes",
+      "day 24: school: restarts",
+      "day 24: Ng: drive 1 is back at the school",
+    ]
+}

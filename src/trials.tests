@@ -133,6 +133,35 @@ test "whatever fails, a drive is in one place, and is never empty or overfull" (
   expect outcome.drives.at_school == sketch.drives - away.size
 }
 
+// The first day of a crash is the one on which the node fails, and it's off for the rest.
+fn is_down(crash: (When, Days)?, day: Int) -> Bool {
+  crash is some((from, days)) and from <= day < from + days
+}
+
+fn is_off(crash: (When, Days)?, day: Int) -> Bool {
+  is_down(crash, day) and is_down(crash, day - 1)
+}
+
+test "whatever fails, a node that's off does nothing, and one that's crashing mails nothing" (
+  sketch: Sketch,
+) {
+  for event in simulation.run(build(sketch)).events {
+    name = event.family else continue
+    family = sketch.families[name.to_int() else panic("a family is named by its position")]
+    match event.what {
+      :mailed(_) | :missed(_) => expect not is_down(sketch.school_crash, event.day)
+      :returned(_) => expect not is_off(sketch.school_crash, event.day)
+      :copied(_) => expect not is_down(family.crash, event.day)
+      :opened(_) => expect not is_off(family.crash, event.day)
+      :link_sent(_) => {
+        expect not is_off(sketch.school_crash, event.day) and not is_off(family.crash, event.day)
+        expect not is_down(family.outage, event.day)
+      }
+      :lost(_) | :crashed | :restarted => {}
+    }
+  }
+}
+
 fn has_newest_of_everything(outcome: Outcome, family: Int) -> Bool {
   outcome.families[family].lessons.all(lesson => lesson.revisions.last()?.usable is not none)
 }

@@ -3,16 +3,77 @@
 import ./inventory { Inventory, Stock }
 import ./lessons { Bundle, Day, LessonId, Revision }
 import ./meter { Meter, only_spends }
-import ./shelf { Shelf }
+import ./shelf { Shelf, holds, is_newer }
 
 pub type Family { shelves: Map<LessonId, Shelf> = Map(), pub readonly meter: Meter }
   claim every method { only_spends(old @meter, @meter) }
+  // A child never goes back to an older lesson.
+  claim every method {
+    every lesson: LessonId {
+      @open(lesson) == (old self).open(lesson)
+        or @open(lesson) is some(now) and is_newer(now, (old self).open(lesson))
+    }
+  }
 
-pub fn Family.new(meter: Meter) -> Family { Family { meter } }
+pub fn Family.new(meter: Meter) -> Family {
+  claim identical(result.meter, meter)
+  claim every lesson: LessonId { result.open(lesson) is none }
+  claim every lesson: LessonId, revision: Revision, piece: Size {
+    not result.holds(lesson, revision, piece)
+  }
+
+  Family { meter }
+}
+
+// The revision in which a child can open the lesson.
+pub spec fn Family.open(self, lesson: LessonId) -> Revision? {
+  if @shelves.get(lesson) is some(saved) { saved.open } else { none }
+}
+
+pub spec fn Family.holds(self, lesson: LessonId, revision: Revision, piece: Int) -> Bool {
+  @shelves.get(lesson) is some(saved) and holds(saved.held, revision, piece)
+}
+
+// The bundle is newer than what's open, and has every piece of its revision that isn't here yet.
+pub spec fn Family.is_completed_by(self, bundle: Bundle) -> Bool {
+  is_newer(bundle.revision, @open(bundle.lesson))
+    and every piece in 0..bundle.revision.piece_count {
+      @holds(bundle.lesson, bundle.revision, piece) or bundle.pieces.has(piece)
+    }
+}
 
 pub data Stored { new_pieces: Int, did_open: Bool }
 
 pub fn Family.store(edit self, bundle: Bundle) -> Stored {
+  // The lesson opens just when its last piece comes, and the result says so.
+  claim result.did_open == (old self).is_completed_by(bundle)
+  claim @open(bundle.lesson)
+    == if result.did_open { some(bundle.revision) } else { (old self).open(bundle.lesson) }
+
+  // Newer material than what's open is saved, and no piece appears that wasn't delivered.
+  claim if is_newer(bundle.revision, (old self).open(bundle.lesson)) {
+    every piece in bundle.pieces { @holds(bundle.lesson, bundle.revision, piece) }
+  }
+
+  claim every revision: Revision, piece: Size {
+    if @holds(bundle.lesson, revision, piece) {
+      (old self).holds(bundle.lesson, revision, piece)
+        or (revision == bundle.revision and bundle.pieces.has(piece))
+    }
+  }
+
+  // A late bundle removes no piece of anything as new, and no other lesson is touched.
+  claim every revision: Revision, piece: Size {
+    if revision.number >= bundle.revision.number
+        and (old self).holds(bundle.lesson, revision, piece) {
+      @holds(bundle.lesson, revision, piece)
+    }
+  }
+
+  claim every other: LessonId {
+    other == bundle.lesson or identical(@shelves.get(other), (old @shelves).get(other))
+  }
+
   edit shelf = @shelves.get_or_insert(bundle.lesson, Shelf())
   was_open = shelf.open
   had = count_held(shelf, bundle.revision)

@@ -8,11 +8,15 @@ pub type Shelf {
   pub readonly held: Map<Revision, BitSet> = Map(),
 }
   // The lesson is only ever open in a revision whose pieces are all here.
-  claim if @open is some(revision) { is_whole(@held, revision) }
+  claim if @open is some(revision) { @held.has(revision) and is_whole(@held, revision) }
+  // No newer revision is ever whole and left shut.
+  claim every revision, _ in @held {
+    not (is_newer(revision, @open) and is_whole(@held, revision))
+  }
 
 pub fn Shelf.new() -> Shelf { Shelf {} }
 
-spec fn holds(held: Map<Revision, BitSet>, revision: Revision, piece: Int) -> Bool {
+pub spec fn holds(held: Map<Revision, BitSet>, revision: Revision, piece: Int) -> Bool {
   held.get(revision) is some(pieces) and pieces.has(piece)
 }
 
@@ -20,7 +24,7 @@ spec fn is_whole(held: Map<Revision, BitSet>, revision: Revision) -> Bool {
   every piece in 0..revision.piece_count { holds(held, revision, piece) }
 }
 
-spec fn is_newer(revision: Revision, open: Revision?) -> Bool {
+pub spec fn is_newer(revision: Revision, open: Revision?) -> Bool {
   if open is some(current) { revision.number > current.number } else { true }
 }
 
@@ -62,5 +66,9 @@ pub fn Shelf.store(edit self, revision: Revision, pieces: [Size]) {
   if every piece in 0..revision.piece_count { saved.has(piece) } {
     @open = revision
     @held.retain((other, _) => other.number >= revision.number)
+  }
+
+  prove every other, _ in @held {
+    if other != revision and is_whole(@held, other) { is_whole(old @held, other) }
   }
 }

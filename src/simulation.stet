@@ -38,6 +38,9 @@ type World {
 type Route = link | mail
 
 pub fn run(scenario: Scenario) -> Outcome {
+  // Nothing reaches a family's shelves without going into the record.
+  claim never uses Family.store except [World.store]
+
   var world = World(scenario)
   while world.today < scenario.days { world.run_day() }
   world.outcome()
@@ -215,7 +218,21 @@ fn World.receive(edit self, family: Int, take bundles: List<Bundle>, route: Rout
   for bundle in saved { @store(family, bundle, route) }
 }
 
+// The day on which the report will say that the bundle's revision became usable.
+spec fn Home.usable(self, bundle: Bundle) -> Day? {
+  lesson = try @lessons.get(Int(bundle.lesson))
+  lesson.revisions.get(bundle.revision.number - 1)?.usable
+}
+
 fn World.store(edit self, family: Int, bundle: Bundle, route: Route) {
+  // A revision is recorded as usable on the day that its last piece is stored.
+  claim @homes[family].usable(bundle)
+    == if (old @homes[family]).node.is_completed_by(bundle) {
+      some(@today)
+    } else {
+      (old @homes[family]).usable(bundle)
+    }
+
   edit home = @homes[family]
   stored = home.node.store(bundle)
   edit record = home.lessons[Int(bundle.lesson)].revisions[bundle.revision.number - 1]

@@ -85,9 +85,50 @@ fn count_held(shelf: Shelf, revision: Revision) -> Int {
   if shelf.held.get(revision) is some(pieces) { pieces.count() } else { 0 }
 }
 
+// Every other revision of the lesson that has reached this computer is older.
+spec fn Family.has_only_older(self, lesson: LessonId, revision: Revision) -> Bool {
+  if @shelves.get(lesson) is some(saved) {
+    every other, _ in saved.held { other == revision or other.number < revision.number }
+  }
+}
+
+// The inventory shows just which pieces are missing from the newest revision of each lesson.
+pub spec fn Family.is_described_by(self, inventory: Inventory) -> Bool {
+  every lesson: LessonId, revision: Revision {
+    if @has_only_older(lesson, revision) {
+      every piece in 0..revision.piece_count {
+        inventory.lacks(lesson, revision, piece) == not @holds(lesson, revision, piece)
+      }
+    }
+  }
+}
+
+spec fn shows_newest(stock: Stock?, shelf: Shelf) -> Bool {
+  match stock {
+    some(:whole(newest)) => shelf.open == newest and is_newest(newest, shelf)
+    some(:partial(newest, pieces)) =>
+      is_newest(newest, shelf) and identical(pieces, shelf.held[newest])
+    none => shelf.held.is_empty()
+  }
+}
+
+spec fn is_newest(revision: Revision, shelf: Shelf) -> Bool {
+  shelf.held.has(revision) and every other, _ in shelf.held { other.number <= revision.number }
+}
+
 pub fn Family.inventory(self, today: Day) -> Inventory {
+  claim result.written == today and @is_described_by(result)
+
   var lessons = Map<LessonId, Stock>()
   for lesson, shelf in @shelves {
+    invariant every each: LessonId {
+      if @shelves.get(each) is some(saved) and not _rest.has(each) {
+        shows_newest(lessons.get(each), saved)
+      } else {
+        not lessons.has(each)
+      }
+    }
+
     newest = shelf.held.keys().max_by(revision => revision.number) else continue
     lessons[lesson] = if shelf.open == newest {
       :whole(newest)
@@ -107,6 +148,11 @@ pub fn Family.check_in(edit self, today: Day) -> Inventory? {
   } else {
     identical(self, old self)
   }
+
+  // It tells the truth, and is sent whenever it can be paid for.
+  claim if result is some(sent) { sent.written == today and (old self).is_described_by(sent) }
+  claim (result is not none) == ((old self).inventory(today).bytes() <= (old @meter).left(today))
+  claim identical(@shelves, old @shelves)
 
   inventory = @inventory(today)
   if @meter.charge(today, inventory.bytes()) { inventory } else { none }

@@ -32,8 +32,18 @@ pub fn largest_inventory_bytes(piece_counts: [Size]) -> Int {
   header_bytes + piece_counts.sum(count => partial_bytes(count))
 }
 
-// Returns the pieces that the family still needs to have this revision or a newer one.
+// By this inventory, the family needs this piece to have this revision or a newer one.
+pub spec fn Inventory.lacks(self, lesson: LessonId, revision: Revision, piece: Int) -> Bool {
+  0 <= piece < revision.piece_count and match @lessons.get(lesson) {
+    some(:whole(held)) => held.number < revision.number
+    some(:partial(held, pieces)) => held != revision or not pieces.has(piece)
+    none => true
+  }
+}
+
 pub fn Inventory.missing(self, lesson: LessonId, revision: Revision) -> BitSet {
+  claim every piece: Int { result.has(piece) == @lacks(lesson, revision, piece) }
+
   match @lessons.get(lesson) {
     some(:whole(held)) if held.number >= revision.number => BitSet.new()
     some(:partial(held, pieces)) if held == revision => pieces.complement(revision.piece_count)

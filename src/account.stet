@@ -5,7 +5,7 @@ import ./forecast { Forecast }
 import ./inventory { Inventory }
 import ./lessons { Bundle, ByteCount, Day, LessonId, Revision, piece_total }
 import ./meter { Meter, only_spends }
-import ./plan { DriveLoad, Need }
+import ./plan { DriveLoad, Need, are_distinct }
 
 // After this many days without a check-in, the mail is planned as if there were no link.
 const silent_days = 5
@@ -23,6 +23,24 @@ pub data Assignment { revision: Revision, due: Day }
 // The pieces from `from` up to but not including `to`. A BitSet takes room for all of the pieces
 // before its last, which is too much when one lesson is spread over many drives.
 data Run { from: Size, to: Size }
+
+spec fn covers(runs: [Run], piece: Int) -> Bool {
+  any run in runs { run.from <= piece < run.to }
+}
+
+fn add_runs(edit pieces: BitSet, runs: [Run]) {
+  claim every piece: Int {
+    pieces.has(piece) == ((old pieces).has(piece) or covers(runs, piece))
+  }
+
+  for at, run in runs {
+    invariant every piece: Int {
+      pieces.has(piece) == ((old pieces).has(piece) or covers(runs[..at], piece))
+    }
+
+    _ = pieces.add_range(run.from, run.to)
+  }
+}
 
 fn runs_of(pieces: [Size]) -> List<Run> {
   var runs = List<Run>()
@@ -44,6 +62,33 @@ data Manifest {
   back_by: Day,
   contents: Map<(LessonId, Revision), List<Run>>,
   backups: Set<LessonId>,
+}
+
+spec fn Manifest.carries(self, lesson: LessonId, revision: Revision, piece: Int) -> Bool {
+  @contents.get((lesson, revision)) is some(runs) and covers(runs, piece)
+}
+
+spec fn is_in_post(
+  manifests: [Manifest],
+  lesson: LessonId,
+  revision: Revision,
+  piece: Int,
+) -> Bool {
+  any manifest in manifests { manifest.carries(lesson, revision, piece) }
+}
+
+// A parcel should bring the piece on time, and the link wasn't asked to back it up.
+spec fn is_left_to_post(
+  manifests: [Manifest],
+  lesson: LessonId,
+  assignment: Assignment,
+  piece: Int,
+) -> Bool {
+  any manifest in manifests {
+    manifest.carries(lesson, assignment.revision, piece)
+      and manifest.expected_by <= assignment.due
+      and not manifest.backups.has(lesson)
+  }
 }
 
 pub type Account {
@@ -81,22 +126,79 @@ fn Account.forecast(self, today: Day) -> Forecast {
   Forecast(today, @meter, speed, @routes.piece_bytes)
 }
 
+// The family lacks this piece of the lesson's newest revision, as far as the school has heard, and
+// no parcel can be trusted to bring it on time.
+spec fn Account.is_needed(self, lesson: LessonId, piece: Int) -> Bool {
+  @assigned.get(lesson) is some(assignment)
+    and @inventory.lacks(lesson, assignment.revision, piece)
+    and not is_left_to_post(@manifests, lesson, assignment, piece)
+}
+
+spec fn Account.is_true_need(self, need: Need) -> Bool {
+  @assigned.get(need.lesson) == Assignment { revision: need.revision, due: need.due }
+    and (every piece: Int { need.pieces.has(piece) == @is_needed(need.lesson, piece) })
+    and every piece: Int {
+      need.in_post.has(piece)
+        == (need.pieces.has(piece) and is_in_post(@manifests, need.lesson, need.revision, piece))
+    }
+}
+
 fn Account.needs(self) -> List<Need> {
-  @assigned.filter_map((lesson, assignment) => @need(lesson, assignment))
+  // Each need is real, none is left out, and none is listed twice.
+  claim every need in result { @is_true_need(need) }
+  claim every lesson: LessonId, piece: Int {
+    if @is_needed(lesson, piece) {
+      any need in result { need.lesson == lesson }
+    }
+  }
+
+  claim are_distinct(result)
+
+  var needs = List<Need>()
+  for lesson, assignment in @assigned {
+    invariant every need in needs { @is_true_need(need) and not _rest.has(need.lesson) }
+    invariant every done: LessonId, piece: Int {
+      if @is_needed(done, piece) and not _rest.has(done) {
+        any need in needs { need.lesson == done }
+      }
+    }
+
+    invariant are_distinct(needs)
+
+    if @need(lesson, assignment) is some(need) { needs.push(need) }
+  }
+
+  needs
 }
 
 fn Account.need(self, lesson: LessonId, assignment: Assignment) -> Need? {
+  proved require @assigned.get(lesson) == assignment
+  claim if result is some(need) {
+    need.lesson == lesson and @is_true_need(need)
+  } else {
+    every piece: Int { not @is_needed(lesson, piece) }
+  }
+
   Assignment { revision, due } = assignment
   var pieces = @inventory.missing(lesson, revision)
   if pieces.is_empty() { return none }
 
   var trusted = BitSet.new(), in_post = BitSet.new(), post_arrives = 0
-  for manifest in @manifests {
+  for at, manifest in @manifests {
+    invariant every piece: Int {
+      trusted.has(piece) == is_left_to_post(@manifests[..at], lesson, assignment, piece)
+    }
+
+    invariant every piece: Int {
+      (trusted.has(piece) or in_post.has(piece))
+        == is_in_post(@manifests[..at], lesson, revision, piece)
+    }
+
     carried = manifest.contents.get((lesson, revision)) else continue
     if manifest.expected_by <= due and not manifest.backups.has(lesson) {
-      for run in carried { _ = trusted.add_range(run.from, run.to) }
+      add_runs(edit trusted, carried)
     } else {
-      for run in carried { _ = in_post.add_range(run.from, run.to) }
+      add_runs(edit in_post, carried)
       post_arrives = max(post_arrives, manifest.expected_by)
     }
   }

@@ -13,6 +13,13 @@ pub data Need {
   post_arrives: Day = 0,           // when the last such parcel should have come
 } where pieces.count() > 0
 
+// No lesson is listed twice.
+pub spec fn are_distinct(needs: [Need]) -> Bool {
+  every later in 0..needs.size {
+    every earlier in 0..later { needs[earlier].lesson != needs[later].lesson }
+  }
+}
+
 fn Need.size(self) -> Size { @pieces.count() }
 
 // The part of the need that isn't in any parcel.

@@ -5,7 +5,7 @@ import ./forecast { Forecast }
 import ./inventory { Inventory }
 import ./lessons { Bundle, ByteCount, Day, LessonId, Revision, piece_total }
 import ./meter { Meter, only_spends }
-import ./plan { DriveLoad, Need, are_distinct }
+import ./plan { DriveLoad, Need, are_distinct, has_no_repeats }
 
 // After this many days without a check-in, the mail is planned as if there were no link.
 const silent_days = 5
@@ -105,10 +105,22 @@ pub fn Account.new(routes: Routes, meter: Meter) -> Account { Account { routes, 
 
 // From now on only this revision of the lesson is sent.
 pub fn Account.assign(edit self, lesson: LessonId, assignment: Assignment) {
+  claim @assigned.get(lesson) == assignment
+  claim every other: LessonId {
+    other == lesson or @assigned.get(other) == (old @assigned).get(other)
+  }
+
   @assigned[lesson] = assignment
 }
 
+spec fn newer(known: Inventory, heard: Inventory) -> Inventory {
+  if heard.written < known.written { known } else { heard }
+}
+
 pub fn Account.hear_check_in(edit self, take inventory: Inventory) {
+  claim @last_heard == inventory.written
+  claim identical(@inventory, newer(old @inventory, inventory))
+
   @last_heard = inventory.written
   @learn(inventory)
 }
@@ -118,6 +130,8 @@ pub fn Account.restart(edit self, today: Day) { @last_heard = today }
 
 // An inventory on a returned drive may be weeks older than what the link has told the school.
 pub fn Account.learn(edit self, take inventory: Inventory) {
+  claim identical(self, Account { ..old self, inventory: newer(old @inventory, inventory) })
+
   if inventory.written >= @inventory.written { @inventory = inventory }
 }
 
@@ -132,6 +146,13 @@ spec fn Account.is_needed(self, lesson: LessonId, piece: Int) -> Bool {
   @assigned.get(lesson) is some(assignment)
     and @inventory.lacks(lesson, assignment.revision, piece)
     and not is_left_to_post(@manifests, lesson, assignment, piece)
+}
+
+// The bundle is of its lesson's newest revision, and has only needed pieces, once each.
+pub spec fn Account.needs_all_of(self, bundle: Bundle) -> Bool {
+  @assigned.get(bundle.lesson)?.revision == bundle.revision
+    and has_no_repeats(bundle.pieces)
+    and every piece in bundle.pieces { @is_needed(bundle.lesson, piece) }
 }
 
 spec fn Account.is_true_need(self, need: Need) -> Bool {
@@ -213,6 +234,7 @@ fn Account.need(self, lesson: LessonId, assignment: Assignment) -> Need? {
 // day's check-in, so little of the cap is spent on a dead link, or on pieces that have arrived.
 pub fn Account.answer_check_in(edit self, today: Day) -> List<Bundle> {
   claim @meter.left(today) == (old @meter).left(today) - piece_total(result) * @routes.piece_bytes
+  claim every bundle in result { (old self).needs_all_of(bundle) }
 
   bundles = plan.for_link(@needs(), @forecast(today))
   bytes = bundles.sum(bundle => bundle.pieces.size) * @routes.piece_bytes
@@ -239,6 +261,7 @@ pub fn Account.load_drive(
   drive_bytes: ByteCount,
 ) -> List<Bundle> {
   claim piece_total(result) * @routes.piece_bytes <= drive_bytes
+  claim every bundle in result { (old self).needs_all_of(bundle) }
 
   expected_by = @expected_by(today)
   room = drive_bytes / @routes.piece_bytes

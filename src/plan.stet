@@ -11,7 +11,7 @@ pub data Need {
   pieces: BitSet,
   in_post: BitSet = BitSet.new(),  // those of the pieces that are in a parcel all the same
   post_arrives: Day = 0,           // when the last such parcel should have come
-} where pieces.count() > 0
+} where pieces.count() > 0 and pieces.has_all(in_post)
 
 // No lesson is listed twice.
 pub spec fn are_distinct(needs: [Need]) -> Bool {
@@ -22,8 +22,41 @@ pub spec fn are_distinct(needs: [Need]) -> Bool {
 
 fn Need.size(self) -> Size { @pieces.count() }
 
+pub spec fn Need.is_unposted(self, piece: Int) -> Bool {
+  @pieces.has(piece) and not @in_post.has(piece)
+}
+
+spec fn Need.is_part_of(self, whole: Need) -> Bool {
+  @lesson == whole.lesson and @revision == whole.revision and every piece: Int {
+    if @pieces.has(piece) { whole.pieces.has(piece) }
+  }
+}
+
+// The bundle has only pieces of this need, and none of them twice.
+pub spec fn Need.is_served_by(self, bundle: Bundle) -> Bool {
+  bundle.lesson == @lesson
+    and bundle.revision == @revision
+    and has_no_repeats(bundle.pieces)
+    and every piece in bundle.pieces { @pieces.has(piece) }
+}
+
+pub spec fn has_no_repeats(pieces: [Size]) -> Bool {
+  every later in 0..pieces.size {
+    every earlier in 0..later { pieces[earlier] != pieces[later] }
+  }
+}
+
 // The part of the need that isn't in any parcel.
 fn Need.unposted(self) -> Need? {
+  claim if result is some(rest) {
+    rest.lesson == @lesson
+      and rest.revision == @revision
+      and rest.due == @due
+      and every piece: Int { rest.pieces.has(piece) == @is_unposted(piece) }
+  } else {
+    every piece: Int { not @is_unposted(piece) }
+  }
+
   var pieces = copy @pieces
   pieces.remove_all(@in_post)
   if pieces.is_empty() { return none }
@@ -33,6 +66,10 @@ fn Need.unposted(self) -> Need? {
 // Returns the pieces to send next. Those in the post go last, since they may yet arrive that way.
 fn Need.next_pieces(self, limit: Size) -> List<Size> {
   claim result.size <= limit
+  claim has_no_repeats(result) and every piece in result { @pieces.has(piece) }
+  claim result.size == limit or every piece: Size {
+    if @pieces.has(piece) { result.has(piece) }
+  }
 
   var chosen = List<Size>()
   if @unposted() is some(rest) { fill_from(rest.pieces, edit chosen, limit) }
@@ -41,11 +78,27 @@ fn Need.next_pieces(self, limit: Size) -> List<Size> {
 }
 
 fn fill_from(pieces: BitSet, edit chosen: List<Size>, limit: Size) {
+  proved require has_no_repeats(chosen) and every piece in chosen { not pieces.has(piece) }
   claim chosen.size <= max(limit, old chosen.size)
+  claim (old chosen).is_prefix_of(chosen) and has_no_repeats(chosen)
+  claim every piece in chosen[old chosen.size..] { pieces.has(piece) }
+  claim chosen.size >= limit or every piece: Size {
+    if pieces.has(piece) { chosen.has(piece) }
+  }
 
-  for piece in pieces.iter() {
+  for next in pieces.iter() {
+    invariant (old chosen).is_prefix_of(chosen) and has_no_repeats(chosen)
+    invariant chosen.size <= max(limit, old chosen.size)
+    invariant every piece in chosen[old chosen.size..] {
+      pieces.has(piece) and not _rest.has(piece)
+    }
+
+    invariant every piece: Size {
+      if pieces.has(piece) and not _rest.has(piece) { chosen.has(piece) }
+    }
+
     if chosen.size >= limit { return }
-    chosen.push(piece)
+    chosen.push(next)
   }
 }
 
@@ -67,6 +120,10 @@ fn triage(needs: [Need], forecast: Forecast) -> Triage {
 
   claim every need in result.in_time {
     can_finish(need, forecast) and any given in needs { identical(given, need) }
+  }
+
+  claim every need in result.too_late {
+    any given in needs { identical(given, need) }
   }
 
   // The link never takes on more than it can deliver in time.
@@ -103,10 +160,13 @@ fn triage(needs: [Need], forecast: Forecast) -> Triage {
 fn pack(queue: [Need], room: Size) -> List<Bundle> {
   claim piece_total(result) <= room
   claim (result.size > 0) == (room > 0 and queue.size > 0)
-  claim if result.size > 0 { result[0].lesson == queue[0].lesson }
+  claim result.size <= queue.size and every at, bundle in result { queue[at].is_served_by(bundle) }
 
   var bundles = List<Bundle>(), left = room
-  for need in queue {
+  for at, need in queue {
+    invariant bundles.size == at
+      and every done, bundle in bundles { queue[done].is_served_by(bundle) }
+
     if left == 0 { break }
     pieces = need.next_pieces(left)
     left -= pieces.size
@@ -119,6 +179,10 @@ fn pack(queue: [Need], room: Size) -> List<Bundle> {
 // Of the lessons that will be late, the link repeats what's in the post only if it can finish
 // first.
 fn catch_up(too_late: [Need], in_time: [Need], forecast: Forecast) -> List<Need> {
+  claim every wanted in result {
+    any need in too_late { wanted.is_part_of(need) }
+  }
+
   var queue = List<Need>(), ahead = in_time.sum(need => need.size())
   for need in too_late {
     beats_post = ahead + need.size() <= forecast.pieces_by(need.post_arrives - 1)
@@ -135,6 +199,9 @@ fn catch_up(too_late: [Need], in_time: [Need], forecast: Forecast) -> List<Need>
 // may use the link's reserve.
 pub fn for_link(needs: [Need], forecast: Forecast) -> List<Bundle> {
   claim piece_total(result) <= forecast.pieces_today()
+  claim every bundle in result {
+    any need in needs { need.is_served_by(bundle) }
+  }
 
   // If the link sends anything, it begins with the earliest lesson that it can finish on time.
   claim every need in needs {
@@ -167,6 +234,10 @@ pub fn for_link(needs: [Need], forecast: Forecast) -> List<Bundle> {
 // Finds what the link can bring at half its strength, so that it keeps room for rescues. A drive
 // can't help before it `arrives`, so the link is given at least that long for each lesson.
 fn triage_for_mail(needs: [Need], forecast: Forecast, arrives: Day) -> Triage {
+  claim every wanted in result.too_late + result.in_time {
+    any need in needs { wanted.is_part_of(need) }
+  }
+
   unposted = needs.filter_map(need => need.unposted()).sorted_by(need => need.due)
   triage(unposted.map(need => Need { ..need, due: max(need.due, arrives) }), forecast.halved())
 }
@@ -190,6 +261,9 @@ pub fn for_drive(
   room: Size,
 ) -> DriveLoad {
   claim piece_total(result.bundles) <= room
+  claim every bundle in result.bundles {
+    any need in needs { need.is_served_by(bundle) }
+  }
 
   Triage { in_time, too_late } = triage_for_mail(needs, forecast, arrives)
   DriveLoad {

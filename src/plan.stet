@@ -40,6 +40,22 @@ pub spec fn Need.is_served_by(self, bundle: Bundle) -> Bool {
     and every piece in bundle.pieces { @pieces.has(piece) }
 }
 
+spec fn Need.is_met_by(self, bundle: Bundle) -> Bool {
+  every piece: Size {
+    if @pieces.has(piece) { bundle.pieces.has(piece) }
+  }
+}
+
+spec fn is_earliest_first(needs: [Need]) -> Bool {
+  every later in 0..needs.size {
+    every earlier in 0..later { needs[earlier].due <= needs[later].due }
+  }
+}
+
+spec fn pieces_due_by(needs: [Need], day: Day) -> Int {
+  needs.sum(need => if need.due <= day { need.size() } else { 0 })
+}
+
 pub spec fn has_no_repeats(pieces: [Size]) -> Bool {
   every later in 0..pieces.size {
     every earlier in 0..later { pieces[earlier] != pieces[later] }
@@ -131,6 +147,14 @@ fn triage(needs: [Need], forecast: Forecast) -> Triage {
     result.in_time[..at + 1].sum(each => each.size()) <= forecast.pieces_by(need.due)
   }
 
+  // It only gives up on a lesson that won't fit beside those that are due no later.
+  claim every need in result.too_late {
+    pieces_due_by(result.in_time, need.due) + need.size() > forecast.pieces_by(need.due)
+  }
+
+  claim is_permutation(result.in_time + result.too_late, needs)
+  claim is_earliest_first(result.in_time) and is_earliest_first(result.too_late)
+
   by_due = needs.sorted_by(each => each.due)
   var sorted = Triage {}, accepted = 0
   for at, need in by_due {
@@ -145,6 +169,18 @@ fn triage(needs: [Need], forecast: Forecast) -> Triage {
       every later in by_due[at..] { sorted.in_time[0].due <= later.due }
     }
 
+    invariant is_permutation(sorted.in_time + sorted.too_late, by_due[..at])
+    invariant is_earliest_first(sorted.in_time) and is_earliest_first(sorted.too_late)
+    invariant every later in by_due[at..] {
+      (every done in sorted.in_time { done.due <= later.due })
+        and every done in sorted.too_late { done.due <= later.due }
+    }
+
+    invariant every done in sorted.too_late {
+      pieces_due_by(sorted.in_time, done.due) + done.size() > forecast.pieces_by(done.due)
+    }
+
+    prove pieces_due_by(sorted.in_time, need.due) == accepted
     if accepted + need.size() <= forecast.pieces_by(need.due) {
       accepted += need.size()
       sorted.in_time.push(need)
@@ -162,10 +198,19 @@ fn pack(queue: [Need], room: Size) -> List<Bundle> {
   claim (result.size > 0) == (room > 0 and queue.size > 0)
   claim result.size <= queue.size and every at, bundle in result { queue[at].is_served_by(bundle) }
 
+  // Only the last bundle can fall short of its need, and only if the room has run out.
+  claim every at in 0..result.size - 1 { queue[at].is_met_by(result[at]) }
+  claim piece_total(result) == room
+    or (result.size == queue.size and every at, bundle in result { queue[at].is_met_by(bundle) })
+
   var bundles = List<Bundle>(), left = room
   for at, need in queue {
     invariant bundles.size == at
       and every done, bundle in bundles { queue[done].is_served_by(bundle) }
+
+    invariant every done, bundle in bundles {
+      queue[done].is_met_by(bundle) or (left == 0 and done == at - 1)
+    }
 
     if left == 0 { break }
     pieces = need.next_pieces(left)
@@ -179,12 +224,19 @@ fn pack(queue: [Need], room: Size) -> List<Bundle> {
 // Of the lessons that will be late, the link repeats what's in the post only if it can finish
 // first.
 fn catch_up(too_late: [Need], in_time: [Need], forecast: Forecast) -> List<Need> {
+  proved require is_earliest_first(too_late)
+  claim is_earliest_first(result)
   claim every wanted in result {
-    any need in too_late { wanted.is_part_of(need) }
+    any need in too_late { wanted.is_part_of(need) and wanted.due == need.due }
   }
 
   var queue = List<Need>(), ahead = in_time.sum(need => need.size())
-  for need in too_late {
+  for at, need in too_late {
+    invariant is_earliest_first(queue)
+    invariant every queued in queue {
+      every later in too_late[at..] { queued.due <= later.due }
+    }
+
     beats_post = ahead + need.size() <= forecast.pieces_by(need.post_arrives - 1)
     wanted = (if beats_post { some(need) } else { need.unposted() }) else continue
     ahead += wanted.size()
@@ -192,6 +244,14 @@ fn catch_up(too_late: [Need], in_time: [Need], forecast: Forecast) -> List<Need>
   }
 
   queue
+}
+
+// Both bundles are for lessons among these needs, and the first is due no later than the second.
+spec fn are_in_order(first: Bundle, second: Bundle, needs: [Need]) -> Bool {
+  any early in needs {
+    early.lesson == first.lesson
+      and any late in needs { late.lesson == second.lesson and early.due <= late.due }
+  }
 }
 
 // Returns today's pieces for the link: first for the lessons that it can finish on time, and then
@@ -209,6 +269,21 @@ pub fn for_link(needs: [Need], forecast: Forecast) -> List<Bundle> {
       any first in needs {
         first.lesson == result[0].lesson and can_finish(first, forecast) and first.due <= need.due
       }
+    }
+  }
+
+  // The lessons that it can finish go in the order of their days, and each goes whole before
+  // anything follows it.
+  spec sorted = triage(needs, forecast)
+  claim every at in 0..min(result.size, sorted.in_time.size) {
+    sorted.in_time[at].is_served_by(result[at])
+      and (at == result.size - 1 or sorted.in_time[at].is_met_by(result[at]))
+  }
+
+  // Those that will be late come after all of them, and also earliest first.
+  claim every later in sorted.in_time.size..result.size {
+    every earlier in sorted.in_time.size..=later {
+      are_in_order(result[earlier], result[later], sorted.too_late)
     }
   }
 

@@ -140,12 +140,14 @@ fn Account.forecast(self, today: Day) -> Forecast {
   Forecast(today, @meter, speed, @routes.piece_bytes)
 }
 
-// The family lacks this piece of the lesson's newest revision, as far as the school has heard, and
-// no parcel can be trusted to bring it on time.
+// The family lacks this piece of the lesson's newest revision, as far as the school has heard.
+spec fn Account.lacks(self, lesson: LessonId, piece: Int) -> Bool {
+  @assigned.get(lesson) is some(assignment) and @inventory.lacks(lesson, assignment.revision, piece)
+}
+
+// It lacks the piece, and no parcel can be trusted to bring it on time.
 spec fn Account.is_needed(self, lesson: LessonId, piece: Int) -> Bool {
-  @assigned.get(lesson) is some(assignment)
-    and @inventory.lacks(lesson, assignment.revision, piece)
-    and not is_left_to_post(@manifests, lesson, assignment, piece)
+  @lacks(lesson, piece) and not is_left_to_post(@manifests, lesson, @assigned[lesson], piece)
 }
 
 // The bundle is of its lesson's newest revision, and has only needed pieces, once each.
@@ -278,9 +280,56 @@ pub fn Account.load_drive(
   bundles
 }
 
+spec fn Account.still_needs(self, manifest: Manifest) -> Bool {
+  any lesson, assignment in @assigned {
+    any piece: Int {
+      manifest.carries(lesson, assignment.revision, piece) and @lacks(lesson, piece)
+    }
+  }
+}
+
+// The school has no inventory from the parcel's last allowed day or later, and the drive isn't yet
+// due back.
+spec fn Account.may_be_coming(self, manifest: Manifest, today: Day) -> Bool {
+  @inventory.written < manifest.expected_by and today < manifest.back_by
+}
+
 // Stops counting on parcels that have done their job or gone missing, and returns the drives that
 // are missing. Their pieces then count as needs again, for either route to take.
 pub fn Account.review_parcels(edit self, today: Day) -> List<Int> {
+  // A parcel is reported just when it's missing, and is kept just while it may still be of use.
+  claim every drive: Int {
+    result.has(drive) == any manifest in old @manifests {
+      manifest.drive == drive
+        and (old self).still_needs(manifest)
+        and not (old self).may_be_coming(manifest, today)
+    }
+  }
+
+  claim every manifest in @manifests {
+    (old self).still_needs(manifest)
+      and @may_be_coming(manifest, today)
+      and any was in old @manifests { identical(was, manifest) }
+  }
+
+  claim every was in old @manifests {
+    if (old self).still_needs(was) and @may_be_coming(was, today) {
+      any manifest in @manifests { identical(was, manifest) }
+    }
+  }
+
+  claim identical(self, Account { ..old self, manifests: @manifests })
+
+  // No piece is left waiting for a parcel whose time is up.
+  claim every lesson: LessonId, piece: Int {
+    if @lacks(lesson, piece) and not @is_needed(lesson, piece) {
+      any manifest in @manifests {
+        manifest.carries(lesson, @assigned[lesson].revision, piece)
+          and @may_be_coming(manifest, today)
+      }
+    }
+  }
+
   awaited = @manifests.filter(manifest => @is_awaited(manifest))
   @manifests = awaited.filter(manifest => not @is_overdue(manifest, today))
   awaited.filter(manifest => @is_overdue(manifest, today)).map(manifest => manifest.drive)
@@ -288,12 +337,15 @@ pub fn Account.review_parcels(edit self, today: Day) -> List<Int> {
 
 // Is there anything in the parcel that the family still needs?
 fn Account.is_awaited(self, manifest: Manifest) -> Bool {
+  claim result == @still_needs(manifest)
+
   manifest.contents.any((key, carried) => {
     (lesson, revision) = key
     if @assigned[lesson].revision != revision { return false }
 
-    missing = @inventory.missing(lesson, revision)
-    carried.any(run => missing.count_in(run.from, run.to) > 0)
+    var pieces = BitSet.new()
+    add_runs(edit pieces, carried)
+    pieces.has_any(@inventory.missing(lesson, revision))
   })
 }
 

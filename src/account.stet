@@ -3,7 +3,9 @@
 import bitset { BitSet }
 import ./forecast { Forecast }
 import ./inventory { Inventory }
-import ./lessons { Bundle, ByteCount, Day, LessonId, Revision, piece_total }
+import ./lessons {
+  Bundle, ByteCount, Day, LessonId, Revision, has_each_lesson_once, has_piece, piece_total,
+}
 import ./meter { Meter, only_spends }
 import ./plan { DriveLoad, Need, are_distinct, has_no_repeats }
 
@@ -43,8 +45,17 @@ fn add_runs(edit pieces: BitSet, runs: [Run]) {
 }
 
 fn runs_of(pieces: [Size]) -> List<Run> {
+  claim every piece: Int {
+    covers(result, piece) == any each in pieces { each == piece }
+  }
+
   var runs = List<Run>()
-  for piece in pieces {
+  for at, piece in pieces {
+    invariant every run in runs { run.from < run.to }
+    invariant every done: Int {
+      covers(runs, done) == any each in pieces[..at] { each == done }
+    }
+
     if edit runs.last() is some(run) and run.to == piece {
       run.to += 1
     } else {
@@ -55,12 +66,24 @@ fn runs_of(pieces: [Size]) -> List<Run> {
   runs
 }
 
+type Contents = Map<(LessonId, Revision), List<Run>>
+
+fn contents_of(bundles: [Bundle]) -> Contents {
+  proved require has_each_lesson_once(bundles)
+  claim every lesson: LessonId, revision: Revision, piece: Int {
+    (result.get((lesson, revision)) is some(runs) and covers(runs, piece))
+      == has_piece(bundles, lesson, revision, piece)
+  }
+
+  Map.of(bundles, each => ((each.lesson, each.revision), runs_of(each.pieces)))
+}
+
 // The school's record of a parcel that it's still counting on.
 data Manifest {
   drive: Int,
   expected_by: Day,
   back_by: Day,
-  contents: Map<(LessonId, Revision), List<Run>>,
+  contents: Contents,
   backups: Set<LessonId>,
 }
 
@@ -237,6 +260,7 @@ fn Account.need(self, lesson: LessonId, assignment: Assignment) -> Need? {
 pub fn Account.answer_check_in(edit self, today: Day) -> List<Bundle> {
   claim @meter.left(today) == (old @meter).left(today) - piece_total(result) * @routes.piece_bytes
   claim every bundle in result { (old self).needs_all_of(bundle) }
+  claim has_each_lesson_once(result)
 
   bundles = plan.for_link(@needs(), @forecast(today))
   bytes = bundles.sum(bundle => bundle.pieces.size) * @routes.piece_bytes
@@ -264,6 +288,20 @@ pub fn Account.load_drive(
 ) -> List<Bundle> {
   claim piece_total(result) * @routes.piece_bytes <= drive_bytes
   claim every bundle in result { (old self).needs_all_of(bundle) }
+  claim has_each_lesson_once(result)
+
+  // The school counts on just what it mailed, and only for the days that the post is allowed.
+  claim @manifests.size == old @manifests.size + 1
+    and identical(@manifests[..old @manifests.size], old @manifests)
+  claim @manifests.last() is some(manifest)
+    and manifest.drive == drive
+    and manifest.expected_by == today + @routes.days_allowed_for_post
+    and manifest.back_by == today + 2 * @routes.days_allowed_for_post
+    and every lesson: LessonId, revision: Revision, piece: Int {
+      manifest.carries(lesson, revision, piece) == has_piece(result, lesson, revision, piece)
+    }
+
+  claim identical(self, Account { ..old self, manifests: @manifests })
 
   expected_by = @expected_by(today)
   room = drive_bytes / @routes.piece_bytes
@@ -273,7 +311,7 @@ pub fn Account.load_drive(
     drive,
     expected_by,
     back_by: @back_by(today),
-    contents: Map.of(bundles, each => ((each.lesson, each.revision), runs_of(each.pieces))),
+    contents: contents_of(bundles),
     backups: Set.of(backups),
   })
 

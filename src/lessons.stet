@@ -14,6 +14,20 @@ pub data Bundle { lesson: LessonId, revision: Revision, pieces: List<Size> }
 
 pub spec fn piece_total(bundles: [Bundle]) -> Int { bundles.sum(bundle => bundle.pieces.size) }
 
+pub spec fn has_piece(bundles: [Bundle], lesson: LessonId, revision: Revision, piece: Int) -> Bool {
+  any bundle in bundles {
+    bundle.lesson == lesson
+      and bundle.revision == revision
+      and any each in bundle.pieces { each == piece }
+  }
+}
+
+pub spec fn has_each_lesson_once(bundles: [Bundle]) -> Bool {
+  every later in 0..bundles.size {
+    every earlier in 0..later { bundles[earlier].lesson != bundles[later].lesson }
+  }
+}
+
 // These two ranges keep a number of bytes times a number of days inside an Int.
 pub const max_bytes = 100_000_000_000_000
 pub const max_days = 10_000

@@ -1,7 +1,7 @@
 // Chooses which pieces travel by each route, for one family.
 import bitset { BitSet }
 import ./forecast { Forecast }
-import ./lessons { Bundle, Day, LessonId, Revision, piece_total }
+import ./lessons { Bundle, Day, LessonId, Revision, has_each_lesson_once, piece_total }
 
 // Pieces of a lesson that the family lacks, and that no parcel can be trusted to bring on time.
 pub data Need {
@@ -152,6 +152,7 @@ fn triage(needs: [Need], forecast: Forecast) -> Triage {
     pieces_due_by(result.in_time, need.due) + need.size() > forecast.pieces_by(need.due)
   }
 
+  claim if are_distinct(needs) { are_distinct(result.in_time + result.too_late) }
   claim is_permutation(result.in_time + result.too_late, needs)
   claim is_earliest_first(result.in_time) and is_earliest_first(result.too_late)
 
@@ -226,6 +227,7 @@ fn pack(queue: [Need], room: Size) -> List<Bundle> {
 fn catch_up(too_late: [Need], in_time: [Need], forecast: Forecast) -> List<Need> {
   proved require is_earliest_first(too_late)
   claim is_earliest_first(result)
+  claim if are_distinct(too_late) { are_distinct(result) }
   claim every wanted in result {
     any need in too_late { wanted.is_part_of(need) and wanted.due == need.due }
   }
@@ -233,6 +235,12 @@ fn catch_up(too_late: [Need], in_time: [Need], forecast: Forecast) -> List<Need>
   var queue = List<Need>(), ahead = in_time.sum(need => need.size())
   for at, need in too_late {
     invariant is_earliest_first(queue)
+    invariant if are_distinct(too_late) {
+      are_distinct(queue) and every queued in queue {
+        every later in too_late[at..] { queued.lesson != later.lesson }
+      }
+    }
+
     invariant every queued in queue {
       every later in too_late[at..] { queued.due <= later.due }
     }
@@ -259,6 +267,7 @@ spec fn are_in_order(first: Bundle, second: Bundle, needs: [Need]) -> Bool {
 // may use the link's reserve.
 pub fn for_link(needs: [Need], forecast: Forecast) -> List<Bundle> {
   claim piece_total(result) <= forecast.pieces_today()
+  claim if are_distinct(needs) { has_each_lesson_once(result) }
   claim every bundle in result {
     any need in needs { need.is_served_by(bundle) }
   }
@@ -306,15 +315,48 @@ pub fn for_link(needs: [Need], forecast: Forecast) -> List<Bundle> {
   pack(queue, room)
 }
 
-// Finds what the link can bring at half its strength, so that it keeps room for rescues. A drive
-// can't help before it `arrives`, so the link is given at least that long for each lesson.
+fn unposted_parts(needs: [Need]) -> List<Need> {
+  claim every rest in result {
+    any need in needs { rest.is_part_of(need) }
+  }
+
+  claim if are_distinct(needs) { are_distinct(result) }
+
+  var parts = List<Need>()
+  for at, need in needs {
+    invariant if are_distinct(needs) {
+      are_distinct(parts) and every rest in parts {
+        every later in needs[at..] { rest.lesson != later.lesson }
+      }
+    }
+
+    if need.unposted() is some(rest) { parts.push(rest) }
+  }
+
+  parts
+}
+
+// A drive can't help before it `arrives`, so the link is given at least that long for each lesson.
+fn needs_for_mail(needs: [Need], arrives: Day) -> List<Need> {
+  claim every wanted in result {
+    any need in needs { wanted.is_part_of(need) }
+  }
+
+  claim if are_distinct(needs) { are_distinct(result) }
+
+  by_due = unposted_parts(needs).sorted_by(need => need.due)
+  prove if are_distinct(needs) { are_distinct(by_due) }
+  by_due.map(need => Need { ..need, due: max(need.due, arrives) })
+}
+
+// Finds what the link can bring at half its strength, so that it keeps room for rescues.
 fn triage_for_mail(needs: [Need], forecast: Forecast, arrives: Day) -> Triage {
+  claim if are_distinct(needs) { are_distinct(result.too_late + result.in_time) }
   claim every wanted in result.too_late + result.in_time {
     any need in needs { wanted.is_part_of(need) }
   }
 
-  unposted = needs.filter_map(need => need.unposted()).sorted_by(need => need.due)
-  triage(unposted.map(need => Need { ..need, due: max(need.due, arrives) }), forecast.halved())
+  triage(needs_for_mail(needs, arrives), forecast.halved())
 }
 
 // Returns the day by which the family needs a drive, or none if the link can do without one.
@@ -336,6 +378,7 @@ pub fn for_drive(
   room: Size,
 ) -> DriveLoad {
   claim piece_total(result.bundles) <= room
+  claim if are_distinct(needs) { has_each_lesson_once(result.bundles) }
   claim every bundle in result.bundles {
     any need in needs { need.is_served_by(bundle) }
   }

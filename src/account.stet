@@ -159,6 +159,10 @@ pub fn Account.learn(edit self, take inventory: Inventory) {
 }
 
 fn Account.forecast(self, today: Day) -> Forecast {
+  claim result == Forecast(today, @meter, @routes.link_bytes_per_day, @routes.piece_bytes)
+    or today - @last_heard >= 5
+  claim result.per_day == 0 or today - @last_heard < 5
+
   speed = if today - @last_heard >= silent_days { 0 } else { @routes.link_bytes_per_day }
   Forecast(today, @meter, speed, @routes.piece_bytes)
 }
@@ -178,6 +182,18 @@ pub spec fn Account.needs_all_of(self, bundle: Bundle) -> Bool {
   @assigned.get(bundle.lesson)?.revision == bundle.revision
     and has_no_repeats(bundle.pieces)
     and every piece in bundle.pieces { @is_needed(bundle.lesson, piece) }
+}
+
+// Every piece that the family lacks is in a parcel that the school is counting on, or in `bundles`.
+pub spec fn Account.is_supplied_by(self, bundles: [Bundle]) -> Bool {
+  every lesson, assignment in @assigned {
+    every piece: Size {
+      if @lacks(lesson, piece) {
+        is_in_post(@manifests, lesson, assignment.revision, piece)
+          or has_piece(bundles, lesson, assignment.revision, piece)
+      }
+    }
+  }
 }
 
 spec fn Account.is_true_need(self, need: Need) -> Bool {
@@ -262,6 +278,12 @@ pub fn Account.answer_check_in(edit self, today: Day) -> List<Bundle> {
   claim every bundle in result { (old self).needs_all_of(bundle) }
   claim has_each_lesson_once(result)
 
+  // The link follows the plan, and has no room to spare while a piece is on neither route.
+  claim result == plan.for_link((old self).needs(), (old self).forecast(today))
+  claim piece_total(result) >= (old self).forecast(today).spare_today()
+    or (old self).is_supplied_by(result)
+  claim identical(self, Account { ..old self, meter: @meter })
+
   bundles = plan.for_link(@needs(), @forecast(today))
   bytes = bundles.sum(bundle => bundle.pieces.size) * @routes.piece_bytes
   prove bytes <= @meter.left(today)  // So the panic below can't happen.
@@ -289,6 +311,10 @@ pub fn Account.load_drive(
   claim piece_total(result) * @routes.piece_bytes <= drive_bytes
   claim every bundle in result { (old self).needs_all_of(bundle) }
   claim has_each_lesson_once(result)
+
+  // The drive is full, or else it takes every piece that isn't in the post already.
+  claim (piece_total(result) + 1) * @routes.piece_bytes > drive_bytes
+    or (old self).is_supplied_by(result)
 
   // The school counts on just what it mailed, and only for the days that the post is allowed.
   claim @manifests.size == old @manifests.size + 1

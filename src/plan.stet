@@ -1,7 +1,7 @@
 // Chooses which pieces travel by each route, for one family.
 import bitset { BitSet }
 import ./forecast { Forecast }
-import ./lessons { Bundle, Day, LessonId, Revision, has_each_lesson_once, piece_total }
+import ./lessons { Bundle, Day, LessonId, Revision, has_each_lesson_once, has_piece, piece_total }
 
 // Pieces of a lesson that the family lacks, and that no parcel can be trusted to bring on time.
 pub data Need {
@@ -32,6 +32,25 @@ spec fn Need.is_part_of(self, whole: Need) -> Bool {
   }
 }
 
+// The queue has all of this need's pieces that aren't in a parcel.
+spec fn Need.is_queued(self, queue: [Need]) -> Bool {
+  opaque
+  (every piece: Int { not @is_unposted(piece) }) or any queued in queue {
+    queued.lesson == @lesson and queued.revision == @revision and every piece: Int {
+      if @is_unposted(piece) { queued.pieces.has(piece) }
+    }
+  }
+}
+
+// Each of the needs' pieces is in a parcel already, or else in the bundles.
+pub spec fn leave_nothing_unsent(bundles: [Bundle], needs: [Need]) -> Bool {
+  every need in needs {
+    every piece: Size {
+      if need.is_unposted(piece) { has_piece(bundles, need.lesson, need.revision, piece) }
+    }
+  }
+}
+
 // The bundle has only pieces of this need, and none of them twice.
 pub spec fn Need.is_served_by(self, bundle: Bundle) -> Bool {
   bundle.lesson == @lesson
@@ -53,7 +72,7 @@ spec fn is_earliest_first(needs: [Need]) -> Bool {
 }
 
 spec fn pieces_due_by(needs: [Need], day: Day) -> Int {
-  needs.sum(need => if need.due <= day { need.size() } else { 0 })
+  needs.filter(need => need.due <= day).sum(need => need.size())
 }
 
 pub spec fn has_no_repeats(pieces: [Size]) -> Bool {
@@ -227,6 +246,7 @@ fn pack(queue: [Need], room: Size) -> List<Bundle> {
 fn catch_up(too_late: [Need], in_time: [Need], forecast: Forecast) -> List<Need> {
   proved require is_earliest_first(too_late)
   claim is_earliest_first(result)
+  claim every need in too_late { need.is_queued(result) }
   claim if are_distinct(too_late) { are_distinct(result) }
   claim every wanted in result {
     any need in too_late { wanted.is_part_of(need) and wanted.due == need.due }
@@ -235,6 +255,7 @@ fn catch_up(too_late: [Need], in_time: [Need], forecast: Forecast) -> List<Need>
   var queue = List<Need>(), ahead = in_time.sum(need => need.size())
   for at, need in too_late {
     invariant is_earliest_first(queue)
+    invariant every done in too_late[..at] { done.is_queued(queue) }
     invariant if are_distinct(too_late) {
       are_distinct(queue) and every queued in queue {
         every later in too_late[at..] { queued.lesson != later.lesson }
@@ -259,6 +280,26 @@ spec fn are_in_order(first: Bundle, second: Bundle, needs: [Need]) -> Bool {
   any early in needs {
     early.lesson == first.lesson
       and any late in needs { late.lesson == second.lesson and early.due <= late.due }
+  }
+}
+
+proof fn queue_has_each_need(needs: [Need], in_time: [Need], too_late: [Need], late: [Need]) {
+  require is_permutation(in_time + too_late, needs)
+  require every need in too_late { need.is_queued(late) }
+  require every wanted in late {
+    any need in too_late { wanted.is_part_of(need) }
+  }
+
+  claim every need in needs { need.is_queued(in_time + late) }
+  claim if are_distinct(in_time + too_late) and are_distinct(late) { are_distinct(in_time + late) }
+}
+
+proof fn whole_queue_sent(needs: [Need], queue: [Need], bundles: [Bundle]) {
+  require every need in needs { need.is_queued(queue) }
+  claim if bundles.size == queue.size and every at, bundle in bundles {
+    queue[at].is_served_by(bundle) and queue[at].is_met_by(bundle)
+  } {
+    leave_nothing_unsent(bundles, needs)
   }
 }
 
@@ -301,8 +342,19 @@ pub fn for_link(needs: [Need], forecast: Forecast) -> List<Bundle> {
     if can_finish(need, forecast) and need.due <= forecast.period_end { result.size > 0 }
   }
 
+  // It uses its reserve for those lessons, as far as they need it, and for nothing else.
+  spec at_stake = pieces_due_by(sorted.in_time, forecast.period_end)
+  claim piece_total(result) <= max(at_stake, forecast.spare_today())
+  claim piece_total(result) >= min(at_stake, forecast.pieces_today())
+    or leave_nothing_unsent(result, needs)
+
+  // It has no room to spare while a needed piece is in no parcel.
+  claim piece_total(result) >= forecast.spare_today() or leave_nothing_unsent(result, needs)
+
   Triage { in_time, too_late } = triage(needs, forecast)
-  queue = in_time + catch_up(too_late, in_time, forecast)
+  late = catch_up(too_late, in_time, forecast)
+  proof queue_has_each_need(needs, in_time, too_late, late)
+  queue = in_time + late
   urgent = in_time.filter(need => need.due <= forecast.period_end).sum(need => need.size())
   room = max(min(urgent, forecast.pieces_today()), forecast.spare_today())
   prove if in_time.size > 0 { can_finish(in_time[0], forecast) and in_time[0].size() > 0 }
@@ -312,7 +364,12 @@ pub fn for_link(needs: [Need], forecast: Forecast) -> List<Bundle> {
     any first in needs { identical(first, in_time[0]) }
   }
 
-  pack(queue, room)
+  bundles = pack(queue, room)
+  prove piece_total(bundles) == room or leave_nothing_unsent(bundles, needs) by {
+    whole_queue_sent(needs, queue, bundles)
+  }
+
+  bundles
 }
 
 fn unposted_parts(needs: [Need]) -> List<Need> {
@@ -321,9 +378,11 @@ fn unposted_parts(needs: [Need]) -> List<Need> {
   }
 
   claim if are_distinct(needs) { are_distinct(result) }
+  claim every need in needs { need.is_queued(result) }
 
   var parts = List<Need>()
   for at, need in needs {
+    invariant every done in needs[..at] { done.is_queued(parts) }
     invariant if are_distinct(needs) {
       are_distinct(parts) and every rest in parts {
         every later in needs[at..] { rest.lesson != later.lesson }
@@ -343,6 +402,7 @@ fn needs_for_mail(needs: [Need], arrives: Day) -> List<Need> {
   }
 
   claim if are_distinct(needs) { are_distinct(result) }
+  claim every need in needs { need.is_queued(result) }
 
   by_due = unposted_parts(needs).sorted_by(need => need.due)
   prove if are_distinct(needs) { are_distinct(by_due) }
@@ -352,6 +412,7 @@ fn needs_for_mail(needs: [Need], arrives: Day) -> List<Need> {
 // Finds what the link can bring at half its strength, so that it keeps room for rescues.
 fn triage_for_mail(needs: [Need], forecast: Forecast, arrives: Day) -> Triage {
   claim if are_distinct(needs) { are_distinct(result.too_late + result.in_time) }
+  claim every need in needs { need.is_queued(result.too_late + result.in_time) }
   claim every wanted in result.too_late + result.in_time {
     any need in needs { wanted.is_part_of(need) }
   }
@@ -378,14 +439,18 @@ pub fn for_drive(
   room: Size,
 ) -> DriveLoad {
   claim piece_total(result.bundles) <= room
+  claim piece_total(result.bundles) == room or leave_nothing_unsent(result.bundles, needs)
   claim if are_distinct(needs) { has_each_lesson_once(result.bundles) }
   claim every bundle in result.bundles {
     any need in needs { need.is_served_by(bundle) }
   }
 
   Triage { in_time, too_late } = triage_for_mail(needs, forecast, arrives)
+  spec queue = too_late + in_time
+  bundles = pack(too_late + in_time, room)
+  proof whole_queue_sent(needs, queue, bundles)
   DriveLoad {
-    bundles: pack(too_late + in_time, room),
+    bundles,
     backups: in_time.filter(need => need.due < replacement_arrives).map(need => need.lesson),
   }
 }

@@ -298,6 +298,9 @@ fn Account.expected_by(self, mailed: Day) -> Day { mailed + @routes.days_allowed
 pub fn Account.back_by(self, mailed: Day) -> Day { mailed + 2 * @routes.days_allowed_for_post }
 
 pub fn Account.drive_deadline(self, today: Day) -> Day? {
+  claim result
+    == plan.drive_deadline(@needs(), @forecast(today), today + @routes.days_allowed_for_post)
+
   plan.drive_deadline(@needs(), @forecast(today), @expected_by(today))
 }
 

@@ -379,10 +379,21 @@ fn unposted_parts(needs: [Need]) -> List<Need> {
 
   claim if are_distinct(needs) { are_distinct(result) }
   claim every need in needs { need.is_queued(result) }
+  claim every need in needs {
+    if need.unposted() is some(rest) {
+      any part in result { identical(part, rest) }
+    }
+  }
 
   var parts = List<Need>()
   for at, need in needs {
     invariant every done in needs[..at] { done.is_queued(parts) }
+    invariant every done in needs[..at] {
+      if done.unposted() is some(rest) {
+        any part in parts { identical(part, rest) }
+      }
+    }
+
     invariant if are_distinct(needs) {
       are_distinct(parts) and every rest in parts {
         every later in needs[at..] { rest.lesson != later.lesson }
@@ -403,6 +414,13 @@ fn needs_for_mail(needs: [Need], arrives: Day) -> List<Need> {
 
   claim if are_distinct(needs) { are_distinct(result) }
   claim every need in needs { need.is_queued(result) }
+  claim every need in needs {
+    if need.unposted() is some(rest) {
+      any wanted in result {
+        wanted.size() == rest.size() and wanted.due == max(need.due, arrives)
+      }
+    }
+  }
 
   by_due = unposted_parts(needs).sorted_by(need => need.due)
   prove if are_distinct(needs) { are_distinct(by_due) }
@@ -413,6 +431,14 @@ fn needs_for_mail(needs: [Need], arrives: Day) -> List<Need> {
 fn triage_for_mail(needs: [Need], forecast: Forecast, arrives: Day) -> Triage {
   claim if are_distinct(needs) { are_distinct(result.too_late + result.in_time) }
   claim every need in needs { need.is_queued(result.too_late + result.in_time) }
+  claim is_earliest_first(result.too_late)
+  claim every need in needs {
+    if need.unposted() is some(rest)
+        and rest.size() > forecast.halved().pieces_by(max(need.due, arrives)) {
+      any wanted in result.too_late { wanted.due == max(need.due, arrives) }
+    }
+  }
+
   claim every wanted in result.too_late + result.in_time {
     any need in needs { wanted.is_part_of(need) }
   }
@@ -422,6 +448,14 @@ fn triage_for_mail(needs: [Need], forecast: Forecast, arrives: Day) -> Triage {
 
 // Returns the day by which the family needs a drive, or none if the link can do without one.
 pub fn drive_deadline(needs: [Need], forecast: Forecast, arrives: Day) -> Day? {
+  // It asks for one whenever the link at half strength can't bring a need's unposted pieces.
+  claim every need in needs {
+    if need.unposted() is some(rest)
+        and rest.size() > forecast.halved().pieces_by(max(need.due, arrives)) {
+      result is some(day) and day <= max(need.due, arrives)
+    }
+  }
+
   triage_for_mail(needs, forecast, arrives).too_late.first()?.due
 }
 

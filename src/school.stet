@@ -1,7 +1,7 @@
 // The rules that the school's node follows to share its drives among the families.
 import ./account { Account }
 import ./inventory { Inventory }
-import ./lessons { Bundle, ByteCount, Day }
+import ./lessons { Bundle, ByteCount, Day, piece_total }
 import ./pool { DriveCount, Loan, Pool }
 
 // A family's number is its position in `accounts`.
@@ -17,14 +17,67 @@ pub fn School.new(
 
 pub data Parcel { family: Int, drive: Int, load: List<Bundle> }
 
+spec fn School.can_hold(self, parcel: Parcel) -> Bool {
+  @accounts.get(parcel.family) is some(account)
+    and piece_total(parcel.load) * account.routes.piece_bytes <= @drive_bytes
+}
+
 // Mails drives for as long as there are any, each to the family whose need is earliest. Between
 // equals, the one with fewer parcels on the way goes first.
 pub fn School.mail_drives(edit self, today: Day) -> List<Parcel> {
+  // Each parcel is on a drive that was at the school, and no two are on the same one.
+  claim every at, parcel in result {
+    (old @pool.loans).get(parcel.drive) is some(none)
+      and every earlier in result[..at] { earlier.drive != parcel.drive }
+  }
+
+  // Those drives are now on loan to their families, and the others are where they were.
+  claim @pool.loans.size == old @pool.loans.size
+  claim every parcel in result {
+    @pool.loans.get(parcel.drive) is some(some(loan)) and loan.family == parcel.family
+  }
+
+  claim every drive, loan in @pool.loans {
+    loan == (old @pool.loans)[drive] or any parcel in result { parcel.drive == drive }
+  }
+
+  claim every parcel in result { (old self).can_hold(parcel) }
+
+  // No drive stays at the school while a family needs one.
+  claim not @pool.has_free_drive()
+    or every account in @accounts { account.drive_deadline(today) is none }
+
   var parcels = List<Parcel>()
   if not @pool.has_free_drive() { return parcels }
 
   var requests = List.filled_by(@accounts.size, family => @request(family, today))
   while requests.filter_map(request => request).min() is some(Request { family, .. }) {
+    invariant @pool.loans.size == old @pool.loans.size and @drive_bytes == old @drive_bytes
+    invariant @accounts.size == old @accounts.size and requests.size == @accounts.size
+    invariant every at, account in @accounts { account.routes == (old @accounts)[at].routes }
+    invariant every at, request in requests {
+      if request is some(asked) {
+        asked.family == at
+      } else {
+        @accounts[at].drive_deadline(today) is none
+      }
+    }
+
+    invariant every at, parcel in parcels {
+      (old @pool.loans).get(parcel.drive) is some(none)
+        and every earlier in parcels[..at] { earlier.drive != parcel.drive }
+    }
+
+    invariant every parcel in parcels {
+      @pool.loans.get(parcel.drive) is some(some(loan)) and loan.family == parcel.family
+    }
+
+    invariant every drive, loan in @pool.loans {
+      loan == (old @pool.loans)[drive] or any parcel in parcels { parcel.drive == drive }
+    }
+
+    invariant every parcel in parcels { (old self).can_hold(parcel) }
+
     edit account = @accounts[family]
     drive = @pool.lend(Loan { family, mailed: today, back_by: account.back_by(today) }) else break
     parcels.push(Parcel { family, drive, load: account.load_drive(today, drive, @drive_bytes) })

@@ -9,6 +9,7 @@ import ./inventory { largest_inventory_bytes }
 import ./lessons { Bundle, Day, LessonId }
 import ./meter { divide_cap }
 import ./outcome { Drives, FamilyOutcome, LessonOutcome, Outcome }
+import ./pool { Pool }
 import ./post { Post }
 import ./satellite { Satellite }
 import ./scenario { Entry, Household, Scenario, Span }
@@ -40,6 +41,10 @@ type Route = link | mail
 pub fn run(scenario: Scenario) -> Outcome {
   // Nothing reaches a family's shelves without going into the record.
   claim never uses Family.store except [World.store]
+
+  // No drive is lent or loaded in any other way.
+  claim never uses Pool.lend except [School.mail_drives]
+  claim never uses Account.load_drive except [School.mail_drives]
 
   var world = World(scenario)
   while world.today < scenario.days { world.run_day() }

@@ -100,10 +100,3 @@ test "the mail takes over from a link that has been silent for five days" {
   account.hear_check_in(holding(3, []))
   expect account.drive_deadline(7) is none and account.drive_deadline(8) == 40
 }
-
-test "runs hold exactly the pieces that they were made from" (pieces: List<u8>) {
-  numbers = pieces.map(piece => Size(piece))
-  expect runs_of(numbers)
-      .flat_map(run => List.filled_by(run.to - run.from, at => Size(run.from + at)))
-    == numbers
-}

@@ -1,141 +1,7 @@
 // Chooses which pieces travel by each route, for one family.
-import bitset { BitSet }
 import ./forecast { Forecast }
-import ./lessons { Bundle, Day, LessonId, Revision, has_each_lesson_once, has_piece, piece_total }
-
-// Pieces of a lesson that the family lacks, and that no parcel can be trusted to bring on time.
-pub data Need {
-  lesson: LessonId,
-  revision: Revision,
-  due: Day,  // the last day that's on time
-  pieces: BitSet,
-  in_post: BitSet = BitSet.new(),  // those of the pieces that are in a parcel all the same
-  post_arrives: Day = 0,           // when the last such parcel should have come
-} where pieces.count() > 0 and pieces.has_all(in_post)
-
-// No lesson is listed twice.
-pub spec fn are_distinct(needs: [Need]) -> Bool {
-  every later in 0..needs.size {
-    every earlier in 0..later { needs[earlier].lesson != needs[later].lesson }
-  }
-}
-
-fn Need.size(self) -> Size { @pieces.count() }
-
-pub spec fn Need.is_unposted(self, piece: Int) -> Bool {
-  @pieces.has(piece) and not @in_post.has(piece)
-}
-
-spec fn Need.is_part_of(self, whole: Need) -> Bool {
-  @lesson == whole.lesson and @revision == whole.revision and every piece: Int {
-    if @pieces.has(piece) { whole.pieces.has(piece) }
-  }
-}
-
-// The queue has all of this need's pieces that aren't in a parcel.
-spec fn Need.is_queued(self, queue: [Need]) -> Bool {
-  opaque
-  (every piece: Int { not @is_unposted(piece) }) or any queued in queue {
-    queued.lesson == @lesson and queued.revision == @revision and every piece: Int {
-      if @is_unposted(piece) { queued.pieces.has(piece) }
-    }
-  }
-}
-
-// Each of the needs' pieces is in a parcel already, or else in the bundles.
-pub spec fn leave_nothing_unsent(bundles: [Bundle], needs: [Need]) -> Bool {
-  every need in needs {
-    every piece: Size {
-      if need.is_unposted(piece) { has_piece(bundles, need.lesson, need.revision, piece) }
-    }
-  }
-}
-
-// The bundle has only pieces of this need, and none of them twice.
-pub spec fn Need.is_served_by(self, bundle: Bundle) -> Bool {
-  bundle.lesson == @lesson
-    and bundle.revision == @revision
-    and has_no_repeats(bundle.pieces)
-    and every piece in bundle.pieces { @pieces.has(piece) }
-}
-
-spec fn Need.is_met_by(self, bundle: Bundle) -> Bool {
-  every piece: Size {
-    if @pieces.has(piece) { bundle.pieces.has(piece) }
-  }
-}
-
-spec fn is_earliest_first(needs: [Need]) -> Bool {
-  every later in 0..needs.size {
-    every earlier in 0..later { needs[earlier].due <= needs[later].due }
-  }
-}
-
-spec fn pieces_due_by(needs: [Need], day: Day) -> Int {
-  needs.filter(need => need.due <= day).sum(need => need.size())
-}
-
-pub spec fn has_no_repeats(pieces: [Size]) -> Bool {
-  every later in 0..pieces.size {
-    every earlier in 0..later { pieces[earlier] != pieces[later] }
-  }
-}
-
-// The part of the need that isn't in any parcel.
-fn Need.unposted(self) -> Need? {
-  claim if result is some(rest) {
-    rest.lesson == @lesson
-      and rest.revision == @revision
-      and rest.due == @due
-      and every piece: Int { rest.pieces.has(piece) == @is_unposted(piece) }
-  } else {
-    every piece: Int { not @is_unposted(piece) }
-  }
-
-  var pieces = copy @pieces
-  pieces.remove_all(@in_post)
-  if pieces.is_empty() { return none }
-  Need { lesson: @lesson, revision: @revision, due: @due, pieces }
-}
-
-// Returns the pieces to send next. Those in the post go last, since they may yet arrive that way.
-fn Need.next_pieces(self, limit: Size) -> List<Size> {
-  claim result.size <= limit
-  claim has_no_repeats(result) and every piece in result { @pieces.has(piece) }
-  claim result.size == limit or every piece: Size {
-    if @pieces.has(piece) { result.has(piece) }
-  }
-
-  var chosen = List<Size>()
-  if @unposted() is some(rest) { fill_from(rest.pieces, edit chosen, limit) }
-  fill_from(@in_post, edit chosen, limit)
-  chosen
-}
-
-fn fill_from(pieces: BitSet, edit chosen: List<Size>, limit: Size) {
-  proved require has_no_repeats(chosen) and every piece in chosen { not pieces.has(piece) }
-  claim chosen.size <= max(limit, old chosen.size)
-  claim (old chosen).is_prefix_of(chosen) and has_no_repeats(chosen)
-  claim every piece in chosen[old chosen.size..] { pieces.has(piece) }
-  claim chosen.size >= limit or every piece: Size {
-    if pieces.has(piece) { chosen.has(piece) }
-  }
-
-  for next in pieces.iter() {
-    invariant (old chosen).is_prefix_of(chosen) and has_no_repeats(chosen)
-    invariant chosen.size <= max(limit, old chosen.size)
-    invariant every piece in chosen[old chosen.size..] {
-      pieces.has(piece) and not _rest.has(piece)
-    }
-
-    invariant every piece: Size {
-      if pieces.has(piece) and not _rest.has(piece) { chosen.has(piece) }
-    }
-
-    if chosen.size >= limit { return }
-    chosen.push(next)
-  }
-}
+import ./lessons { Bundle, Day, LessonId, has_each_lesson_once, piece_total }
+import ./need { Need, are_distinct, is_earliest_first, leave_nothing_unsent, pieces_due_by }
 
 spec fn can_finish(need: Need, forecast: Forecast) -> Bool {
   need.size() <= forecast.pieces_by(need.due)

@@ -1,3 +1,6 @@
+import bitset { BitSet }
+import ./lessons { Revision }
+
 fn need(lesson: Int, due: Day, piece_count: Size) -> Need {
   Need {
     lesson: LessonId(lesson),

@@ -35,7 +35,8 @@
   lesson that can still be on time. It goes on a drive if that would be sooner than the link at half
   strength.
 - A parcel is trusted with a lesson if the usual `days` plus `grace_days` would bring it on time. But
-  the link keeps a lesson that it can easily bring if a replacement parcel would be too late.
+  the link keeps a lesson that it can easily bring if a replacement parcel would be too late. If the link
+  then falls behind, it relies on the parcel after all, and brings just the rest of the lesson.
 - A parcel is missing when an inventory from its last allowed day or later lacks its pieces, or when
   its drive isn't back after twice that time. So a family with no link is sent a second copy if a
   drive is lost on its way back.

@@ -24,6 +24,17 @@ pub data Routes {
 // The newest revision of a lesson, and the last day on which it would be on time.
 pub data Assignment { revision: Revision, due: Day }
 
+spec fn is_coming_on_time(
+  manifests: [Manifest],
+  lesson: LessonId,
+  assignment: Assignment,
+  piece: Int,
+) -> Bool {
+  any manifest in manifests {
+    manifest.carries(lesson, assignment.revision, piece) and manifest.expected_by <= assignment.due
+  }
+}
+
 // A parcel should bring the piece on time, and the link wasn't asked to back it up.
 spec fn is_left_to_post(
   manifests: [Manifest],
@@ -124,8 +135,11 @@ spec fn Account.is_true_need(self, need: Need) -> Bool {
   @assigned.get(need.lesson) == Assignment { revision: need.revision, due: need.due }
     and (every piece: Int { need.pieces.has(piece) == @is_needed(need.lesson, piece) })
     and every piece: Int {
-      need.in_post.has(piece)
-        == (need.pieces.has(piece) and is_in_post(@manifests, need.lesson, need.revision, piece))
+      if need.pieces.has(piece) {
+        need.in_post.has(piece) == is_in_post(@manifests, need.lesson, need.revision, piece)
+          and need.backed_up.has(piece)
+            == is_coming_on_time(@manifests, need.lesson, @assigned[need.lesson], piece)
+      }
     }
 }
 
@@ -169,7 +183,7 @@ fn Account.need(self, lesson: LessonId, assignment: Assignment) -> Need? {
   var pieces = @inventory.missing(lesson, revision)
   if pieces.is_empty() { return none }
 
-  var trusted = BitSet.new(), in_post = BitSet.new(), post_arrives = 0
+  var trusted = BitSet.new(), in_post = BitSet.new(), backed_up = BitSet.new(), post_arrives = 0
   for at, manifest in @manifests {
     invariant every piece: Int {
       trusted.has(piece) == is_left_to_post(@manifests[..at], lesson, assignment, piece)
@@ -180,11 +194,17 @@ fn Account.need(self, lesson: LessonId, assignment: Assignment) -> Need? {
         == is_in_post(@manifests[..at], lesson, revision, piece)
     }
 
+    invariant every piece: Int {
+      (trusted.has(piece) or backed_up.has(piece))
+        == is_coming_on_time(@manifests[..at], lesson, assignment, piece)
+    }
+
     carried = manifest.contents.get((lesson, revision)) else continue
     if manifest.expected_by <= due and not manifest.backups.has(lesson) {
       add_runs(edit trusted, carried)
     } else {
       add_runs(edit in_post, carried)
+      if manifest.expected_by <= due { add_runs(edit backed_up, carried) }
       post_arrives = max(post_arrives, manifest.expected_by)
     }
   }
@@ -192,7 +212,8 @@ fn Account.need(self, lesson: LessonId, assignment: Assignment) -> Need? {
   pieces.remove_all(trusted)
   if pieces.is_empty() { return none }
   in_post.retain_all(pieces)
-  Need { lesson, revision, due, pieces, in_post, post_arrives }
+  backed_up.retain_all(pieces)
+  Need { lesson, revision, due, pieces, in_post, post_arrives, backed_up }
 }
 
 // Returns the day's pieces for the link, which have been paid for. It's only called after that

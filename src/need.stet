@@ -8,9 +8,10 @@ pub data Need {
   revision: Revision,
   due: Day,  // the last day that's on time
   pieces: BitSet,
-  in_post: BitSet = BitSet.new(),  // those of the pieces that are in a parcel all the same
-  post_arrives: Day = 0,           // when the last such parcel should have come
-} where pieces.count() > 0 and pieces.has_all(in_post)
+  in_post: BitSet = BitSet.new(),    // those of the pieces that are in a parcel all the same
+  post_arrives: Day = 0,             // when the last such parcel should have come
+  backed_up: BitSet = BitSet.new(),  // those in the post that should come on time
+} where pieces.count() > 0 and pieces.has_all(in_post) and in_post.has_all(backed_up)
 
 // No lesson is listed twice.
 pub spec fn are_distinct(needs: [Need]) -> Bool {
@@ -86,6 +87,7 @@ pub fn Need.unposted(self) -> Need? {
     rest.lesson == @lesson
       and rest.revision == @revision
       and rest.due == @due
+      and rest.backed_up.is_empty()
       and every piece: Int { rest.pieces.has(piece) == @is_unposted(piece) }
   } else {
     every piece: Int { not @is_unposted(piece) }
@@ -95,6 +97,60 @@ pub fn Need.unposted(self) -> Need? {
   pieces.remove_all(@in_post)
   if pieces.is_empty() { return none }
   Need { lesson: @lesson, revision: @revision, due: @due, pieces }
+}
+
+// The part of the need that no parcel should bring on time, if a parcel should bring the rest.
+pub fn Need.unbacked(self) -> Need? {
+  claim if result is some(rest) {
+    rest.lesson == @lesson
+      and rest.revision == @revision
+      and rest.due == @due
+      and every piece: Int {
+        rest.pieces.has(piece) == (@pieces.has(piece) and not @backed_up.has(piece))
+      }
+  } else {
+    @backed_up.is_empty() or @backed_up.has_all(@pieces)
+  }
+
+  claim if @backed_up.is_empty() { result is none }
+
+  if @backed_up.is_empty() { return none }
+
+  var pieces = copy @pieces, in_post = copy @in_post
+  pieces.remove_all(@backed_up)
+  if pieces.is_empty() { return none }
+  in_post.remove_all(@backed_up)
+  Need {
+    lesson: @lesson,
+    revision: @revision,
+    due: @due,
+    pieces,
+    in_post,
+    post_arrives: @post_arrives,
+  }
+}
+
+// With room for this many pieces, the link can save the lesson, alone or with a parcel's help.
+pub spec fn Need.fits(self, room: Int) -> Bool {
+  @size() <= room or @unbacked() is some(rest) and rest.size() <= room
+}
+
+// Bringing this on time is enough to save the lesson.
+pub spec fn Need.saves(self, whole: Need) -> Bool {
+  identical(self, whole) or whole.unbacked() is some(rest) and identical(self, rest)
+}
+
+// Returns the whole need if there's room for it, or else relies on the post for what it should
+// bring on time.
+pub fn Need.part_within(self, room: Int) -> Need? {
+  claim (result is not none) == @fits(room)
+  claim if result is some(part) {
+    part.size() <= room and part.saves(self) and (@size() > room or identical(part, self))
+  }
+
+  if @size() <= room { return self }
+  rest = try @unbacked()
+  if rest.size() <= room { rest } else { none }
 }
 
 // Returns the pieces to send next. Those in the post go last, since they may yet arrive that way.

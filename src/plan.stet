@@ -4,10 +4,14 @@ import ./lessons { Bundle, Day, LessonId, has_each_lesson_once, piece_total }
 import ./need { Need, are_distinct, is_earliest_first, leave_nothing_unsent, pieces_due_by }
 
 spec fn can_finish(need: Need, forecast: Forecast) -> Bool {
-  need.size() <= forecast.pieces_by(need.due)
+  need.fits(forecast.pieces_by(need.due))
 }
 
 data Triage { in_time: List<Need> = [], too_late: List<Need> = [] }
+
+spec fn Triage.has_decided(self, need: Need) -> Bool {
+  (any part in @in_time { part.saves(need) }) or any late in @too_late { identical(late, need) }
+}
 
 // Takes the needs earliest first, and accepts each that the link can finish on time after those
 // that it has already accepted. So a hopeless lesson can't make a later one miss its day too.
@@ -20,7 +24,7 @@ fn triage(needs: [Need], forecast: Forecast) -> Triage {
   }
 
   claim every need in result.in_time {
-    can_finish(need, forecast) and any given in needs { identical(given, need) }
+    need.size() <= forecast.pieces_by(need.due) and any given in needs { need.saves(given) }
   }
 
   claim every need in result.too_late {
@@ -34,14 +38,15 @@ fn triage(needs: [Need], forecast: Forecast) -> Triage {
 
   // It only gives up on a lesson that won't fit beside those that are due no later.
   claim every need in result.too_late {
-    pieces_due_by(result.in_time, need.due) + need.size() > forecast.pieces_by(need.due)
+    not need.fits(forecast.pieces_by(need.due) - pieces_due_by(result.in_time, need.due))
   }
 
   claim if are_distinct(needs) { are_distinct(result.in_time + result.too_late) }
-  claim is_permutation(result.in_time + result.too_late, needs)
+  claim every need in needs { result.has_decided(need) }
   claim is_earliest_first(result.in_time) and is_earliest_first(result.too_late)
 
   by_due = needs.sorted_by(each => each.due)
+  prove if are_distinct(needs) { are_distinct(by_due) }
   var sorted = Triage {}, accepted = 0
   for at, need in by_due {
     invariant accepted == sorted.in_time.sum(each => each.size())
@@ -55,7 +60,18 @@ fn triage(needs: [Need], forecast: Forecast) -> Triage {
       every later in by_due[at..] { sorted.in_time[0].due <= later.due }
     }
 
-    invariant is_permutation(sorted.in_time + sorted.too_late, by_due[..at])
+    invariant every done in by_due[..at] { sorted.has_decided(done) }
+    invariant every done in sorted.in_time {
+      any given in by_due[..at] { done.saves(given) }
+    }
+
+    invariant if are_distinct(by_due) {
+      are_distinct(sorted.in_time + sorted.too_late) and every later in by_due[at..] {
+        (every done in sorted.in_time { done.lesson != later.lesson })
+          and every done in sorted.too_late { done.lesson != later.lesson }
+      }
+    }
+
     invariant is_earliest_first(sorted.in_time) and is_earliest_first(sorted.too_late)
     invariant every later in by_due[at..] {
       (every done in sorted.in_time { done.due <= later.due })
@@ -63,13 +79,13 @@ fn triage(needs: [Need], forecast: Forecast) -> Triage {
     }
 
     invariant every done in sorted.too_late {
-      pieces_due_by(sorted.in_time, done.due) + done.size() > forecast.pieces_by(done.due)
+      not done.fits(forecast.pieces_by(done.due) - pieces_due_by(sorted.in_time, done.due))
     }
 
     prove pieces_due_by(sorted.in_time, need.due) == accepted
-    if accepted + need.size() <= forecast.pieces_by(need.due) {
-      accepted += need.size()
-      sorted.in_time.push(need)
+    if need.part_within(forecast.pieces_by(need.due) - accepted) is some(part) {
+      accepted += part.size()
+      sorted.in_time.push(part)
     } else {
       sorted.too_late.push(need)
     }
@@ -150,7 +166,10 @@ spec fn are_in_order(first: Bundle, second: Bundle, needs: [Need]) -> Bool {
 }
 
 proof fn queue_has_each_need(needs: [Need], in_time: [Need], too_late: [Need], late: [Need]) {
-  require is_permutation(in_time + too_late, needs)
+  require every need in needs {
+    (any part in in_time { part.saves(need) }) or any each in too_late { identical(each, need) }
+  }
+
   require every need in too_late { need.is_queued(late) }
   require every wanted in late {
     any need in too_late { wanted.is_part_of(need) }
@@ -220,16 +239,16 @@ pub fn for_link(needs: [Need], forecast: Forecast) -> List<Bundle> {
   Triage { in_time, too_late } = triage(needs, forecast)
   late = catch_up(too_late, in_time, forecast)
   proof queue_has_each_need(needs, in_time, too_late, late)
-  queue = in_time + late
   urgent = in_time.filter(need => need.due <= forecast.period_end).sum(need => need.size())
   room = max(min(urgent, forecast.pieces_today()), forecast.spare_today())
-  prove if in_time.size > 0 { can_finish(in_time[0], forecast) and in_time[0].size() > 0 }
+  prove if in_time.size > 0 { in_time[0].size() > 0 }
   prove if in_time.size > 0 { forecast.pieces_by(in_time[0].due) > 0 }
   prove if in_time.size > 0 and in_time[0].due <= forecast.period_end { urgent > 0 and room > 0 }
   prove if in_time.size > 0 {
-    any first in needs { identical(first, in_time[0]) }
+    any first in needs { in_time[0].saves(first) }
   }
 
+  queue = in_time + late
   bundles = pack(queue, room)
   prove piece_total(bundles) == room or leave_nothing_unsent(bundles, needs) by {
     whole_queue_sent(needs, queue, bundles)
@@ -240,7 +259,7 @@ pub fn for_link(needs: [Need], forecast: Forecast) -> List<Bundle> {
 
 fn unposted_parts(needs: [Need]) -> List<Need> {
   claim every rest in result {
-    any need in needs { rest.is_part_of(need) }
+    rest.backed_up.is_empty() and any need in needs { rest.is_part_of(need) }
   }
 
   claim if are_distinct(needs) { are_distinct(result) }
@@ -275,7 +294,7 @@ fn unposted_parts(needs: [Need]) -> List<Need> {
 // A drive can't help before it `arrives`, so the link is given at least that long for each lesson.
 fn needs_for_mail(needs: [Need], arrives: Day) -> List<Need> {
   claim every wanted in result {
-    any need in needs { wanted.is_part_of(need) }
+    wanted.backed_up.is_empty() and any need in needs { wanted.is_part_of(need) }
   }
 
   claim if are_distinct(needs) { are_distinct(result) }
@@ -309,7 +328,20 @@ fn triage_for_mail(needs: [Need], forecast: Forecast, arrives: Day) -> Triage {
     any need in needs { wanted.is_part_of(need) }
   }
 
-  triage(needs_for_mail(needs, arrives), forecast.halved())
+  for_mail = needs_for_mail(needs, arrives)
+  sorted = triage(for_mail, forecast.halved())
+  prove every wanted in for_mail { wanted.unbacked() is none }
+  prove every wanted in for_mail {
+    any each in sorted.too_late + sorted.in_time { identical(each, wanted) }
+  }
+
+  prove every wanted in for_mail {
+    if wanted.size() > forecast.halved().pieces_by(wanted.due) {
+      any late in sorted.too_late { identical(late, wanted) }
+    }
+  }
+
+  sorted
 }
 
 // Returns the day by which the family needs a drive, or none if the link can do without one.
@@ -346,11 +378,9 @@ pub fn for_drive(
   }
 
   Triage { in_time, too_late } = triage_for_mail(needs, forecast, arrives)
-  spec queue = too_late + in_time
-  bundles = pack(too_late + in_time, room)
+  backups = in_time.filter(need => need.due < replacement_arrives).map(need => need.lesson)
+  queue = too_late + in_time
+  bundles = pack(queue, room)
   proof whole_queue_sent(needs, queue, bundles)
-  DriveLoad {
-    bundles,
-    backups: in_time.filter(need => need.due < replacement_arrives).map(need => need.lesson),
-  }
+  DriveLoad { bundles, backups }
 }

@@ -56,6 +56,17 @@ test "the link races a late parcel only if it can win" {
   expect waiting.map(bundle => bundle.pieces) == [[3]]
 }
 
+test "the link relies on a parcel that it's backing up only once it can't do without it" {
+  split = Need { ..posted(need(2, 3, 5), [0, 1, 2], 3), backed_up: BitSet.of([0, 1]) }
+  later = need(3, 20, 10)
+  expect for_link([split, later], link(5))[0].pieces == [3, 4, 0, 1, 2]
+
+  // After the first lesson, there's room for three of its five pieces, and then for only two.
+  due_today = Need { ..split, due: 1 }
+  expect for_link([need(1, 1, 2), due_today, later], link(5))[1].pieces == [3, 4, 2]
+  expect summary(for_link([need(1, 1, 3), due_today, later], link(5))) == [(1, 3), (3, 2)]
+}
+
 test "a drive is wanted when the link would need over half of its strength" {
   expect drive_deadline([need(1, 20, 100)], link(10), 10) is none
   expect drive_deadline([need(1, 20, 101)], link(10), 10) == 20

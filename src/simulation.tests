@@ -201,3 +201,12 @@ test "a drive that comes back while the school is off waits for it" {
       "day 24: Ng: drive 1 is back at the school",
     ]
 }
+
+test "a link that falls behind on a lesson still brings the part that isn't on the drive" {
+  // The drive has 40 of the first lesson's 70 pieces. After the outage, the link has time for 60.
+  family = household(Link { ..link(10), outages: [Span { from: 1, to: 9 }] }, Mail { days: 13 })
+  units = [unit(16, 70), unit(35, 90), unit(39, 500)]
+  outcome = run(Scenario { ..term(units, [family], drives: 1, drive_size: 540), grace_days: 0 })
+  expect usable_days(outcome) == [[14], [21], [14]]
+  expect routes(outcome) == [(30, 40), (90, 0), (0, 500)]
+}

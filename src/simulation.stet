@@ -15,10 +15,14 @@ import ./satellite { Satellite }
 import ./scenario { Entry, Household, Scenario, Span }
 import ./school { School }
 
+// What's published on each day.
+type Releases = Map<Day, List<(LessonId, Assignment)>>
+
 // A family's node, its routes, and the record of what reached it.
 type Home {
   household: Household,
   calendar: List<Entry>,
+  releases: Releases,
   node: Family,
   link: Satellite,
   post: Post,
@@ -71,6 +75,7 @@ fn World.new(scenario: Scenario) -> World {
     homes.push(Home {
       household,
       calendar,
+      releases: releases_of(calendar),
       node: Family(meters.family),
       link: Satellite(terms, piece_bytes, scenario.days, random.new(seeds.next())),
       post: Post(household.mail, random.new(seeds.next())),
@@ -81,6 +86,18 @@ fn World.new(scenario: Scenario) -> World {
 
   school = School(accounts, scenario.drives.count, scenario.drives.size.bytes)
   World { school, school_crashes: scenario.school_crashes, homes }
+}
+
+fn releases_of(calendar: [Entry]) -> Releases {
+  var releases: Releases = Map()
+  for lesson, entry in calendar {
+    for edition in entry.editions {
+      assignment = Assignment { revision: edition.revision, due: entry.unit_starts - 1 }
+      releases.get_or_insert(edition.published, []).push((LessonId(lesson), assignment))
+    }
+  }
+
+  releases
 }
 
 fn largest_check_in(calendar: [Entry]) -> Int {
@@ -126,12 +143,11 @@ fn World.open_school(edit self) {
   @school_last_ran = @today
 }
 
+// This goes a day at a time, since lessons that are due together are sent in the order published.
 fn World.publish(edit self, family: Int) {
-  for lesson, entry in @homes[family].calendar {
-    edition =
-      entry.editions.last_where(each => @school_last_ran < each.published <= @today) else continue
-    assignment = Assignment { revision: edition.revision, due: entry.unit_starts - 1 }
-    @school.accounts[family].assign(LessonId(lesson), assignment)
+  for day in @school_last_ran + 1..=@today {
+    published = @homes[family].releases.get(day) else continue
+    for (lesson, assignment) in published { @school.accounts[family].assign(lesson, assignment) }
   }
 }
 

@@ -210,3 +210,9 @@ test "a link that falls behind on a lesson still brings the part that isn't on t
   expect usable_days(outcome) == [[14], [21], [14]]
   expect routes(outcome) == [(30, 40), (90, 0), (0, 500)]
 }
+
+test "lessons for the same day go in the order published, even if the school was off then" {
+  scenario = term([unit(30, 10, published: 4), unit(30, 10, published: 3)], [household(link(10))])
+  expect usable_days(run(scenario)) == [[4], [3]]
+  expect usable_days(run(with_school_crash(scenario, 1, 5))) == [[7], [6]]
+}

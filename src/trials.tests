@@ -1,7 +1,8 @@
 // Runs generated terms, with every kind of fault, and checks the rules on what comes out.
+import ./events { Event, Happening }
 import ./outcome { Outcome }
 import ./samples { link, pieces, revised, term, unit }
-import ./scenario { Holdup, Household, Link, Mail, Release, Scenario, Span }
+import ./scenario { Holdup, Household, Link, Mail, Release, Scenario, Span, no_link }
 import ./simulation
 
 type Few = Int where 0 <= it <= 3
@@ -142,12 +143,22 @@ fn is_off(crash: (When, Days)?, day: Int) -> Bool {
   is_down(crash, day) and is_down(crash, day - 1)
 }
 
+fn first_day_up(crash: (When, Days)?, earliest: Int) -> Int {
+  var day = earliest
+  while is_down(crash, day) { day += 1 }
+  day
+}
+
+fn family_of(sketch: Sketch, event: Event) -> FamilySketch {
+  sketch.families[event.family?.to_int() else panic("a family is named by its position")]
+}
+
 test "whatever fails, a node that's off does nothing, and one that's crashing mails nothing" (
   sketch: Sketch,
 ) {
   for event in simulation.run(build(sketch)).events {
-    name = event.family else continue
-    family = sketch.families[name.to_int() else panic("a family is named by its position")]
+    if event.family is none { continue }
+    family = family_of(sketch, event)
     match event.what {
       :mailed(_) | :missed(_) => expect not is_down(sketch.school_crash, event.day)
       :returned(_) => expect not is_off(sketch.school_crash, event.day)
@@ -188,6 +199,90 @@ test "every family gets everything in the end while there's a drive left" (sketc
 
   outcome = simulation.run(scenario)
   expect [0, 1, 2].all(family => has_newest_of_everything(outcome, family))
+}
+
+test "whatever fails, a parcel is given up between its last allowed day and twice that" (
+  sketch: Sketch,
+) {
+  var mailed_on = Map<Int, Int>()
+  for event in simulation.run(build(sketch)).events {
+    if event.what is :mailed(parcel) { mailed_on[parcel.drive] = event.day }
+    :missed(missed) = event.what else continue
+    allowed = family_of(sketch, event).mail_days + sketch.grace_days
+    mailed = mailed_on[missed.drive]
+    expect mailed + allowed <= event.day <= first_day_up(sketch.school_crash, mailed + 2 * allowed)
+  }
+}
+
+// One family, whose one lesson is too large for its link, and whose first parcel is lost.
+data Loss {
+  published: Days,
+  mail_days: Days,
+  grace_days: Few,
+  outage: (When, Days)?,
+  crash: (When, Days)?,
+  school_crash: (When, Days)?,
+}
+
+fn Loss.run(self, terms: Link, drives: Int) -> Outcome {
+  family = Household {
+    ..samples.household(
+      Link { ..terms, outages: spans(@outage) },
+      Mail { days: @mail_days, lost: [1] },
+    ),
+    crashes: spans(@crash),
+  }
+
+  simulation.run(Scenario {
+    ..term([unit(90, 900, published: @published)], [family], drives),
+    grace_days: @grace_days,
+    school_crashes: spans(@school_crash),
+  })
+}
+
+fn Loss.is_heard(self, day: Int) -> Bool {
+  not (is_down(@outage, day) or is_off(@crash, day) or is_off(@school_crash, day))
+}
+
+fn Loss.mailed(self) -> Int { first_day_up(@school_crash, @published) }
+
+// The day on which NOTES.md says that the school gives up on the parcel.
+fn Loss.noticed(self, has_link: Bool) -> Int {
+  mailed = @mailed()
+  allowed = @mail_days + @grace_days
+  var day = mailed + allowed
+  while day < mailed + 2 * allowed and not (has_link and @is_heard(day)) { day += 1 }
+  first_day_up(@school_crash, day)
+}
+
+fn days_of(outcome: Outcome, is_wanted: fn(Happening) -> Bool) -> List<Int> {
+  outcome.events.filter(event => is_wanted(event.what)).map(event => event.day)
+}
+
+test "a lost parcel is mailed again on the very day that it's missed" (loss: Loss, has_link: Bool) {
+  // This link carries check-ins alone.
+  outcome = loss.run(if has_link { link(0) } else { no_link }, drives: 2)
+  noticed = loss.noticed(has_link)
+  expect days_of(outcome, what => what is :missed(_)).first() == noticed
+  expect days_of(outcome, what => what is :mailed(_)) == [loss.mailed(), noticed]
+  expect days_of(outcome, what => what is :opened(_))
+    == [first_day_up(loss.crash, noticed + loss.mail_days)]
+}
+
+test "with no drive to spare, the link takes over from the very day that a parcel is missed" (
+  loss: Loss,
+) {
+  outcome = loss.run(link(10), drives: 1)
+  noticed = loss.noticed(true)
+  expect days_of(outcome, what => what is :link_sent(_))
+    .all(day => day < loss.mailed() or day >= noticed)
+
+  var full_days = List<Int>()
+  for day in noticed..=90 {
+    if loss.is_heard(day) and not is_down(loss.school_crash, day) { full_days.push(day) }
+  }
+
+  expect days_of(outcome, what => what is :link_sent(sent) and sent.pieces == 10) == full_days
 }
 
 // A slow model of the rescue rule, on a link that loses nothing: go through the lessons earliest

@@ -100,3 +100,18 @@ test "the mail takes over from a link that has been silent for five days" {
   account.hear_check_in(holding(3, []))
   expect account.drive_deadline(7) is none and account.drive_deadline(8) == 40
 }
+
+test "the link backs up each lesson that's due before a replacement parcel could come" {
+  var account = account_with(20)
+  account.assign(LessonId(1), Assignment { revision: first, due: 20 })
+  account.assign(LessonId(2), Assignment { revision: first, due: 21 })
+  expect account.load_drive(1, 0, 120).size == 3
+  expect account.needs().map(need => Int(need.lesson)) == [0, 1]
+}
+
+test "a late lesson that's in several parcels is expected with the last of them" {
+  var account = account_with(5, cap: 0)
+  _ = account.load_drive(1, 0, 20)
+  _ = account.load_drive(3, 1, 20)
+  expect account.needs().map(need => need.post_arrives) == [13]
+}

@@ -106,5 +106,12 @@ pub fn Forecast.spare_today(self) -> Size {
 
 // The same link, for plans that should leave room for losses and revisions.
 pub fn Forecast.halved(self) -> Forecast {
+  claim result.today == @today
+    and result.period_end == @period_end
+    and result.period_days == @period_days
+  claim is_most_that_fit(result.per_day, 2, @per_day)
+    and is_most_that_fit(result.left, 2, @left)
+    and is_most_that_fit(result.per_period, 2, @per_period)
+
   Forecast { ..self, per_day: @per_day / 2, left: @left / 2, per_period: @per_period / 2 }
 }

@@ -87,3 +87,15 @@ test "the link keeps a lesson that it can bring if there'd be no time to replace
   needs = [need(1, 19, 30), need(2, 20, 30), need(3, 19, 500)]
   expect for_drive(needs, link(10), 10, 20, 900).backups == [LessonId(1)]
 }
+
+test "the link doesn't race a parcel that it could only beat with nothing else to send" {
+  late = posted(need(3, 0, 2), [0, 1], 2)
+  expect summary(for_link([need(1, 9, 3), late], link(5))) == [(1, 3), (3, 2)]
+  expect summary(for_link([need(1, 9, 4), late], link(5))) == [(1, 4)]
+  expect summary(for_link([need(1, 9, 2), need(2, 0, 2), late], link(5))) == [(1, 2), (2, 2)]
+}
+
+test "a drive takes the earliest lesson first, even of those that it's too late for" {
+  needs = [need(1, 8, 100), need(2, 3, 100)]
+  expect summary(for_drive(needs, link(0), 10, 20, 150).bundles) == [(2, 100), (1, 50)]
+}

@@ -19,8 +19,11 @@ test "a transfer that's cut short can stop at any piece before its end" {
 
   var rng = random.new(1), seen = Set<List<(Int, Int)>>()
   for _ in 0..100 {
-    seen.add(cut_short(bundles, edit rng)
-      .flat_map(bundle => { bundle.pieces.map(piece => (Int(bundle.lesson), Int(piece))) }))
+    done = cut_short(bundles, edit rng)
+    expect done.all(bundle => not bundle.pieces.is_empty())
+    seen.add(done.flat_map(bundle => {
+      bundle.pieces.map(piece => (Int(bundle.lesson), Int(piece)))
+    }))
   }
 
   expect seen.keys().sorted() == [[], [(0, 4)], [(0, 4), (0, 2)], [(0, 4), (0, 2), (1, 7)]]

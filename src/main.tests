@@ -117,6 +117,7 @@ const example: [u8] = embed "../examples/term.json"
 test "the README's example gives what the README shows" with scenarios {
   with_tool(() => {
     printed = run_command("-", input: example.utf8_lossy()).stdout
+    expect printed.contains("\nNo link. Parcels mailed: 1.\n")
     expect printed.ends_with(
       "Lessons after 75 days: 11 on time, 1 late.\nDrives: 3 at the school, 0 away, 1 overdue.\n"
     )

@@ -22,6 +22,7 @@ test "a lesson has to be usable the day before its unit starts" {
 
 test "a lesson is judged by the newest revision from before its unit" {
   expect verdict_of([(1, some(2)), (9, some(10))]) == :outdated
+  expect verdict_of([(1, some(9)), (9, some(10))]) == :outdated
   expect verdict_of([(1, some(2)), (5, none)], last_day: 8) == :not_due
   expect verdict_of([(1, some(2)), (10, none)]) == :on_time
   expect verdict_of([(1, none), (5, some(9))]) == :on_time

@@ -29,6 +29,12 @@ test "a family's calendar has each revision of its lessons, in whole pieces" {
 
 test "a mistake in a scenario is named" {
   expect problem(`"art"`, `"geo"`) == "two courses are named geo"
+  expect problem(`"families": [`, `"families": [{"name": "Ng", "courses": []}, `)
+    == "two families are named Ng"
+  expect problem(
+    `[{"name": "rivers"`,
+    `[{"name": "rivers", "starts": 1, "lessons": []}, {"name": "rivers"`,
+  ) == "two units of geo are named rivers"
   expect problem(`["geo"]`, `["gym"]`) == "Ng takes gym, which isn't a course"
   expect problem("2.5MB", "100TB") == "the families need over 100,000,000 pieces: raise piece_size"
   expect problem("2.5MB", "101TB").ends_with("must be a size such as 300MB, of at most 100TB")

@@ -1,5 +1,5 @@
 import ./samples { household, link, revised, term, unit }
-import ./scenario { Holdup, Household, Link, Mail, Scenario, Span, no_link }
+import ./scenario { Amount, Holdup, Household, Link, Mail, Scenario, Span, no_link }
 
 // For each of a family's lessons, returns the day on which each revision became usable, or 0.
 fn usable_days(outcome: Outcome, family: Int = 0) -> List<List<Int>> {
@@ -215,4 +215,52 @@ test "lessons for the same day go in the order published, even if the school was
   scenario = term([unit(30, 10, published: 4), unit(30, 10, published: 3)], [household(link(10))])
   expect usable_days(run(scenario)) == [[4], [3]]
   expect usable_days(run(with_school_crash(scenario, 1, 5))) == [[7], [6]]
+}
+
+test "every check-in is billed at its size, whether or not anyone hears it" {
+  // 32 bytes each, and then 8 for the lesson, and 2 more while its 15 pieces are still arriving.
+  scenario = Scenario { ..term([unit(30, 15)], [household(link(10))]), days: 5 }
+  expect run(with_school_crash(scenario, 4, 5)).families[0].link_bytes_by_period
+    == [15_000_000 + 32 + 42 + 3 * 40]
+}
+
+test "a cap can be used to its last byte, with check-ins paid for the largest revision" {
+  // Thirty check-ins of 32 + 8 + 100 bytes are set aside, which leaves just two pieces.
+  spare = each(0, -1)
+  terms = Link { ..link(10), cap: Amount { bytes: 2_000_000 + 30 * 140 + spare } }
+  scenario = Scenario { ..term([unit(9, 2, [revised(40, 800)])], [household(terms)]), days: 30 }
+  expect routes(run(scenario)) == [(2 + spare, 0)]
+
+  only_check_ins = household(Link { ..link(10), cap: Amount { bytes: 64 } })
+  expect run(term([unit(9, 2)], [only_check_ins])).families[0].link_bytes_by_period == [64, 64, 64]
+}
+
+test "a returned drive shows another to be missing only if it was copied on that one's last day" {
+  (held_up, noticed) = each((0, 23), (1, 22))
+  mail = Mail { days: 10, lost: [1], delayed: [Holdup { parcel: 2, days: held_up }] }
+  scenario = term([unit(60, 100)], [household(no_link, mail)], drives: 2, drive_size: 50)
+  expect mailing_days(run(Scenario { ..scenario, grace_days: 1 })) == [1, 1, noticed]
+}
+
+test "a school that restarts waits five days for a check-in before it turns to the mail" {
+  family = household(Link { ..link(10), outages: [Span { from: 1, to: 90 }] })
+  outcome = run(with_school_crash(term([unit(60, 50)], [family], drives: 1), 1, 9))
+  expect mailing_days(outcome) == [15]
+}
+
+test "a school takes in its post on the day that it crashes" {
+  scenario = Scenario { ..term([unit(60, 100)], [household(no_link)], drives: 1), days: 21 }
+  expect run(with_school_crash(scenario, 21, 23)).drives.at_school == 1
+}
+
+test "a drive is overdue from the day that it should have been back" {
+  (days, overdue) = each((26, 0), (27, 1))
+  family = household(no_link, Mail { days: 10, lost: [1] })
+  outcome = run(Scenario { ..term([unit(60, 100)], [family], drives: 1), days })
+  expect outcome.drives == Drives { at_school: 0, away: 1 - overdue, overdue }
+}
+
+test "a revision that's published on the last day is reported" {
+  scenario = Scenario { ..term([unit(9, 5, [revised(4, 5)])], [household(link(10))]), days: 4 }
+  expect usable_days(run(scenario)) == [[1, 4]]
 }

@@ -10,6 +10,8 @@ pub type Satellite {
   // The provider's own count for each billing period, which doesn't rely on the nodes' meters.
   pub readonly billed: List<Int>,
 }
+  // This holds because `carry` checks every message, and panics.
+  claim every bytes in @billed { bytes <= @terms.cap.bytes }
 
 pub fn Satellite.new(terms: Link, piece_bytes: ByteCount, days: Int, take rng: Rng) -> Satellite {
   Satellite { terms, piece_bytes, rng, billed: List.filled(days.ceil_div(terms.period_days), 0) }

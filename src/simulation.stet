@@ -254,6 +254,13 @@ fn World.store(edit self, family: Int, bundle: Bundle, route: Route) {
       (old @homes[family]).usable(bundle)
     }
 
+  // No other revision's day changes.
+  claim every other: Bundle {
+    if other.lesson != bundle.lesson or other.revision.number != bundle.revision.number {
+      @homes[family].usable(other) == (old @homes[family]).usable(other)
+    }
+  }
+
   edit home = @homes[family]
   stored = home.node.store(bundle)
   edit record = home.lessons[Int(bundle.lesson)].revisions[bundle.revision.number - 1]

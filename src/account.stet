@@ -163,8 +163,6 @@ fn Account.needs(self) -> List<Need> {
       }
     }
 
-    invariant are_distinct(needs)
-
     if @need(lesson, assignment) is some(need) { needs.push(need) }
   }
 

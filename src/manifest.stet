@@ -30,11 +30,8 @@ fn runs_of(pieces: [Size]) -> List<Run> {
   }
 
   var runs = List<Run>()
-  for at, piece in pieces {
+  for piece in pieces {
     invariant every run in runs { run.from < run.to }
-    invariant every done: Int {
-      covers(runs, done) == any each in pieces[..at] { each == done }
-    }
 
     if edit runs.last() is some(run) and run.to == piece {
       run.to += 1

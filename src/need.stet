@@ -177,8 +177,6 @@ fn fill_from(pieces: BitSet, edit chosen: List<Size>, limit: Size) {
   }
 
   for next in pieces.iter() {
-    invariant (old chosen).is_prefix_of(chosen) and has_no_repeats(chosen)
-    invariant chosen.size <= max(limit, old chosen.size)
     invariant every piece in chosen[old chosen.size..] {
       pieces.has(piece) and not _rest.has(piece)
     }

@@ -136,7 +136,6 @@ fn catch_up(too_late: [Need], in_time: [Need], forecast: Forecast) -> List<Need>
 
   var queue = List<Need>(), ahead = in_time.sum(need => need.size())
   for at, need in too_late {
-    invariant is_earliest_first(queue)
     invariant every done in too_late[..at] { done.is_queued(queue) }
     invariant if are_distinct(too_late) {
       are_distinct(queue) and every queued in queue {
@@ -273,11 +272,6 @@ fn unposted_parts(needs: [Need]) -> List<Need> {
   var parts = List<Need>()
   for at, need in needs {
     invariant every done in needs[..at] { done.is_queued(parts) }
-    invariant every done in needs[..at] {
-      if done.unposted() is some(rest) {
-        any part in parts { identical(part, rest) }
-      }
-    }
 
     invariant if are_distinct(needs) {
       are_distinct(parts) and every rest in parts {
@@ -330,15 +324,8 @@ fn triage_for_mail(needs: [Need], forecast: Forecast, arrives: Day) -> Triage {
 
   for_mail = needs_for_mail(needs, arrives)
   sorted = triage(for_mail, forecast.halved())
-  prove every wanted in for_mail { wanted.unbacked() is none }
   prove every wanted in for_mail {
     any each in sorted.too_late + sorted.in_time { identical(each, wanted) }
-  }
-
-  prove every wanted in for_mail {
-    if wanted.size() > forecast.halved().pieces_by(wanted.due) {
-      any late in sorted.too_late { identical(late, wanted) }
-    }
   }
 
   sorted

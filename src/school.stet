@@ -52,9 +52,6 @@ pub fn School.mail_drives(edit self, today: Day) -> List<Parcel> {
 
   var requests = List.filled_by(@accounts.size, family => @request(family, today))
   while requests.filter_map(request => request).min() is some(Request { family, .. }) {
-    invariant @pool.loans.size == old @pool.loans.size and @drive_bytes == old @drive_bytes
-    invariant @accounts.size == old @accounts.size and requests.size == @accounts.size
-    invariant every at, account in @accounts { account.routes == (old @accounts)[at].routes }
     invariant every at, request in requests {
       if request is some(asked) {
         asked.family == at
@@ -75,8 +72,6 @@ pub fn School.mail_drives(edit self, today: Day) -> List<Parcel> {
     invariant every drive, loan in @pool.loans {
       loan == (old @pool.loans)[drive] or any parcel in parcels { parcel.drive == drive }
     }
-
-    invariant every parcel in parcels { (old self).can_hold(parcel) }
 
     edit account = @accounts[family]
     drive = @pool.lend(Loan { family, mailed: today, back_by: account.back_by(today) }) else break

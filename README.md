@@ -54,25 +54,66 @@ all families. A year of 250 lessons for 200 families takes about 5 seconds and 6
 days × families × lessons, and with the square of the number of drives that one lesson fills.
 
 ## What's proved, and what isn't
-Proved:
-- A lesson opens when every piece of one revision has been stored, and not before. An older revision
-  never replaces the open one, or removes any piece of a newer one.
-- The school's and the family's shares of a link add up to its cap, and neither's meter passes its
-  share in a period. Every check-in and every piece is charged, and no charge is forgotten.
-- If the link sends anything, it begins with the earliest lesson that its forecast says it can finish
-  on time. The forecast, and working out what a family needs, are only tested.
-- The pool only lends a drive that's at the school, and a load always fits on its drive.
+The numbers are those of the rules in NOTES.md. The proofs are about each step that a node takes.
+That the simulation takes those steps on the right days, with the right messages, is only tested.
 
-Checked on every message: the simulated provider keeps its own count, and stops the program if a link
-passes its cap.
+**1 and 2. Lessons open whole, and never go back.** Proved:
+- A family's computer opens a lesson just when the last piece of a newer revision is stored, and that
+  day is recorded as the one on which the revision became usable.
+- An older revision never replaces the open one, or removes any piece of a newer one. No piece appears
+  that wasn't delivered.
+- An inventory shows just which pieces are missing from a lesson's newest revision.
 
-Only tested: noticing missing parcels and reassigning their pieces, which family gets a drive, the
-simulated network and crashes, and the report. Generated terms with every kind of fault check the
-rules above from end to end, and that everything arrives in the end. On a faultless link, the lessons
-that are on time are compared with a plain model's. The school's choices aren't claimed to be the best
-possible.
+Turning the recorded days into results such as "3 days late" is only tested.
+
+**3. The cap.** Proved: the school's and the family's shares add up to the cap, and neither's meter
+passes its share in a period. Every check-in and every piece is charged, and no step of either node
+forgets a charge. That the link's total stays within the cap is checked on every message: the
+simulated provider keeps its own count, and stops the program if it's over.
+
+**4. What the link sends.** Proved:
+- It sends only pieces that the family lacks by the newest inventory that the school has, of the
+  revision that was last assigned, and none twice in a day. It leaves out what a trusted parcel has.
+- The school's list of needs has all of those pieces and no others, and its forecast equals running
+  the link a day at a time, at full speed with no losses.
+- If the link sends anything, it begins with the earliest lesson that it can finish on time, alone or
+  with a parcel that should be on time. The other lessons that it can finish follow, earliest first,
+  and each gets all that was planned for it before the next starts. Late lessons come last, earliest
+  first.
+- It takes on no more than its forecast can deliver in time, and only gives up on a lesson that won't
+  fit beside those that it has taken on and that are due no later.
+- It only draws on its reserve as far as the lessons that it can save in this period need it, and the
+  period's other days can still carry what it holds back.
+
+Only tested: that the newest revision is the one assigned, the order of lessons that are due on the
+same day, the size of the reserve, and when the link races a late parcel. These proofs take the bit
+set library's count of a need's pieces on trust.
+
+**5. Drives.** Proved: each parcel goes on a drive that was at the school, no two on the same one, and
+that drive is then on loan to its family. Its load fits, and has only pieces that the family needs.
+That a returned drive was on loan is checked on every return. Only tested: which family gets a scarce
+drive, what goes on it first, and that it's never empty.
+
+**6. Missing parcels.** Proved:
+- The school's record of a parcel has just the pieces that were loaded, and its allowed days.
+- A review gives up on a parcel just when its time is up and the family still lacks some of it.
+  Afterward, every piece that the family lacks is either needed again or in a parcel that has time left.
+- While a piece that the family lacks is in no parcel, the answer to a check-in has it or uses all that
+  the link can spare that day, and a drive that's loaded takes it or is full.
+- A family needs a drive whenever its link, at half strength, couldn't bring such pieces of a lesson by
+  its day, or as soon as a drive would if that's later. After a mailing, no drive is left at the school
+  while a family needs one.
+
+Only tested: which lessons the link backs up, when several lessons together call for a drive, and that
+everything arrives in the end. Generated tests check the exact day on which a lost parcel is missed and
+its pieces go again by each route, through outages and crashes.
+
+**The rest is only tested:** reading a scenario, the simulated link, post and crashes, and the report.
+Generated terms with every kind of fault check the rules from end to end. On a faultless link, the
+lessons that are on time are compared with a plain model's. The school's choices aren't claimed to be
+the best possible, and nothing proves that the program can't panic.
 
 ## The code
-In src/, `family` and `shelf` are a family's node, and `school`, `account`, `plan`, `forecast` and
-`pool` are the school's. Both use `meter` and `inventory`. `simulation` runs them over `satellite`,
-`post` and `crashes`.
+In src/, `family` and `shelf` are a family's node, and `school`, `account`, `manifest`, `need`, `plan`,
+`forecast` and `pool` are the school's. Both use `meter` and `inventory`. `simulation` runs them over
+`satellite`, `post` and `crashes`.

@@ -22,6 +22,12 @@ spec fn School.can_hold(self, parcel: Parcel) -> Bool {
     and piece_total(parcel.load) * account.routes.piece_bytes <= @drive_bytes
 }
 
+// Neither end of a link may forget what it has spent, and mailing spends nothing.
+spec fn have_same_meters(was: [Account], now: [Account]) -> Bool {
+  now.size == was.size
+    and every family, account in now { identical(account.meter, was[family].meter) }
+}
+
 // Mails drives for as long as there are any, each to the family whose need is earliest. Between
 // equals, the one with fewer parcels on the way goes first.
 pub fn School.mail_drives(edit self, today: Day) -> List<Parcel> {
@@ -42,6 +48,7 @@ pub fn School.mail_drives(edit self, today: Day) -> List<Parcel> {
   }
 
   claim every parcel in result { (old self).can_hold(parcel) }
+  claim have_same_meters(old @accounts, @accounts)
 
   // No drive stays at the school while a family needs one.
   claim not @pool.has_free_drive()
@@ -95,6 +102,9 @@ fn School.request(self, family: Int, today: Day) -> Request? {
 
 // A drive comes back with the inventory that the family wrote after copying it.
 pub fn School.take_back(edit self, family: Int, drive: Int, take receipt: Inventory) {
+  claim @pool.loans == (old @pool.loans).with_item_at(drive, none)
+  claim have_same_meters(old @accounts, @accounts)
+
   @pool.take_back(drive)
   @accounts[family].learn(receipt)
 }

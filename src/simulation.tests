@@ -264,3 +264,22 @@ test "a revision that's published on the last day is reported" {
   scenario = Scenario { ..term([unit(9, 5, [revised(4, 5)])], [household(link(10))]), days: 4 }
   expect usable_days(run(scenario)) == [[1, 4]]
 }
+
+test "a drive is mailed when a late lesson would wait on the link behind a distant one" {
+  // The drive takes the distant lesson, which frees the link for the late one.
+  outcome = run(term([unit(5, 60), unit(200, 900)], [household(link(10))], drives: 1))
+  expect usable_days(outcome) == [[6], [11]]
+}
+
+test "a drive is mailed when a late lesson would wait for the link's reserve" {
+  units = [unit(60, 500), unit(61, 250, published: 3), unit(2, 100, published: 4)]
+  outcome = run(term(units, [household(link(250, cap: 1000), Mail { days: 5 })], drives: 1))
+  expect usable_days(outcome) == [[2], [3], [9]]
+}
+
+test "a drive is mailed in time when a rescue will use up the cap" {
+  // The first drive is full of the first lesson, and will come a day too late for it.
+  family = household(link(20, cap: 200))
+  outcome = run(term([unit(11, 200), unit(20, 20)], [family], drives: 2, drive_size: 200))
+  expect usable_days(outcome) == [[10], [11]]
+}

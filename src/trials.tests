@@ -318,3 +318,46 @@ test "the lessons that are on time are those that a plain model saves" (
   on_time = outcome.families[0].lessons.map(lesson => lesson.verdict(90) is :on_time)
   expect on_time == saved_by_model(lessons, per_day, cap * 2)
 }
+
+type Bulk = Int where 1 <= it <= 300
+type Term = Int where 1 <= it <= 120
+
+// One family, with nothing lost or delayed, and more drives than it could use.
+data Faultless {
+  lessons: [(Days, Term, Bulk); 4],  // when it's published, when it starts, and its size
+  per_day: Pieces,
+  cap: Bulk,
+  period_days: When,
+  mail_days: Days,
+  grace_days: Few,
+  drive_size: Bulk,
+}
+
+fn Faultless.run(self) -> Outcome {
+  units = @lessons.map(((published, starts, size)) => unit(starts, size, published: published))
+  terms = Link { ..link(@per_day, @cap * 4), period_days: @period_days }
+  family = samples.household(terms, Mail { days: @mail_days })
+  simulation.run(Scenario {
+    ..term(units, [family], drives: 1200, drive_size: @drive_size),
+    days: 120,
+    grace_days: @grace_days,
+  })
+}
+
+test "with no faults and drives to spare, a lesson is on time, or as soon as a drive would be" (
+  sketch: Faultless,
+) {
+  outcome = sketch.run()
+
+  // A new lesson can change the link's plans, and so can a parcel that was mailed before it.
+  last_published = sketch.lessons.map(lesson => Int(lesson.0)).max() else panic("there are four")
+  var settled = last_published
+  for mailed in days_of(outcome, what => what is :mailed(_)) {
+    if mailed < last_published { settled = max(settled, mailed + sketch.mail_days) }
+  }
+
+  by_drive = settled + sketch.mail_days + sketch.grace_days
+  for lesson in outcome.families[0].lessons {
+    expect lesson.first_usable() is some(day) and day <= max(lesson.unit_starts - 1, by_drive)
+  }
+}

@@ -32,8 +32,10 @@
 - A quarter of the school's share is kept for lessons that are due in this billing period and can
   still be saved. It's released in time to be used before the period ends.
 - A lesson that's already late, or is revised after its unit begins, waits on the link behind every
-  lesson that can still be on time. It goes on a drive if that would be sooner than the link at half
-  strength.
+  lesson that can still be on time.
+- A family needs a drive if its link, at half strength, wouldn't bring a lesson by its day, or as soon
+  as a drive would if that's later. All that goes before the lesson on the link counts, and a late one
+  can't count on the reserve. Half is rounded down, so a link of one piece a day counts as none.
 - A parcel is trusted with a lesson if the usual `days` plus `grace_days` would bring it on time. But
   the link keeps a lesson that it can easily bring if a replacement parcel would be too late. If the link
   then falls behind, it relies on the parcel after all, and brings just the rest of the lesson.

@@ -100,12 +100,12 @@ drive, what goes on it first, and that it's never empty.
   Afterward, every piece that the family lacks is either needed again or in a parcel that has time left.
 - While a piece that the family lacks is in no parcel, the answer to a check-in has it or uses all that
   the link can spare that day, and a drive that's loaded takes it or is full.
-- A family needs a drive whenever its link, at half strength, couldn't bring such pieces of a lesson by
-  its day, or as soon as a drive would if that's later. After a mailing, no drive is left at the school
-  while a family needs one.
+- A family needs a drive if such pieces of one lesson are too many for its link at half strength, even
+  with nothing else to send. It never needs one while all that it lacks is in the post. After a mailing,
+  no drive is left at the school while a family needs one.
 
-Only tested: which lessons the link backs up, when several lessons together call for a drive, and that
-everything arrives in the end. Generated tests check the exact day on which a lost parcel is missed and
+Only tested: which lessons the link backs up, that a drive is mailed when other lessons or the reserve
+would hold a lesson up, and that everything arrives in the end. Generated tests check the exact day on which a lost parcel is missed and
 its pieces go again by each route, through outages and crashes.
 
 **The rest is only tested:** reading a scenario, the simulated link, post and crashes, and the report.

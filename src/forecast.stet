@@ -91,8 +91,13 @@ proof fn later_periods(link: Forecast, periods: Int, days: Int) {
   if periods > 0 { later_periods(link, periods - 1, days) }
 }
 
-// What can go today while a quarter of the allowance is kept for emergencies. That reserve is
-// released just in time to be used before the period ends, so keeping it wastes nothing.
+// A quarter of the allowance is kept for emergencies. That reserve is released just in time to be
+// used before the period ends, so keeping it wastes nothing.
+fn Forecast.reserve_after(self, day: Day) -> Int {
+  min(@per_period / 4, @per_day * (@period_end - day))
+}
+
+// What can go today without touching the reserve.
 pub fn Forecast.spare_today(self) -> Size {
   claim result <= @pieces_today()
 
@@ -100,8 +105,13 @@ pub fn Forecast.spare_today(self) -> Size {
   claim result + @per_day * (@period_end - @today)
     >= min(@left, @per_day * (@period_end - @today + 1))
 
-  reserve = min(@per_period / 4, @per_day * (@period_end - @today))
-  min(@per_day, max(@left - reserve, 0))
+  min(@per_day, max(@left - @reserve_after(@today), 0))
+}
+
+// Like `pieces_by`, but without touching this period's reserve.
+pub fn Forecast.spare_by(self, day: Day) -> Int {
+  if day >= @period_end { return @pieces_by(day) }
+  min(@pieces_by(day), max(@left - @reserve_after(day), 0))
 }
 
 // The same link, for plans that should leave room for losses and revisions.

@@ -45,3 +45,18 @@ test "a quarter of the allowance is kept until the period is nearly over" {
   expect meter.charge(1, 70)
   expect [2, 27, 28, 29].map(day => Forecast(day, meter, 10, 1).spare_today()) == [5, 5, 10, 10]
 }
+
+test "what can be spared by a day of this period is the sum of what each day spares" (
+  per_day: Small,
+  allowance: Small,
+  used: Small,
+  period_days: Period,
+) {
+  var meter = divide_cap(allowance, period_days, 0).school
+  _ = meter.charge(1, used)
+  forecast = Forecast(1, meter, per_day, 1)
+  for day in 1..=period_days {
+    expect meter.charge(day, Forecast(day, meter, per_day, 1).spare_today())
+    expect forecast.spare_by(day) == forecast.left - meter.left(day)
+  }
+}

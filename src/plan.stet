@@ -331,6 +331,29 @@ fn triage_for_mail(needs: [Need], forecast: Forecast, arrives: Day) -> Triage {
   sorted
 }
 
+// Where a lesson stands in the link's queue. `ahead` is the number of pieces that go before it.
+data Place { ahead: Size, is_late: Bool }
+
+// The queue is the one that `for_link` works through, so it may have pieces that are in the post.
+fn places_on_link(needs: [Need], forecast: Forecast) -> Map<LessonId, Place> {
+  Triage { in_time, too_late } = triage(needs, forecast)
+  var places = Map<LessonId, Place>(), ahead = 0
+  for at, need in in_time + catch_up(too_late, in_time, forecast) {
+    places[need.lesson] = Place { ahead, is_late: at >= in_time.size }
+    ahead += need.size()
+  }
+
+  places
+}
+
+// How many pieces the link can be relied on to bring from this place by `day`. That's at half its
+// strength, and without the reserve if the lesson is late.
+fn Place.room_by(self, day: Day, forecast: Forecast) -> Int {
+  at_half = forecast.halved().pieces_by(day)
+  room = if @is_late { min(at_half, forecast.spare_by(day)) } else { at_half }
+  room - @ahead
+}
+
 // Returns the day by which the family needs a drive, or none if the link can do without one.
 pub fn drive_deadline(needs: [Need], forecast: Forecast, arrives: Day) -> Day? {
   // It asks for one whenever the link at half strength can't bring a need's unposted pieces.
@@ -341,7 +364,21 @@ pub fn drive_deadline(needs: [Need], forecast: Forecast, arrives: Day) -> Day? {
     }
   }
 
-  triage_for_mail(needs, forecast, arrives).too_late.first()?.due
+  // It only asks on behalf of a lesson with pieces that a drive could take.
+  claim if result is some(day) {
+    any need in needs {
+      need.unposted() is not none and day == max(need.due, arrives)
+    }
+  }
+
+  places = places_on_link(needs, forecast)
+  needs
+    .filter_map(need => {
+      rest = try need.unposted()
+      day = max(need.due, arrives)
+      if rest.size() > places[need.lesson].room_by(day, forecast) { some(day) } else { none }
+    })
+    .min()
 }
 
 // `backups` are the lessons that the link should go on sending, although they may be on the drive.

@@ -77,6 +77,22 @@ test "no drive is wanted for a late lesson that the link would bring as soon" {
   expect drive_deadline([need(1, 2, 51)], link(10), 10) == 10
 }
 
+test "a lesson only has the part of the link that's left after those that go before it" {
+  expect drive_deadline([need(1, 0, 20), need(2, 90, 30)], link(10), 10) is none
+  expect drive_deadline([need(1, 0, 20), need(2, 90, 31)], link(10), 10) == 10
+
+  rescue = posted(need(1, 9, 80), List.filled_by(80, piece => piece), 10)
+  expect drive_deadline([rescue, need(2, 20, 20)], link(10), 10) is none
+  expect drive_deadline([rescue, need(2, 20, 21)], link(10), 10) == 20
+}
+
+test "only a lesson that can be on time counts on the reserve to spare it a drive" {
+  nearly_spent = link(100, left: 260)
+  expect drive_deadline([need(1, 0, 10)], nearly_spent, 10) is none
+  expect drive_deadline([need(1, 0, 11)], nearly_spent, 10) == 10
+  expect drive_deadline([need(1, 5, 11)], nearly_spent, 10) is none
+}
+
 test "a drive takes what the link can't bring first, and nothing that's in the post" {
   needs = [need(1, 12, 30), posted(need(2, 15, 300), [0, 1], 20), need(3, 40, 500)]
   expect summary(for_drive(needs, link(10), 10, 20, 400).bundles) == [(2, 298), (3, 102)]

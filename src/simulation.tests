@@ -283,3 +283,16 @@ test "a drive is mailed in time when a rescue will use up the cap" {
   outcome = run(term([unit(11, 200), unit(20, 20)], [family], drives: 2, drive_size: 200))
   expect usable_days(outcome) == [[10], [11]]
 }
+
+test "a school that crashes still knows that a link is dead" {
+  family = household(Link { ..link(10), outages: [Span { from: 1, to: 90 }] }, Mail { days: 12 })
+  scenario = term([unit(47, 20, published: 31)], [family], drives: 1)
+  expect usable_days(run(with_school_crash(scenario, 30, 30))) == [[43]]
+}
+
+test "a school that keeps crashing still turns to the mail" {
+  family = household(Link { ..link(10), outages: [Span { from: 1, to: 90 }] })
+  var scenario = term([unit(46, 50)], [family], drives: 1)
+  for day in 4..90 by 5 { scenario = with_school_crash(scenario, day, day) }
+  expect usable_days(run(scenario)) == [[15]]
+}

@@ -285,6 +285,34 @@ test "with no drive to spare, the link takes over from the very day that a parce
   expect days_of(outcome, what => what is :link_sent(sent) and sent.pieces == 10) == full_days
 }
 
+test "however the school crashes, a dead link brings a drive after five days of listening" (
+  dies: Days,
+  published_after: Days,
+  crashes: [(Days, Few); 4],
+) {
+  var school_crashes = List<Span>(), last_down = 0
+  for (gap, more_days) in crashes {
+    school_crashes.push(Span { from: last_down + gap, to: last_down + gap + more_days })
+    last_down += gap + more_days
+  }
+
+  // The link would easily bring this lesson, if it still worked.
+  published = dies + published_after
+  family = samples.household(Link { ..link(10), outages: [Span { from: dies, to: 90 }] })
+  scenario = term([unit(200, 5, published: published)], [family], drives: 1)
+  outcome = simulation.run(Scenario { ..scenario, school_crashes })
+
+  var unheard = 0, mailing_days = List<Int>()
+  for day in 1..=90 {
+    is_down_today = school_crashes.any(crash => crash.covers(day))
+    if is_down_today and school_crashes.any(crash => crash.covers(day - 1)) { continue }
+    if day >= dies { unheard += 1 }
+    if unheard >= 5 and day >= published and not is_down_today { mailing_days.push(day) }
+  }
+
+  expect days_of(outcome, what => what is :mailed(_)) == mailing_days.first_items(1)
+}
+
 // A slow model of the rescue rule, on a link that loses nothing: go through the lessons earliest
 // first, and keep each one whose pieces can still be given days before its unit.
 fn saved_by_model(lessons: [(When, Pieces)], per_day: Int, cap: Int) -> List<Bool> {

@@ -28,7 +28,7 @@
   calendar allows. `per_day` limits only the pieces. A link whose `per_day`, or whose remaining cap,
   is less than a piece carries check-ins alone.
 - The school sends pieces only on a day when it has heard the family's check-in. After five days
-  without one, it plans the mail as if there were no link.
+  without one, it plans the mail as if there were no link. Days when the school was off don't count.
 - A quarter of the school's share is kept for lessons that are due in this billing period and can
   still be saved. It's released in time to be used before the period ends.
 - A lesson that's already late, or is revised after its unit begins, waits on the link behind every

@@ -1,5 +1,5 @@
 // The school's dealings with one family: what it should have, what it last said it has, and what
-// to send it next. All of it survives a crash, apart from when the family was last heard.
+// to send it next. All of it survives a crash.
 import bitset { BitSet }
 import ./forecast { Forecast }
 import ./inventory { Inventory }
@@ -55,7 +55,7 @@ pub type Account {
   assigned: Map<LessonId, Assignment> = Map(),
   inventory: Inventory = Inventory {},
   manifests: List<Manifest> = [],
-  last_heard: Day = 0,
+  days_unheard: Int = 0,  // since the last check-in
 }
   claim every method { only_spends(old @meter, @meter) }
 
@@ -76,15 +76,20 @@ spec fn newer(known: Inventory, heard: Inventory) -> Inventory {
 }
 
 pub fn Account.hear_check_in(edit self, take inventory: Inventory) {
-  claim @last_heard == inventory.written
+  claim @days_unheard == 0
   claim identical(@inventory, newer(old @inventory, inventory))
 
-  @last_heard = inventory.written
+  @days_unheard = 0
   @learn(inventory)
 }
 
-// A school that was down heard nobody, which is no reason to think that their links are dead.
-pub fn Account.restart(edit self, today: Day) { @last_heard = today }
+// Called on each day that the school runs, before any check-in. A day when it was off says nothing
+// about the link.
+pub fn Account.begin_day(edit self) {
+  claim identical(self, Account { ..old self, days_unheard: old @days_unheard + 1 })
+
+  @days_unheard += 1
+}
 
 // An inventory on a returned drive may be weeks older than what the link has told the school.
 pub fn Account.learn(edit self, take inventory: Inventory) {
@@ -95,10 +100,10 @@ pub fn Account.learn(edit self, take inventory: Inventory) {
 
 fn Account.forecast(self, today: Day) -> Forecast {
   claim result == Forecast(today, @meter, @routes.link_bytes_per_day, @routes.piece_bytes)
-    or today - @last_heard >= 5
-  claim result.per_day == 0 or today - @last_heard < 5
+    or @days_unheard >= 5
+  claim result.per_day == 0 or @days_unheard < 5
 
-  speed = if today - @last_heard >= silent_days { 0 } else { @routes.link_bytes_per_day }
+  speed = if @days_unheard >= silent_days { 0 } else { @routes.link_bytes_per_day }
   Forecast(today, @meter, speed, @routes.piece_bytes)
 }
 

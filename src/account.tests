@@ -73,6 +73,7 @@ test "a parcel is missing once a check-in on its last day doesn't show its piece
 test "with no check-ins, a parcel is missing once its drive should have been back" {
   var account = account_with(40)
   _ = account.load_drive(1, 7, 40)
+  for _ in 1..=20 { account.begin_day() }
   expect account.review_parcels(20).is_empty() and account.drive_deadline(20) is none
   expect account.review_parcels(21) == [7] and account.drive_deadline(21) == 40
 }
@@ -97,8 +98,13 @@ test "an old inventory on a returned drive doesn't undo a newer check-in" {
 
 test "the mail takes over from a link that has been silent for five days" {
   var account = account_with(40)
+  for _ in 1..=3 { account.begin_day() }
   account.hear_check_in(holding(3, []))
-  expect account.drive_deadline(7) is none and account.drive_deadline(8) == 40
+  for _ in 4..=7 { account.begin_day() }
+  expect account.drive_deadline(7) is none
+
+  account.begin_day()
+  expect account.drive_deadline(8) == 40
 }
 
 test "the link backs up each lesson that's due before a replacement parcel could come" {

@@ -131,11 +131,8 @@ fn World.family_power(self, family: Int) -> Power {
 
 // The school catches up with what has been published or returned since it last ran.
 fn World.open_school(edit self) {
-  if restarts(@school_crashes, @today) {
-    for edit account in @school.accounts { account.restart(@today) }
-  }
-
   for family in 0..@homes.size {
+    @school.accounts[family].begin_day()
     @publish(family)
     @take_back_drives(family)
   }

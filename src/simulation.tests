@@ -242,10 +242,11 @@ test "a returned drive shows another to be missing only if it was copied on that
   expect mailing_days(run(Scenario { ..scenario, grace_days: 1 })) == [1, 1, noticed]
 }
 
-test "a school that restarts waits five days for a check-in before it turns to the mail" {
+test "a school listens for five days before it turns to the mail, however long it was off" {
+  // It listens on day 1, as it crashes, and then from day 10.
   family = household(Link { ..link(10), outages: [Span { from: 1, to: 90 }] })
   outcome = run(with_school_crash(term([unit(60, 50)], [family], drives: 1), 1, 9))
-  expect mailing_days(outcome) == [15]
+  expect mailing_days(outcome) == [13]
 }
 
 test "a school takes in its post on the day that it crashes" {

@@ -51,7 +51,9 @@ includes both days. Fields are required unless a default is given, in parenthese
 
 A scenario can have up to 10,000 days, 100,000 drives, sizes of 100 TB, and 100 million pieces over
 all families. A year of 250 lessons for 200 families takes about 5 seconds and 650 MB. Time grows with
-days × families × lessons, and with the square of the number of drives that one lesson fills.
+days × families × lessons, and with the square of the number of drives that one lesson fills: 20,000
+take about 6 seconds. It also grows with days × pieces, so one lesson of 100 million pieces takes about
+25 seconds to go by link over a year.
 
 ## What's proved, and what isn't
 The numbers are those of the rules in NOTES.md. The proofs are about each step that a node takes.
@@ -90,23 +92,26 @@ same day, the size of the reserve, and when the link races a late parcel. These 
 set library's count of a need's pieces on trust.
 
 **5. Drives.** Proved: each parcel goes on a drive that was at the school, no two on the same one, and
-that drive is then on loan to its family. Its load fits, and has only pieces that the family needs.
-That a returned drive was on loan is checked on every return. Only tested: which family gets a scarce
-drive, what goes on it first, and that it's never empty.
+that drive is then on loan to its family. Its load fits. The load that's chosen for a family has only
+pieces that it needs. That a returned drive was on loan is checked on every return. Only tested: that
+the parcel carries the load that was chosen, which family gets a scarce drive, what goes on it first,
+and that it's never empty.
 
 **6. Missing parcels.** Proved:
-- The school's record of a parcel has just the pieces that were loaded, and its allowed days.
+- The school's record of a parcel has just the pieces that were chosen for it, and its allowed days.
 - A review gives up on a parcel just when its time is up and the family still lacks some of it.
   Afterward, every piece that the family lacks is either needed again or in a parcel that has time left.
 - While a piece that the family lacks is in no parcel, the answer to a check-in has it or uses all that
   the link can spare that day, and a drive that's loaded takes it or is full.
-- A family needs a drive if such pieces of one lesson are too many for its link at half strength, even
-  with nothing else to send. It never needs one while all that it lacks is in the post. After a mailing,
-  no drive is left at the school while a family needs one.
+- A family needs a drive if its link, at half strength and with nothing else to send, couldn't bring
+  such pieces of a lesson by its day, or as soon as a drive would if that's later. It never needs one
+  while all that it lacks is in the post. After a mailing, no drive is left at the school while a family
+  needs one.
 
 Only tested: which lessons the link backs up, that a drive is mailed when other lessons or the reserve
-would hold a lesson up, and that everything arrives in the end. Generated tests check the exact day on which a lost parcel is missed and
-its pieces go again by each route, through outages and crashes.
+would hold a lesson up, and that everything arrives in the end. Generated tests check the exact day on
+which a lost parcel is missed and its pieces go again by each route, and on which a dead link brings a
+drive, through outages and crashes.
 
 **The rest is only tested:** reading a scenario, the simulated link, post and crashes, and the report.
 Generated terms with every kind of fault check the rules from end to end. On a faultless link, the

@@ -9,6 +9,15 @@
   is better off with it than with nothing. The pieces of the newer revision are kept.
 - **Should the school finish sending a revision that it has since revised?** Taken as no. So a
   revision just before a unit can make a lesson late that the old one would have had on time.
+- **Should a scarce drive favor lessons that it can still bring on time, as the link does?** Taken as
+  no: it goes to the earliest lesson, even one that's already late. So with one drive and no link, two
+  lessons can be 9 and 16 days late, where the other order would have had the second on time.
+- **Should a late lesson go ahead of one that has time to spare?** Taken as no, since the spec favors
+  those that can be on time. So with no drive free, a lesson that the link could have had 2 days late
+  can be 92 days late, behind one that isn't due for months.
+- **Should the link stop backing up a parcel when another lesson needs the room?** Taken as no, if the
+  lesson in the parcel is the earlier one. That saves it if the parcel is lost, but can make the other
+  lesson late even though the parcel arrives.
 
 ## Rules that must always hold
 1. A lesson opens only when every piece of one revision is on our computer, and then it does open.
@@ -22,7 +31,8 @@
 - Lessons are simulated by their sizes. Every piece costs a whole `piece_size`, even a lesson's last.
 - Revisions share no pieces, so a revised lesson travels again in full.
 - A lesson is "on time, in an old revision" if it opened in time, but the newest revision from before
-  its unit didn't. A revision that's published after the unit begins doesn't change the result.
+  its unit didn't. A revision that's published after the unit begins doesn't change whether a lesson
+  was on time, but it can make a late one later.
 - Lessons that are due on the same day go in the order in which they were first published.
 - The family's share of the cap is enough to check in daily with the largest inventory that its
   calendar allows. `per_day` limits only the pieces. A link whose `per_day`, or whose remaining cap,

@@ -1,5 +1,5 @@
 import ./samples { household, link, revised, term, unit }
-import ./scenario { Amount, Holdup, Household, Link, Mail, Scenario, Span, no_link }
+import ./scenario { Amount, Holdup, Household, Link, Mail, ParcelNumber, Scenario, Span, no_link }
 
 // For each of a family's lessons, returns the day on which each revision became usable, or 0.
 fn usable_days(outcome: Outcome, family: Int = 0) -> List<List<Int>> {
@@ -296,4 +296,30 @@ test "a school that keeps crashing still turns to the mail" {
   var scenario = term([unit(46, 50)], [family], drives: 1)
   for day in 4..90 by 5 { scenario = with_school_crash(scenario, day, day) }
   expect usable_days(run(scenario)) == [[15]]
+}
+
+// On day 1 a drive leaves with the first and last lessons, and the link begins to back up the
+// first. The second is published on day 3, too late for the drive.
+fn term_with_backup(second_size: Int, take lost: List<ParcelNumber> = []) -> Scenario {
+  units = [unit(20, 90), unit(21, second_size, published: 3), unit(39, 1500)]
+  family = household(link(10), Mail { days: 14, lost })
+  Scenario { ..term(units, [family], drives: 1, drive_size: 5000), days: 40 }
+}
+
+test "a backup gives way to a lesson that only the link can save" {
+  outcome = run(term_with_backup(150))
+  expect usable_days(outcome) == [[15], [17], [15]]
+  expect routes(outcome) == [(20, 70), (150, 0), (0, 1500)]
+}
+
+test "a lesson whose backup gave way is late if its parcel is lost" {
+  outcome = run(term_with_backup(150, lost: [1]))
+  expect usable_days(outcome) == [[24], [17], [0]]
+  expect routes(outcome) == [(90, 0), (150, 0), (160, 0)]
+}
+
+test "a backup goes first if that leaves just enough room for the next lesson" {
+  outcome = run(term_with_backup(110, lost: [1]))
+  expect usable_days(outcome) == [[9], [20], [0]]
+  expect routes(outcome) == [(90, 0), (110, 0), (200, 0)]
 }

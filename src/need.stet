@@ -75,6 +75,11 @@ pub spec fn pieces_due_by(needs: [Need], day: Day) -> Int {
   needs.filter(need => need.due <= day).sum(need => need.size())
 }
 
+// Like `pieces_due_by`, but leaves out the backups.
+pub spec fn unbacked_due_by(needs: [Need], day: Day) -> Int {
+  needs.filter(need => need.due <= day).sum(need => need.unbacked_size())
+}
+
 pub spec fn has_no_repeats(pieces: [Size]) -> Bool {
   every later in 0..pieces.size {
     every earlier in 0..later { pieces[earlier] != pieces[later] }
@@ -128,6 +133,11 @@ pub fn Need.unbacked(self) -> Need? {
     in_post,
     post_arrives: @post_arrives,
   }
+}
+
+// The number of pieces that no parcel should bring on time.
+pub fn Need.unbacked_size(self) -> Size {
+  if @backed_up.is_empty() { @size() } else { @unbacked()?.size() else 0 }
 }
 
 // With room for this many pieces, the link can save the lesson, alone or with a parcel's help.

@@ -1,7 +1,9 @@
 // Chooses which pieces travel by each route, for one family.
 import ./forecast { Forecast }
 import ./lessons { Bundle, Day, LessonId, has_each_lesson_once, piece_total }
-import ./need { Need, are_distinct, is_earliest_first, leave_nothing_unsent, pieces_due_by }
+import ./need {
+  Need, are_distinct, is_earliest_first, leave_nothing_unsent, pieces_due_by, unbacked_due_by,
+}
 
 spec fn can_finish(need: Need, forecast: Forecast) -> Bool {
   need.fits(forecast.pieces_by(need.due))
@@ -39,6 +41,13 @@ fn triage(needs: [Need], forecast: Forecast) -> Triage {
   // It only gives up on a lesson that won't fit beside those that are due no later.
   claim every need in result.too_late {
     not need.fits(forecast.pieces_by(need.due) - pieces_due_by(result.in_time, need.due))
+  }
+
+  // A backup never takes the room that the link needs to save another lesson.
+  claim every need in result.too_late {
+    need.unbacked_size() == 0
+      or need.unbacked_size()
+        > forecast.pieces_by(need.due) - unbacked_due_by(result.in_time, need.due)
   }
 
   claim if are_distinct(needs) { are_distinct(result.in_time + result.too_late) }

@@ -115,3 +115,83 @@ test "a drive takes the earliest lesson first, even of those that it's too late 
   needs = [need(1, 8, 100), need(2, 3, 100)]
   expect summary(for_drive(needs, link(0), 10, 20, 150).bundles) == [(2, 100), (1, 50)]
 }
+
+type Few = Int where 0 <= it <= 6
+type Soon = Int where 0 <= it <= 9
+type Allowance = Int where 0 <= it <= 30
+type Period = Int where 1 <= it <= 9
+
+// A lesson's pieces are numbered in this order: those that a parcel should bring on time, those
+// that one will bring too late, and those in no parcel.
+data NeedSketch { due: Soon, backed_up: Few, posted_late: Few, unposted: Few }
+
+fn pieces_between(from: Size, to: Size) -> BitSet {
+  var pieces = BitSet.new()
+  _ = pieces.add_range(from, to)
+  pieces
+}
+
+fn NeedSketch.size(self) -> Size { @backed_up + @posted_late + @unposted }
+
+// What's left of the lesson once the family has the `held` pieces.
+fn NeedSketch.need(self, lesson: Int, held: BitSet) -> Need? {
+  pieces = held.complement(@size())
+  if pieces.is_empty() { return none }
+
+  var in_post = pieces_between(0, @backed_up + @posted_late)
+  var backed_up = pieces_between(0, @backed_up)
+  in_post.remove_all(held)
+  backed_up.remove_all(held)
+  post_arrives = if @posted_late > 0 { @due + 3 } else { @due }
+  Need { ..need(lesson, @due, @size()), pieces, in_post, post_arrives, backed_up }
+}
+
+data LinkSketch { per_day: Few, left: Allowance, per_period: Allowance, period_days: Period }
+
+fn LinkSketch.first_day(self) -> Forecast {
+  Forecast {
+    today: 1,
+    per_day: @per_day,
+    left: min(@left, @per_period),
+    period_end: @period_days,
+    per_period: @per_period,
+    period_days: @period_days,
+  }
+}
+
+fn Forecast.next_day(self, sent: Size) -> Forecast {
+  if @today < @period_end {
+    return Forecast { ..self, today: @today + 1, left: @left - sent }
+  }
+
+  Forecast { ..self, today: @today + 1, left: @per_period, period_end: @period_end + @period_days }
+}
+
+// Runs a link that loses nothing, and says which lessons are on time if their parcels are.
+fn lessons_on_time(lessons: [NeedSketch], terms: LinkSketch) -> List<Bool> {
+  var held = lessons.map(_ => BitSet.new()), forecast = terms.first_day()
+  var on_time = lessons.map(lesson => lesson.size() == lesson.backed_up)
+  for today in 1..=9 {
+    needs = List.filled_by(lessons.size, at => lessons[at].need(at, held[at]))
+    bundles = for_link(needs.filter_map(each => each), forecast)
+    for bundle in bundles { held[Int(bundle.lesson)].add_all(BitSet.of(bundle.pieces)) }
+    for at, lesson in lessons {
+      if lesson.due == today {
+        held[at].add_all(pieces_between(0, lesson.backed_up))
+        on_time[at] = held[at].count() == lesson.size()
+      }
+    }
+
+    forecast = forecast.next_day(bundles.sum(bundle => bundle.pieces.size))
+  }
+
+  on_time
+}
+
+test "the same lessons are on time with backups as without, if no parcel fails" (
+  lessons: [NeedSketch; 4],
+  terms: LinkSketch,
+) {
+  left_to_post = lessons.map(lesson => NeedSketch { ..lesson, backed_up: 0 })
+  expect lessons_on_time(lessons, terms) == lessons_on_time(left_to_post, terms)
+}

@@ -15,15 +15,13 @@
 - **Should a late lesson go ahead of one that has time to spare?** Taken as no, since the spec favors
   those that can be on time. So with no drive free, a lesson that the link could have had 2 days late
   can be 92 days late, behind one that isn't due for months.
-- **Should the link stop backing up a parcel when another lesson needs the room?** Taken as no, if the
-  lesson in the parcel is the earlier one. That saves it if the parcel is lost, but can make the other
-  lesson late even though the parcel arrives.
 
 ## Rules that must always hold
 1. A lesson opens only when every piece of one revision is on our computer, and then it does open.
 2. A late drive never replaces newer material, whether that's whole or still arriving.
 3. Our link never carries more than its cap in a billing period, whatever crashes or gets lost.
-4. The link goes first to the earliest lesson that it can still finish on time.
+4. The link goes first to the earliest lesson that it can still finish on time, but a backup never
+   takes the room that it needs to save another lesson.
 5. The school never mails a drive that it doesn't have, or loads one with more than it holds.
 6. When a parcel goes missing, its pieces are sent again, by the link or on another drive.
 
@@ -47,8 +45,12 @@
   as a drive would if that's later. All that goes before the lesson on the link counts, and a late one
   can't count on the reserve. Half is rounded down, so a link of one piece a day counts as none.
 - A parcel is trusted with a lesson if the usual `days` plus `grace_days` would bring it on time. But
-  the link keeps a lesson that it can easily bring if a replacement parcel would be too late. If the link
-  then falls behind, it relies on the parcel after all, and brings just the rest of the lesson.
+  the link keeps a lesson that it can easily bring if a replacement parcel would be too late. Those
+  pieces are its backup.
+- Each day the link first chooses the lessons to save, earliest first, without counting backups. Then
+  it takes the backups earliest first, and keeps each if all of it fits by its day with everything
+  already chosen still on time. Otherwise it relies on the parcel, and brings just the rest of the
+  lesson, which may be late if that parcel is lost.
 - A parcel is missing when an inventory from its last allowed day or later lacks its pieces, or when
   its drive isn't back after twice that time. So a family with no link is sent a second copy if a
   drive is lost on its way back.

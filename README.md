@@ -29,7 +29,8 @@ The **school** knows only what those inventories say. Each day it:
 1. Gives up on any parcel that's overdue, so that its pieces are needed again.
 2. Mails a drive to each family whose link couldn't cope at half strength, earliest need first.
 3. Answers each check-in with pieces that no parcel can be trusted to bring on time, starting with
-   the earliest lesson that the link can still finish. Lessons that will be late go last.
+   the earliest lesson that the link can still finish. It backs up a parcel only with room that no
+   such lesson needs. Lessons that will be late go last.
 
 NOTES.md has the finer rules.
 

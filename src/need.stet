@@ -20,6 +20,10 @@ pub spec fn are_distinct(needs: [Need]) -> Bool {
   }
 }
 
+pub spec fn Need.is_among(self, needs: [Need]) -> Bool {
+  any need in needs { identical(need, self) }
+}
+
 pub fn Need.size(self) -> Size { @pieces.count() }
 
 pub spec fn Need.is_unposted(self, piece: Int) -> Bool {

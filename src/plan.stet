@@ -9,71 +9,73 @@ spec fn can_finish(need: Need, forecast: Forecast) -> Bool {
   need.fits(forecast.pieces_by(need.due))
 }
 
-data Triage { in_time: List<Need> = [], too_late: List<Need> = [] }
-
-spec fn Triage.has_decided(self, need: Need) -> Bool {
-  (any part in @in_time { part.saves(need) }) or any late in @too_late { identical(late, need) }
+// The lesson won't be on time without the link, and can be with it.
+spec fn can_rescue(need: Need, forecast: Forecast) -> Bool {
+  0 < need.unbacked_size() <= forecast.pieces_by(need.due)
 }
 
-// Takes the needs earliest first, and accepts each that the link can finish on time after those
-// that it has already accepted. So a hopeless lesson can't make a later one miss its day too.
+// Sent in this order, each of these would be on time.
+spec fn are_on_time(queue: [Need], forecast: Forecast) -> Bool {
+  every at, need in queue {
+    queue[..at + 1].sum(each => each.size()) <= forecast.pieces_by(need.due)
+  }
+}
+
+// The same, if their backups were left to the post, and `ahead` pieces went before them all.
+spec fn fit_unbacked(queue: [Need], ahead: Int, forecast: Forecast) -> Bool {
+  every at, need in queue {
+    ahead + queue[..at + 1].sum(each => each.unbacked_size()) <= forecast.pieces_by(need.due)
+  }
+}
+
+data Triage { in_time: List<Need> = [], too_late: List<Need> = [] }
+
+// The link's first round takes the needs earliest first, and accepts each that it can finish on
+// time after those that it has already accepted. So a hopeless lesson can't make a later one miss
+// its day too. Backups aren't counted until the second round, which is `keep_backups`.
 fn triage(needs: [Need], forecast: Forecast) -> Triage {
-  // If any lesson can be finished on time, one that's at least as early is accepted first.
+  // If any lesson can be rescued, one that's at least as early is.
   claim every need in needs {
-    if can_finish(need, forecast) {
-      result.in_time.size > 0 and result.in_time[0].due <= need.due
+    if can_rescue(need, forecast) {
+      any saved in result.in_time { saved.unbacked_size() > 0 and saved.due <= need.due }
     }
   }
 
-  claim every need in result.in_time {
-    need.size() <= forecast.pieces_by(need.due) and any given in needs { need.saves(given) }
-  }
-
-  claim every need in result.too_late {
-    any given in needs { identical(given, need) }
-  }
+  claim every need in result.in_time { need.is_among(needs) }
+  claim every need in result.too_late { need.is_among(needs) }
 
   // The link never takes on more than it can deliver in time.
-  claim every at, need in result.in_time {
-    result.in_time[..at + 1].sum(each => each.size()) <= forecast.pieces_by(need.due)
-  }
+  claim fit_unbacked(result.in_time, 0, forecast)
 
-  // It only gives up on a lesson that won't fit beside those that are due no later.
+  // It only gives up on a lesson that won't fit beside those that are due no later. A backup never
+  // takes the room that it needs.
   claim every need in result.too_late {
-    not need.fits(forecast.pieces_by(need.due) - pieces_due_by(result.in_time, need.due))
-  }
-
-  // A backup never takes the room that the link needs to save another lesson.
-  claim every need in result.too_late {
-    need.unbacked_size() == 0
-      or need.unbacked_size()
-        > forecast.pieces_by(need.due) - unbacked_due_by(result.in_time, need.due)
+    need.unbacked_size() > forecast.pieces_by(need.due) - unbacked_due_by(result.in_time, need.due)
   }
 
   claim if are_distinct(needs) { are_distinct(result.in_time + result.too_late) }
-  claim every need in needs { result.has_decided(need) }
+  claim every need in needs {
+    need.is_among(result.in_time) or need.is_among(result.too_late)
+  }
+
   claim is_earliest_first(result.in_time) and is_earliest_first(result.too_late)
 
   by_due = needs.sorted_by(each => each.due)
   prove if are_distinct(needs) { are_distinct(by_due) }
   var sorted = Triage {}, accepted = 0
   for at, need in by_due {
-    invariant accepted == sorted.in_time.sum(each => each.size())
+    invariant accepted == sorted.in_time.sum(each => each.unbacked_size())
     invariant every done in by_due[..at] {
-      if can_finish(done, forecast) {
-        sorted.in_time.size > 0 and sorted.in_time[0].due <= done.due
+      if can_rescue(done, forecast) {
+        any saved in sorted.in_time { saved.unbacked_size() > 0 and saved.due <= done.due }
       }
     }
 
-    invariant if sorted.in_time.size > 0 {
-      every later in by_due[at..] { sorted.in_time[0].due <= later.due }
+    invariant every done in by_due[..at] {
+      done.is_among(sorted.in_time) or done.is_among(sorted.too_late)
     }
 
-    invariant every done in by_due[..at] { sorted.has_decided(done) }
-    invariant every done in sorted.in_time {
-      any given in by_due[..at] { done.saves(given) }
-    }
-
+    invariant every done in sorted.in_time { done.is_among(by_due[..at]) }
     invariant if are_distinct(by_due) {
       are_distinct(sorted.in_time + sorted.too_late) and every later in by_due[at..] {
         (every done in sorted.in_time { done.lesson != later.lesson })
@@ -88,19 +90,69 @@ fn triage(needs: [Need], forecast: Forecast) -> Triage {
     }
 
     invariant every done in sorted.too_late {
-      not done.fits(forecast.pieces_by(done.due) - pieces_due_by(sorted.in_time, done.due))
+      done.unbacked_size()
+        > forecast.pieces_by(done.due) - unbacked_due_by(sorted.in_time, done.due)
     }
 
-    prove pieces_due_by(sorted.in_time, need.due) == accepted
-    if need.part_within(forecast.pieces_by(need.due) - accepted) is some(part) {
-      accepted += part.size()
-      sorted.in_time.push(part)
+    prove unbacked_due_by(sorted.in_time, need.due) == accepted
+    size = need.unbacked_size()
+    if size <= forecast.pieces_by(need.due) - accepted {
+      accepted += size
+      sorted.in_time.push(need)
     } else {
       sorted.too_late.push(need)
     }
   }
 
   sorted
+}
+
+// For each of the saved lessons, returns how many pieces the link may have sent by the end of it,
+// with that lesson still on time, and the later ones too if their backups are left to the post.
+fn finishing_limits(saved: [Need], forecast: Forecast) -> List<Int> {
+  claim result.size == saved.size and every at, limit in result {
+    every sent: Int {
+      (sent <= limit)
+        == (sent <= forecast.pieces_by(saved[at].due)
+          and fit_unbacked(saved[at + 1..], sent, forecast))
+    }
+  }
+
+  var limits = saved.map(need => forecast.pieces_by(need.due))
+  for at in reverse 1..saved.size {
+    limits[at - 1] = min(limits[at - 1], limits[at] - saved[at].unbacked_size())
+  }
+
+  limits
+}
+
+// The link's second round takes the backups of the saved lessons earliest first, and keeps each if
+// all of it fits with everything that's already chosen still on time. Returns what the link is to
+// bring of those lessons, in the same order.
+fn keep_backups(saved: [Need], forecast: Forecast) -> List<Need> {
+  proved require fit_unbacked(saved, 0, forecast) and is_earliest_first(saved)
+
+  // Every lesson that was saved stays saved, whatever backups go before it.
+  claim every need in saved {
+    need.unbacked_size() == 0 or any part in result { part.saves(need) }
+  }
+
+  claim are_on_time(result, forecast) and is_earliest_first(result)
+  claim every part in result {
+    any need in saved { part.saves(need) }
+  }
+
+  claim if are_distinct(saved) { are_distinct(result) }
+
+  limits = finishing_limits(saved, forecast)
+  var chosen = List<Need>(), ahead = 0
+  for at, need in saved {
+    part = need.part_within(limits[at] - ahead) else continue
+    ahead += part.size()
+    chosen.push(part)
+  }
+
+  chosen
 }
 
 // Takes pieces from the front of the queue until there's no more room.
@@ -134,7 +186,7 @@ fn pack(queue: [Need], room: Size) -> List<Bundle> {
 
 // Of the lessons that will be late, the link repeats what's in the post only if it can finish
 // first.
-fn catch_up(too_late: [Need], in_time: [Need], forecast: Forecast) -> List<Need> {
+fn catch_up(too_late: [Need], chosen: [Need], forecast: Forecast) -> List<Need> {
   proved require is_earliest_first(too_late)
   claim is_earliest_first(result)
   claim every need in too_late { need.is_queued(result) }
@@ -143,7 +195,7 @@ fn catch_up(too_late: [Need], in_time: [Need], forecast: Forecast) -> List<Need>
     any need in too_late { wanted.is_part_of(need) and wanted.due == need.due }
   }
 
-  var queue = List<Need>(), ahead = in_time.sum(need => need.size())
+  var queue = List<Need>(), ahead = chosen.sum(need => need.size())
   for at, need in too_late {
     invariant every done in too_late[..at] { done.is_queued(queue) }
     invariant if are_distinct(too_late) {
@@ -196,9 +248,9 @@ proof fn whole_queue_sent(needs: [Need], queue: [Need], bundles: [Bundle]) {
   }
 }
 
-// Returns today's pieces for the link: first for the lessons that it can finish on time, and then
-// for those that will be late. Only lessons that are due in this billing period and can be finished
-// may use the link's reserve.
+// Returns today's pieces for the link: first for what it chooses in its two rounds, and then for
+// the lessons that will be late. Only what's chosen, and is due in this billing period, may use the
+// link's reserve.
 pub fn for_link(needs: [Need], forecast: Forecast) -> List<Bundle> {
   claim piece_total(result) <= forecast.pieces_today()
   claim if are_distinct(needs) { has_each_lesson_once(result) }
@@ -206,37 +258,39 @@ pub fn for_link(needs: [Need], forecast: Forecast) -> List<Bundle> {
     any need in needs { need.is_served_by(bundle) }
   }
 
-  // If the link sends anything, it begins with the earliest lesson that it can finish on time.
+  // If the link sends anything, it begins with the earliest lesson that it can rescue, or with a
+  // backup that's due no later.
   claim every need in needs {
-    if can_finish(need, forecast) and result.size > 0 {
+    if can_rescue(need, forecast) and result.size > 0 {
       any first in needs {
         first.lesson == result[0].lesson and can_finish(first, forecast) and first.due <= need.due
       }
     }
   }
 
-  // The lessons that it can finish go in the order of their days, and each goes whole before
-  // anything follows it.
+  // What it has chosen goes in the order of its days, and each goes whole before anything follows.
   spec sorted = triage(needs, forecast)
-  claim every at in 0..min(result.size, sorted.in_time.size) {
-    sorted.in_time[at].is_served_by(result[at])
-      and (at == result.size - 1 or sorted.in_time[at].is_met_by(result[at]))
+  spec planned = keep_backups(sorted.in_time, forecast)
+  claim every at in 0..min(result.size, planned.size) {
+    planned[at].is_served_by(result[at])
+      and (at == result.size - 1 or planned[at].is_met_by(result[at]))
   }
 
   // Those that will be late come after all of them, and also earliest first.
-  claim every later in sorted.in_time.size..result.size {
-    every earlier in sorted.in_time.size..=later {
+  claim every later in planned.size..result.size {
+    every earlier in planned.size..=later {
       are_in_order(result[earlier], result[later], sorted.too_late)
     }
   }
 
-  // It doesn't sit idle while it could be saving a lesson that's due in this billing period.
+  // It doesn't sit idle while it could be rescuing a lesson that's due in this billing period.
   claim every need in needs {
-    if can_finish(need, forecast) and need.due <= forecast.period_end { result.size > 0 }
+    if can_rescue(need, forecast) and need.due <= forecast.period_end { result.size > 0 }
   }
 
-  // It uses its reserve for those lessons, as far as they need it, and for nothing else.
-  spec at_stake = pieces_due_by(sorted.in_time, forecast.period_end)
+  // It uses its reserve for what it has chosen for this period, as far as that needs it, and for
+  // nothing else.
+  spec at_stake = pieces_due_by(planned, forecast.period_end)
   claim piece_total(result) <= max(at_stake, forecast.spare_today())
   claim piece_total(result) >= min(at_stake, forecast.pieces_today())
     or leave_nothing_unsent(result, needs)
@@ -245,18 +299,19 @@ pub fn for_link(needs: [Need], forecast: Forecast) -> List<Bundle> {
   claim piece_total(result) >= forecast.spare_today() or leave_nothing_unsent(result, needs)
 
   Triage { in_time, too_late } = triage(needs, forecast)
-  late = catch_up(too_late, in_time, forecast)
-  proof queue_has_each_need(needs, in_time, too_late, late)
-  urgent = in_time.filter(need => need.due <= forecast.period_end).sum(need => need.size())
+  chosen = keep_backups(in_time, forecast)
+  late = catch_up(too_late, chosen, forecast)
+  proof queue_has_each_need(needs, chosen, too_late, late)
+  urgent = chosen.filter(need => need.due <= forecast.period_end).sum(need => need.size())
   room = max(min(urgent, forecast.pieces_today()), forecast.spare_today())
-  prove if in_time.size > 0 { in_time[0].size() > 0 }
-  prove if in_time.size > 0 { forecast.pieces_by(in_time[0].due) > 0 }
-  prove if in_time.size > 0 and in_time[0].due <= forecast.period_end { urgent > 0 and room > 0 }
-  prove if in_time.size > 0 {
-    any first in needs { in_time[0].saves(first) }
+  prove if chosen.size > 0 { chosen[0].size() > 0 }
+  prove if chosen.size > 0 { forecast.pieces_by(chosen[0].due) > 0 }
+  prove if chosen.size > 0 and chosen[0].due <= forecast.period_end { urgent > 0 and room > 0 }
+  prove if chosen.size > 0 {
+    any first in needs { chosen[0].saves(first) }
   }
 
-  queue = in_time + late
+  queue = chosen + late
   bundles = pack(queue, room)
   prove piece_total(bundles) == room or leave_nothing_unsent(bundles, needs) by {
     whole_queue_sent(needs, queue, bundles)
@@ -346,9 +401,10 @@ data Place { ahead: Size, is_late: Bool }
 // The queue is the one that `for_link` works through, so it may have pieces that are in the post.
 fn places_on_link(needs: [Need], forecast: Forecast) -> Map<LessonId, Place> {
   Triage { in_time, too_late } = triage(needs, forecast)
+  chosen = keep_backups(in_time, forecast)
   var places = Map<LessonId, Place>(), ahead = 0
-  for at, need in in_time + catch_up(too_late, in_time, forecast) {
-    places[need.lesson] = Place { ahead, is_late: at >= in_time.size }
+  for at, need in chosen + catch_up(too_late, chosen, forecast) {
+    places[need.lesson] = Place { ahead, is_late: at >= chosen.size }
     ahead += need.size()
   }
 

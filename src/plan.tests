@@ -195,3 +195,23 @@ test "the same lessons are on time with backups as without, if no parcel fails" 
   left_to_post = lessons.map(lesson => NeedSketch { ..lesson, backed_up: 0 })
   expect lessons_on_time(lessons, terms) == lessons_on_time(left_to_post, terms)
 }
+
+// A lesson that's all in a parcel, which should come on its last day.
+fn backup(lesson: Int, due: Day, piece_count: Size) -> Need {
+  whole = need(lesson, due, piece_count)
+  Need { ..whole, in_post: whole.pieces, post_arrives: due, backed_up: whole.pieces }
+}
+
+test "a backup is kept whole or not at all, and the earliest has first call on the room" {
+  backups = [backup(1, 1, 6), backup(2, 1, 3)]
+  expect summary(for_link(backups + [need(3, 2, 11)], link(10))) == [(1, 6), (2, 3), (3, 1)]
+  expect summary(for_link(backups + [need(3, 2, 12)], link(10))) == [(1, 6), (3, 4)]
+  expect summary(for_link(backups + [need(3, 2, 15)], link(10))) == [(2, 3), (3, 7)]
+  expect summary(for_link(backups + [need(3, 2, 18)], link(10))) == [(3, 10)]
+}
+
+test "a backup that has given way doesn't count toward a drive" {
+  // By day 30 the link has room for 300 pieces, and can be relied on for 150.
+  expect drive_deadline([backup(1, 20, 190), need(2, 30, 110)], link(10), 10) == 30
+  expect drive_deadline([backup(1, 20, 190), need(2, 30, 111)], link(10), 10) is none
+}

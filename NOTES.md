@@ -1,33 +1,25 @@
 # Notes
 
 ## Open questions about the spec
-- **Does the cap count both directions, and does it renew?** Taken as yes to both. Each family has a
-  cap for each billing period, and lost messages count against it too.
-- **Is a lesson that arrives on its unit's first day on time?** Taken as no, since the spec says
-  "before each unit begins". It has to be usable by the end of the day before.
-- **May a lesson open in an old revision?** Taken as yes, while no newer one is whole, since a child
-  is better off with it than with nothing. The pieces of the newer revision are kept.
-- **Should the school finish sending a revision that it has since revised?** Taken as no. So a
-  revision just before a unit can make a lesson late that the old one would have had on time.
-- **Should a scarce drive favor lessons that it can still bring on time, as the link does?** Taken as
-  no: it goes to the earliest lesson, even one that's already late. So with one drive and no link, two
-  lessons can be 9 and 16 days late, where the other order would have had the second on time.
-- **Should a late lesson go ahead of one that has time to spare?** Taken as no, since the spec favors
-  those that can be on time. So with no drive free, a lesson that the link could have had 2 days late
-  can be 92 days late, behind one that isn't due for months.
+None.
 
 ## Rules that must always hold
 1. A lesson opens only when every piece of one revision is on our computer, and then it does open.
 2. A late drive never replaces newer material, whether that's whole or still arriving.
 3. Our link never carries more than its cap in a billing period, whatever crashes or gets lost.
 4. The link goes first to the earliest lesson that it can still finish on time, but a backup never
-   takes the room that it needs to save another lesson.
+   takes the room that it needs to save another lesson. It sends an older revision only when it can
+   finish that on time, and can't save the newest.
 5. The school never mails a drive that it doesn't have, or loads one with more than it holds.
 6. When a parcel goes missing, its pieces are sent again, by the link or on another drive.
 
 ## Other rules that a user would notice
 - Lessons are simulated by their sizes. Every piece costs a whole `piece_size`, even a lesson's last.
+- The cap counts both directions, and lost messages too. It renews with each billing period.
+- A lesson that arrives on its unit's first day is late. It has to be usable by the end of the day
+  before.
 - Revisions share no pieces, so a revised lesson travels again in full.
+- A lesson opens in an old revision while no newer one is whole. The newer one's pieces are kept.
 - A lesson is "on time, in an old revision" if it opened in time, but the newest revision from before
   its unit didn't. A revision that's published after the unit begins doesn't change whether a lesson
   was on time, but it can make a late one later.
@@ -40,7 +32,8 @@
 - A quarter of the school's share is kept for lessons that are due in this billing period and can
   still be saved. It's released in time to be used before the period ends.
 - A lesson that's already late, or is revised after its unit begins, waits on the link behind every
-  lesson that can still be on time.
+  lesson that the link can save, even one that isn't due for months.
+- A scarce drive goes to the earliest need, even a late one, and even if another lesson is then late.
 - A family needs a drive if its link, at half strength, wouldn't bring a lesson by its day, or as soon
   as a drive would if that's later. All that goes before the lesson on the link counts, and a late one
   can't count on the reserve. Half is rounded down, so a link of one piece a day counts as none.
@@ -51,6 +44,13 @@
   it takes the backups earliest first, and keeps each if all of it fits by its day with everything
   already chosen still on time. Otherwise it relies on the parcel, and brings just the rest of the
   lesson, which may be late if that parcel is lost.
+- If the link can't save a lesson's newest revision, and the latest inventory shows at least one piece
+  of an unfinished older one, it saves that, provided all its missing pieces fit. It makes no
+  difference whether they're in a parcel, or a still older revision is open.
+- That older revision takes its lesson's place on the link, even if a later lesson is then late. While
+  it's chosen, the link sends nothing of the newest, even with room to spare that day.
+- Drives carry only the newest revision. In deciding whether one is needed, that revision stands among
+  the late lessons, with the older one's pieces ahead of it.
 - A parcel is missing when an inventory from its last allowed day or later lacks its pieces, or when
   its drive isn't back after twice that time. So a family with no link is sent a second copy if a
   drive is lost on its way back.

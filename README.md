@@ -30,7 +30,12 @@ The **school** knows only what those inventories say. Each day it:
 2. Mails a drive to each family whose link couldn't cope at half strength, earliest need first.
 3. Answers each check-in with pieces that no parcel can be trusted to bring on time, starting with
    the earliest lesson that the link can still finish. It backs up a parcel only with room that no
-   such lesson needs. Lessons that will be late go last.
+   such lesson needs. If it can't save a lesson's newest revision, it finishes an older one that's
+   partly received, provided that will be on time. Lessons that will be late go last.
+
+An inventory shows only the newest revision of each lesson that has reached the family. So once one
+shows any piece of a newer revision, an older one isn't taken up again, however little it lacks. The
+same goes if the family was listening when the link sent some of the newer one, and it was all lost.
 
 NOTES.md has the finer rules.
 

@@ -8,7 +8,7 @@ import ./lessons {
 }
 import ./manifest { Manifest, add_runs, contents_of, is_in_post }
 import ./meter { Meter, only_spends }
-import ./need { Need, are_distinct, has_no_repeats }
+import ./need { Need, Unfinished, are_distinct, has_no_repeats }
 import ./plan { DriveLoad }
 
 // After this many days without a check-in, the mail is planned as if there were no link.
@@ -61,7 +61,7 @@ pub type Account {
 
 pub fn Account.new(routes: Routes, meter: Meter) -> Account { Account { routes, meter } }
 
-// From now on only this revision of the lesson is sent.
+// From now on this is the revision to send, though the link may first finish an older one.
 pub fn Account.assign(edit self, lesson: LessonId, assignment: Assignment) {
   claim @assigned.get(lesson) == assignment
   claim every other: LessonId {
@@ -216,7 +216,13 @@ fn Account.need(self, lesson: LessonId, assignment: Assignment) -> Need? {
   if pieces.is_empty() { return none }
   in_post.retain_all(pieces)
   backed_up.retain_all(pieces)
-  Need { lesson, revision, due, pieces, in_post, post_arrives, backed_up }
+  older = @unfinished(lesson, revision)
+  Need { lesson, revision, due, pieces, in_post, post_arrives, backed_up, older }
+}
+
+fn Account.unfinished(self, lesson: LessonId, newest: Revision) -> Unfinished? {
+  revision = try @inventory.unfinished(lesson, newest)
+  Unfinished { revision, pieces: @inventory.missing(lesson, revision) }
 }
 
 // Returns the day's pieces for the link, which have been paid for. It's only called after that

@@ -121,3 +121,32 @@ test "a late lesson that's in several parcels is expected with the last of them"
   _ = account.load_drive(3, 1, 20)
   expect account.needs().map(need => need.post_arrives) == [13]
 }
+
+const large_second = Revision { number: 2, piece_count: 40 }
+
+test "an older revision is finished only if some of it has been received" {
+  var account = account_with(9)
+  account.assign(maps, Assignment { revision: large_second, due: 9 })
+  account.hear_check_in(holding(2, []))
+  expect account.answer_check_in(2) == [bundle(large_second, [0, 1])]
+
+  account.hear_check_in(holding(3, [1]))
+  expect account.answer_check_in(3) == [bundle(first, [0, 2])]
+}
+
+test "the link finishes an older revision even though a parcel should bring that on time" {
+  var account = account_with(11, cap: tight_cap)
+  account.hear_check_in(holding(1, [0]))
+  expect account.load_drive(1, 0, 40) == [bundle(first, [1, 2, 3])]
+
+  account.assign(maps, Assignment { revision: large_second, due: 11 })
+  expect account.answer_check_in(2) == [bundle(first, [1, 2])]
+}
+
+test "an older revision is left unfinished if a parcel should bring the newest on time" {
+  var account = account_with(11)
+  account.hear_check_in(holding(1, [0, 1, 2]))
+  account.assign(maps, Assignment { revision: large_second, due: 11 })
+  expect account.load_drive(1, 0, 1000).map(each => each.revision) == [large_second]
+  expect account.answer_check_in(1).is_empty()
+}

@@ -50,3 +50,12 @@ pub fn Inventory.missing(self, lesson: LessonId, revision: Revision) -> BitSet {
     else => BitSet.new().complement(revision.piece_count)
   }
 }
+
+// The revision of the lesson that's partly received, if it's older than `newest`. A revision whose
+// pieces were all lost on the way is listed too, but none of it was received.
+pub fn Inventory.unfinished(self, lesson: LessonId, newest: Revision) -> Revision? {
+  match @lessons.get(lesson) {
+    some(:partial(held, pieces)) if held.number < newest.number and not pieces.is_empty() => held
+    else => none
+  }
+}

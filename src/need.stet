@@ -2,6 +2,9 @@
 import bitset { BitSet }
 import ./lessons { Bundle, Day, LessonId, Revision, has_piece }
 
+// All the pieces that the family lacks of a revision that it has partly received.
+pub data Unfinished { revision: Revision, pieces: BitSet } where pieces.count() > 0
+
 // Pieces of a lesson that the family lacks, and that no parcel can be trusted to bring on time.
 pub data Need {
   lesson: LessonId,
@@ -11,6 +14,7 @@ pub data Need {
   in_post: BitSet = BitSet.new(),    // those of the pieces that are in a parcel all the same
   post_arrives: Day = 0,             // when the last such parcel should have come
   backed_up: BitSet = BitSet.new(),  // those in the post that should come on time
+  older: Unfinished? = none,         // to fall back on, if this revision can't be on time
 } where pieces.count() > 0 and pieces.has_all(in_post) and in_post.has_all(backed_up)
 
 // No lesson is listed twice.
@@ -142,6 +146,12 @@ pub fn Need.unbacked(self) -> Need? {
 // The number of pieces that no parcel should bring on time.
 pub fn Need.unbacked_size(self) -> Size {
   if @backed_up.is_empty() { @size() } else { @unbacked()?.size() else 0 }
+}
+
+// What the link has to bring to finish the older revision, whatever is in the post.
+pub fn Need.fallback(self) -> Need? {
+  older = try @older
+  Need { lesson: @lesson, revision: older.revision, due: @due, pieces: older.pieces }
 }
 
 // With room for this many pieces, the link can save the lesson, alone or with a parcel's help.

@@ -28,11 +28,17 @@ spec fn fit_unbacked(queue: [Need], ahead: Int, forecast: Forecast) -> Bool {
   }
 }
 
-data Triage { in_time: List<Need> = [], too_late: List<Need> = [] }
+data Triage {
+  in_time: List<Need> = [],
+  too_late: List<Need> = [],
+  // These lessons are in both lists: in time in an older revision, and too late in their newest.
+  outdated: Set<LessonId> = Set(),
+}
 
 // The link's first round takes the needs earliest first, and accepts each that it can finish on
 // time after those that it has already accepted. So a hopeless lesson can't make a later one miss
-// its day too. Backups aren't counted until the second round, which is `keep_backups`.
+// its day too. Backups aren't counted until the second round, which is `keep_backups`. Where the
+// newest revision doesn't fit, an older one that's partly received takes its place if that does.
 fn triage(needs: [Need], forecast: Forecast) -> Triage {
   // If any lesson can be rescued, one that's at least as early is.
   claim every need in needs {
@@ -95,12 +101,18 @@ fn triage(needs: [Need], forecast: Forecast) -> Triage {
     }
 
     prove unbacked_due_by(sorted.in_time, need.due) == accepted
+    room = forecast.pieces_by(need.due) - accepted
     size = need.unbacked_size()
-    if size <= forecast.pieces_by(need.due) - accepted {
+    if size <= room {
       accepted += size
       sorted.in_time.push(need)
     } else {
       sorted.too_late.push(need)
+      if need.fallback() is some(older) and older.size() <= room {
+        accepted += older.size()
+        sorted.in_time.push(older)
+        sorted.outdated.add(need.lesson)
+      }
     }
   }
 
@@ -298,10 +310,13 @@ pub fn for_link(needs: [Need], forecast: Forecast) -> List<Bundle> {
   // It has no room to spare while a needed piece is in no parcel.
   claim piece_total(result) >= forecast.spare_today() or leave_nothing_unsent(result, needs)
 
-  Triage { in_time, too_late } = triage(needs, forecast)
+  Triage { in_time, too_late, outdated } = triage(needs, forecast)
   chosen = keep_backups(in_time, forecast)
-  late = catch_up(too_late, chosen, forecast)
-  proof queue_has_each_need(needs, chosen, too_late, late)
+
+  // One piece of a newer revision would hide the older one from the next inventory.
+  unsaved = too_late.filter(need => not outdated.has(need.lesson))
+  late = catch_up(unsaved, chosen, forecast)
+  proof queue_has_each_need(needs, chosen, unsaved, late)
   urgent = chosen.filter(need => need.due <= forecast.period_end).sum(need => need.size())
   room = max(min(urgent, forecast.pieces_today()), forecast.spare_today())
   prove if chosen.size > 0 { chosen[0].size() > 0 }
@@ -399,8 +414,10 @@ fn triage_for_mail(needs: [Need], forecast: Forecast, arrives: Day) -> Triage {
 data Place { ahead: Size, is_late: Bool }
 
 // The queue is the one that `for_link` works through, so it may have pieces that are in the post.
+// But a newest revision that's waiting for an older one stands among the late lessons, and that's
+// the place that its lesson is left with.
 fn places_on_link(needs: [Need], forecast: Forecast) -> Map<LessonId, Place> {
-  Triage { in_time, too_late } = triage(needs, forecast)
+  Triage { in_time, too_late, .. } = triage(needs, forecast)
   chosen = keep_backups(in_time, forecast)
   var places = Map<LessonId, Place>(), ahead = 0
   for at, need in chosen + catch_up(too_late, chosen, forecast) {
@@ -466,7 +483,7 @@ pub fn for_drive(
     any need in needs { need.is_served_by(bundle) }
   }
 
-  Triage { in_time, too_late } = triage_for_mail(needs, forecast, arrives)
+  Triage { in_time, too_late, .. } = triage_for_mail(needs, forecast, arrives)
   backups = in_time.filter(need => need.due < replacement_arrives).map(need => need.lesson)
   queue = too_late + in_time
   bundles = pack(queue, room)

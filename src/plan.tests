@@ -1,5 +1,6 @@
 import bitset { BitSet }
 import ./lessons { Revision }
+import ./need { Unfinished }
 
 fn need(lesson: Int, due: Day, piece_count: Size) -> Need {
   Need {
@@ -214,4 +215,38 @@ test "a backup that has given way doesn't count toward a drive" {
   // By day 30 the link has room for 300 pieces, and can be relied on for 150.
   expect drive_deadline([backup(1, 20, 190), need(2, 30, 110)], link(10), 10) == 30
   expect drive_deadline([backup(1, 20, 190), need(2, 30, 111)], link(10), 10) is none
+}
+
+// The family also lacks this many pieces of an older revision, which is numbered 0.
+fn with_older(take newest: Need, missing: Size) -> Need {
+  revision = Revision { number: 0, piece_count: missing + 1 }
+  Need { ..newest, older: Unfinished { revision, pieces: pieces_between(0, missing) } }
+}
+
+test "room to spare after an older revision goes to other late lessons, and not to the newest" {
+  outdated = with_older(need(1, 2, 50), 3)
+  expect summary(for_link([outdated], link(10))) == [(1, 3)]
+  expect summary(for_link([outdated, need(2, 3, 50)], link(10))) == [(1, 3), (2, 7)]
+}
+
+test "an older revision may use the reserve, and goes before a backup that it leaves no room for" {
+  expect summary(for_link([with_older(need(1, 2, 50), 8)], link(10, left: 252))) == [(1, 8)]
+  expect summary(for_link([backup(1, 1, 5), with_older(need(2, 2, 50), 16)], link(10))) == [(2, 10)]
+}
+
+test "a drive is wanted for a newest revision as for a late lesson, behind the older one" {
+  expect drive_deadline([with_older(need(1, 2, 40), 10)], link(10), 10) is none
+  expect drive_deadline([with_older(need(1, 2, 40), 11)], link(10), 10) == 10
+
+  // It's also behind a distant lesson, and ahead of a later one that's late.
+  outdated = with_older(need(1, 2, 30), 10)
+  expect drive_deadline([outdated, need(2, 90, 10)], link(10), 10) is none
+  expect drive_deadline([outdated, need(2, 90, 11)], link(10), 10) == 10
+  expect drive_deadline([outdated, need(2, 3, 60)], link(10), 20) is none
+  expect drive_deadline([outdated, need(2, 3, 61)], link(10), 20) == 20
+}
+
+test "an older revision changes nothing of a drive's load" {
+  expect for_drive([with_older(need(1, 12, 200), 5), need(2, 13, 62)], link(10), 10, 20, 900)
+    == for_drive([need(1, 12, 200), need(2, 13, 62)], link(10), 10, 20, 900)
 }

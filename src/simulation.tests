@@ -323,3 +323,49 @@ test "a backup goes first if that leaves just enough room for the next lesson" {
   expect usable_days(outcome) == [[9], [20], [0]]
   expect routes(outcome) == [(90, 0), (110, 0), (200, 0)]
 }
+
+test "the link finishes a revision that's nearly there, if it can't save the newest" {
+  outcome = run(term([unit(11, 100, [revised(10, 100)])], [household(link(10))]))
+  expect usable_days(outcome) == [[10, 20]]
+  expect outcome.families[0].lessons[0].verdict(90) is :outdated
+}
+
+test "the link drops an older revision if it can save the newest" {
+  outcome = run(term([unit(11, 100, [revised(8, 30)])], [household(link(10))]))
+  expect usable_days(outcome) == [[0, 10]] and routes(outcome) == [(70, 0), (30, 0)]
+}
+
+test "the link drops an older revision that would be late too" {
+  outcome = run(term([unit(10, 100, [revised(8, 100)])], [household(link(10))]))
+  expect usable_days(outcome) == [[0, 17]] and routes(outcome) == [(70, 0), (100, 0)]
+}
+
+test "an older revision keeps its lesson's place, even if a later lesson is then late" {
+  units = [unit(11, 95, [revised(8, 100)]), unit(13, 40, published: 8)]
+  expect usable_days(run(term(units, [household(link(10))]))) == [[10, 20], [24]]
+}
+
+test "a drive takes the newest revision, while the link finishes the older one and then waits" {
+  family = household(link(10), Mail { days: 5 })
+  scenario = term([unit(9, 45, [revised(5, 400)])], [family], drives: 1, drive_size: 5000)
+  outcome = run(Scenario { ..scenario, grace_days: 5 })
+  expect usable_days(outcome) == [[5, 10]] and routes(outcome) == [(45, 0), (0, 400)]
+  expect outcome.families[0].parcels_mailed == 1
+}
+
+test "an older revision is finished even if a still older one is open" {
+  outcome = run(term([unit(8, 10, [revised(2, 50), revised(5, 100)])], [household(link(10))]))
+  expect usable_days(outcome) == [[1, 6, 16]]
+}
+
+test "the revision that's finished needn't be the one just before the newest" {
+  outcome = run(term([unit(8, 50, [revised(3, 100), revised(4, 90)])], [household(link(10))]))
+  expect usable_days(outcome) == [[5, 0, 14]]
+}
+
+test "an older revision isn't taken up again once the family has a piece of a newer one" {
+  // After the outage there's time for the first revision's last 10 pieces, and no more.
+  family = household(Link { ..link(10), outages: [Span { from: 6, to: 9 }] })
+  outcome = run(term([unit(11, 50, [revised(5, 60)])], [family]))
+  expect usable_days(outcome) == [[0, 14]] and routes(outcome) == [(40, 0), (60, 0)]
+}

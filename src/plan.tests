@@ -250,3 +250,68 @@ test "an older revision changes nothing of a drive's load" {
   expect for_drive([with_older(need(1, 12, 200), 5), need(2, 13, 62)], link(10), 10, 20, 900)
     == for_drive([need(1, 12, 200), need(2, 13, 62)], link(10), 10, 20, 900)
 }
+
+// Would all these pieces be on time, if each lesson had this many to go by link?
+fn are_deliverable(counts: [Int], lessons: [NeedSketch], terms: LinkSketch) -> Bool {
+  var forecast = terms.first_day(), carried = 0
+  for day in 0..=9 {
+    if day > 0 {
+      sent = min(forecast.per_day, forecast.left)
+      carried += sent
+      forecast = forecast.next_day(sent)
+    }
+
+    due = List.filled_by(counts.size, at => if lessons[at].due <= day { counts[at] } else { 0 })
+    if due.sum() > carried { return false }
+  }
+
+  true
+}
+
+// A slow model of the two rounds, which tries each choice against the whole calendar. `older` has
+// the number of pieces that each lesson lacks of an older revision, or 0 if it has none. Returns
+// the lesson, the revision and the number of pieces of each choice, in the order that they go.
+fn chosen_by_model(
+  lessons: [NeedSketch],
+  older: [Few],
+  terms: LinkSketch,
+) -> List<(Int, Int, Int)> {
+  order = List.filled_by(lessons.size, at => at).sorted_by(at => lessons[at].due)
+  var counts = List.filled(lessons.size, 0), saved = List<(Int, Int)>()
+  for at in order {
+    for (revision, count) in [(1, lessons[at].posted_late + lessons[at].unposted), (0, older[at])] {
+      counts[at] = count
+      if are_deliverable(counts, lessons, terms) {
+        saved.push((at, revision))
+        break
+      }
+
+      counts[at] = 0
+    }
+  }
+
+  for (at, revision) in saved {
+    if revision == 0 { continue }
+    counts[at] += lessons[at].backed_up
+    if not are_deliverable(counts, lessons, terms) { counts[at] -= lessons[at].backed_up }
+  }
+
+  saved.map(((at, revision)) => (at, revision, counts[at])).filter(choice => choice.2 > 0)
+}
+
+test "the link chooses what a plain model of its two rounds does" (
+  lessons: [NeedSketch; 5],
+  older: [Few; 5],
+  terms: LinkSketch,
+) {
+  var needs = List<Need>()
+  for at, lesson in lessons {
+    newest = lesson.need(at, BitSet.new()) else continue
+    needs.push(if older[at] > 0 { with_older(newest, older[at]) } else { newest })
+  }
+
+  forecast = terms.first_day()
+  chosen = keep_backups(triage(needs, forecast).in_time, forecast)
+  expect chosen.map(each => (Int(each.lesson), each.revision.number, Int(each.size())))
+    == chosen_by_model(lessons, older, terms)
+}

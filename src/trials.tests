@@ -2,7 +2,7 @@
 import ./events { Event, Happening }
 import ./outcome { Outcome }
 import ./samples { link, pieces, revised, term, unit }
-import ./scenario { Holdup, Household, Link, Mail, Release, Scenario, Span, no_link }
+import ./scenario { Holdup, Household, Link, Mail, Release, Scenario, Span, Unit, no_link }
 import ./simulation
 
 type Few = Int where 0 <= it <= 3
@@ -62,17 +62,18 @@ fn build_family(name: Str, sketch: FamilySketch) -> Household {
   }
 }
 
+fn build_unit(lesson: LessonSketch) -> Unit {
+  var day: Int = lesson.published, releases = List<Release>()
+  for (gap, size) in lesson.revisions.filter_map(revision => revision) {
+    day += gap
+    releases.push(revised(day, size))
+  }
+
+  unit(lesson.starts, lesson.size, releases, lesson.published)
+}
+
 fn build(sketch: Sketch) -> Scenario {
-  units = sketch.lessons.map(lesson => {
-    var day: Int = lesson.published, releases = List<Release>()
-    for (gap, size) in lesson.revisions.filter_map(revision => revision) {
-      day += gap
-      releases.push(revised(day, size))
-    }
-
-    unit(lesson.starts, lesson.size, releases, lesson.published)
-  })
-
+  units = sketch.lessons.map(lesson => build_unit(lesson))
   families = List.filled_by(3, at => build_family("{at}", sketch.families[at]))
   Scenario {
     ..term(units, families, sketch.drives, sketch.drive_size),
@@ -345,6 +346,105 @@ test "the lessons that are on time are those that a plain model saves" (
   outcome = simulation.run(term(units, [samples.household(link(per_day, cap * 2))]))
   on_time = outcome.families[0].lessons.map(lesson => lesson.verdict(90) is :on_time)
   expect on_time == saved_by_model(lessons, per_day, cap * 2)
+}
+
+// What a family has of a lesson in the model below. Each list has an item for each revision.
+data Progress {
+  due: Int,
+  published: List<Int>,
+  missing: List<Int>,
+  usable: List<Int?>,
+  begun: Int?,
+}
+
+fn Progress.of(lesson: LessonSketch) -> Progress {
+  var published: List<Int> = [lesson.published], missing: List<Int> = [lesson.size]
+  for (gap, size) in lesson.revisions.filter_map(revision => revision) {
+    published.push(published[published.size - 1] + gap)
+    missing.push(size)
+  }
+
+  usable: List<Int?> = List.filled(missing.size, none)
+  Progress { due: lesson.starts - 1, published, missing, usable, begun: none }
+}
+
+// A slow model of a term with revisions, on a link with no losses, no drives and a cap to spare.
+// Returns the day on which each revision of each lesson becomes usable.
+fn usable_by_model(sketches: [LessonSketch], per_day: Int) -> List<List<Int?>> {
+  var lessons = sketches.map(sketch => Progress.of(sketch))
+  order = List
+    .filled_by(lessons.size, at => at)
+    .sorted_by(at => (lessons[at].due, lessons[at].published[0]))
+  for today in 1..=90 {
+    var saved = List<(Int, Int)>(), late = List<(Int, Int)>(), promised = 0
+    for at in order {
+      lesson = lessons[at]
+      newest = lesson.published.find_last_where(day => day <= today) else continue
+      if lesson.missing[newest] == 0 { continue }
+
+      room = (lesson.due - today + 1) * per_day - promised
+      if lesson.missing[newest] <= room {
+        saved.push((at, newest))
+        promised += lesson.missing[newest]
+      } else if lesson.begun is some(older) and 0 < lesson.missing[older] <= room {
+        saved.push((at, older))
+        promised += lesson.missing[older]
+      } else {
+        late.push((at, newest))
+      }
+    }
+
+    var left = per_day
+    for (at, revision) in saved + late {
+      if left == 0 { break }
+      edit lesson = lessons[at]
+      sent = min(left, lesson.missing[revision])
+      left -= sent
+      lesson.missing[revision] -= sent
+      lesson.begun = revision
+      if lesson.missing[revision] == 0 { lesson.usable[revision] = today }
+    }
+  }
+
+  lessons.map(lesson => lesson.usable)
+}
+
+test "each revision opens on the day that a plain model gives" (
+  lessons: [LessonSketch; 4],
+  per_day: Speed,
+) {
+  units = lessons.map(lesson => build_unit(lesson))
+  outcome = simulation.run(term(units, [samples.household(link(per_day))]))
+  expect outcome.families[0].lessons.map(lesson => lesson.revisions.map(each => each.usable))
+    == usable_by_model(lessons, per_day)
+}
+
+test "whatever fails, an older revision goes only before its unit, and never after a newer one" (
+  sketch: Sketch,
+) {
+  var scenario = build(sketch)
+  for at, edit each_unit in scenario.courses[0].units { each_unit.name = "{at}" }
+
+  outcome = simulation.run(scenario)
+  for family in outcome.families {
+    for lesson in family.lessons {
+      var last_sent = 0, newest_received = 0
+      for event in outcome.events {
+        :link_sent(sent) = event.what else continue
+        if event.family != family.name or sent.lesson != lesson.title { continue }
+
+        expect event.day > last_sent and sent.revision >= newest_received
+        if sent.revision < lesson.revisions.count(each => each.published <= event.day) {
+          expect event.day < lesson.unit_starts
+        }
+
+        last_sent = event.day
+        if sent.arrived > 0 and not is_down(family_of(sketch, event).crash, event.day) {
+          newest_received = sent.revision
+        }
+      }
+    }
+  }
 }
 
 type Bulk = Int where 1 <= it <= 300

@@ -124,20 +124,53 @@ pub spec fn Account.needs_all_of(self, bundle: Bundle) -> Bool {
     and every piece in bundle.pieces { @is_needed(bundle.lesson, piece) }
 }
 
-// Every piece that the family lacks is in a parcel that the school is counting on, or in `bundles`.
-pub spec fn Account.is_supplied_by(self, bundles: [Bundle]) -> Bool {
-  every lesson, assignment in @assigned {
-    every piece: Size {
-      if @lacks(lesson, piece) {
-        is_in_post(@manifests, lesson, assignment.revision, piece)
-          or has_piece(bundles, lesson, assignment.revision, piece)
-      }
+// The revision is older than the lesson's newest, and the family has some of it.
+spec fn Account.is_unfinished(self, lesson: LessonId, revision: Revision) -> Bool {
+  @assigned.get(lesson) is some(assignment)
+    and revision.number < assignment.revision.number
+    and @inventory.has_part_of(lesson, revision)
+}
+
+// The bundle is of such a revision, and has only pieces of it that the family lacks, once each.
+spec fn Account.is_continued_by(self, bundle: Bundle) -> Bool {
+  @is_unfinished(bundle.lesson, bundle.revision)
+    and has_no_repeats(bundle.pieces)
+    and every piece in bundle.pieces { @inventory.lacks(bundle.lesson, bundle.revision, piece) }
+}
+
+// Every piece that the family lacks of this lesson is in a parcel that the school is counting on,
+// or in `bundles`.
+spec fn Account.is_supplied_by(self, bundles: [Bundle], lesson: LessonId) -> Bool {
+  every piece: Size {
+    if @lacks(lesson, piece) {
+      is_in_post(@manifests, lesson, @assigned[lesson].revision, piece)
+        or has_piece(bundles, lesson, @assigned[lesson].revision, piece)
     }
+  }
+}
+
+// The bundles have all that the family lacks of an older revision of this lesson.
+spec fn Account.is_finished_by(self, bundles: [Bundle], lesson: LessonId) -> Bool {
+  @inventory.lessons.get(lesson) is some(:partial(revision, _))
+    and @is_unfinished(lesson, revision)
+    and every piece: Size {
+      if @inventory.lacks(lesson, revision, piece) { has_piece(bundles, lesson, revision, piece) }
+    }
+}
+
+spec fn Account.is_true_older(self, lesson: LessonId, older: Unfinished?) -> Bool {
+  if older is some(Unfinished { revision, pieces }) {
+    @is_unfinished(lesson, revision) and every piece: Int {
+      pieces.has(piece) == @inventory.lacks(lesson, revision, piece)
+    }
+  } else {
+    every revision: Revision { not @is_unfinished(lesson, revision) }
   }
 }
 
 spec fn Account.is_true_need(self, need: Need) -> Bool {
   @assigned.get(need.lesson) == Assignment { revision: need.revision, due: need.due }
+    and @is_true_older(need.lesson, need.older)
     and (every piece: Int { need.pieces.has(piece) == @is_needed(need.lesson, piece) })
     and every piece: Int {
       if need.pieces.has(piece) {
@@ -229,13 +262,19 @@ fn Account.unfinished(self, lesson: LessonId, newest: Revision) -> Unfinished? {
 // day's check-in, so little of the cap is spent on a dead link, or on pieces that have arrived.
 pub fn Account.answer_check_in(edit self, today: Day) -> List<Bundle> {
   claim @meter.left(today) == (old @meter).left(today) - piece_total(result) * @routes.piece_bytes
-  claim every bundle in result { (old self).needs_all_of(bundle) }
+  claim every bundle in result {
+    (old self).needs_all_of(bundle) or (old self).is_continued_by(bundle)
+  }
+
   claim has_each_lesson_once(result)
 
-  // The link follows the plan, and has no room to spare while a piece is on neither route.
+  // The link follows the plan, and has no room to spare while a piece is on neither route, except
+  // on the day that it finishes an older revision of that piece's lesson.
   claim result == plan.for_link((old self).needs(), (old self).forecast(today))
-  claim piece_total(result) >= (old self).forecast(today).spare_today()
-    or (old self).is_supplied_by(result)
+  claim piece_total(result) >= (old self).forecast(today).spare_today() or every lesson: LessonId {
+    (old self).is_supplied_by(result, lesson) or (old self).is_finished_by(result, lesson)
+  }
+
   claim identical(self, Account { ..old self, meter: @meter })
 
   bundles = plan.for_link(@needs(), @forecast(today))
@@ -271,7 +310,7 @@ pub fn Account.load_drive(
 
   // The drive is full, or else it takes every piece that isn't in the post already.
   claim (piece_total(result) + 1) * @routes.piece_bytes > drive_bytes
-    or (old self).is_supplied_by(result)
+    or every lesson: LessonId { (old self).is_supplied_by(result, lesson) }
 
   // The school counts on just what it mailed, and only for the days that the post is allowed.
   claim @manifests.size == old @manifests.size + 1

@@ -51,9 +51,19 @@ pub fn Inventory.missing(self, lesson: LessonId, revision: Revision) -> BitSet {
   }
 }
 
-// The revision of the lesson that's partly received, if it's older than `newest`. A revision whose
-// pieces were all lost on the way is listed too, but none of it was received.
+// A revision whose pieces were all lost on the way is listed too, but none of it was received.
+pub spec fn Inventory.has_part_of(self, lesson: LessonId, revision: Revision) -> Bool {
+  @lessons.get(lesson) is some(:partial(held, pieces))
+    and held == revision
+    and not pieces.is_empty()
+}
+
+// The revision of the lesson that's partly received, if it's older than `newest`.
 pub fn Inventory.unfinished(self, lesson: LessonId, newest: Revision) -> Revision? {
+  claim every revision: Revision {
+    (result == revision) == (@has_part_of(lesson, revision) and revision.number < newest.number)
+  }
+
   match @lessons.get(lesson) {
     some(:partial(held, pieces)) if held.number < newest.number and not pieces.is_empty() => held
     else => none

@@ -34,6 +34,10 @@ pub spec fn Need.is_unposted(self, piece: Int) -> Bool {
   @pieces.has(piece) and not @in_post.has(piece)
 }
 
+pub spec fn Need.is_all_posted(self) -> Bool {
+  every piece: Int { not @is_unposted(piece) }
+}
+
 pub spec fn Need.is_part_of(self, whole: Need) -> Bool {
   @lesson == whole.lesson and @revision == whole.revision and every piece: Int {
     if @pieces.has(piece) { whole.pieces.has(piece) }
@@ -43,7 +47,7 @@ pub spec fn Need.is_part_of(self, whole: Need) -> Bool {
 // The queue has all of this need's pieces that aren't in a parcel.
 pub spec fn Need.is_queued(self, queue: [Need]) -> Bool {
   opaque
-  (every piece: Int { not @is_unposted(piece) }) or any queued in queue {
+  @is_all_posted() or any queued in queue {
     queued.lesson == @lesson and queued.revision == @revision and every piece: Int {
       if @is_unposted(piece) { queued.pieces.has(piece) }
     }
@@ -55,6 +59,23 @@ pub spec fn leave_nothing_unsent(bundles: [Bundle], needs: [Need]) -> Bool {
   every need in needs {
     every piece: Size {
       if need.is_unposted(piece) { has_piece(bundles, need.lesson, need.revision, piece) }
+    }
+  }
+}
+
+// The same, but a lesson's newest revision may wait if the bundles finish an older one.
+pub spec fn leave_no_lesson_unsent(bundles: [Bundle], needs: [Need]) -> Bool {
+  every need in needs {
+    finish_older(bundles, needs, need.lesson) or every piece: Size {
+      if need.is_unposted(piece) { has_piece(bundles, need.lesson, need.revision, piece) }
+    }
+  }
+}
+
+spec fn finish_older(bundles: [Bundle], needs: [Need], lesson: LessonId) -> Bool {
+  any need in needs {
+    need.lesson == lesson and need.older is some(older) and every piece: Size {
+      if older.pieces.has(piece) { has_piece(bundles, lesson, older.revision, piece) }
     }
   }
 }
@@ -101,6 +122,7 @@ pub fn Need.unposted(self) -> Need? {
       and rest.revision == @revision
       and rest.due == @due
       and rest.backed_up.is_empty()
+      and rest.older is none
       and every piece: Int { rest.pieces.has(piece) == @is_unposted(piece) }
   } else {
     every piece: Int { not @is_unposted(piece) }
@@ -145,6 +167,8 @@ pub fn Need.unbacked(self) -> Need? {
 
 // The number of pieces that no parcel should bring on time.
 pub fn Need.unbacked_size(self) -> Size {
+  claim if result == 0 { @is_all_posted() }
+
   if @backed_up.is_empty() { @size() } else { @unbacked()?.size() else 0 }
 }
 
@@ -152,6 +176,14 @@ pub fn Need.unbacked_size(self) -> Size {
 pub fn Need.fallback(self) -> Need? {
   older = try @older
   Need { lesson: @lesson, revision: older.revision, due: @due, pieces: older.pieces }
+}
+
+pub spec fn Need.is_fallback_of(self, newest: Need) -> Bool {
+  newest.fallback() is some(older) and identical(self, older)
+}
+
+pub spec fn Need.fallback_fits(self, room: Int) -> Bool {
+  @older is some(older) and older.pieces.count() <= room
 }
 
 // With room for this many pieces, the link can save the lesson, alone or with a parcel's help.

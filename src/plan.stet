@@ -2,16 +2,19 @@
 import ./forecast { Forecast }
 import ./lessons { Bundle, Day, LessonId, has_each_lesson_once, piece_total }
 import ./need {
-  Need, are_distinct, is_earliest_first, leave_nothing_unsent, pieces_due_by, unbacked_due_by,
+  Need, are_distinct, is_earliest_first, leave_no_lesson_unsent, leave_nothing_unsent,
+  pieces_due_by, unbacked_due_by,
 }
 
 spec fn can_finish(need: Need, forecast: Forecast) -> Bool {
-  need.fits(forecast.pieces_by(need.due))
+  room = forecast.pieces_by(need.due)
+  need.fits(room) or need.fallback_fits(room)
 }
 
-// The lesson won't be on time without the link, and can be with it.
+// The lesson won't be on time without the link, and can be with it, in one revision or another.
 spec fn can_rescue(need: Need, forecast: Forecast) -> Bool {
-  0 < need.unbacked_size() <= forecast.pieces_by(need.due)
+  room = forecast.pieces_by(need.due)
+  need.unbacked_size() > 0 and (need.unbacked_size() <= room or need.fallback_fits(room))
 }
 
 // Sent in this order, each of these would be on time.
@@ -21,10 +24,12 @@ spec fn are_on_time(queue: [Need], forecast: Forecast) -> Bool {
   }
 }
 
-// The same, if their backups were left to the post, and `ahead` pieces went before them all.
-spec fn fit_unbacked(queue: [Need], ahead: Int, forecast: Forecast) -> Bool {
+spec fn unbacked_total(needs: [Need]) -> Int { needs.sum(need => need.unbacked_size()) }
+
+// Each of these would be on time if their backups were left to the post.
+spec fn fit_unbacked(queue: [Need], forecast: Forecast) -> Bool {
   every at, need in queue {
-    ahead + queue[..at + 1].sum(each => each.unbacked_size()) <= forecast.pieces_by(need.due)
+    unbacked_total(queue[..at + 1]) <= forecast.pieces_by(need.due)
   }
 }
 
@@ -33,6 +38,34 @@ data Triage {
   too_late: List<Need> = [],
   // These lessons are in both lists: in time in an older revision, and too late in their newest.
   outdated: Set<LessonId> = Set(),
+}
+
+// The one at this position is the older revision of a lesson whose newest wouldn't fit there.
+spec fn Triage.falls_back_at(self, at: Int, forecast: Forecast) -> Bool {
+  0 <= at < @in_time.size and any newest in @too_late {
+    @in_time[at].is_fallback_of(newest)
+      and newest.unbacked_size() > forecast.pieces_by(newest.due) - unbacked_total(@in_time[..at])
+  }
+}
+
+// The queue has the older revision of this lesson, in place of one of the needs.
+spec fn has_fallback(lesson: LessonId, needs: [Need], queue: [Need]) -> Bool {
+  any newest in needs {
+    newest.lesson == lesson and any older in queue { older.is_fallback_of(newest) }
+  }
+}
+
+// No lesson is listed twice, except that an outdated one is once in each list.
+spec fn Triage.has_no_clash(self) -> Bool {
+  are_distinct(@in_time) and are_distinct(@too_late) and every saved in @in_time {
+    every late in @too_late { saved.lesson != late.lesson or @outdated.has(late.lesson) }
+  }
+}
+
+// Neither revision of the lesson fits beside those that are due no later, even with no backups.
+spec fn is_hopeless(need: Need, saved: [Need], forecast: Forecast) -> Bool {
+  room = forecast.pieces_by(need.due) - unbacked_due_by(saved, need.due)
+  need.unbacked_size() > room and not need.fallback_fits(room)
 }
 
 // The link's first round takes the needs earliest first, and accepts each that it can finish on
@@ -47,19 +80,23 @@ fn triage(needs: [Need], forecast: Forecast) -> Triage {
     }
   }
 
-  claim every need in result.in_time { need.is_among(needs) }
-  claim every need in result.too_late { need.is_among(needs) }
-
-  // The link never takes on more than it can deliver in time.
-  claim fit_unbacked(result.in_time, 0, forecast)
-
-  // It only gives up on a lesson that won't fit beside those that are due no later. A backup never
-  // takes the room that it needs.
-  claim every need in result.too_late {
-    need.unbacked_size() > forecast.pieces_by(need.due) - unbacked_due_by(result.in_time, need.due)
+  // It only takes up an older revision if it can't save the newest.
+  claim every at, need in result.in_time {
+    need.is_among(needs) or result.falls_back_at(at, forecast)
   }
 
-  claim if are_distinct(needs) { are_distinct(result.in_time + result.too_late) }
+  claim every need in result.too_late { need.is_among(needs) }
+  claim every lesson in result.outdated { has_fallback(lesson, needs, result.in_time) }
+
+  // The link never takes on more than it can deliver in time.
+  claim fit_unbacked(result.in_time, forecast)
+
+  // It only gives up on a lesson that won't fit. A backup never takes the room that it needs.
+  claim every need in result.too_late {
+    result.outdated.has(need.lesson) or is_hopeless(need, result.in_time, forecast)
+  }
+
+  claim if are_distinct(needs) { result.has_no_clash() }
   claim every need in needs {
     need.is_among(result.in_time) or need.is_among(result.too_late)
   }
@@ -70,7 +107,7 @@ fn triage(needs: [Need], forecast: Forecast) -> Triage {
   prove if are_distinct(needs) { are_distinct(by_due) }
   var sorted = Triage {}, accepted = 0
   for at, need in by_due {
-    invariant accepted == sorted.in_time.sum(each => each.unbacked_size())
+    invariant accepted == unbacked_total(sorted.in_time)
     invariant every done in by_due[..at] {
       if can_rescue(done, forecast) {
         any saved in sorted.in_time { saved.unbacked_size() > 0 and saved.due <= done.due }
@@ -81,9 +118,12 @@ fn triage(needs: [Need], forecast: Forecast) -> Triage {
       done.is_among(sorted.in_time) or done.is_among(sorted.too_late)
     }
 
-    invariant every done in sorted.in_time { done.is_among(by_due[..at]) }
+    invariant every place, done in sorted.in_time {
+      done.is_among(needs) or sorted.falls_back_at(place, forecast)
+    }
+
     invariant if are_distinct(by_due) {
-      are_distinct(sorted.in_time + sorted.too_late) and every later in by_due[at..] {
+      sorted.has_no_clash() and every later in by_due[at..] {
         (every done in sorted.in_time { done.lesson != later.lesson })
           and every done in sorted.too_late { done.lesson != later.lesson }
       }
@@ -96,8 +136,7 @@ fn triage(needs: [Need], forecast: Forecast) -> Triage {
     }
 
     invariant every done in sorted.too_late {
-      done.unbacked_size()
-        > forecast.pieces_by(done.due) - unbacked_due_by(sorted.in_time, done.due)
+      sorted.outdated.has(done.lesson) or is_hopeless(done, sorted.in_time, forecast)
     }
 
     prove unbacked_due_by(sorted.in_time, need.due) == accepted
@@ -119,46 +158,106 @@ fn triage(needs: [Need], forecast: Forecast) -> Triage {
   sorted
 }
 
-// For each of the saved lessons, returns how many pieces the link may have sent by the end of it,
-// with that lesson still on time, and the later ones too if their backups are left to the post.
+// If the link has sent this many pieces by the end of the lesson at this position, that lesson is
+// on time, and so are the later ones if their backups are left to the post.
+spec fn may_finish_after(sent: Int, saved: [Need], at: Int, forecast: Forecast) -> Bool {
+  0 <= at and every later in at..saved.size {
+    sent + unbacked_total(saved[..later + 1]) - unbacked_total(saved[..at + 1])
+      <= forecast.pieces_by(saved[later].due)
+  }
+}
+
+// For each of the saved lessons, returns the most pieces that may have gone by the end of it.
 fn finishing_limits(saved: [Need], forecast: Forecast) -> List<Int> {
   claim result.size == saved.size and every at, limit in result {
-    every sent: Int {
-      (sent <= limit)
-        == (sent <= forecast.pieces_by(saved[at].due)
-          and fit_unbacked(saved[at + 1..], sent, forecast))
-    }
+    may_finish_after(limit, saved, at, forecast)
+      and not may_finish_after(limit + 1, saved, at, forecast)
   }
+
+  claim every at in 1..saved.size { result[at - 1] + saved[at].unbacked_size() <= result[at] }
 
   var limits = saved.map(need => forecast.pieces_by(need.due))
   for at in reverse 1..saved.size {
+    invariant every earlier in 0..at - 1 {
+      limits[earlier] == forecast.pieces_by(saved[earlier].due)
+    }
+
+    invariant every done in max(at - 1, 0)..saved.size {
+      may_finish_after(limits[done], saved, done, forecast)
+        and not may_finish_after(limits[done] + 1, saved, done, forecast)
+    }
+
+    prove unbacked_total(saved[..at + 1]) == unbacked_total(saved[..at]) + saved[at].unbacked_size()
     limits[at - 1] = min(limits[at - 1], limits[at] - saved[at].unbacked_size())
   }
 
   limits
 }
 
+spec fn are_parts_of(parts: [Need], needs: [Need]) -> Bool {
+  every part in parts {
+    any need in needs { part.saves(need) }
+  }
+}
+
+// After what's chosen for earlier lessons, sending all of this one would make it or a later one
+// late.
+spec fn has_no_room_for(at: Int, saved: [Need], chosen: [Need], forecast: Forecast) -> Bool {
+  0 <= at < saved.size and any count in 0..=chosen.size {
+    ahead = chosen[..count].sum(each => each.size())
+    are_parts_of(chosen[..count], saved[..at])
+      and not may_finish_after(ahead + saved[at].size(), saved, at, forecast)
+  }
+}
+
 // The link's second round takes the backups of the saved lessons earliest first, and keeps each if
 // all of it fits with everything that's already chosen still on time. Returns what the link is to
 // bring of those lessons, in the same order.
 fn keep_backups(saved: [Need], forecast: Forecast) -> List<Need> {
-  proved require fit_unbacked(saved, 0, forecast) and is_earliest_first(saved)
+  proved require fit_unbacked(saved, forecast) and is_earliest_first(saved)
 
   // Every lesson that was saved stays saved, whatever backups go before it.
   claim every need in saved {
     need.unbacked_size() == 0 or any part in result { part.saves(need) }
   }
 
+  claim every need in saved { need.is_queued(result) }
   claim are_on_time(result, forecast) and is_earliest_first(result)
-  claim every part in result {
-    any need in saved { part.saves(need) }
-  }
-
+  claim are_parts_of(result, saved)
   claim if are_distinct(saved) { are_distinct(result) }
+
+  // A backup only gives way if there's no room for it.
+  claim every at, need in saved {
+    need.is_among(result) or has_no_room_for(at, saved, result, forecast)
+  }
 
   limits = finishing_limits(saved, forecast)
   var chosen = List<Need>(), ahead = 0
   for at, need in saved {
+    invariant ahead == chosen.sum(each => each.size())
+    invariant at == saved.size or ahead + saved[at].unbacked_size() <= limits[at]
+    invariant are_on_time(chosen, forecast) and is_earliest_first(chosen)
+    invariant are_parts_of(chosen, saved[..at])
+    invariant every done in saved[..at] {
+      (done.is_all_posted() and done.unbacked_size() == 0)
+        or any part in chosen { part.saves(done) }
+    }
+
+    invariant every part in chosen {
+      every later in saved[at..] { part.due <= later.due }
+    }
+
+    invariant if are_distinct(saved) {
+      are_distinct(chosen) and every part in chosen {
+        every later in saved[at..] { part.lesson != later.lesson }
+      }
+    }
+
+    invariant every done, whole in saved[..at] {
+      whole.is_among(chosen) or has_no_room_for(done, saved, chosen, forecast)
+    }
+
+    prove limits[at] <= forecast.pieces_by(need.due)
     part = need.part_within(limits[at] - ahead) else continue
     ahead += part.size()
     chosen.push(part)
@@ -194,6 +293,17 @@ fn pack(queue: [Need], room: Size) -> List<Bundle> {
   }
 
   bundles
+}
+
+// The link holds a newest revision back while it's finishing an older one, since one piece of it
+// would hide the older one from the next inventory.
+fn without_outdated(too_late: [Need], outdated: Set<LessonId>) -> List<Need> {
+  claim every need in too_late { outdated.has(need.lesson) or need.is_among(result) }
+  claim every need in result { need.is_among(too_late) and not outdated.has(need.lesson) }
+  claim if are_distinct(too_late) { are_distinct(result) }
+  claim if is_earliest_first(too_late) { is_earliest_first(result) }
+
+  too_late.filter(need => not outdated.has(need.lesson))
 }
 
 // Of the lessons that will be late, the link repeats what's in the post only if it can finish
@@ -237,18 +347,86 @@ spec fn are_in_order(first: Bundle, second: Bundle, needs: [Need]) -> Bool {
   }
 }
 
-proof fn queue_has_each_need(needs: [Need], in_time: [Need], too_late: [Need], late: [Need]) {
-  require every need in needs {
-    (any part in in_time { part.saves(need) }) or any each in too_late { identical(each, need) }
+// The bundle serves one of the needs, or its older revision if the link can finish that on time.
+spec fn is_drawn_from(bundle: Bundle, needs: [Need], forecast: Forecast) -> Bool {
+  opaque
+  any need in needs {
+    need.is_served_by(bundle)
+      or need.fallback() is some(older)
+        and older.is_served_by(bundle)
+        and need.fallback_fits(forecast.pieces_by(need.due))
+  }
+}
+
+spec fn is_drawn_queue(queue: [Need], needs: [Need], forecast: Forecast) -> Bool {
+  every queued in queue {
+    any need in needs {
+      queued.is_part_of(need)
+        or queued.is_fallback_of(need) and need.fallback_fits(forecast.pieces_by(need.due))
+    }
+  }
+}
+
+proof fn bundles_are_drawn_from(
+  needs: [Need],
+  queue: [Need],
+  bundles: [Bundle],
+  forecast: Forecast,
+) {
+  require is_drawn_queue(queue, needs, forecast)
+  require bundles.size <= queue.size
+    and every at, bundle in bundles { queue[at].is_served_by(bundle) }
+  claim every bundle in bundles { is_drawn_from(bundle, needs, forecast) }
+}
+
+proof fn queue_is_drawn_from(needs: [Need], chosen: [Need], late: [Need], forecast: Forecast) {
+  require every part in chosen {
+    part.size() <= forecast.pieces_by(part.due)
+      and any need in needs { part.saves(need) or part.is_fallback_of(need) }
   }
 
-  require every need in too_late { need.is_queued(late) }
   require every wanted in late {
-    any need in too_late { wanted.is_part_of(need) }
+    any need in needs { wanted.is_part_of(need) }
   }
 
-  claim every need in needs { need.is_queued(in_time + late) }
-  claim if are_distinct(in_time + too_late) and are_distinct(late) { are_distinct(in_time + late) }
+  claim is_drawn_queue(chosen + late, needs, forecast)
+}
+
+proof fn queue_has_each_need(needs: [Need], chosen: [Need], unsaved: [Need], late: [Need]) {
+  require every need in needs {
+    need.is_queued(chosen) or need.is_among(unsaved) or has_fallback(need.lesson, needs, chosen)
+  }
+
+  require every need in unsaved { need.is_queued(late) }
+  claim every need in needs {
+    need.is_queued(chosen + late) or has_fallback(need.lesson, needs, chosen + late)
+  }
+}
+
+proof fn queue_has_no_lesson_twice(sorted: Triage, chosen: [Need], unsaved: [Need], late: [Need]) {
+  require sorted.has_no_clash() and are_distinct(chosen) and are_distinct(late)
+  require are_parts_of(chosen, sorted.in_time)
+  require every need in unsaved {
+    need.is_among(sorted.too_late) and not sorted.outdated.has(need.lesson)
+  }
+
+  require every wanted in late {
+    any need in unsaved { wanted.is_part_of(need) }
+  }
+
+  claim are_distinct(chosen + late)
+}
+
+proof fn every_lesson_sent(needs: [Need], queue: [Need], bundles: [Bundle]) {
+  require every need in needs {
+    need.is_queued(queue) or has_fallback(need.lesson, needs, queue)
+  }
+
+  claim if bundles.size == queue.size and every at, bundle in bundles {
+    queue[at].is_served_by(bundle) and queue[at].is_met_by(bundle)
+  } {
+    leave_no_lesson_unsent(bundles, needs)
+  }
 }
 
 proof fn whole_queue_sent(needs: [Need], queue: [Need], bundles: [Bundle]) {
@@ -266,9 +444,7 @@ proof fn whole_queue_sent(needs: [Need], queue: [Need], bundles: [Bundle]) {
 pub fn for_link(needs: [Need], forecast: Forecast) -> List<Bundle> {
   claim piece_total(result) <= forecast.pieces_today()
   claim if are_distinct(needs) { has_each_lesson_once(result) }
-  claim every bundle in result {
-    any need in needs { need.is_served_by(bundle) }
-  }
+  claim every bundle in result { is_drawn_from(bundle, needs, forecast) }
 
   // If the link sends anything, it begins with the earliest lesson that it can rescue, or with a
   // backup that's due no later.
@@ -305,31 +481,59 @@ pub fn for_link(needs: [Need], forecast: Forecast) -> List<Bundle> {
   spec at_stake = pieces_due_by(planned, forecast.period_end)
   claim piece_total(result) <= max(at_stake, forecast.spare_today())
   claim piece_total(result) >= min(at_stake, forecast.pieces_today())
-    or leave_nothing_unsent(result, needs)
+    or leave_no_lesson_unsent(result, needs)
 
-  // It has no room to spare while a needed piece is in no parcel.
-  claim piece_total(result) >= forecast.spare_today() or leave_nothing_unsent(result, needs)
+  // It has no room to spare while a needed piece is in no parcel, unless that piece is waiting for
+  // an older revision.
+  claim piece_total(result) >= forecast.spare_today() or leave_no_lesson_unsent(result, needs)
 
   Triage { in_time, too_late, outdated } = triage(needs, forecast)
   chosen = keep_backups(in_time, forecast)
+  prove every saved in in_time {
+    saved.is_among(needs) or any need in needs { saved.is_fallback_of(need) }
+  }
 
-  // One piece of a newer revision would hide the older one from the next inventory.
-  unsaved = too_late.filter(need => not outdated.has(need.lesson))
+  prove every part in chosen { part.size() <= forecast.pieces_by(part.due) }
+  prove every part in chosen {
+    any need in needs { part.saves(need) or part.is_fallback_of(need) }
+  }
+
+  unsaved = without_outdated(too_late, outdated)
   late = catch_up(unsaved, chosen, forecast)
-  proof queue_has_each_need(needs, chosen, unsaved, late)
   urgent = chosen.filter(need => need.due <= forecast.period_end).sum(need => need.size())
+  prove urgent == at_stake
   room = max(min(urgent, forecast.pieces_today()), forecast.spare_today())
   prove if chosen.size > 0 { chosen[0].size() > 0 }
   prove if chosen.size > 0 { forecast.pieces_by(chosen[0].due) > 0 }
   prove if chosen.size > 0 and chosen[0].due <= forecast.period_end { urgent > 0 and room > 0 }
   prove if chosen.size > 0 {
-    any first in needs { chosen[0].saves(first) }
+    any first in needs {
+      first.lesson == chosen[0].lesson
+        and first.due == chosen[0].due
+        and can_finish(first, forecast)
+    }
+  }
+
+  prove every need in needs {
+    if can_rescue(need, forecast) { chosen.size > 0 and chosen[0].due <= need.due }
+  }
+
+  prove every wanted in late {
+    any need in too_late { wanted.is_part_of(need) and wanted.due == need.due }
+  }
+
+  prove every lesson in outdated { has_fallback(lesson, needs, chosen) }
+  proof queue_has_each_need(needs, chosen, unsaved, late)
+  proof queue_is_drawn_from(needs, chosen, late, forecast)
+  prove if are_distinct(needs) { are_distinct(chosen + late) } by {
+    queue_has_no_lesson_twice(sorted, chosen, unsaved, late)
   }
 
   queue = chosen + late
   bundles = pack(queue, room)
-  prove piece_total(bundles) == room or leave_nothing_unsent(bundles, needs) by {
-    whole_queue_sent(needs, queue, bundles)
+  proof bundles_are_drawn_from(needs, queue, bundles, forecast)
+  prove piece_total(bundles) == room or leave_no_lesson_unsent(bundles, needs) by {
+    every_lesson_sent(needs, queue, bundles)
   }
 
   bundles
@@ -337,7 +541,7 @@ pub fn for_link(needs: [Need], forecast: Forecast) -> List<Bundle> {
 
 fn unposted_parts(needs: [Need]) -> List<Need> {
   claim every rest in result {
-    rest.backed_up.is_empty() and any need in needs { rest.is_part_of(need) }
+    rest.backed_up.is_empty() and rest.older is none and any need in needs { rest.is_part_of(need) }
   }
 
   claim if are_distinct(needs) { are_distinct(result) }
@@ -367,7 +571,9 @@ fn unposted_parts(needs: [Need]) -> List<Need> {
 // A drive can't help before it `arrives`, so the link is given at least that long for each lesson.
 fn needs_for_mail(needs: [Need], arrives: Day) -> List<Need> {
   claim every wanted in result {
-    wanted.backed_up.is_empty() and any need in needs { wanted.is_part_of(need) }
+    wanted.backed_up.is_empty()
+      and wanted.older is none
+      and any need in needs { wanted.is_part_of(need) }
   }
 
   claim if are_distinct(needs) { are_distinct(result) }

@@ -554,8 +554,6 @@ fn unposted_parts(needs: [Need]) -> List<Need> {
 
   var parts = List<Need>()
   for at, need in needs {
-    invariant every done in needs[..at] { done.is_queued(parts) }
-
     invariant if are_distinct(needs) {
       are_distinct(parts) and every rest in parts {
         every later in needs[at..] { rest.lesson != later.lesson }

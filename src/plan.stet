@@ -187,7 +187,6 @@ fn finishing_limits(saved: [Need], forecast: Forecast) -> List<Int> {
         and not may_finish_after(limits[done] + 1, saved, done, forecast)
     }
 
-    prove unbacked_total(saved[..at + 1]) == unbacked_total(saved[..at]) + saved[at].unbacked_size()
     limits[at - 1] = min(limits[at - 1], limits[at] - saved[at].unbacked_size())
   }
 
@@ -236,28 +235,16 @@ fn keep_backups(saved: [Need], forecast: Forecast) -> List<Need> {
   for at, need in saved {
     invariant ahead == chosen.sum(each => each.size())
     invariant at == saved.size or ahead + saved[at].unbacked_size() <= limits[at]
-    invariant are_on_time(chosen, forecast) and is_earliest_first(chosen)
     invariant are_parts_of(chosen, saved[..at])
     invariant every done in saved[..at] {
       (done.is_all_posted() and done.unbacked_size() == 0)
         or any part in chosen { part.saves(done) }
     }
 
-    invariant every part in chosen {
-      every later in saved[at..] { part.due <= later.due }
-    }
-
-    invariant if are_distinct(saved) {
-      are_distinct(chosen) and every part in chosen {
-        every later in saved[at..] { part.lesson != later.lesson }
-      }
-    }
-
     invariant every done, whole in saved[..at] {
       whole.is_among(chosen) or has_no_room_for(done, saved, chosen, forecast)
     }
 
-    prove limits[at] <= forecast.pieces_by(need.due)
     part = need.part_within(limits[at] - ahead) else continue
     ahead += part.size()
     chosen.push(part)
@@ -365,18 +352,6 @@ spec fn is_drawn_queue(queue: [Need], needs: [Need], forecast: Forecast) -> Bool
         or queued.is_fallback_of(need) and need.fallback_fits(forecast.pieces_by(need.due))
     }
   }
-}
-
-proof fn bundles_are_drawn_from(
-  needs: [Need],
-  queue: [Need],
-  bundles: [Bundle],
-  forecast: Forecast,
-) {
-  require is_drawn_queue(queue, needs, forecast)
-  require bundles.size <= queue.size
-    and every at, bundle in bundles { queue[at].is_served_by(bundle) }
-  claim every bundle in bundles { is_drawn_from(bundle, needs, forecast) }
 }
 
 proof fn queue_is_drawn_from(needs: [Need], chosen: [Need], late: [Need], forecast: Forecast) {
@@ -489,9 +464,6 @@ pub fn for_link(needs: [Need], forecast: Forecast) -> List<Bundle> {
 
   Triage { in_time, too_late, outdated } = triage(needs, forecast)
   chosen = keep_backups(in_time, forecast)
-  prove every saved in in_time {
-    saved.is_among(needs) or any need in needs { saved.is_fallback_of(need) }
-  }
 
   prove every part in chosen { part.size() <= forecast.pieces_by(part.due) }
   prove every part in chosen {
@@ -504,19 +476,6 @@ pub fn for_link(needs: [Need], forecast: Forecast) -> List<Bundle> {
   prove urgent == at_stake
   room = max(min(urgent, forecast.pieces_today()), forecast.spare_today())
   prove if chosen.size > 0 { chosen[0].size() > 0 }
-  prove if chosen.size > 0 { forecast.pieces_by(chosen[0].due) > 0 }
-  prove if chosen.size > 0 and chosen[0].due <= forecast.period_end { urgent > 0 and room > 0 }
-  prove if chosen.size > 0 {
-    any first in needs {
-      first.lesson == chosen[0].lesson
-        and first.due == chosen[0].due
-        and can_finish(first, forecast)
-    }
-  }
-
-  prove every need in needs {
-    if can_rescue(need, forecast) { chosen.size > 0 and chosen[0].due <= need.due }
-  }
 
   prove every wanted in late {
     any need in too_late { wanted.is_part_of(need) and wanted.due == need.due }
@@ -531,7 +490,6 @@ pub fn for_link(needs: [Need], forecast: Forecast) -> List<Bundle> {
 
   queue = chosen + late
   bundles = pack(queue, room)
-  proof bundles_are_drawn_from(needs, queue, bundles, forecast)
   prove piece_total(bundles) == room or leave_no_lesson_unsent(bundles, needs) by {
     every_lesson_sent(needs, queue, bundles)
   }

@@ -37,7 +37,7 @@ An inventory shows only the newest revision of each lesson that has reached the 
 shows any piece of a newer revision, an older one isn't taken up again, however little it lacks. The
 same goes if the family was listening when the link sent some of the newer one, and it was all lost.
 
-NOTES.md has the finer rules.
+A lesson is on time if it's usable by the day before its unit begins. NOTES.md has the finer rules.
 
 ## The scenario
 A scenario is a JSON file like [examples/term.json](examples/term.json). Days count from 1. A size is
@@ -80,22 +80,25 @@ forgets a charge. That the link's total stays within the cap is checked on every
 simulated provider keeps its own count, and stops the program if it's over.
 
 **4. What the link sends.** Proved:
-- It sends only pieces that the family lacks by the newest inventory that the school has, of the
-  revision that was last assigned, and none twice in a day. It leaves out what a trusted parcel has.
-- The school's list of needs has all of those pieces and no others, and its forecast equals running
-  the link a day at a time, at full speed with no losses.
-- If the link sends anything, it begins with the earliest lesson that it can finish on time, alone or
-  with a parcel that should be on time. The other lessons that it can finish follow, earliest first,
-  and each gets all that was planned for it before the next starts. Late lessons come last, earliest
-  first.
-- It takes on no more than its forecast can deliver in time, and only gives up on a lesson that won't
-  fit beside those that it has taken on and that are due no later.
-- It only draws on its reserve as far as the lessons that it can save in this period need it, and the
-  period's other days can still carry what it holds back.
+- It sends only pieces that the family lacks by the newest inventory that the school has, and none twice
+  in a day. They're of the revision that was last assigned, or of an older one that the inventory shows
+  partly received, and never of both in a day. Of the newest, it leaves out what a trusted parcel has.
+- The school's list of needs has all of the newest revisions' pieces that it may send, and no others,
+  and its forecast equals running the link a day at a time, at full speed with no losses.
+- It takes on no more than its forecast can deliver in time, backups and older revisions included.
+- It only gives up on a lesson if neither revision will fit beside those that it has taken on and that
+  are due no later, leaving out their backups. So a backup never takes the room to save a lesson.
+- It only takes up an older revision if the newest won't fit after the lessons already chosen.
+- It only drops a saved lesson's backup if that would be late, or would make something chosen late.
+- If the link sends anything, it begins with the earliest lesson that needs it and that it can save, or
+  with a backup that's due no later. The rest of what's chosen follows, earliest first, and each gets all
+  that was planned for it before the next starts. Late lessons come last, earliest first.
+- It only draws on its reserve as far as what it has chosen for this period needs it, and the period's
+  other days can still carry what it holds back.
 
 Only tested: that the newest revision is the one assigned, the order of lessons that are due on the
-same day, the size of the reserve, and when the link races a late parcel. These proofs take the bit
-set library's count of a need's pieces on trust.
+same day, the size of the reserve, and when the link races a late parcel. These proofs take the counts
+of a need's pieces, with and without its backup, on trust.
 
 **5. Drives.** Proved: each parcel goes on a drive that was at the school, no two on the same one, and
 that drive is then on loan to its family. Its load fits. The load that's chosen for a family has only
@@ -107,22 +110,24 @@ and that it's never empty.
 - The school's record of a parcel has just the pieces that were chosen for it, and its allowed days.
 - A review gives up on a parcel just when its time is up and the family still lacks some of it.
   Afterward, every piece that the family lacks is either needed again or in a parcel that has time left.
-- While a piece that the family lacks is in no parcel, the answer to a check-in has it or uses all that
-  the link can spare that day, and a drive that's loaded takes it or is full.
+- While a piece that the family lacks of a newest revision is in no parcel, the answer to a check-in has
+  it, or uses all that the link can spare that day, or has all the rest of an older revision of that
+  lesson. A drive that's loaded takes the piece or is full.
 - A family needs a drive if its link, at half strength and with nothing else to send, couldn't bring
   such pieces of a lesson by its day, or as soon as a drive would if that's later. It never needs one
   while all that it lacks is in the post. After a mailing, no drive is left at the school while a family
   needs one.
 
-Only tested: which lessons the link backs up, that a drive is mailed when other lessons or the reserve
-would hold a lesson up, and that everything arrives in the end. Generated tests check the exact day on
-which a lost parcel is missed and its pieces go again by each route, and on which a dead link brings a
-drive, through outages and crashes.
+Only tested: which of a parcel's lessons are given backups, that a drive is mailed when other lessons,
+an older revision or the reserve would hold a lesson up, and that everything arrives in the end.
+Generated tests check the exact day on which a lost parcel is missed and its pieces go again by each
+route, and on which a dead link brings a drive, through outages and crashes.
 
 **The rest is only tested:** reading a scenario, the simulated link, post and crashes, and the report.
 Generated terms with every kind of fault check the rules from end to end. On a faultless link, the
-lessons that are on time are compared with a plain model's. The school's choices aren't claimed to be
-the best possible, and nothing proves that the program can't panic.
+lessons that are on time, and the day on which each revision opens, are compared with plain models. So
+is each day's choice of lessons and backups. The school's choices aren't claimed to be the best
+possible, and nothing proves that the program can't panic.
 
 ## The code
 In src/, `family` and `shelf` are a family's node, and `school`, `account`, `manifest`, `need`, `plan`,

@@ -146,12 +146,13 @@ fn triage(needs: [Need], forecast: Forecast) -> Triage {
       accepted += size
       sorted.in_time.push(need)
     } else {
-      sorted.too_late.push(need)
       if need.fallback() is some(older) and older.size() <= room {
         accepted += older.size()
         sorted.in_time.push(older)
         sorted.outdated.add(need.lesson)
       }
+
+      sorted.too_late.push(need)
     }
   }
 
@@ -284,13 +285,17 @@ fn pack(queue: [Need], room: Size) -> List<Bundle> {
 
 // The link holds a newest revision back while it's finishing an older one, since one piece of it
 // would hide the older one from the next inventory.
-fn without_outdated(too_late: [Need], outdated: Set<LessonId>) -> List<Need> {
-  claim every need in too_late { outdated.has(need.lesson) or need.is_among(result) }
-  claim every need in result { need.is_among(too_late) and not outdated.has(need.lesson) }
-  claim if are_distinct(too_late) { are_distinct(result) }
-  claim if is_earliest_first(too_late) { is_earliest_first(result) }
+fn without_outdated(take too_late: List<Need>, outdated: Set<LessonId>) -> List<Need> {
+  claim every need in old too_late { outdated.has(need.lesson) or need.is_among(result) }
+  claim every need in result {
+    need.is_among(old too_late) and not outdated.has(need.lesson)
+  }
 
-  too_late.filter(need => not outdated.has(need.lesson))
+  claim if are_distinct(old too_late) { are_distinct(result) }
+  claim if is_earliest_first(old too_late) { is_earliest_first(result) }
+
+  too_late.retain(need => not outdated.has(need.lesson))
+  too_late
 }
 
 // Of the lessons that will be late, the link repeats what's in the post only if it can finish
@@ -478,7 +483,7 @@ pub fn for_link(needs: [Need], forecast: Forecast) -> List<Bundle> {
   prove if chosen.size > 0 { chosen[0].size() > 0 }
 
   prove every wanted in late {
-    any need in too_late { wanted.is_part_of(need) and wanted.due == need.due }
+    any need in sorted.too_late { wanted.is_part_of(need) and wanted.due == need.due }
   }
 
   prove every lesson in outdated { has_fallback(lesson, needs, chosen) }
@@ -581,9 +586,11 @@ data Place { ahead: Size, is_late: Bool }
 fn places_on_link(needs: [Need], forecast: Forecast) -> Map<LessonId, Place> {
   Triage { in_time, too_late, .. } = triage(needs, forecast)
   chosen = keep_backups(in_time, forecast)
+  late = catch_up(too_late, chosen, forecast)
+  first_late = chosen.size
   var places = Map<LessonId, Place>(), ahead = 0
-  for at, need in chosen + catch_up(too_late, chosen, forecast) {
-    places[need.lesson] = Place { ahead, is_late: at >= chosen.size }
+  for at, need in chosen + late {
+    places[need.lesson] = Place { ahead, is_late: at >= first_late }
     ahead += need.size()
   }
 

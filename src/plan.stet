@@ -108,6 +108,9 @@ fn triage(needs: [Need], forecast: Forecast) -> Triage {
   var sorted = Triage {}, accepted = 0
   for at, need in by_due {
     invariant accepted == unbacked_total(sorted.in_time)
+
+    // Only a lesson that needs the link can crowd out a later one.
+    invariant accepted == 0 or any saved in sorted.in_time { saved.unbacked_size() > 0 }
     invariant every done in by_due[..at] {
       if can_rescue(done, forecast) {
         any saved in sorted.in_time { saved.unbacked_size() > 0 and saved.due <= done.due }

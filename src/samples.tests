@@ -36,3 +36,18 @@ pub fn term(
     families,
   }
 }
+
+// Each family takes a course of its own, and both are named by their position.
+pub fn separate_terms(
+  families: [(Household, List<Unit>)],
+  drives: Int = 1,
+  drive_size: Int = 5000,
+) -> Scenario {
+  var scenario = Scenario { ..term([], [], drives, drive_size), courses: [] }
+  for at, (family, units) in families {
+    scenario.courses.push(Course { name: "{at}", units })
+    scenario.families.push(Household { ..family, name: "{at}", courses: ["{at}"] })
+  }
+
+  scenario
+}

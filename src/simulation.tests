@@ -1,4 +1,4 @@
-import ./samples { household, link, revised, term, unit }
+import ./samples { household, link, revised, separate_terms, term, unit }
 import ./scenario { Amount, Holdup, Household, Link, Mail, ParcelNumber, Scenario, Span, no_link }
 
 // For each of a family's lessons, returns the day on which each revision became usable, or 0.
@@ -368,4 +368,71 @@ test "an older revision isn't taken up again once the family has a piece of a ne
   family = household(Link { ..link(10), outages: [Span { from: 6, to: 9 }] })
   outcome = run(term([unit(11, 50, [revised(5, 60)])], [family]))
   expect usable_days(outcome) == [[0, 14]] and routes(outcome) == [(40, 0), (60, 0)]
+}
+
+fn by_post(days: Int, take lost: List<ParcelNumber> = []) -> Household {
+  household(no_link, Mail { days, lost })
+}
+
+// Returns the day on which each parcel was mailed, and the family that it was for.
+fn mailings(outcome: Outcome) -> List<(Day, Int)> {
+  outcome.events.filter(event => event.what is :mailed(_)).map(event => {
+    (event.day, event.family?.to_int() else panic("a family is named by its position"))
+  })
+}
+
+test "a distant family gets the drive before a near one whose units start later" {
+  near_units = [1, 11, 21, 31, 41, 51].map(day => unit(day + 11, 100, published: day))
+  outcome =
+    run(separate_terms([(by_post(14), [unit(20, 100, published: 2)]), (by_post(5), near_units)]))
+  expect mailings(outcome) == [(1, 1), (11, 0), (39, 1), (49, 1), (59, 1)]
+  expect usable_days(outcome, 0) == [[25]]
+  expect usable_days(outcome, 1) == [[6], [44], [44], [44], [54], [64]]
+}
+
+test "of two families that a drive is too late for, the one with the earlier unit gets it" {
+  outcome = run(separate_terms([(by_post(10), [unit(9, 100)]), (by_post(10), [unit(5, 100)])]))
+  expect mailings(outcome) == [(1, 1), (21, 0)]
+  expect usable_days(outcome, 0) == [[31]] and usable_days(outcome, 1) == [[11]]
+}
+
+test "between units that start together, a drive goes to the family that it reaches sooner" {
+  outcome = run(separate_terms([(by_post(14), [unit(10, 100)]), (by_post(5), [unit(10, 100)])]))
+  expect mailings(outcome) == [(1, 1), (11, 0)]
+  expect usable_days(outcome, 0) == [[25]] and usable_days(outcome, 1) == [[6]]
+}
+
+test "families that a drive would reach on time for the same day take turns, near or far" {
+  scenario = separate_terms([(by_post(10), [unit(30, 200)]), (by_post(5), [unit(30, 200)])], 2, 100)
+  outcome = run(scenario)
+  expect mailings(outcome) == [(1, 0), (1, 1), (11, 1), (21, 0)]
+  expect usable_days(outcome, 0) == [[31]] and usable_days(outcome, 1) == [[16]]
+}
+
+test "an early lesson that the link will bring doesn't win its family a drive" {
+  linked = household(link(10), Mail { days: 5 })
+  outcome =
+    run(separate_terms([(linked, [unit(10, 20), unit(40, 900)]), (by_post(10), [unit(30, 100)])]))
+  expect mailings(outcome) == [(1, 1), (21, 0)]
+  expect usable_days(outcome, 0) == [[2], [26]] and usable_days(outcome, 1) == [[11]]
+  expect routes(outcome) == [(20, 0), (180, 720)]
+}
+
+test "a lesson whose parcel went missing still counts from its unit's start" {
+  scenario = separate_terms(
+    [(by_post(10, lost: [1]), [unit(15, 100)]), (by_post(3), [unit(36, 100, published: 27)])],
+    drives: 2,
+  )
+  outcome = run(scenario)
+  expect mailings(outcome) == [(1, 0), (27, 0), (47, 1)]
+  expect usable_days(outcome, 0) == [[37]] and usable_days(outcome, 1) == [[50]]
+}
+
+test "a lesson that's revised after its unit began still counts from its unit's start" {
+  outcome = run(separate_terms([
+    (by_post(5), [unit(30, 100, published: 21)]),
+    (by_post(10), [unit(15, 100, [revised(21, 100)])]),
+  ]))
+  expect mailings(outcome) == [(1, 1), (21, 1), (41, 0)]
+  expect usable_days(outcome, 0) == [[46]] and usable_days(outcome, 1) == [[11, 31]]
 }

@@ -608,8 +608,27 @@ fn Place.room_by(self, day: Day, forecast: Forecast) -> Int {
   room - @ahead
 }
 
+// From its place on the link, the lesson's unposted pieces can't be relied on to come by its day,
+// or as soon as a drive `arrives` if that's later.
+pub spec fn needs_drive(need: Need, needs: [Need], forecast: Forecast, arrives: Day) -> Bool {
+  need.unposted() is some(rest)
+    and places_on_link(needs, forecast).get(need.lesson) is some(place)
+    and rest.size() > place.room_by(max(need.due, arrives), forecast)
+}
+
 // Returns the day by which the family needs a drive, or none if the link can do without one.
 pub fn drive_deadline(needs: [Need], forecast: Forecast, arrives: Day) -> Day? {
+  // It's the day of the earliest lesson that needs a drive, however long ago that was.
+  claim every need in needs {
+    if needs_drive(need, needs, forecast, arrives) { result is some(day) and day <= need.due }
+  }
+
+  claim if result is some(day) {
+    any need in needs {
+      need.due == day and needs_drive(need, needs, forecast, arrives)
+    }
+  }
+
   // It asks for one whenever the link at half strength can't bring a need's unposted pieces.
   claim every need in needs {
     if need.unposted() is some(rest)

@@ -1,4 +1,5 @@
-// Small scenarios for tests. Sizes are given in pieces.
+// Small scenarios for tests, and a way to read who got the drives. Sizes are given in pieces.
+import ./outcome { Outcome }
 import ./scenario { Amount, Course, Drives, Household, Lesson, Link, Mail, Release, Scenario, Unit }
 
 pub fn pieces(count: Int) -> Amount { Amount { bytes: count * 1_000_000 } }
@@ -50,4 +51,11 @@ pub fn separate_terms(
   }
 
   scenario
+}
+
+// Returns the day on which each parcel was mailed, and the family that it was for.
+pub fn mailings(outcome: Outcome) -> List<(Int, Int)> {
+  outcome.events.filter(event => event.what is :mailed(_)).map(event => {
+    (event.day, event.family?.to_int() else panic("a family is named by its position"))
+  })
 }

@@ -28,6 +28,17 @@ spec fn have_same_meters(was: [Account], now: [Account]) -> Bool {
     and every family, account in now { identical(account.meter, was[family].meter) }
 }
 
+// The family needs a drive for some lesson, and no family needs one for a lesson that's due sooner.
+spec fn School.has_earliest_need(self, family: Int, today: Day) -> Bool {
+  @accounts.get(family) is some(account) and any due: Day {
+    account.needs_drive_for(due, today) and every other in @accounts {
+      every day: Day {
+        if other.needs_drive_for(day, today) { due <= day }
+      }
+    }
+  }
+}
+
 // Mails drives for as long as there are any, each to the family whose need is earliest. Between
 // equals, the one with fewer parcels on the way goes first.
 pub fn School.mail_drives(edit self, today: Day) -> List<Parcel> {
@@ -54,18 +65,16 @@ pub fn School.mail_drives(edit self, today: Day) -> List<Parcel> {
   claim not @pool.has_free_drive()
     or every account in @accounts { account.drive_deadline(today) is none }
 
+  // Every drive leaves by `mail_drive`, which only serves the earliest need.
+  claim never uses Pool.lend except [School.mail_drive]
+  claim never uses Account.load_drive except [School.mail_drive]
+
   var parcels = List<Parcel>()
   if not @pool.has_free_drive() { return parcels }
 
   var requests = List.filled_by(@accounts.size, family => @request(family, today))
   while requests.filter_map(request => request).min() is some(Request { family, .. }) {
-    invariant every at, request in requests {
-      if request is some(asked) {
-        asked.family == at
-      } else {
-        @accounts[at].drive_deadline(today) is none
-      }
-    }
+    invariant every at, request in requests { request == @request(at, today) }
 
     invariant every at, parcel in parcels {
       (old @pool.loans).get(parcel.drive) is some(none)
@@ -80,13 +89,21 @@ pub fn School.mail_drives(edit self, today: Day) -> List<Parcel> {
       loan == (old @pool.loans)[drive] or any parcel in parcels { parcel.drive == drive }
     }
 
-    edit account = @accounts[family]
-    drive = @pool.lend(Loan { family, mailed: today, back_by: account.back_by(today) }) else break
-    parcels.push(Parcel { family, drive, load: account.load_drive(today, drive, @drive_bytes) })
+    parcels.push(@mail_drive(family, today) else break)
     requests[family] = @request(family, today)
   }
 
   parcels
+}
+
+// Returns none if all the drives are away.
+fn School.mail_drive(edit self, family: Int, today: Day) -> Parcel? {
+  // A drive never goes to one family while another needs one for a unit that starts earlier.
+  proved require @has_earliest_need(family, today)
+
+  edit account = @accounts[family]
+  drive = try @pool.lend(Loan { family, mailed: today, back_by: account.back_by(today) })
+  Parcel { family, drive, load: account.load_drive(today, drive, @drive_bytes) }
 }
 
 // The least of these is served first.

@@ -1,4 +1,4 @@
-import ./samples { household, link, revised, separate_terms, term, unit }
+import ./samples { household, link, mailings, revised, separate_terms, term, unit }
 import ./scenario { Amount, Holdup, Household, Link, Mail, ParcelNumber, Scenario, Span, no_link }
 
 // For each of a family's lessons, returns the day on which each revision became usable, or 0.
@@ -372,13 +372,6 @@ test "an older revision isn't taken up again once the family has a piece of a ne
 
 fn by_post(days: Int, take lost: List<ParcelNumber> = []) -> Household {
   household(no_link, Mail { days, lost })
-}
-
-// Returns the day on which each parcel was mailed, and the family that it was for.
-fn mailings(outcome: Outcome) -> List<(Day, Int)> {
-  outcome.events.filter(event => event.what is :mailed(_)).map(event => {
-    (event.day, event.family?.to_int() else panic("a family is named by its position"))
-  })
 }
 
 test "a distant family gets the drive before a near one whose units start later" {

@@ -1,7 +1,7 @@
 // Runs generated terms, with every kind of fault, and checks the rules on what comes out.
 import ./events { Event, Happening }
 import ./outcome { Outcome }
-import ./samples { link, pieces, revised, term, unit }
+import ./samples { link, pieces, revised, separate_terms, term, unit }
 import ./scenario { Holdup, Household, Link, Mail, Release, Scenario, Span, Unit, no_link }
 import ./simulation
 
@@ -488,4 +488,134 @@ test "with no faults and drives to spare, a lesson is on time, or as soon as a d
   for lesson in outcome.families[0].lessons {
     expect lesson.first_usable() is some(day) and day <= max(lesson.unit_starts - 1, by_drive)
   }
+}
+
+// A family with no link and a course of its own. One of its first parcels may be lost.
+data Remote { lessons: [LessonSketch; 3], mail_days: Days, lost: Few? }
+
+// A parcel in the model below. Its load has a lesson, a revision and a number of pieces for each
+// of its lessons.
+data Posted { mailed: Int, is_lost: Bool, load: List<(Int, Int, Int)> }
+
+// What the school knows of such a family. Here a lesson's `missing` pieces are those never mailed,
+// or given up for lost.
+data Ledger {
+  remote: Remote,
+  allowed: Int,  // days for the post, each way
+  lessons: List<Progress>,
+  on_the_way: List<Posted> = [],
+  parcels_mailed: Int = 0,
+}
+
+fn Progress.newest(self, today: Int) -> Int? { @published.find_last_where(day => day <= today) }
+
+// Forgets the parcels that are back or out of date, and takes up the pieces of any that's missing.
+fn Ledger.review(edit self, today: Int, last_receipt: Int) {
+  var kept = List<Posted>()
+  for parcel in copy @on_the_way {
+    if not parcel.is_lost and today == parcel.mailed + 2 * @remote.mail_days { continue }
+    if parcel.load.all(((at, revision, _)) => @lessons[at].newest(today) != revision) { continue }
+
+    if last_receipt >= parcel.mailed + @allowed or today >= parcel.mailed + 2 * @allowed {
+      for (at, revision, count) in parcel.load { @lessons[at].missing[revision] += count }
+    } else {
+      kept.push(parcel)
+    }
+  }
+
+  @on_the_way = kept
+}
+
+// Returns each lesson and revision that needs a drive, earliest first.
+fn Ledger.waiting(self, today: Int) -> List<(Int, Int)> {
+  var waiting = List<(Int, Int)>()
+  for at, lesson in @lessons {
+    if lesson.newest(today) is some(newest) and lesson.missing[newest] > 0 {
+      waiting.push((at, newest))
+    }
+  }
+
+  waiting.sorted_by(((at, _)) => (@lessons[at].due, @lessons[at].published[0]))
+}
+
+// The order in NOTES.md: the unit's start, then the days by which a drive would be late for it, and
+// then the parcels on the way.
+fn Ledger.rank(self, today: Int) -> (Int, Int, Int)? {
+  (at, _) = try @waiting(today).first()
+  starts = @remote.lessons[at].starts
+  arrives = today + @allowed
+  (starts, if arrives < starts { 0 } else { arrives - starts + 1 }, @on_the_way.size)
+}
+
+fn Ledger.mail(edit self, today: Int, drive_size: Int) -> Posted {
+  @parcels_mailed += 1
+  is_lost = @remote.lost is some(skipped) and @parcels_mailed == skipped + 1
+  var parcel = Posted { mailed: today, is_lost, load: [] }, room = drive_size
+  for (at, revision) in @waiting(today) {
+    if room == 0 { break }
+    count = min(room, @lessons[at].missing[revision])
+    room -= count
+    @lessons[at].missing[revision] -= count
+    parcel.load.push((at, revision, count))
+  }
+
+  @on_the_way.push(parcel)
+  parcel
+}
+
+// A slow model of a term by post alone. Returns the day and the family of each parcel, in order.
+fn mailed_by_model(
+  remotes: [Remote],
+  drives: Int,
+  drive_size: Int,
+  grace_days: Int,
+) -> List<(Int, Int)> {
+  var ledgers = remotes.map(remote => Ledger {
+    remote,
+    allowed: remote.mail_days + grace_days,
+    lessons: remote.lessons.map(lesson => Progress.of(lesson)),
+  })
+
+  var mailed = List<(Int, Int)>(), returning = List<(Int, Int)>(), at_school = drives
+  for today in 1..=90 {
+    for family, edit ledger in ledgers {
+      back = returning.count(each => each == (today, family))
+      at_school += back
+      ledger.review(today, last_receipt: if back > 0 { today - ledger.remote.mail_days } else { 0 })
+    }
+
+    while at_school > 0 {
+      ranks = ledgers.map(ledger => ledger.rank(today))
+      best = ranks.filter_map(rank => rank).min() else break
+      family = ranks.find(best) else panic("it's one of them")
+      parcel = ledgers[family].mail(today, drive_size)
+      at_school -= 1
+      mailed.push((today, family))
+      if not parcel.is_lost {
+        returning.push((today + 2 * remotes[family].mail_days, family))
+      }
+    }
+  }
+
+  mailed
+}
+
+test "each drive goes on the day, and to the family, that a plain model gives" (
+  remotes: [Remote; 4],
+  more_drives: Few,
+  drive_size: Pieces,
+  grace_days: Few,
+) {
+  families = remotes.map(remote => {
+    mail = Mail {
+      days: remote.mail_days,
+      lost: if remote.lost is some(skipped) { [skipped + 1] } else { [] },
+    }
+
+    (samples.household(no_link, mail), remote.lessons.map(lesson => build_unit(lesson)))
+  })
+
+  drives = more_drives + 1
+  outcome = simulation.run(Scenario { ..separate_terms(families, drives, drive_size), grace_days })
+  expect samples.mailings(outcome) == mailed_by_model(remotes, drives, drive_size, grace_days)
 }

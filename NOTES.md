@@ -10,8 +10,10 @@ None.
 4. The link goes first to the earliest lesson that it can still finish on time, but a backup never
    takes the room that it needs to save another lesson. It sends an older revision only when it can
    finish that on time, and can't save the newest.
-5. The school never mails a drive that it doesn't have, or loads one with more than it holds.
+5. The school never mails a drive that it doesn't have, or loads one with more than it holds. Unless
+   the school has crashed, none stays there while a family needs one.
 6. When a parcel goes missing, its pieces are sent again, by the link or on another drive.
+7. A drive never goes to one family while another needs one for a unit that starts earlier.
 
 ## Other rules that a user would notice
 - Lessons are simulated by their sizes. Every piece costs a whole `piece_size`, even a lesson's last.
@@ -33,7 +35,15 @@ None.
   still be saved. It's released in time to be used before the period ends.
 - A lesson that's already late, or is revised after its unit begins, waits on the link behind every
   lesson that the link can save, even one that isn't due for months.
-- A scarce drive goes to the earliest need, even a late one, and even if another lesson is then late.
+- For each family, take the earliest unit start among its lessons that need a drive. The next drive
+  goes to the family for which that's earliest, however long ago it was, however long its post takes,
+  and even if another lesson is then late. A lesson whose parcel went missing, or that's revised after
+  its unit began, still counts from its unit's start. Between units that start on the same day, it
+  goes to:
+  1. The family that a drive should reach soonest, allowing `grace_days`. All that it should reach on
+     time are equal.
+  2. The one with fewer parcels on the way.
+  3. The one listed first.
 - A family needs a drive if its link, at half strength, wouldn't bring a lesson by its day, or as soon
   as a drive would if that's later. All that goes before the lesson on the link counts, and a late one
   can't count on the reserve. Half is rounded down, so a link of one piece a day counts as none.

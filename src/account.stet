@@ -286,25 +286,11 @@ pub fn Account.answer_check_in(edit self, today: Day) -> List<Bundle> {
 
 pub fn Account.parcels_expected(self) -> Int { @manifests.size }
 
-fn Account.expected_by(self, mailed: Day) -> Day { mailed + @routes.days_allowed_for_post }
+pub fn Account.expected_by(self, mailed: Day) -> Day { mailed + @routes.days_allowed_for_post }
 
 pub fn Account.back_by(self, mailed: Day) -> Day { mailed + 2 * @routes.days_allowed_for_post }
 
-// One of the family's lessons that are due on this day needs a drive.
-pub spec fn Account.needs_drive_for(self, due: Day, today: Day) -> Bool {
-  opaque
-  any need in @needs() {
-    need.due == due
-      and plan.needs_drive(need, @needs(), @forecast(today), today + @routes.days_allowed_for_post)
-  }
-}
-
 pub fn Account.drive_deadline(self, today: Day) -> Day? {
-  claim if result is some(day) { @needs_drive_for(day, today) }
-  claim every due: Day {
-    if @needs_drive_for(due, today) { result is some(day) and day <= due }
-  }
-
   claim result
     == plan.drive_deadline(@needs(), @forecast(today), today + @routes.days_allowed_for_post)
 

@@ -610,15 +610,16 @@ fn Place.room_by(self, day: Day, forecast: Forecast) -> Int {
 
 // From its place on the link, the lesson's unposted pieces can't be relied on to come by its day,
 // or as soon as a drive `arrives` if that's later.
-pub spec fn needs_drive(need: Need, needs: [Need], forecast: Forecast, arrives: Day) -> Bool {
+spec fn needs_drive(need: Need, needs: [Need], forecast: Forecast, arrives: Day) -> Bool {
   need.unposted() is some(rest)
     and places_on_link(needs, forecast).get(need.lesson) is some(place)
     and rest.size() > place.room_by(max(need.due, arrives), forecast)
 }
 
-// Returns the day by which the family needs a drive, or none if the link can do without one.
+// Returns the day on which the earliest lesson that needs a drive is due, or none if the link can
+// do without one.
 pub fn drive_deadline(needs: [Need], forecast: Forecast, arrives: Day) -> Day? {
-  // It's the day of the earliest lesson that needs a drive, however long ago that was.
+  // It's that lesson's own day, however long ago that was, and however long the post takes.
   claim every need in needs {
     if needs_drive(need, needs, forecast, arrives) { result is some(day) and day <= need.due }
   }
@@ -633,23 +634,21 @@ pub fn drive_deadline(needs: [Need], forecast: Forecast, arrives: Day) -> Day? {
   claim every need in needs {
     if need.unposted() is some(rest)
         and rest.size() > forecast.halved().pieces_by(max(need.due, arrives)) {
-      result is some(day) and day <= max(need.due, arrives)
+      result is some(day) and day <= need.due
     }
   }
 
   // It only asks on behalf of a lesson with pieces that a drive could take.
   claim if result is some(day) {
-    any need in needs {
-      need.unposted() is not none and day == max(need.due, arrives)
-    }
+    any need in needs { need.unposted() is not none and day == need.due }
   }
 
   places = places_on_link(needs, forecast)
   needs
     .filter_map(need => {
       rest = try need.unposted()
-      day = max(need.due, arrives)
-      if rest.size() > places[need.lesson].room_by(day, forecast) { some(day) } else { none }
+      room = places[need.lesson].room_by(max(need.due, arrives), forecast)
+      if rest.size() > room { some(need.due) } else { none }
     })
     .min()
 }

@@ -75,12 +75,12 @@ test "a drive is wanted when the link would need over half of its strength" {
 
 test "no drive is wanted for a late lesson that the link would bring as soon" {
   expect drive_deadline([need(1, 2, 50)], link(10), 10) is none
-  expect drive_deadline([need(1, 2, 51)], link(10), 10) == 10
+  expect drive_deadline([need(1, 2, 51)], link(10), 10) == 2
 }
 
 test "a lesson only has the part of the link that's left after those that go before it" {
   expect drive_deadline([need(1, 0, 20), need(2, 90, 30)], link(10), 10) is none
-  expect drive_deadline([need(1, 0, 20), need(2, 90, 31)], link(10), 10) == 10
+  expect drive_deadline([need(1, 0, 20), need(2, 90, 31)], link(10), 10) == 0
 
   rescue = posted(need(1, 9, 80), List.filled_by(80, piece => piece), 10)
   expect drive_deadline([rescue, need(2, 20, 20)], link(10), 10) is none
@@ -90,7 +90,7 @@ test "a lesson only has the part of the link that's left after those that go bef
 test "only a lesson that can be on time counts on the reserve to spare it a drive" {
   nearly_spent = link(100, left: 260)
   expect drive_deadline([need(1, 0, 10)], nearly_spent, 10) is none
-  expect drive_deadline([need(1, 0, 11)], nearly_spent, 10) == 10
+  expect drive_deadline([need(1, 0, 11)], nearly_spent, 10) == 0
   expect drive_deadline([need(1, 5, 11)], nearly_spent, 10) is none
 }
 
@@ -236,14 +236,14 @@ test "an older revision may use the reserve, and goes before a backup that it le
 
 test "a drive is wanted for a newest revision as for a late lesson, behind the older one" {
   expect drive_deadline([with_older(need(1, 2, 40), 10)], link(10), 10) is none
-  expect drive_deadline([with_older(need(1, 2, 40), 11)], link(10), 10) == 10
+  expect drive_deadline([with_older(need(1, 2, 40), 11)], link(10), 10) == 2
 
   // It's also behind a distant lesson, and ahead of a later one that's late.
   outdated = with_older(need(1, 2, 30), 10)
   expect drive_deadline([outdated, need(2, 90, 10)], link(10), 10) is none
-  expect drive_deadline([outdated, need(2, 90, 11)], link(10), 10) == 10
+  expect drive_deadline([outdated, need(2, 90, 11)], link(10), 10) == 2
   expect drive_deadline([outdated, need(2, 3, 60)], link(10), 20) is none
-  expect drive_deadline([outdated, need(2, 3, 61)], link(10), 20) == 20
+  expect drive_deadline([outdated, need(2, 3, 61)], link(10), 20) == 3
 }
 
 test "an older revision changes nothing of a drive's load" {

@@ -28,19 +28,7 @@ spec fn have_same_meters(was: [Account], now: [Account]) -> Bool {
     and every family, account in now { identical(account.meter, was[family].meter) }
 }
 
-// The family needs a drive for some lesson, and no family needs one for a lesson that's due sooner.
-spec fn School.has_earliest_need(self, family: Int, today: Day) -> Bool {
-  @accounts.get(family) is some(account) and any due: Day {
-    account.needs_drive_for(due, today) and every other in @accounts {
-      every day: Day {
-        if other.needs_drive_for(day, today) { due <= day }
-      }
-    }
-  }
-}
-
-// Mails drives for as long as there are any, each to the family whose need is earliest. Between
-// equals, the one with fewer parcels on the way goes first.
+// Mails drives for as long as there are any, each to the family whose `Request` comes first.
 pub fn School.mail_drives(edit self, today: Day) -> List<Parcel> {
   // Each parcel is on a drive that was at the school, and no two are on the same one.
   claim every at, parcel in result {
@@ -74,7 +62,13 @@ pub fn School.mail_drives(edit self, today: Day) -> List<Parcel> {
 
   var requests = List.filled_by(@accounts.size, family => @request(family, today))
   while requests.filter_map(request => request).min() is some(Request { family, .. }) {
-    invariant every at, request in requests { request == @request(at, today) }
+    invariant every at, request in requests {
+      if request is some(asked) {
+        asked.family == at and @accounts[at].drive_deadline(today) == asked.deadline
+      } else {
+        @accounts[at].drive_deadline(today) is none
+      }
+    }
 
     invariant every at, parcel in parcels {
       (old @pool.loans).get(parcel.drive) is some(none)
@@ -99,22 +93,30 @@ pub fn School.mail_drives(edit self, today: Day) -> List<Parcel> {
 // Returns none if all the drives are away.
 fn School.mail_drive(edit self, family: Int, today: Day) -> Parcel? {
   // A drive never goes to one family while another needs one for a unit that starts earlier.
-  proved require @has_earliest_need(family, today)
+  proved require @accounts[family].drive_deadline(today) is some(due) and every other in @accounts {
+    if other.drive_deadline(today) is some(day) { due <= day }
+  }
 
   edit account = @accounts[family]
   drive = try @pool.lend(Loan { family, mailed: today, back_by: account.back_by(today) })
   Parcel { family, drive, load: account.load_drive(today, drive, @drive_bytes) }
 }
 
-// The least of these is served first.
-data Request { deadline: Day, parcels_expected: Int, family: Int }
+// The least of these is served first, so each field only settles a tie in those above it.
+data Request {
+  deadline: Day,   // which may be long past
+  days_late: Int,  // that a drive mailed today should be, or 0 if it should be on time
+  parcels_expected: Int,
+  family: Int,
+}
 
 Request is Ordered
 
 fn School.request(self, family: Int, today: Day) -> Request? {
   account = @accounts[family]
   deadline = try account.drive_deadline(today)
-  Request { deadline, parcels_expected: account.parcels_expected(), family }
+  days_late = max(account.expected_by(today) - deadline, 0)
+  Request { deadline, days_late, parcels_expected: account.parcels_expected(), family }
 }
 
 // A drive comes back with the inventory that the family wrote after copying it.

@@ -27,7 +27,8 @@ pieces. Then it checks in by sending that inventory over the link.
 
 The **school** knows only what those inventories say. Each day it:
 1. Gives up on any parcel that's overdue, so that its pieces are needed again.
-2. Mails a drive to each family whose link couldn't cope at half strength, earliest need first.
+2. Mails a drive to each family whose link couldn't cope at half strength, beginning with the
+   one that needs it for the earliest unit, however long ago that began.
 3. Answers each check-in with pieces that no parcel can be trusted to bring on time, starting with
    the earliest lesson that the link can still finish. It backs up a parcel only with room that no
    such lesson needs. If it can't save a lesson's newest revision, it finishes an older one that's
@@ -102,9 +103,9 @@ of a need's pieces, with and without its backup, on trust.
 
 **5. Drives.** Proved: each parcel goes on a drive that was at the school, no two on the same one, and
 that drive is then on loan to its family. Its load fits. The load that's chosen for a family has only
-pieces that it needs. That a returned drive was on loan is checked on every return. Only tested: that
-the parcel carries the load that was chosen, which family gets a scarce drive, what goes on it first,
-and that it's never empty.
+pieces that it needs. After a mailing, no drive is left at the school while a family needs one. That a
+returned drive was on loan is checked on every return. Only tested: that the parcel carries the load
+that was chosen, what goes on it first, and that it's never empty.
 
 **6. Missing parcels.** Proved:
 - The school's record of a parcel has just the pieces that were chosen for it, and its allowed days.
@@ -115,13 +116,20 @@ and that it's never empty.
   lesson. A drive that's loaded takes the piece or is full.
 - A family needs a drive if its link, at half strength and with nothing else to send, couldn't bring
   such pieces of a lesson by its day, or as soon as a drive would if that's later. It never needs one
-  while all that it lacks is in the post. After a mailing, no drive is left at the school while a family
-  needs one.
+  while all that it lacks is in the post.
 
 Only tested: which of a parcel's lessons are given backups, that a drive is mailed when other lessons,
 an older revision or the reserve would hold a lesson up, and that everything arrives in the end.
 Generated tests check the exact day on which a lost parcel is missed and its pieces go again by each
 route, and on which a dead link brings a drive, through outages and crashes.
+
+**7. Who gets a scarce drive.** Proved: each drive goes to a family that needs one for some lesson,
+and at that moment no family needs one for a lesson that's due sooner. A lesson counts from the day
+that it's due, however long ago that was, and however long the post takes.
+
+Only tested: that this day is the one before its unit starts, the order of families whose units start
+together, and which lessons need a drive, beyond what's proved under 6. For families with no link, the
+day and the family of every parcel are compared with a plain model, with revisions and lost parcels.
 
 **The rest is only tested:** reading a scenario, the simulated link, post and crashes, and the report.
 Generated terms with every kind of fault check the rules from end to end. On a faultless link, the

@@ -4,7 +4,9 @@
 None.
 
 ## Rules that must always hold
-1. A lesson opens only when every piece of one revision is on our computer, and then it does open.
+1. A lesson opens only when every piece of one revision is on our computer, and then the newest such
+   revision does open. A correction needs all its pieces, kept and new, and a piece that it replaced
+   never stands in for a new one.
 2. A late drive never replaces newer material, whether that's whole or still arriving.
 3. Our link never carries more than its cap in a billing period, whatever crashes or gets lost.
 4. The link goes first to the earliest lesson that it can still finish on time, but a backup never
@@ -12,15 +14,23 @@ None.
    finish that on time, and can't save the newest.
 5. The school never mails a drive that it doesn't have, or loads one with more than it holds. Unless
    the school has crashed, none stays there while a family needs one.
-6. When a parcel goes missing, its pieces are sent again, by the link or on another drive.
+6. When a parcel goes missing, every piece of it that the newest revision has, and the family lacks, is
+   sent again, by the link or on another drive.
 7. A drive never goes to one family while another needs one for a unit that starts earlier.
+8. No piece is sent, by either route, that the latest inventory shows the family has, whichever
+   revision it came for.
 
 ## Other rules that a user would notice
 - Lessons are simulated by their sizes. Every piece costs a whole `piece_size`, even a lesson's last.
 - The cap counts both directions, and lost messages too. It renews with each billing period.
 - A lesson that arrives on its unit's first day is late. It has to be usable by the end of the day
   before.
-- Revisions share no pieces, so a revised lesson travels again in full.
+- An ordinary revision shares no pieces with earlier ones, so it travels in full. A correction keeps
+  its first pieces from the revision just before, and a piece counts for every revision that has it.
+- A lesson's pieces on one drive, or in one day's link, are saved together, and then the newest whole
+  revision opens, even if nothing was sent for it. Drives that come on the same day are saved in turn.
+- Pieces that were sent for the open revision, or an older one, aren't saved or counted in the report.
+- A delivery says which pieces each revision up to its own kept. That takes no room on either route.
 - A lesson opens in an old revision while no newer one is whole. The newer one's pieces are kept.
 - A lesson is "on time, in an old revision" if it opened in time, but the newest revision from before
   its unit didn't. A revision that's published after the unit begins doesn't change whether a lesson
@@ -56,11 +66,14 @@ None.
   lesson, which may be late if that parcel is lost.
 - If the link can't save a lesson's newest revision, and the latest inventory shows at least one piece
   of an unfinished older one, it saves that, provided all its missing pieces fit. It makes no
-  difference whether they're in a parcel, or a still older revision is open.
+  difference whether they're in a parcel, or a still older revision is open. It has to be the revision
+  that the inventory names, and a piece that it kept is enough.
 - That older revision takes its lesson's place on the link, even if a later lesson is then late. While
-  it's chosen, the link sends nothing of the newest, even with room to spare that day.
+  it's chosen, the link sends nothing for the newest, even with room to spare that day.
 - Drives carry only the newest revision. In deciding whether one is needed, that revision stands among
-  the late lessons, with the older one's pieces ahead of it.
+  the late lessons, with the older one's pieces ahead of it. A piece that both lack counts for each.
+- A parcel that was mailed for an earlier revision counts for the pieces that the newest keeps, with
+  the trust and the backup that it had. If the family lacks none of those, it's never missed.
 - A parcel is missing when an inventory from its last allowed day or later lacks its pieces, or when
   its drive isn't back after twice that time. So a family with no link is sent a second copy if a
   drive is lost on its way back.

@@ -1,9 +1,11 @@
 // The rules that a family's computer follows: save whatever arrives, and check in once a day.
 // All of its state is on its disk, and survives a crash.
+import bitset { BitSet }
+import ./history { History }
 import ./inventory { Inventory, Stock }
 import ./lessons { Bundle, Day, LessonId, Revision }
 import ./meter { Meter, only_spends }
-import ./shelf { Shelf, holds, is_newer }
+import ./shelf { Shelf, counts_for, holds, is_newer, number_of }
 
 pub type Family { shelves: Map<LessonId, Shelf> = Map(), pub readonly meter: Meter }
   claim every method { only_spends(old @meter, @meter) }
@@ -18,9 +20,7 @@ pub type Family { shelves: Map<LessonId, Shelf> = Map(), pub readonly meter: Met
 pub fn Family.new(meter: Meter) -> Family {
   claim identical(result.meter, meter)
   claim every lesson: LessonId { result.open(lesson) is none }
-  claim every lesson: LessonId, revision: Revision, piece: Size {
-    not result.holds(lesson, revision, piece)
-  }
+  claim every lesson: LessonId, number: Int, piece: Size { not result.holds(lesson, number, piece) }
 
   Family { meter }
 }
@@ -30,74 +30,80 @@ pub spec fn Family.open(self, lesson: LessonId) -> Revision? {
   if @shelves.get(lesson) is some(saved) { saved.open } else { none }
 }
 
-pub spec fn Family.holds(self, lesson: LessonId, revision: Revision, piece: Int) -> Bool {
-  @shelves.get(lesson) is some(saved) and holds(saved.held, revision, piece)
+pub spec fn Family.holds(self, lesson: LessonId, number: Int, piece: Int) -> Bool {
+  @shelves.get(lesson) is some(saved) and holds(saved.held, number, piece)
 }
 
-// The bundle is newer than what's open, and has every piece of its revision that isn't here yet.
-pub spec fn Family.is_completed_by(self, bundle: Bundle) -> Bool {
+// By this history of the lesson, the piece is here, whichever revision it came for.
+spec fn Family.has_for(self, lesson: LessonId, history: History, number: Int, piece: Int) -> Bool {
+  @shelves.get(lesson) is some(saved) and counts_for(saved.held, history, number, piece)
+}
+
+// The piece of that revision was here already, or else it's in the bundle.
+spec fn Family.has_with(self, bundle: Bundle, history: History, number: Int, piece: Size) -> Bool {
+  @has_for(bundle.lesson, history, number, piece)
+    or bundle.pieces.has(piece) and history.shares(bundle.revision.number, number, piece)
+}
+
+// The revision is newer than what's open, and the bundle has every piece of it that isn't here yet.
+spec fn Family.is_completed_by(self, bundle: Bundle, history: History, revision: Revision) -> Bool {
   is_newer(bundle.revision, @open(bundle.lesson))
-    and every piece in 0..bundle.revision.piece_count {
-      @holds(bundle.lesson, bundle.revision, piece) or bundle.pieces.has(piece)
+    and is_newer(revision, @open(bundle.lesson))
+    and every piece in 0..revision.piece_count {
+      @has_with(bundle, history, revision.number, piece)
     }
 }
 
-pub data Stored { new_pieces: Int, did_open: Bool }
+// `new_pieces` are those of the bundle that were saved for the first time.
+pub data Stored { new_pieces: BitSet, opened: Revision? }
 
-pub fn Family.store(edit self, bundle: Bundle) -> Stored {
-  // The lesson opens just when its last piece comes, and the result says so.
-  claim result.did_open == (old self).is_completed_by(bundle)
-  claim @open(bundle.lesson)
-    == if result.did_open { some(bundle.revision) } else { (old self).open(bundle.lesson) }
+// `revisions` are those of the bundle's lesson, up to its own.
+pub fn Family.store(edit self, bundle: Bundle, revisions: [Revision]) -> Stored {
+  require revisions.size == bundle.revision.number and revisions.last() == bundle.revision
+  claim @shelves.has(bundle.lesson)
 
-  // Newer material than what's open is saved, and no piece appears that wasn't delivered.
+  // The newest revision that the bundle completes is the one that opens, and the result says so.
+  claim if result.opened is some(opened) {
+    @shelves[bundle.lesson].history.revisions.has(opened)
+      and (old self).is_completed_by(bundle, @shelves[bundle.lesson].history, opened)
+  }
+
+  claim every revision in @shelves[bundle.lesson].history.revisions {
+    if (old self).is_completed_by(bundle, @shelves[bundle.lesson].history, revision) {
+      result.opened is some(opened) and opened.number >= revision.number
+    }
+  }
+
+  claim @open(bundle.lesson) == (result.opened else (old self).open(bundle.lesson))
+
+  // Newer material than what's open is saved for each revision that has it. No piece appears that
+  // wasn't delivered, and none is lost of the revision that's then open, or of a newer one.
   claim if is_newer(bundle.revision, (old self).open(bundle.lesson)) {
-    every piece in bundle.pieces { @holds(bundle.lesson, bundle.revision, piece) }
-  }
-
-  claim every revision: Revision, piece: Size {
-    if @holds(bundle.lesson, revision, piece) {
-      (old self).holds(bundle.lesson, revision, piece)
-        or (revision == bundle.revision and bundle.pieces.has(piece))
+    every number: Int, piece: Size {
+      @holds(bundle.lesson, number, piece)
+        == (number >= number_of(@open(bundle.lesson))
+          and (old self).has_with(bundle, @shelves[bundle.lesson].history, number, piece))
     }
   }
 
-  // A late bundle removes no piece of anything as new, and no other lesson is touched.
-  claim every revision: Revision, piece: Size {
-    if revision.number >= bundle.revision.number
-        and (old self).holds(bundle.lesson, revision, piece) {
-      @holds(bundle.lesson, revision, piece)
-    }
-  }
-
+  // A late bundle changes nothing, and no other lesson is touched.
   claim every other: LessonId {
-    other == bundle.lesson or identical(@shelves.get(other), (old @shelves).get(other))
+    (other == bundle.lesson and is_newer(bundle.revision, (old self).open(other)))
+      or identical(@shelves.get(other), (old @shelves).get(other))
   }
 
-  edit shelf = @shelves.get_or_insert(bundle.lesson, Shelf())
+  edit shelf = @shelves.get_or_insert_by(bundle.lesson, () => Shelf())
   was_open = shelf.open
-  had = count_held(shelf, bundle.revision)
-  shelf.store(bundle.revision, bundle.pieces)
-  Stored { new_pieces: count_held(shelf, bundle.revision) - had, did_open: shelf.open != was_open }
-}
-
-fn count_held(shelf: Shelf, revision: Revision) -> Int {
-  if shelf.held.get(revision) is some(pieces) { pieces.count() } else { 0 }
-}
-
-// Every other revision of the lesson that has reached this computer is older.
-spec fn Family.has_only_older(self, lesson: LessonId, revision: Revision) -> Bool {
-  if @shelves.get(lesson) is some(saved) {
-    every other, _ in saved.held { other == revision or other.number < revision.number }
-  }
+  new_pieces = shelf.store(revisions, bundle.pieces)
+  Stored { new_pieces, opened: if shelf.open == was_open { none } else { shelf.open } }
 }
 
 // The inventory shows just which pieces are missing from the newest revision of each lesson.
 pub spec fn Family.is_described_by(self, inventory: Inventory) -> Bool {
-  every lesson: LessonId, revision: Revision {
-    if @has_only_older(lesson, revision) {
-      every piece in 0..revision.piece_count {
-        inventory.lacks(lesson, revision, piece) == not @holds(lesson, revision, piece)
+  every lesson, saved in @shelves {
+    if saved.history.revisions.last() is some(newest) {
+      every piece in 0..newest.piece_count {
+        inventory.lacks(lesson, newest, piece) == not @holds(lesson, newest.number, piece)
       }
     }
   }
@@ -105,15 +111,11 @@ pub spec fn Family.is_described_by(self, inventory: Inventory) -> Bool {
 
 spec fn shows_newest(stock: Stock?, shelf: Shelf) -> Bool {
   match stock {
-    some(:whole(newest)) => shelf.open == newest and is_newest(newest, shelf)
+    some(:whole(newest)) => shelf.open == newest and shelf.history.revisions.last() == newest
     some(:partial(newest, pieces)) =>
-      is_newest(newest, shelf) and identical(pieces, shelf.held[newest])
+      shelf.history.revisions.last() == newest and identical(pieces, shelf.held[newest.number - 1])
     none => shelf.held.is_empty()
   }
-}
-
-spec fn is_newest(revision: Revision, shelf: Shelf) -> Bool {
-  shelf.held.has(revision) and every other, _ in shelf.held { other.number <= revision.number }
 }
 
 pub fn Family.inventory(self, today: Day) -> Inventory {
@@ -129,11 +131,11 @@ pub fn Family.inventory(self, today: Day) -> Inventory {
       }
     }
 
-    newest = shelf.held.keys().max_by(revision => revision.number) else continue
+    newest = shelf.history.revisions.last() else continue
     lessons[lesson] = if shelf.open == newest {
       :whole(newest)
     } else {
-      :partial(newest, shelf.held[newest])
+      :partial(newest, shelf.held[newest.number - 1])
     }
   }
 

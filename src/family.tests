@@ -7,26 +7,46 @@ const second = Revision { number: 2, piece_count: 9 }
 
 fn family_with(allowance: Size) -> Family { Family(divide_cap(allowance, 30, allowance).family) }
 
+// Returns the pieces that were new, and the revision that opened.
+fn Family.take_in(
+  edit self,
+  revisions: [Revision],
+  take pieces: List<Size>,
+) -> (List<Size>, Revision?) {
+  stored =
+    @store(Bundle { lesson: maps, revision: revisions[revisions.size - 1], pieces }, revisions)
+  (stored.new_pieces.list(), stored.opened)
+}
+
 test "storing says what was new, and whether the lesson opened" {
   var family = family_with(0)
-  expect family.store(Bundle { lesson: maps, revision: first, pieces: [1] })
-    == Stored { new_pieces: 1, did_open: false }
-
-  whole = Bundle { lesson: maps, revision: first, pieces: [0, 1] }
-  expect family.store(whole) == Stored { new_pieces: 1, did_open: true }
-  expect family.store(whole) == Stored { new_pieces: 0, did_open: false }
+  expect family.take_in([first], [1]) == ([1], none)
+  expect family.take_in([first], [0, 1]) == ([0], some(first))
+  expect family.take_in([first], [0, 1]) == ([], none)
 }
 
 test "an inventory says which pieces of the newest revision are missing" {
   var family = family_with(0)
   expect family.inventory(1).missing(maps, first).list() == [0, 1]
 
-  _ = family.store(Bundle { lesson: maps, revision: first, pieces: [0, 1] })
+  _ = family.take_in([first], [0, 1])
   expect family.inventory(1).missing(maps, first).is_empty()
   expect family.inventory(1).missing(maps, second).count() == 9
 
-  _ = family.store(Bundle { lesson: maps, revision: second, pieces: [0, 1, 2, 3, 5, 6, 7] })
+  _ = family.take_in([first, second], [0, 1, 2, 3, 5, 6, 7])
   expect family.inventory(1).missing(maps, second).list() == [4, 8]
+  expect family.inventory(1).bytes() == largest_inventory_bytes([9])
+}
+
+test "an inventory shows a correction's kept pieces, whenever they came, and is sized in full" {
+  correction = Revision { ..second, kept: 2 }
+  var family = family_with(0)
+  _ = family.take_in([first], [1])
+  _ = family.take_in([first, correction], [])
+  expect family.inventory(1).missing(maps, correction).list() == [0, 2, 3, 4, 5, 6, 7, 8]
+
+  _ = family.take_in([first], [0])
+  expect family.inventory(1).missing(maps, correction).list() == [2, 3, 4, 5, 6, 7, 8]
   expect family.inventory(1).bytes() == largest_inventory_bytes([9])
 }
 

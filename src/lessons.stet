@@ -6,8 +6,9 @@ pub type Day = Int
 pub type LessonId = distinct Int
 
 // One version of a lesson, cut into pieces that are numbered from 0. A higher number is newer.
-// Revisions share no pieces.
-pub data Revision { number: Int, piece_count: Size }
+// Its first `kept` pieces are those of the revision just before. If it keeps any, it's a
+// correction.
+pub data Revision { number: Int, piece_count: Size, kept: Size = 0 } where kept < piece_count
 
 // Some pieces of one revision, as they travel by either route.
 pub data Bundle { lesson: LessonId, revision: Revision, pieces: List<Size> }

@@ -1,74 +1,137 @@
 // What a family's computer has of one lesson, and the rule for when that lesson opens.
 import bitset { BitSet }
+import ./history { History }
 import ./lessons { Revision }
 
 pub type Shelf {
   pub readonly open: Revision? = none,
-  // The pieces of the open revision, and of any newer ones that are still arriving.
-  pub readonly held: Map<Revision, BitSet> = Map(),
+  // Every revision up to the newest that anything has arrived for.
+  pub readonly history: History = History.of([]),
+  // The pieces of each of those, kept or new. Those older than the open one are emptied.
+  pub readonly held: List<BitSet> = [],
 }
+  claim @held.size == @history.revisions.size
   // The lesson is only ever open in a revision whose pieces are all here.
-  claim if @open is some(revision) { @held.has(revision) and is_whole(@held, revision) }
+  claim if @open is some(revision) {
+    @history.revisions.get(revision.number - 1) == revision and is_whole(@held, revision)
+  }
   // No newer revision is ever whole and left shut.
-  claim every revision, _ in @held {
+  claim every revision in @history.revisions {
     not (is_newer(revision, @open) and is_whole(@held, revision))
+  }
+  // A piece counts for every revision that has it, from the open one on.
+  claim every source: Int, number: Int, piece: Int {
+    if holds(@held, source, piece) and @history.shares(source, number, piece) {
+      holds(@held, number, piece) == (number >= number_of(@open))
+    }
   }
 
 pub fn Shelf.new() -> Shelf { Shelf {} }
 
-pub spec fn holds(held: Map<Revision, BitSet>, revision: Revision, piece: Int) -> Bool {
-  held.get(revision) is some(pieces) and pieces.has(piece)
+pub spec fn holds(held: [BitSet], number: Int, piece: Int) -> Bool {
+  held.get(number - 1) is some(pieces) and pieces.has(piece)
 }
 
-spec fn is_whole(held: Map<Revision, BitSet>, revision: Revision) -> Bool {
-  every piece in 0..revision.piece_count { holds(held, revision, piece) }
+pub spec fn is_whole(held: [BitSet], revision: Revision) -> Bool {
+  every piece in 0..revision.piece_count { holds(held, revision.number, piece) }
+}
+
+// That piece of the revision is here, whichever revision it came for.
+pub spec fn counts_for(held: [BitSet], history: History, number: Int, piece: Int) -> Bool {
+  any source in 1..=held.size {
+    holds(held, source, piece) and history.shares(source, number, piece)
+  }
 }
 
 pub spec fn is_newer(revision: Revision, open: Revision?) -> Bool {
   if open is some(current) { revision.number > current.number } else { true }
 }
 
-// Saves pieces from either route. They may come twice, and in any order.
-pub fn Shelf.store(edit self, revision: Revision, pieces: [Size]) {
+pub fn number_of(open: Revision?) -> Int { open?.number else 0 }
+
+// Saves pieces from either route, and returns those that weren't here. They may come twice, and in
+// any order. `revisions` are the lesson's, up to the one that the pieces were sent for.
+pub fn Shelf.store(edit self, revisions: [Revision], pieces: [Size]) -> BitSet {
+  spec sent_for = revisions.size
+
   // Material that's no newer than the open revision changes nothing.
-  claim if not is_newer(revision, old @open) { identical(self, old self) }
+  claim if sent_for <= number_of(old @open) { identical(self, old self) and result.is_empty() }
 
-  // Anything else is saved, and opens just when it's whole.
-  claim if is_newer(revision, old @open) {
-    (every piece in pieces { holds(@held, revision, piece) })
-      and @open == if is_whole(@held, revision) { some(revision) } else { old @open }
-  }
-
-  // No piece appears that wasn't delivered for that very revision.
-  claim every other: Revision, piece: Size {
-    if holds(@held, other, piece) {
-      holds(old @held, other, piece) or (other == revision and pieces.has(piece))
+  // Anything else is saved for every revision that has it, and for no other. No piece is lost of
+  // the revision that's then open, or of a newer one.
+  claim if sent_for > number_of(old @open) {
+    every number: Int, piece: Size {
+      holds(@held, number, piece)
+        == (number >= number_of(@open)
+          and (counts_for(old @held, @history, number, piece)
+            or pieces.has(piece) and @history.shares(sent_for, number, piece)))
     }
   }
 
-  // A child never goes back to an older lesson, and no piece of anything as new is lost.
-  claim if old @open is some(was) { @open is some(now) and now.number >= was.number }
-  claim every other: Revision, piece: Size {
-    if other.number >= revision.number and holds(old @held, other, piece) {
-      holds(@held, other, piece)
-    }
+  claim @history.revisions
+    == old @history.revisions + revisions[min(old @held.size, revisions.size)..]
+
+  // A child never goes back to an older lesson.
+  claim @open == old @open or @open is some(now) and is_newer(now, old @open)
+
+  was_open = number_of(@open)
+  if revisions.size <= was_open { return BitSet.new() }
+
+  for revision in revisions[min(@held.size, revisions.size)..] {
+    @history.add(revision)
+    @held.push(if @held.last() is some(before) { kept_by(revision, before) } else { BitSet.new() })
   }
 
-  if @open is some(current) and revision.number <= current.number { return }
+  var fresh = BitSet.of(pieces)
+  fresh.remove_all(@held[revisions.size - 1])
+  spread(edit @held, @history, revisions.size, fresh, was_open)
 
-  edit saved = @held.get_or_insert(revision, BitSet.new())
-  for at, piece in pieces {
-    invariant every done in pieces[..at] { saved.has(done) }
-
-    saved.add(piece)
+  newer = @history.revisions[was_open..]
+  if newer.last_where(each => has_all_of(each, @held[each.number - 1])) is some(newest) {
+    @open = newest
+    for at in max(was_open - 1, 0)..newest.number - 1 { @held[at] = BitSet.new() }
   }
 
-  if every piece in 0..revision.piece_count { saved.has(piece) } {
-    @open = revision
-    @held.retain((other, _) => other.number >= revision.number)
+  fresh
+}
+
+// Given some pieces of the revision just before this one, returns those that this one has too.
+fn kept_by(revision: Revision, pieces: BitSet) -> BitSet {
+  claim every piece: Int {
+    result.has(piece) == (pieces.has(piece) and piece < revision.kept)
   }
 
-  prove every other, _ in @held {
-    if other != revision and is_whole(@held, other) { is_whole(old @held, other) }
+  var kept = BitSet.new().complement(revision.kept)
+  kept.retain_all(pieces)
+  kept
+}
+
+// Adds pieces that were sent for one revision to every revision that has them, from `oldest` on.
+fn spread(edit held: List<BitSet>, history: History, sent_for: Int, pieces: BitSet, oldest: Int) {
+  held[sent_for - 1].add_all(pieces)
+
+  var shared = copy pieces
+  for at in reverse max(oldest, 1)..sent_for {
+    shared = kept_by(history.revisions[at], shared)
+    if shared.is_empty() { break }
+    held[at - 1].add_all(shared)
   }
+
+  shared = pieces
+  for at in sent_for..held.size {
+    shared = kept_by(history.revisions[at], shared)
+    if shared.is_empty() { break }
+    held[at].add_all(shared)
+  }
+}
+
+// It looks from the end, since pieces mostly come from the first.
+fn has_all_of(revision: Revision, pieces: BitSet) -> Bool {
+  claim result == every piece in 0..revision.piece_count { pieces.has(piece) }
+
+  for piece in reverse 0..revision.piece_count {
+    if not pieces.has(piece) { return false }
+  }
+
+  true
 }

@@ -6,7 +6,7 @@ import ./crashes { Power, cut_short, power, restarts }
 import ./events { Drive, Event, Happening, Mailing, Opening, Transfer }
 import ./family { Family }
 import ./inventory { largest_inventory_bytes }
-import ./lessons { Bundle, Day, LessonId }
+import ./lessons { Bundle, Day, LessonId, Revision }
 import ./meter { divide_cap }
 import ./outcome { Drives, FamilyOutcome, LessonOutcome, Outcome }
 import ./pool { Pool }
@@ -22,6 +22,7 @@ type Releases = Map<Day, List<(LessonId, Assignment)>>
 type Home {
   household: Household,
   calendar: List<Entry>,
+  revisions: List<List<Revision>>,  // of each lesson in the calendar
   releases: Releases,
   node: Family,
   link: Satellite,
@@ -75,6 +76,7 @@ fn World.new(scenario: Scenario) -> World {
     homes.push(Home {
       household,
       calendar,
+      revisions: calendar.map(entry => entry.editions.map(edition => edition.revision)),
       releases: releases_of(calendar),
       node: Family(meters.family),
       link: Satellite(terms, piece_bytes, scenario.days, random.new(seeds.next())),
@@ -236,40 +238,37 @@ fn World.receive(edit self, family: Int, take bundles: List<Bundle>, route: Rout
   for bundle in saved { @store(family, bundle, route) }
 }
 
-// The day on which the report will say that the bundle's revision became usable.
-spec fn Home.usable(self, bundle: Bundle) -> Day? {
-  lesson = try @lessons.get(Int(bundle.lesson))
-  lesson.revisions.get(bundle.revision.number - 1)?.usable
+// The day on which the report will say that this revision of the lesson became usable.
+spec fn Home.usable(self, lesson: LessonId, number: Int) -> Day? {
+  record = try @lessons.get(Int(lesson))
+  record.revisions.get(number - 1)?.usable
 }
 
 fn World.store(edit self, family: Int, bundle: Bundle, route: Route) {
-  // A revision is recorded as usable on the day that its last piece is stored.
-  claim @homes[family].usable(bundle)
-    == if (old @homes[family]).node.is_completed_by(bundle) {
-      some(@today)
-    } else {
-      (old @homes[family]).usable(bundle)
-    }
-
-  // No other revision's day changes.
-  claim every other: Bundle {
-    if other.lesson != bundle.lesson or other.revision.number != bundle.revision.number {
-      @homes[family].usable(other) == (old @homes[family]).usable(other)
-    }
+  // A revision is recorded as usable on the day that it opens, and no other revision's day changes.
+  claim every lesson: LessonId, number: Int {
+    @homes[family].usable(lesson, number)
+      == if @homes[family].node.open(lesson) is some(now)
+          and now.number == number
+          and (old @homes[family]).node.open(lesson) != now {
+            some(@today)
+          } else {
+            (old @homes[family]).usable(lesson, number)
+          }
   }
 
   edit home = @homes[family]
-  stored = home.node.store(bundle)
-  edit record = home.lessons[Int(bundle.lesson)].revisions[bundle.revision.number - 1]
+  at = Int(bundle.lesson)
+  stored = home.node.store(bundle, home.revisions[at][..bundle.revision.number])
+  edit record = home.lessons[at].revisions[bundle.revision.number - 1]
   match route {
-    :link => record.by_link += stored.new_pieces
-    :mail => record.by_mail += stored.new_pieces
+    :link => record.by_link += stored.new_pieces.count()
+    :mail => record.by_mail += stored.new_pieces.count()
   }
 
-  if stored.did_open {
-    record.usable = @today
-    lesson = home.calendar[Int(bundle.lesson)].title
-    @log(family, :opened(Opening { lesson, revision: bundle.revision.number }))
+  if stored.opened is some(opened) {
+    home.lessons[at].revisions[opened.number - 1].usable = @today
+    @log(family, :opened(Opening { lesson: home.calendar[at].title, revision: opened.number }))
   }
 }
 

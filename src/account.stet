@@ -2,6 +2,7 @@
 // to send it next. All of it survives a crash.
 import bitset { BitSet }
 import ./forecast { Forecast }
+import ./history { History }
 import ./inventory { Inventory }
 import ./lessons {
   Bundle, ByteCount, Day, LessonId, Revision, has_each_lesson_once, has_piece, piece_total,
@@ -21,8 +22,9 @@ pub data Routes {
   days_allowed_for_post: Int,  // each way, including a margin for small delays
 } where piece_bytes >= 1
 
-// The newest revision of a lesson, and the last day on which it would be on time.
-pub data Assignment { revision: Revision, due: Day }
+// The newest revision of a lesson, the last day on which it would be on time, and all its
+// revisions.
+data Assignment { revision: Revision, due: Day, history: History }
 
 spec fn is_coming_on_time(
   manifests: [Manifest],
@@ -61,14 +63,28 @@ pub type Account {
 
 pub fn Account.new(routes: Routes, meter: Meter) -> Account { Account { routes, meter } }
 
-// From now on this is the revision to send, though the link may first finish an older one.
-pub fn Account.assign(edit self, lesson: LessonId, assignment: Assignment) {
-  claim @assigned.get(lesson) == assignment
+// From now on this is the revision to send, though the link may first finish an older one. Each of
+// a lesson's revisions has to be assigned in turn.
+pub fn Account.assign(edit self, lesson: LessonId, revision: Revision, due: Day) {
+  claim @assigned.get(lesson) is some(now)
+    and now.revision == revision
+    and now.due == due
+    and now.history.revisions
+      == if (old @assigned).get(lesson) is some(was) {
+        was.history.revisions + [revision]
+      } else {
+        [revision]
+      }
+
   claim every other: LessonId {
     other == lesson or @assigned.get(other) == (old @assigned).get(other)
   }
 
-  @assigned[lesson] = assignment
+  edit assignment =
+    @assigned.get_or_insert(lesson, Assignment { revision, due, history: History.of([]) })
+  assignment.revision = revision
+  assignment.due = due
+  assignment.history.add(revision)
 }
 
 spec fn newer(known: Inventory, heard: Inventory) -> Inventory {
@@ -107,9 +123,15 @@ fn Account.forecast(self, today: Day) -> Forecast {
   Forecast(today, @meter, speed, @routes.piece_bytes)
 }
 
-// The family lacks this piece of the lesson's newest revision, as far as the school has heard.
+// The family lacks this piece of this revision, as far as the school has heard.
+spec fn Account.lacks_of(self, lesson: LessonId, revision: Revision, piece: Int) -> Bool {
+  @assigned.get(lesson) is some(assignment)
+    and @inventory.lacks(lesson, assignment.history, revision, piece)
+}
+
+// It lacks this piece of the lesson's newest revision.
 spec fn Account.lacks(self, lesson: LessonId, piece: Int) -> Bool {
-  @assigned.get(lesson) is some(assignment) and @inventory.lacks(lesson, assignment.revision, piece)
+  @assigned.get(lesson) is some(assignment) and @lacks_of(lesson, assignment.revision, piece)
 }
 
 // It lacks the piece, and no parcel can be trusted to bring it on time.
@@ -135,7 +157,7 @@ spec fn Account.is_unfinished(self, lesson: LessonId, revision: Revision) -> Boo
 spec fn Account.is_continued_by(self, bundle: Bundle) -> Bool {
   @is_unfinished(bundle.lesson, bundle.revision)
     and has_no_repeats(bundle.pieces)
-    and every piece in bundle.pieces { @inventory.lacks(bundle.lesson, bundle.revision, piece) }
+    and every piece in bundle.pieces { @lacks_of(bundle.lesson, bundle.revision, piece) }
 }
 
 // Every piece that the family lacks of this lesson is in a parcel that the school is counting on,
@@ -154,29 +176,30 @@ spec fn Account.is_finished_by(self, bundles: [Bundle], lesson: LessonId) -> Boo
   @inventory.lessons.get(lesson) is some(:partial(revision, _))
     and @is_unfinished(lesson, revision)
     and every piece: Size {
-      if @inventory.lacks(lesson, revision, piece) { has_piece(bundles, lesson, revision, piece) }
+      if @lacks_of(lesson, revision, piece) { has_piece(bundles, lesson, revision, piece) }
     }
 }
 
 spec fn Account.is_true_older(self, lesson: LessonId, older: Unfinished?) -> Bool {
   if older is some(Unfinished { revision, pieces }) {
-    @is_unfinished(lesson, revision) and every piece: Int {
-      pieces.has(piece) == @inventory.lacks(lesson, revision, piece)
-    }
+    @is_unfinished(lesson, revision)
+      and every piece: Int { pieces.has(piece) == @lacks_of(lesson, revision, piece) }
   } else {
     every revision: Revision { not @is_unfinished(lesson, revision) }
   }
 }
 
 spec fn Account.is_true_need(self, need: Need) -> Bool {
-  @assigned.get(need.lesson) == Assignment { revision: need.revision, due: need.due }
+  @assigned.get(need.lesson) is some(assignment)
+    and assignment.revision == need.revision
+    and assignment.due == need.due
     and @is_true_older(need.lesson, need.older)
     and (every piece: Int { need.pieces.has(piece) == @is_needed(need.lesson, piece) })
     and every piece: Int {
       if need.pieces.has(piece) {
         need.in_post.has(piece) == is_in_post(@manifests, need.lesson, need.revision, piece)
           and need.backed_up.has(piece)
-            == is_coming_on_time(@manifests, need.lesson, @assigned[need.lesson], piece)
+            == is_coming_on_time(@manifests, need.lesson, assignment, piece)
       }
     }
 }
@@ -215,8 +238,8 @@ fn Account.need(self, lesson: LessonId, assignment: Assignment) -> Need? {
     every piece: Int { not @is_needed(lesson, piece) }
   }
 
-  Assignment { revision, due } = assignment
-  var pieces = @inventory.missing(lesson, revision)
+  Assignment { revision, due, history } = assignment
+  var pieces = @inventory.missing(lesson, history, revision)
   if pieces.is_empty() { return none }
 
   var trusted = BitSet.new(), in_post = BitSet.new(), backed_up = BitSet.new(), post_arrives = 0
@@ -249,13 +272,13 @@ fn Account.need(self, lesson: LessonId, assignment: Assignment) -> Need? {
   if pieces.is_empty() { return none }
   in_post.retain_all(pieces)
   backed_up.retain_all(pieces)
-  older = @unfinished(lesson, revision)
+  older = @unfinished(lesson, assignment)
   Need { lesson, revision, due, pieces, in_post, post_arrives, backed_up, older }
 }
 
-fn Account.unfinished(self, lesson: LessonId, newest: Revision) -> Unfinished? {
-  revision = try @inventory.unfinished(lesson, newest)
-  Unfinished { revision, pieces: @inventory.missing(lesson, revision) }
+fn Account.unfinished(self, lesson: LessonId, assignment: Assignment) -> Unfinished? {
+  revision = try @inventory.unfinished(lesson, assignment.revision)
+  Unfinished { revision, pieces: @inventory.missing(lesson, assignment.history, revision) }
 }
 
 // Returns the day's pieces for the link, which have been paid for. It's only called after that
@@ -405,7 +428,7 @@ fn Account.is_awaited(self, manifest: Manifest) -> Bool {
 
     var pieces = BitSet.new()
     add_runs(edit pieces, carried)
-    pieces.has_any(@inventory.missing(lesson, revision))
+    pieces.has_any(@inventory.missing(lesson, @assigned[lesson].history, revision))
   })
 }
 

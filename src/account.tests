@@ -10,7 +10,7 @@ const second = Revision { number: 2, piece_count: 4 }
 fn account_with(due: Day, cap: ByteCount = 1000) -> Account {
   routes = Routes { piece_bytes: 10, link_bytes_per_day: 25, days_allowed_for_post: 10 }
   var account = Account(routes, divide_cap(cap, 30, 0).school)
-  account.assign(maps, Assignment { revision: first, due })
+  account.assign(maps, first, due)
   account
 }
 
@@ -34,7 +34,7 @@ test "a piece that the next check-in doesn't show is sent again" {
 test "a revision starts again from its first piece" {
   var account = account_with(9)
   account.hear_check_in(holding(2, [0, 1, 2]))
-  account.assign(maps, Assignment { revision: second, due: 9 })
+  account.assign(maps, second, due: 9)
   expect account.answer_check_in(2) == [bundle(second, [0, 1])]
 }
 
@@ -85,7 +85,7 @@ test "a parcel that has arrived or been revised is forgotten, and isn't missing"
   expect account.review_parcels(21).is_empty() and account.parcels_expected() == 0
 
   _ = account.load_drive(21, 0, 20)
-  account.assign(maps, Assignment { revision: second, due: 40 })
+  account.assign(maps, second, due: 40)
   expect account.review_parcels(41).is_empty() and account.parcels_expected() == 0
 }
 
@@ -109,8 +109,8 @@ test "the mail takes over from a link that has been silent for five days" {
 
 test "the link backs up each lesson that's due before a replacement parcel could come" {
   var account = account_with(20)
-  account.assign(LessonId(1), Assignment { revision: first, due: 20 })
-  account.assign(LessonId(2), Assignment { revision: first, due: 21 })
+  account.assign(LessonId(1), first, due: 20)
+  account.assign(LessonId(2), first, due: 21)
   expect account.load_drive(1, 0, 120).size == 3
   expect account.needs().map(need => Int(need.lesson)) == [0, 1]
 }
@@ -126,7 +126,7 @@ const large_second = Revision { number: 2, piece_count: 40 }
 
 test "an older revision is finished only if some of it has been received" {
   var account = account_with(9)
-  account.assign(maps, Assignment { revision: large_second, due: 9 })
+  account.assign(maps, large_second, due: 9)
   account.hear_check_in(holding(2, []))
   expect account.answer_check_in(2) == [bundle(large_second, [0, 1])]
 
@@ -139,14 +139,49 @@ test "the link finishes an older revision even though a parcel should bring that
   account.hear_check_in(holding(1, [0]))
   expect account.load_drive(1, 0, 40) == [bundle(first, [1, 2, 3])]
 
-  account.assign(maps, Assignment { revision: large_second, due: 11 })
+  account.assign(maps, large_second, due: 11)
   expect account.answer_check_in(2) == [bundle(first, [1, 2])]
 }
 
 test "an older revision is left unfinished if a parcel should bring the newest on time" {
   var account = account_with(11)
   account.hear_check_in(holding(1, [0, 1, 2]))
-  account.assign(maps, Assignment { revision: large_second, due: 11 })
+  account.assign(maps, large_second, due: 11)
   expect account.load_drive(1, 0, 1000).map(each => each.revision) == [large_second]
   expect account.answer_check_in(1).is_empty()
+}
+
+const correction = Revision { number: 2, piece_count: 4, kept: 3 }
+
+fn holding_all(written: Day, revision: Revision) -> Inventory {
+  Inventory { written, lessons: Map.of_pairs([(maps, Stock.whole(revision))]) }
+}
+
+test "a correction needs its new pieces, and only those kept ones that the family lacks" {
+  var account = account_with(9)
+  account.assign(maps, correction, due: 9)
+  account.hear_check_in(holding(2, [0, 2, 3]))
+  expect account.answer_check_in(2) == [bundle(correction, [1, 3])]
+
+  account.hear_check_in(holding_all(3, first))
+  expect account.answer_check_in(3) == [bundle(correction, [3])]
+}
+
+test "an inventory from several corrections back counts for what every one of them kept" {
+  (kept_by_second, kept_by_third) = each((1, 3), (3, 1))
+  third = Revision { number: 3, piece_count: 5, kept: kept_by_third }
+  var account = account_with(9)
+  account.hear_check_in(holding_all(1, first))
+  account.assign(maps, Revision { ..correction, kept: kept_by_second }, due: 9)
+  account.assign(maps, third, due: 9)
+  expect account.load_drive(1, 0, 1000) == [bundle(third, [1, 2, 3, 4])]
+}
+
+test "a correction of an ordinary revision has nothing of the one before that" {
+  third = Revision { number: 3, piece_count: 4, kept: 3 }
+  var account = account_with(9)
+  account.hear_check_in(holding_all(1, first))
+  account.assign(maps, second, due: 9)
+  account.assign(maps, third, due: 9)
+  expect account.load_drive(1, 0, 1000) == [bundle(third, [0, 1, 2, 3])]
 }

@@ -98,12 +98,19 @@ pub fn Family.store(edit self, bundle: Bundle, revisions: [Revision]) -> Stored 
   Stored { new_pieces, opened: if shelf.open == was_open { none } else { shelf.open } }
 }
 
-// The inventory shows just which pieces are missing from the newest revision of each lesson.
+// The history has every revision of the lesson that this computer knows of, and perhaps later ones.
+spec fn Family.knows_start_of(self, lesson: LessonId, history: History) -> Bool {
+  if @shelves.get(lesson) is some(saved) { saved.history.revisions.is_prefix_of(history.revisions) }
+}
+
+// The inventory shows just which pieces are missing from the newest revision of each lesson, kept
+// or new, however many corrections have been published since anything arrived.
 pub spec fn Family.is_described_by(self, inventory: Inventory) -> Bool {
-  every lesson, saved in @shelves {
-    if saved.history.revisions.last() is some(newest) {
+  every lesson: LessonId, history: History {
+    if @knows_start_of(lesson, history) and history.revisions.last() is some(newest) {
       every piece in 0..newest.piece_count {
-        inventory.lacks(lesson, newest, piece) == not @holds(lesson, newest.number, piece)
+        inventory.lacks(lesson, history, newest, piece)
+          == not @has_for(lesson, history, newest.number, piece)
       }
     }
   }

@@ -25,16 +25,21 @@ test "storing says what was new, and whether the lesson opened" {
   expect family.take_in([first], [0, 1]) == ([], none)
 }
 
+// What the inventory shows to be missing from the last of these revisions.
+fn Family.reported_missing(self, revisions: [Revision]) -> BitSet {
+  @inventory(1).missing(maps, History.of(revisions), revisions[revisions.size - 1])
+}
+
 test "an inventory says which pieces of the newest revision are missing" {
   var family = family_with(0)
-  expect family.inventory(1).missing(maps, first).list() == [0, 1]
+  expect family.reported_missing([first]).list() == [0, 1]
 
   _ = family.take_in([first], [0, 1])
-  expect family.inventory(1).missing(maps, first).is_empty()
-  expect family.inventory(1).missing(maps, second).count() == 9
+  expect family.reported_missing([first]).is_empty()
+  expect family.reported_missing([first, second]).count() == 9
 
   _ = family.take_in([first, second], [0, 1, 2, 3, 5, 6, 7])
-  expect family.inventory(1).missing(maps, second).list() == [4, 8]
+  expect family.reported_missing([first, second]).list() == [4, 8]
   expect family.inventory(1).bytes() == largest_inventory_bytes([9])
 }
 
@@ -43,10 +48,10 @@ test "an inventory shows a correction's kept pieces, whenever they came, and is 
   var family = family_with(0)
   _ = family.take_in([first], [1])
   _ = family.take_in([first, correction], [])
-  expect family.inventory(1).missing(maps, correction).list() == [0, 2, 3, 4, 5, 6, 7, 8]
+  expect family.reported_missing([first, correction]).list() == [0, 2, 3, 4, 5, 6, 7, 8]
 
   _ = family.take_in([first], [0])
-  expect family.inventory(1).missing(maps, correction).list() == [2, 3, 4, 5, 6, 7, 8]
+  expect family.reported_missing([first, correction]).list() == [2, 3, 4, 5, 6, 7, 8]
   expect family.inventory(1).bytes() == largest_inventory_bytes([9])
 }
 

@@ -37,3 +37,24 @@ pub spec fn History.shares(self, first: Int, second: Int, piece: Int) -> Bool {
       and max(first, second) <= @revisions.size
       and every at in min(first, second)..max(first, second) { piece < @revisions[at].kept }
 }
+
+// Returns how many of its first pieces `revision` shares with the one that has this number.
+pub fn History.shared_count(self, number: Int, revision: Revision) -> Size {
+  claim result <= revision.piece_count
+  claim every piece in 0..revision.piece_count {
+    (piece < result) == @shares(number, revision.number, piece)
+  }
+
+  older = min(number, revision.number)
+  newer = max(number, revision.number)
+  if older == newer { return revision.piece_count }
+  if older < 1 or newer > @revisions.size { return 0 }
+
+  var count = revision.piece_count
+  for at in older..newer {
+    count = min(count, @revisions[at].kept)
+    if count == 0 { break }
+  }
+
+  count
+}

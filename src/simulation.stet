@@ -1,7 +1,7 @@
 // Runs the nodes a day at a time, and carries their messages. No node sees another's state, or
 // anything of the scenario but its own settings and the lessons that have been published.
 import random { Rng }
-import ./account { Account, Assignment, Routes }
+import ./account { Account, Routes }
 import ./crashes { Power, cut_short, power, restarts }
 import ./events { Drive, Event, Happening, Mailing, Opening, Transfer }
 import ./family { Family }
@@ -16,7 +16,7 @@ import ./scenario { Entry, Household, Scenario, Span }
 import ./school { School }
 
 // What's published on each day.
-type Releases = Map<Day, List<(LessonId, Assignment)>>
+type Releases = Map<Day, List<(LessonId, Revision)>>
 
 // A family's node, its routes, and the record of what reached it.
 type Home {
@@ -94,8 +94,7 @@ fn releases_of(calendar: [Entry]) -> Releases {
   var releases: Releases = Map()
   for lesson, entry in calendar {
     for edition in entry.editions {
-      assignment = Assignment { revision: edition.revision, due: entry.unit_starts - 1 }
-      releases.get_or_insert(edition.published, []).push((LessonId(lesson), assignment))
+      releases.get_or_insert(edition.published, []).push((LessonId(lesson), edition.revision))
     }
   }
 
@@ -146,7 +145,10 @@ fn World.open_school(edit self) {
 fn World.publish(edit self, family: Int) {
   for day in @school_last_ran + 1..=@today {
     published = @homes[family].releases.get(day) else continue
-    for (lesson, assignment) in published { @school.accounts[family].assign(lesson, assignment) }
+    for (lesson, revision) in published {
+      due = @homes[family].calendar[Int(lesson)].unit_starts - 1
+      @school.accounts[family].assign(lesson, revision, due)
+    }
   }
 }
 

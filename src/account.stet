@@ -7,7 +7,7 @@ import ./inventory { Inventory }
 import ./lessons {
   Bundle, ByteCount, Day, LessonId, Revision, has_each_lesson_once, has_piece, piece_total,
 }
-import ./manifest { Manifest, add_runs, contents_of, is_in_post }
+import ./manifest { Manifest, add_runs, contents_of }
 import ./meter { Meter, only_spends }
 import ./need { Need, Unfinished, are_distinct, has_no_repeats }
 import ./plan { DriveLoad }
@@ -26,6 +26,20 @@ pub data Routes {
 // revisions.
 data Assignment { revision: Revision, due: Day, history: History }
 
+// The parcel has this piece of the lesson's newest revision, though it may be older than that.
+spec fn brings(manifest: Manifest, lesson: LessonId, assignment: Assignment, piece: Int) -> Bool {
+  manifest.brings(lesson, assignment.history, assignment.revision, piece)
+}
+
+spec fn is_in_post(
+  manifests: [Manifest],
+  lesson: LessonId,
+  assignment: Assignment,
+  piece: Int,
+) -> Bool {
+  any manifest in manifests { brings(manifest, lesson, assignment, piece) }
+}
+
 spec fn is_coming_on_time(
   manifests: [Manifest],
   lesson: LessonId,
@@ -33,7 +47,7 @@ spec fn is_coming_on_time(
   piece: Int,
 ) -> Bool {
   any manifest in manifests {
-    manifest.carries(lesson, assignment.revision, piece) and manifest.expected_by <= assignment.due
+    brings(manifest, lesson, assignment, piece) and manifest.expected_by <= assignment.due
   }
 }
 
@@ -45,7 +59,7 @@ spec fn is_left_to_post(
   piece: Int,
 ) -> Bool {
   any manifest in manifests {
-    manifest.carries(lesson, assignment.revision, piece)
+    brings(manifest, lesson, assignment, piece)
       and manifest.expected_by <= assignment.due
       and not manifest.backups.has(lesson)
   }
@@ -165,7 +179,7 @@ spec fn Account.is_continued_by(self, bundle: Bundle) -> Bool {
 spec fn Account.is_supplied_by(self, bundles: [Bundle], lesson: LessonId) -> Bool {
   every piece: Size {
     if @lacks(lesson, piece) {
-      is_in_post(@manifests, lesson, @assigned[lesson].revision, piece)
+      is_in_post(@manifests, lesson, @assigned[lesson], piece)
         or has_piece(bundles, lesson, @assigned[lesson].revision, piece)
     }
   }
@@ -197,7 +211,7 @@ spec fn Account.is_true_need(self, need: Need) -> Bool {
     and (every piece: Int { need.pieces.has(piece) == @is_needed(need.lesson, piece) })
     and every piece: Int {
       if need.pieces.has(piece) {
-        need.in_post.has(piece) == is_in_post(@manifests, need.lesson, need.revision, piece)
+        need.in_post.has(piece) == is_in_post(@manifests, need.lesson, assignment, piece)
           and need.backed_up.has(piece)
             == is_coming_on_time(@manifests, need.lesson, assignment, piece)
       }
@@ -250,7 +264,7 @@ fn Account.need(self, lesson: LessonId, assignment: Assignment) -> Need? {
 
     invariant every piece: Int {
       (trusted.has(piece) or in_post.has(piece))
-        == is_in_post(@manifests[..at], lesson, revision, piece)
+        == is_in_post(@manifests[..at], lesson, assignment, piece)
     }
 
     invariant every piece: Int {
@@ -258,12 +272,15 @@ fn Account.need(self, lesson: LessonId, assignment: Assignment) -> Need? {
         == is_coming_on_time(@manifests[..at], lesson, assignment, piece)
     }
 
-    carried = manifest.contents.get((lesson, revision)) else continue
+    carried = manifest.contents.get(lesson) else continue
+    kept = history.shared_count(carried.revision.number, revision)
+    if carried.runs.all(run => run.from >= kept) { continue }
+
     if manifest.expected_by <= due and not manifest.backups.has(lesson) {
-      add_runs(edit trusted, carried)
+      add_runs(edit trusted, carried.runs, kept)
     } else {
-      add_runs(edit in_post, carried)
-      if manifest.expected_by <= due { add_runs(edit backed_up, carried) }
+      add_runs(edit in_post, carried.runs, kept)
+      if manifest.expected_by <= due { add_runs(edit backed_up, carried.runs, kept) }
       post_arrives = max(post_arrives, manifest.expected_by)
     }
   }
@@ -366,7 +383,7 @@ pub fn Account.load_drive(
 spec fn Account.still_needs(self, manifest: Manifest) -> Bool {
   any lesson, assignment in @assigned {
     any piece: Int {
-      manifest.carries(lesson, assignment.revision, piece) and @lacks(lesson, piece)
+      brings(manifest, lesson, assignment, piece) and @lacks(lesson, piece)
     }
   }
 }
@@ -407,8 +424,7 @@ pub fn Account.review_parcels(edit self, today: Day) -> List<Int> {
   claim every lesson: LessonId, piece: Int {
     if @lacks(lesson, piece) and not @is_needed(lesson, piece) {
       any manifest in @manifests {
-        manifest.carries(lesson, @assigned[lesson].revision, piece)
-          and @may_be_coming(manifest, today)
+        brings(manifest, lesson, @assigned[lesson], piece) and @may_be_coming(manifest, today)
       }
     }
   }
@@ -422,13 +438,14 @@ pub fn Account.review_parcels(edit self, today: Day) -> List<Int> {
 fn Account.is_awaited(self, manifest: Manifest) -> Bool {
   claim result == @still_needs(manifest)
 
-  manifest.contents.any((key, carried) => {
-    (lesson, revision) = key
-    if @assigned[lesson].revision != revision { return false }
+  manifest.contents.any((lesson, carried) => {
+    Assignment { revision, history, .. } = @assigned[lesson]
+    kept = history.shared_count(carried.revision.number, revision)
+    if kept == 0 { return false }
 
     var pieces = BitSet.new()
-    add_runs(edit pieces, carried)
-    pieces.has_any(@inventory.missing(lesson, @assigned[lesson].history, revision))
+    add_runs(edit pieces, carried.runs, kept)
+    pieces.has_any(@inventory.missing(lesson, history, revision))
   })
 }
 

@@ -185,3 +185,44 @@ test "a correction of an ordinary revision has nothing of the one before that" {
   account.assign(maps, third, due: 9)
   expect account.load_drive(1, 0, 1000) == [bundle(third, [0, 1, 2, 3])]
 }
+
+test "a parcel is still trusted with the pieces that a correction keeps" {
+  var account = account_with(20, cap: tight_cap)
+  _ = account.load_drive(1, 7, 40)
+  account.assign(maps, correction, due: 20)
+  expect account.review_parcels(2).is_empty() and account.parcels_expected() == 1
+  expect account.answer_check_in(2) == [bundle(correction, [3])]
+  expect account.load_drive(2, 8, 40) == [bundle(correction, [3])]
+}
+
+test "a parcel's kept pieces are still backed up, after the correction's new ones" {
+  var account = account_with(20)
+  _ = account.load_drive(1, 7, 40)
+  account.assign(maps, correction, due: 20)
+  expect account.needs().map(need => need.backed_up.list()) == [[0, 1, 2]]
+  expect account.answer_check_in(2) == [bundle(correction, [3, 0])]
+}
+
+test "a missing parcel's kept pieces go again, and its replaced ones don't" {
+  shorter = Revision { number: 2, piece_count: 3, kept: 2 }
+  var account = account_with(20, cap: tight_cap)
+  _ = account.load_drive(1, 7, 40)
+  account.assign(maps, shorter, due: 20)
+  account.hear_check_in(Inventory {
+    written: 11,
+    lessons: Map.of_pairs([(maps, Stock.partial(shorter, BitSet.of([2])))]),
+  })
+
+  expect account.review_parcels(11) == [7]
+  expect account.load_drive(11, 8, 40) == [bundle(shorter, [0, 1])]
+}
+
+test "a parcel whose pieces were all replaced isn't waited for, raced or missed" {
+  var account = account_with(5, cap: 0)
+  _ = account.load_drive(1, 0, 30)
+  expect account.load_drive(3, 1, 30) == [bundle(first, [3])]
+
+  account.assign(maps, correction, due: 5)
+  expect account.needs().map(need => (need.in_post.list(), need.post_arrives)) == [([0, 1, 2], 11)]
+  expect account.review_parcels(23) == [0]
+}

@@ -53,7 +53,11 @@ pub data Lesson {
   where are_in_order(published, revised),
     "each revision must come on a later day than the one before"
 
-pub data Release { day: DayCount, size: PositiveAmount }
+// It needs a `size` or a `changed`, which `parse` checks. With no size, it's as large as the one
+// before.
+pub data Release { day: DayCount, size: PositiveAmount? = none, changed: PositiveAmount? = none }
+
+pub Release is Json { null_is_none = false }
 
 pub data Household {
   name: Name,
@@ -120,21 +124,70 @@ pub fn Scenario.calendar(self, household: Household) -> List<Entry> {
 }
 
 fn Scenario.editions(self, lesson: Lesson) -> List<Edition> {
-  var releases: List<Release> = [Release { day: lesson.published, size: lesson.size }]
+  var releases: List<Release> = [Release { day: lesson.published }]
   releases.extend(lesson.revised)
-  List.filled_by(releases.size, at => {
-    piece_count = releases[at].size.bytes.ceil_div(@piece_size.bytes)
-    Edition { published: releases[at].day, revision: Revision { number: at + 1, piece_count } }
-  })
+  var editions = List<Edition>(), size = lesson.size
+  for at, release in releases {
+    size = release.size else size
+    piece_count = @pieces_in(size)
+    kept = piece_count - @pieces_in(release.changed else size)
+    editions.push(Edition {
+      published: release.day,
+      revision: Revision { number: at + 1, piece_count, kept },
+    })
+  }
+
+  editions
 }
+
+fn Scenario.pieces_in(self, amount: Amount) -> Size { amount.bytes.ceil_div(@piece_size.bytes) }
 
 pub data Invalid { message: Text }
 
 pub fn parse(source: [u8]) -> Scenario {
   scenario = json.decode_strict<Scenario>(source) catch e { fail Invalid { message: "{e}" } }
+  check_releases(scenario)
   check_names(scenario)
   check_piece_total(scenario)
   scenario
+}
+
+// Its messages name a field as the JSON reader's do.
+fn check_releases(scenario: Scenario) {
+  for course_at, course in scenario.courses {
+    for unit_at, unit in course.units {
+      for lesson_at, lesson in unit.lessons {
+        var before = lesson.size
+        for at, release in lesson.revised {
+          if release.problem(before) is some(problem) {
+            place = "courses[{course_at}].units[{unit_at}].lessons[{lesson_at}].revised[{at}]"
+            fail Invalid { message: "\"{place}.{problem.field}\": {problem.reason}" }
+          }
+
+          before = release.size else before
+        }
+      }
+    }
+  }
+}
+
+table Problem      | field: Str | reason: Str {
+  no_size          | "size"     | "is needed"
+  changes_too_much | "changed"  | "can't be more than size"
+  keeps_too_much   | "changed"  | "leaves more unchanged than the revision before has"
+}
+
+// `before` is the size of the revision just before.
+fn Release.problem(self, before: Amount) -> Problem? {
+  changed = @changed else return if @size is none { :no_size } else { none }
+  unchanged = (@size else before).bytes - changed.bytes
+  if unchanged < 0 {
+    :changes_too_much
+  } else if unchanged > before.bytes {
+    :keeps_too_much
+  } else {
+    none
+  }
 }
 
 fn check_names(scenario: Scenario) {

@@ -10,6 +10,11 @@ pub type LessonId = distinct Int
 // correction.
 pub data Revision { number: Int, piece_count: Size, kept: Size = 0 } where kept < piece_count
 
+// The number of new pieces in a correction, or none for an ordinary revision.
+pub fn Revision.changed(self) -> Int? {
+  if @kept > 0 { @piece_count - @kept } else { none }
+}
+
 // Some pieces of one revision, as they travel by either route.
 pub data Bundle { lesson: LessonId, revision: Revision, pieces: List<Size> }
 

@@ -1,4 +1,5 @@
 // What a simulation found.
+import bitset { BitSet }
 import json { Json }
 import ./events { Event }
 import ./lessons { Day }
@@ -21,11 +22,12 @@ pub data FamilyOutcome {
 
 pub data LessonOutcome { title: Text, unit_starts: Day, revisions: List<RevisionOutcome> }
 
-// A piece that came by both routes counts for the one that brought it first.
+// A piece is counted once, for the revision that first had it and the route that first brought it.
 pub data RevisionOutcome {
   number: Int,
   published: Day,
   pieces: Int,
+  changed: Int? = none,  // the number of its last pieces that are new, if it's a correction
   by_link: Int = 0,
   by_mail: Int = 0,
   usable: Day? = none,
@@ -41,7 +43,33 @@ pub fn LessonOutcome.new(entry: Entry, last_day: Day) -> LessonOutcome {
       number: edition.revision.number,
       published: edition.published,
       pieces: edition.revision.piece_count,
+      changed: edition.revision.changed(),
     }),
+  }
+}
+
+pub type Route = link | mail
+
+// Counts pieces that have just been saved for the first time, and were sent for this revision.
+pub fn LessonOutcome.count_pieces(edit self, sent_for: Int, pieces: BitSet, route: Route) {
+  claim @revisions.size == old @revisions.size
+    and every at, revision in @revisions { revision.usable == (old @revisions)[at].usable }
+
+  // The pieces from `end` on have been counted for later revisions.
+  var end = @revisions[sent_for - 1].pieces
+  first = pieces.first_from(0) else return
+  for at in reverse 0..sent_for {
+    if end <= first { break }
+    edit revision = @revisions[at]
+    kept = revision.pieces - (revision.changed else revision.pieces)
+    if kept >= end { continue }
+
+    match route {
+      :link => revision.by_link += pieces.count_in(kept, end)
+      :mail => revision.by_mail += pieces.count_in(kept, end)
+    }
+
+    end = kept
   }
 }
 

@@ -35,7 +35,11 @@ fn lesson_rows(lesson: LessonOutcome, last_day: Int) -> List<List<Text>> {
     "{revision.number}",
     "{revision.published}",
     if revision.usable is some(day) { "{day}" } else { "-" },
-    "{revision.pieces}",
+    if revision.changed is some(changed) {
+      "{changed} of {revision.pieces}"
+    } else {
+      "{revision.pieces}"
+    },
     "{revision.by_link}",
     "{revision.by_mail}",
   ])

@@ -8,7 +8,7 @@ import ./family { Family }
 import ./inventory { largest_inventory_bytes }
 import ./lessons { Bundle, Day, LessonId, Revision }
 import ./meter { divide_cap }
-import ./outcome { Drives, FamilyOutcome, LessonOutcome, Outcome }
+import ./outcome { Drives, FamilyOutcome, LessonOutcome, Outcome, Route }
 import ./pool { Pool }
 import ./post { Post }
 import ./satellite { Satellite }
@@ -40,8 +40,6 @@ type World {
   homes: List<Home>,
   events: List<Event> = [],
 }
-
-type Route = link | mail
 
 pub fn run(scenario: Scenario) -> Outcome {
   // Nothing reaches a family's shelves without going into the record.
@@ -262,12 +260,7 @@ fn World.store(edit self, family: Int, bundle: Bundle, route: Route) {
   edit home = @homes[family]
   at = Int(bundle.lesson)
   stored = home.node.store(bundle, home.revisions[at][..bundle.revision.number])
-  edit record = home.lessons[at].revisions[bundle.revision.number - 1]
-  match route {
-    :link => record.by_link += stored.new_pieces.count()
-    :mail => record.by_mail += stored.new_pieces.count()
-  }
-
+  home.lessons[at].count_pieces(bundle.revision.number, stored.new_pieces, route)
   if stored.opened is some(opened) {
     home.lessons[at].revisions[opened.number - 1].usable = @today
     @log(family, :opened(Opening { lesson: home.calendar[at].title, revision: opened.number }))

@@ -6,6 +6,10 @@ pub fn pieces(count: Int) -> Amount { Amount { bytes: count * 1_000_000 } }
 
 pub fn revised(day: Int, size: Int) -> Release { Release { day, size: pieces(size) } }
 
+pub fn corrected(day: Int, size: Int, changed: Int) -> Release {
+  Release { day, size: pieces(size), changed: pieces(changed) }
+}
+
 // A unit with one lesson.
 pub fn unit(starts: Int, size: Int, take revised: List<Release> = [], published: Int = 1) -> Unit {
   Unit {

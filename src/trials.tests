@@ -1,7 +1,7 @@
 // Runs generated terms, with every kind of fault, and checks the rules on what comes out.
 import ./events { Event, Happening }
 import ./outcome { Outcome }
-import ./samples { link, pieces, revised, separate_terms, term, unit }
+import ./samples { corrected, link, pieces, revised, separate_terms, term, unit }
 import ./scenario { Holdup, Household, Link, Mail, Release, Scenario, Span, Unit, no_link }
 import ./simulation
 
@@ -12,7 +12,14 @@ type Pieces = Int where 1 <= it <= 60
 type Speed = Int where 0 <= it <= 12
 type Chance = Int where 0 <= it <= 60
 
-data LessonSketch { starts: When, size: Pieces, published: Days, revisions: [(Days, Pieces)?; 2] }
+// It comes `gap` days after the revision before, and keeps up to `keeps` of that one's pieces.
+data RevisionSketch { gap: Days, size: Pieces, keeps: Pieces? }
+
+fn RevisionSketch.kept(self, size_before: Int) -> Int {
+  min(@keeps else 0, min(size_before, @size - 1))
+}
+
+data LessonSketch { starts: When, size: Pieces, published: Days, revisions: [RevisionSketch?; 3] }
 
 data FamilySketch {
   per_day: Speed,
@@ -63,10 +70,14 @@ fn build_family(name: Str, sketch: FamilySketch) -> Household {
 }
 
 fn build_unit(lesson: LessonSketch) -> Unit {
-  var day: Int = lesson.published, releases = List<Release>()
-  for (gap, size) in lesson.revisions.filter_map(revision => revision) {
-    day += gap
-    releases.push(revised(day, size))
+  var day: Int = lesson.published, size: Int = lesson.size, releases = List<Release>()
+  for revision in lesson.revisions.filter_map(each => each) {
+    day += revision.gap
+    changed = revision.size - revision.kept(size)
+    size = revision.size
+    releases.push(
+      if revision.keeps is none { revised(day, size) } else { corrected(day, size, changed) }
+    )
   }
 
   unit(lesson.starts, lesson.size, releases, lesson.published)
@@ -105,9 +116,18 @@ test "whatever fails, lessons open whole, and never go back" (sketch: Sketch) {
   for family in simulation.run(build(sketch)).families {
     for lesson in family.lessons {
       expect lesson.revisions.filter_map(revision => revision.usable).is_sorted()
-      for revision in lesson.revisions {
-        expect (revision.usable is not none)
-          == (revision.by_link + revision.by_mail == revision.pieces)
+      for at, revision in lesson.revisions {
+        counted = revision.by_link + revision.by_mail
+        own = revision.changed else revision.pieces
+        expect counted <= own and (revision.usable is none or counted == own)
+
+        // With all its own pieces, it can only lack kept ones, or be passed over for a correction.
+        if counted == own and revision.usable is none {
+          expect (revision.changed is not none and lesson.revisions[at - 1].usable is none)
+            or (lesson.revisions.get(at + 1)?.changed is not none
+              and lesson.revisions[at + 1..].any(later => later.usable is not none))
+        }
+
         expect revision.usable is none or revision.usable is some(day) and day >= revision.published
       }
     }
@@ -348,29 +368,41 @@ test "the lessons that are on time are those that a plain model saves" (
   expect on_time == saved_by_model(lessons, per_day, cap * 2)
 }
 
+// In the models, a piece is named by the revision that first had it, and its position.
+type Piece = (Int, Int)
+
 // What a family has of a lesson in the model below. Each list has an item for each revision.
 data Progress {
   due: Int,
   published: List<Int>,
-  missing: List<Int>,
+  pieces: List<List<Piece>>,
   usable: List<Int?>,
-  begun: Int?,
+  had: Set<Piece> = Set(),
+  begun: Int? = none,
 }
 
 fn Progress.of(lesson: LessonSketch) -> Progress {
-  var published: List<Int> = [lesson.published], missing: List<Int> = [lesson.size]
-  for (gap, size) in lesson.revisions.filter_map(revision => revision) {
-    published.push(published[published.size - 1] + gap)
-    missing.push(size)
+  var published: List<Int> = [lesson.published]
+  var names: List<List<Piece>> = [List.filled_by(lesson.size, piece => (0, piece))]
+  for before, revision in lesson.revisions.filter_map(each => each) {
+    published.push(published[before] + revision.gap)
+    kept = revision.kept(names[before].size)
+    names.push(List.filled_by(revision.size, piece => {
+      if piece < kept { names[before][piece] } else { (before + 1, piece) }
+    }))
   }
 
-  usable: List<Int?> = List.filled(missing.size, none)
-  Progress { due: lesson.starts - 1, published, missing, usable, begun: none }
+  usable: List<Int?> = List.filled(names.size, none)
+  Progress { due: lesson.starts - 1, published, pieces: names, usable }
+}
+
+fn Progress.missing(self, revision: Int) -> List<Piece> {
+  @pieces[revision].filter(piece => not @had.has(piece))
 }
 
 // A slow model of a term with revisions, on a link with no losses, no drives and a cap to spare.
-// Returns the day on which each revision of each lesson becomes usable.
-fn usable_by_model(sketches: [LessonSketch], per_day: Int) -> List<List<Int?>> {
+// Returns how each lesson stands at the end.
+fn progress_by_model(sketches: [LessonSketch], per_day: Int) -> List<Progress> {
   var lessons = sketches.map(sketch => Progress.of(sketch))
   order = List
     .filled_by(lessons.size, at => at)
@@ -380,15 +412,16 @@ fn usable_by_model(sketches: [LessonSketch], per_day: Int) -> List<List<Int?>> {
     for at in order {
       lesson = lessons[at]
       newest = lesson.published.find_last_where(day => day <= today) else continue
-      if lesson.missing[newest] == 0 { continue }
+      lacking = lesson.missing(newest).size
+      if lacking == 0 { continue }
 
       room = (lesson.due - today + 1) * per_day - promised
-      if lesson.missing[newest] <= room {
+      if lacking <= room {
         saved.push((at, newest))
-        promised += lesson.missing[newest]
-      } else if lesson.begun is some(older) and 0 < lesson.missing[older] <= room {
+        promised += lacking
+      } else if lesson.begun is some(older) and 0 < lesson.missing(older).size <= room {
         saved.push((at, older))
-        promised += lesson.missing[older]
+        promised += lesson.missing(older).size
       } else {
         late.push((at, newest))
       }
@@ -398,25 +431,35 @@ fn usable_by_model(sketches: [LessonSketch], per_day: Int) -> List<List<Int?>> {
     for (at, revision) in saved + late {
       if left == 0 { break }
       edit lesson = lessons[at]
-      sent = min(left, lesson.missing[revision])
-      left -= sent
-      lesson.missing[revision] -= sent
+      missing = lesson.missing(revision)
+      lesson.had.extend(missing.first_items(left))
+      left -= min(left, missing.size)
       lesson.begun = revision
-      if lesson.missing[revision] == 0 { lesson.usable[revision] = today }
+      whole =
+        lesson.pieces.find_last_where(all => all.all(piece => lesson.had.has(piece))) else continue
+      if lesson.usable[whole] is none { lesson.usable[whole] = today }
     }
   }
 
-  lessons.map(lesson => lesson.usable)
+  lessons
 }
 
-test "each revision opens on the day that a plain model gives" (
+test "each revision opens on the day that a plain model gives, and each piece is sent once" (
   lessons: [LessonSketch; 4],
   per_day: Speed,
 ) {
   units = lessons.map(lesson => build_unit(lesson))
   outcome = simulation.run(term(units, [samples.household(link(per_day))]))
-  expect outcome.families[0].lessons.map(lesson => lesson.revisions.map(each => each.usable))
-    == usable_by_model(lessons, per_day)
+  model = progress_by_model(lessons, per_day)
+  for at, lesson in outcome.families[0].lessons {
+    expect lesson.revisions.map(each => each.usable) == model[at].usable
+    for first, revision in lesson.revisions {
+      expect revision.by_link == model[at].had.count(piece => piece.0 == first)
+    }
+  }
+
+  expect outcome.events.sum(event => if event.what is :link_sent(sent) { sent.pieces } else { 0 })
+    == model.sum(lesson => lesson.had.size)
 }
 
 test "whatever fails, an older revision goes only before its unit, and never after a newer one" (
@@ -493,9 +536,8 @@ test "with no faults and drives to spare, a lesson is on time, or as soon as a d
 // A family with no link and a course of its own. One of its first parcels may be lost.
 data Remote { lessons: [LessonSketch; 3], mail_days: Days, lost: Few? }
 
-// A parcel in the model below. Its load has a lesson, a revision and a number of pieces for each
-// of its lessons.
-data Posted { mailed: Int, is_lost: Bool, load: List<(Int, Int, Int)> }
+// A parcel in the model below. Its load has each piece with its lesson.
+data Posted { mailed: Int, is_lost: Bool, load: List<(Int, Piece)> }
 
 // What the school knows of such a family. Here a lesson's `missing` pieces are those never mailed,
 // or given up for lost.
@@ -509,15 +551,19 @@ data Ledger {
 
 fn Progress.newest(self, today: Int) -> Int? { @published.find_last_where(day => day <= today) }
 
+fn Progress.is_current(self, piece: Piece, today: Int) -> Bool {
+  @newest(today) is some(newest) and @pieces[newest].get(piece.1) == piece
+}
+
 // Forgets the parcels that are back or out of date, and takes up the pieces of any that's missing.
 fn Ledger.review(edit self, today: Int, last_receipt: Int) {
   var kept = List<Posted>()
   for parcel in copy @on_the_way {
     if not parcel.is_lost and today == parcel.mailed + 2 * @remote.mail_days { continue }
-    if parcel.load.all(((at, revision, _)) => @lessons[at].newest(today) != revision) { continue }
+    if not parcel.load.any(((at, piece)) => @lessons[at].is_current(piece, today)) { continue }
 
     if last_receipt >= parcel.mailed + @allowed or today >= parcel.mailed + 2 * @allowed {
-      for (at, revision, count) in parcel.load { @lessons[at].missing[revision] += count }
+      for (at, piece) in parcel.load { _ = @lessons[at].had.swap_remove(piece) }
     } else {
       kept.push(parcel)
     }
@@ -530,7 +576,7 @@ fn Ledger.review(edit self, today: Int, last_receipt: Int) {
 fn Ledger.waiting(self, today: Int) -> List<(Int, Int)> {
   var waiting = List<(Int, Int)>()
   for at, lesson in @lessons {
-    if lesson.newest(today) is some(newest) and lesson.missing[newest] > 0 {
+    if lesson.newest(today) is some(newest) and not lesson.missing(newest).is_empty() {
       waiting.push((at, newest))
     }
   }
@@ -550,13 +596,13 @@ fn Ledger.rank(self, today: Int) -> (Int, Int, Int)? {
 fn Ledger.mail(edit self, today: Int, drive_size: Int) -> Posted {
   @parcels_mailed += 1
   is_lost = @remote.lost is some(skipped) and @parcels_mailed == skipped + 1
-  var parcel = Posted { mailed: today, is_lost, load: [] }, room = drive_size
+  var parcel = Posted { mailed: today, is_lost, load: [] }
   for (at, revision) in @waiting(today) {
-    if room == 0 { break }
-    count = min(room, @lessons[at].missing[revision])
-    room -= count
-    @lessons[at].missing[revision] -= count
-    parcel.load.push((at, revision, count))
+    missing = @lessons[at].missing(revision)
+    for piece in missing.first_items(drive_size - parcel.load.size) {
+      @lessons[at].had.add(piece)
+      parcel.load.push((at, piece))
+    }
   }
 
   @on_the_way.push(parcel)

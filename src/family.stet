@@ -54,27 +54,33 @@ spec fn Family.is_completed_by(self, bundle: Bundle, history: History, revision:
     }
 }
 
+// Since it was as `was`, it has opened the newest revision that the bundle completes, if there's
+// one.
+pub spec fn Family.has_opened_for(self, bundle: Bundle, was: Family) -> Bool {
+  @shelves.get(bundle.lesson) is some(Shelf { open, history, .. })
+    and history.revisions.size >= bundle.revision.number
+    and (open == was.open(bundle.lesson)
+      or open is some(now) and was.is_completed_by(bundle, history, now))
+    and every revision in history.revisions {
+      if was.is_completed_by(bundle, history, revision) { number_of(open) >= revision.number }
+    }
+}
+
 // `new_pieces` are those of the bundle that were saved for the first time.
 pub data Stored { new_pieces: BitSet, opened: Revision? }
 
 // `revisions` are those of the bundle's lesson, up to its own.
 pub fn Family.store(edit self, bundle: Bundle, revisions: [Revision]) -> Stored {
   require revisions.size == bundle.revision.number and revisions.last() == bundle.revision
-  claim @shelves.has(bundle.lesson)
 
-  // The newest revision that the bundle completes is the one that opens, and the result says so.
-  claim if result.opened is some(opened) {
-    @shelves[bundle.lesson].history.revisions.has(opened)
-      and (old self).is_completed_by(bundle, @shelves[bundle.lesson].history, opened)
-  }
-
-  claim every revision in @shelves[bundle.lesson].history.revisions {
-    if (old self).is_completed_by(bundle, @shelves[bundle.lesson].history, revision) {
-      result.opened is some(opened) and opened.number >= revision.number
+  // A revision opens just when the bundle completes it and no newer one, and the result says so.
+  claim @has_opened_for(bundle, old self)
+  claim result.opened
+    == if @open(bundle.lesson) == (old self).open(bundle.lesson) {
+      none
+    } else {
+      @open(bundle.lesson)
     }
-  }
-
-  claim @open(bundle.lesson) == (result.opened else (old self).open(bundle.lesson))
 
   // Newer material than what's open is saved for each revision that has it. No piece appears that
   // wasn't delivered, and none is lost of the revision that's then open, or of a newer one.

@@ -77,11 +77,7 @@ pub fn Shelf.store(edit self, revisions: [Revision], pieces: [Size]) -> BitSet {
   was_open = number_of(@open)
   if revisions.size <= was_open { return BitSet.new() }
 
-  for revision in revisions[min(@held.size, revisions.size)..] {
-    @history.add(revision)
-    @held.push(if @held.last() is some(before) { kept_by(revision, before) } else { BitSet.new() })
-  }
-
+  @learn(revisions[min(@held.size, revisions.size)..])
   var fresh = BitSet.of(pieces)
   fresh.remove_all(@held[revisions.size - 1])
   spread(edit @held, @history, revisions.size, fresh, was_open)
@@ -89,10 +85,36 @@ pub fn Shelf.store(edit self, revisions: [Revision], pieces: [Size]) -> BitSet {
   newer = @history.revisions[was_open..]
   if newer.last_where(each => has_all_of(each, @held[each.number - 1])) is some(newest) {
     @open = newest
-    for at in max(was_open - 1, 0)..newest.number - 1 { @held[at] = BitSet.new() }
+    drop_between(edit @held, was_open, newest.number)
   }
 
   fresh
+}
+
+// Lists revisions that are new to this computer, each with the kept pieces that are here.
+fn Shelf.learn(edit self, revisions: [Revision]) {
+  claim @open == old @open and @history.revisions == old @history.revisions + revisions
+  claim every number: Int, piece: Int {
+    holds(@held, number, piece)
+      == (number >= number_of(@open) and counts_for(old @held, @history, number, piece))
+  }
+
+  spec known = @held.size
+  for at, revision in revisions {
+    invariant @open == old @open and @history.revisions == old @history.revisions + revisions[..at]
+    invariant @held.size == known + at
+    invariant every number: Int, piece: Int {
+      holds(@held, number, piece)
+        == if number <= known {
+          holds(old @held, number, piece)
+        } else {
+          holds(old @held, known, piece) and @history.shares(known, number, piece)
+        }
+    }
+
+    @history.add(revision)
+    @held.push(if @held.last() is some(before) { kept_by(revision, before) } else { BitSet.new() })
+  }
 }
 
 // Given some pieces of the revision just before this one, returns those that this one has too.
@@ -108,10 +130,33 @@ fn kept_by(revision: Revision, pieces: BitSet) -> BitSet {
 
 // Adds pieces that were sent for one revision to every revision that has them, from `oldest` on.
 fn spread(edit held: List<BitSet>, history: History, sent_for: Int, pieces: BitSet, oldest: Int) {
+  proved require held.size == history.revisions.size
+    and oldest <= sent_for
+    and 1 <= sent_for <= held.size
+  claim held.size == old held.size
+  claim every number: Int, piece: Int {
+    holds(held, number, piece)
+      == (holds(old held, number, piece)
+        or number >= oldest and pieces.has(piece) and history.shares(sent_for, number, piece))
+  }
+
   held[sent_for - 1].add_all(pieces)
 
   var shared = copy pieces
   for at in reverse max(oldest, 1)..sent_for {
+    invariant held.size == old held.size
+    invariant every piece: Int {
+      shared.has(piece) == (pieces.has(piece) and history.shares(sent_for, at, piece))
+    }
+
+    invariant every number: Int, piece: Int {
+      holds(held, number, piece)
+        == (holds(old held, number, piece)
+          or at <= number <= sent_for
+            and pieces.has(piece)
+            and history.shares(sent_for, number, piece))
+    }
+
     shared = kept_by(history.revisions[at], shared)
     if shared.is_empty() { break }
     held[at - 1].add_all(shared)
@@ -119,9 +164,40 @@ fn spread(edit held: List<BitSet>, history: History, sent_for: Int, pieces: BitS
 
   shared = pieces
   for at in sent_for..held.size {
+    invariant held.size == old held.size
+    invariant every piece: Int {
+      shared.has(piece) == (pieces.has(piece) and history.shares(sent_for, at, piece))
+    }
+
+    invariant every number: Int, piece: Int {
+      holds(held, number, piece)
+        == (holds(old held, number, piece)
+          or oldest <= number <= at
+            and pieces.has(piece)
+            and history.shares(sent_for, number, piece))
+    }
+
     shared = kept_by(history.revisions[at], shared)
     if shared.is_empty() { break }
     held[at].add_all(shared)
+  }
+}
+
+// Empties the revisions from the number `first` up to but not including `end`.
+fn drop_between(edit held: List<BitSet>, first: Int, end: Int) {
+  claim held.size == old held.size
+  claim every number: Int, piece: Int {
+    holds(held, number, piece) == (holds(old held, number, piece) and not (first <= number < end))
+  }
+
+  for dropped in max(first, 1)..end {
+    invariant held.size == old held.size
+    invariant every number: Int, piece: Int {
+      holds(held, number, piece)
+        == (holds(old held, number, piece) and not (first <= number < dropped))
+    }
+
+    held[dropped - 1] = BitSet.new()
   }
 }
 

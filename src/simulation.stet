@@ -245,10 +245,13 @@ spec fn Home.usable(self, lesson: LessonId, number: Int) -> Day? {
 }
 
 fn World.store(edit self, family: Int, bundle: Bundle, route: Route) {
+  claim @homes[family].node.has_opened_for(bundle, (old @homes[family]).node)
+
   // A revision is recorded as usable on the day that it opens, and no other revision's day changes.
   claim every lesson: LessonId, number: Int {
     @homes[family].usable(lesson, number)
-      == if @homes[family].node.open(lesson) is some(now)
+      == if lesson == bundle.lesson
+          and @homes[family].node.open(lesson) is some(now)
           and now.number == number
           and (old @homes[family]).node.open(lesson) != now {
             some(@today)

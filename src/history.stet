@@ -12,11 +12,7 @@ pub fn History.of(revisions: [Revision]) -> History {
   claim result.revisions == revisions
 
   var history = History {}
-  for at, revision in revisions {
-    invariant history.revisions == revisions[..at]
-
-    history.add(revision)
-  }
+  for revision in revisions { history.add(revision) }
 
   history
 }

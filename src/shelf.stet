@@ -144,7 +144,6 @@ fn spread(edit held: List<BitSet>, history: History, sent_for: Int, pieces: BitS
 
   var shared = copy pieces
   for at in reverse max(oldest, 1)..sent_for {
-    invariant held.size == old held.size
     invariant every piece: Int {
       shared.has(piece) == (pieces.has(piece) and history.shares(sent_for, at, piece))
     }
@@ -164,7 +163,6 @@ fn spread(edit held: List<BitSet>, history: History, sent_for: Int, pieces: BitS
 
   shared = pieces
   for at in sent_for..held.size {
-    invariant held.size == old held.size
     invariant every piece: Int {
       shared.has(piece) == (pieces.has(piece) and history.shares(sent_for, at, piece))
     }
@@ -190,15 +188,7 @@ fn drop_between(edit held: List<BitSet>, first: Int, end: Int) {
     holds(held, number, piece) == (holds(old held, number, piece) and not (first <= number < end))
   }
 
-  for dropped in max(first, 1)..end {
-    invariant held.size == old held.size
-    invariant every number: Int, piece: Int {
-      holds(held, number, piece)
-        == (holds(old held, number, piece) and not (first <= number < dropped))
-    }
-
-    held[dropped - 1] = BitSet.new()
-  }
+  for dropped in max(first, 1)..end { held[dropped - 1] = BitSet.new() }
 }
 
 // It looks from the end, since pieces mostly come from the first.

@@ -520,6 +520,8 @@ fn unposted_parts(needs: [Need]) -> List<Need> {
 
   var parts = List<Need>()
   for at, need in needs {
+    // The prover can find this one, but only by its longer search.
+    invariant every done in needs[..at] { done.is_queued(parts) }
     invariant if are_distinct(needs) {
       are_distinct(parts) and every rest in parts {
         every later in needs[at..] { rest.lesson != later.lesson }

@@ -274,14 +274,14 @@ fn Account.need(self, lesson: LessonId, assignment: Assignment) -> Need? {
 
     carried = manifest.contents.get(lesson) else continue
     kept = history.shared_count(carried.revision.number, revision)
-    if carried.runs.all(run => run.from >= kept) { continue }
-
     if manifest.expected_by <= due and not manifest.backups.has(lesson) {
       add_runs(edit trusted, carried.runs, kept)
     } else {
       add_runs(edit in_post, carried.runs, kept)
       if manifest.expected_by <= due { add_runs(edit backed_up, carried.runs, kept) }
-      post_arrives = max(post_arrives, manifest.expected_by)
+      if carried.runs.any(run => run.from < kept) {
+        post_arrives = max(post_arrives, manifest.expected_by)
+      }
     }
   }
 

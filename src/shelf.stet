@@ -80,10 +80,20 @@ pub fn Shelf.store(edit self, revisions: [Revision], pieces: [Size]) -> BitSet {
   @learn(revisions[min(@held.size, revisions.size)..])
   var fresh = BitSet.of(pieces)
   fresh.remove_all(@held[revisions.size - 1])
-  spread(edit @held, @history, revisions.size, fresh, was_open)
+  (first, last) = spread(edit @held, @history, revisions.size, fresh, was_open)
 
-  newer = @history.revisions[was_open..]
-  if newer.last_where(each => has_all_of(each, @held[each.number - 1])) is some(newest) {
+  // Only a revision that has just gained pieces can have become whole.
+  prove every at, revision in @history.revisions {
+    if at >= was_open and is_whole(@held, revision) { first - 1 <= at < last }
+  }
+
+  newer = @history.revisions[max(was_open, first - 1)..last]
+  whole = newer.last_where(each => has_all_of(each, @held[each.number - 1]))
+  prove every at, revision in @history.revisions {
+    if at >= was_open and is_whole(@held, revision) { at < number_of(whole) }
+  }
+
+  if whole is some(newest) {
     @open = newest
     drop_between(edit @held, was_open, newest.number)
   }
@@ -129,7 +139,14 @@ fn kept_by(revision: Revision, pieces: BitSet) -> BitSet {
 }
 
 // Adds pieces that were sent for one revision to every revision that has them, from `oldest` on.
-fn spread(edit held: List<BitSet>, history: History, sent_for: Int, pieces: BitSet, oldest: Int) {
+// Returns the numbers of the first and the last of those.
+fn spread(
+  edit held: List<BitSet>,
+  history: History,
+  sent_for: Int,
+  pieces: BitSet,
+  oldest: Int,
+) -> (Int, Int) {
   proved require held.size == history.revisions.size
     and oldest <= sent_for
     and 1 <= sent_for <= held.size
@@ -140,10 +157,16 @@ fn spread(edit held: List<BitSet>, history: History, sent_for: Int, pieces: BitS
         or number >= oldest and pieces.has(piece) and history.shares(sent_for, number, piece))
   }
 
+  claim 1 <= result.0 <= sent_for <= result.1 <= held.size
+  claim every number: Int, piece: Int {
+    result.0 <= number <= result.1 or holds(held, number, piece) == holds(old held, number, piece)
+  }
+
   held[sent_for - 1].add_all(pieces)
 
-  var shared = copy pieces
+  var shared = copy pieces, first = sent_for, last = sent_for
   for at in reverse max(oldest, 1)..sent_for {
+    invariant first == at
     invariant every piece: Int {
       shared.has(piece) == (pieces.has(piece) and history.shares(sent_for, at, piece))
     }
@@ -159,10 +182,16 @@ fn spread(edit held: List<BitSet>, history: History, sent_for: Int, pieces: BitS
     shared = kept_by(history.revisions[at], shared)
     if shared.is_empty() { break }
     held[at - 1].add_all(shared)
+    first = at
   }
 
   shared = pieces
   for at in sent_for..held.size {
+    invariant last == at
+    invariant every number: Int, piece: Int {
+      first <= number or holds(held, number, piece) == holds(old held, number, piece)
+    }
+
     invariant every piece: Int {
       shared.has(piece) == (pieces.has(piece) and history.shares(sent_for, at, piece))
     }
@@ -178,7 +207,10 @@ fn spread(edit held: List<BitSet>, history: History, sent_for: Int, pieces: BitS
     shared = kept_by(history.revisions[at], shared)
     if shared.is_empty() { break }
     held[at].add_all(shared)
+    last = at + 1
   }
+
+  (first, last)
 }
 
 // Empties the revisions from the number `first` up to but not including `end`.
@@ -191,13 +223,8 @@ fn drop_between(edit held: List<BitSet>, first: Int, end: Int) {
   for dropped in max(first, 1)..end { held[dropped - 1] = BitSet.new() }
 }
 
-// It looks from the end, since pieces mostly come from the first.
 fn has_all_of(revision: Revision, pieces: BitSet) -> Bool {
   claim result == every piece in 0..revision.piece_count { pieces.has(piece) }
 
-  for piece in reverse 0..revision.piece_count {
-    if not pieces.has(piece) { return false }
-  }
-
-  true
+  pieces.complement(revision.piece_count).is_empty()
 }

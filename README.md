@@ -34,9 +34,9 @@ The **school** knows only what those inventories say. Each day it:
    such lesson needs. If it can't save a lesson's newest revision, it finishes an older one that's
    partly received, provided that will be on time. Lessons that will be late go last.
 
-An inventory shows only the newest revision of each lesson that has reached the family. So once one
-shows any piece of a newer revision, an older one isn't taken up again, however little it lacks. The
-same goes if the family was listening when the link sent some of the newer one, and it was all lost.
+An inventory names only the newest revision of each lesson that anything has arrived for. So once one
+names a newer revision, an older one isn't taken up again, however little it lacks. That happens even
+if the family was listening when the link sent some of the newer one, and it was all lost.
 
 A lesson is on time if it's usable by the day before its unit begins. NOTES.md has the finer rules.
 
@@ -52,28 +52,62 @@ includes both days. Fields are required unless a default is given, in parenthese
 | a course | `name`, `units` |
 | a unit | `name`, the day that it `starts`, `lessons` |
 | a lesson | `name`, `size`, the day that it's `published` (1), and `revised` (none), as in `[{"day": 20, "size": "5MB"}]` |
+| a revision | `day`, `size`, and `changed` (all of it), with which `size` may be left out. See [Corrections](#corrections) |
 | a family | `name`, the names of its `courses`, `link` (none), `mail` (the defaults below), `crashes` as spans (none) |
 | `link` | the sizes `per_day` and `cap`, `period_days` after which the cap renews (30), `loss_percent` of messages (0), `outages` as spans (none) |
 | `mail` | `days` each way (14), up to `extra_days` more at random (0), `loss_percent` of trips (0), and the fates of this family's parcels, which are numbered from 1: `"lost": [1]`, `"lost_returning": [2]`, `"delayed": [{"parcel": 3, "days": 20}]` (none) |
 
 A scenario can have up to 10,000 days, 100,000 drives, sizes of 100 TB, and 100 million pieces over
-all families. A year of 250 lessons for 200 families takes about 5 seconds and 650 MB. Time grows with
-days × families × lessons, and with the square of the number of drives that one lesson fills: 20,000
-take about 6 seconds. It also grows with days × pieces, so one lesson of 100 million pieces takes about
-25 seconds to go by link over a year.
+all families, counting each revision in full. A year of 250 lessons for 200 families takes about 2
+seconds and 650 MB. Time grows with days × families × lessons, and with the square of the number of
+drives that one lesson fills: 20,000 take about 3 seconds. It also grows with days × pieces, so one
+lesson of 100 million pieces takes about 4 seconds to go by link over a year. Each parcel on its way
+takes time for every correction since it was mailed: 2,000 that are out for 6,000 days, while their
+lesson is corrected daily, take about 30 seconds.
+
+## Corrections
+A revision that gives `changed` sends only that much again: `{"day": 27, "changed": "5MB"}`. Its `size`
+is that of the revision before, unless it gives one. `changed` is rounded up to whole pieces, and that
+many of the revision's last pieces are new. It keeps the rest from the revision just before, at the
+same positions, including any that that one kept. If it keeps at least one piece it's a correction,
+and otherwise it's an ordinary revision.
+
+`changed` can't be 0 or more than `size`, and `size` less `changed` can't be more than the size of the
+revision before.
+
+- On the family's computer, a piece counts for every revision that has it, whichever it was sent for.
+  After each delivery the newest whole revision opens. One that's passed over has no usable day.
+- An inventory shows the kept pieces of the revision that it names, and the school sends just what the
+  family lacks of the newest, kept or new.
+- A parcel that was mailed before a correction still counts for the pieces that are kept. If it goes
+  missing, those go again, and the replaced ones don't.
+
+The report counts each piece once, in the row of the revision that first had it. Here a correction's 5
+new pieces came by link while the film was in the post, so the first revision was passed over:
+
+    lesson      starts  rev  published  usable    pieces  by link  by mail  result
+    art/a/film      30    1          1       -       900        0      900  on time
+                          2          4      11  5 of 900        5        0
+
+With `--json`, that correction has `"pieces":900,"changed":5`. An event about the link names the
+revision that the pieces were sent for.
 
 ## What's proved, and what isn't
 The numbers are those of the rules in NOTES.md. The proofs are about each step that a node takes.
 That the simulation takes those steps on the right days, with the right messages, is only tested.
 
 **1 and 2. Lessons open whole, and never go back.** Proved:
-- A family's computer opens a lesson just when the last piece of a newer revision is stored, and that
-  day is recorded as the one on which the revision became usable.
-- An older revision never replaces the open one, or removes any piece of a newer one. No piece appears
-  that wasn't delivered.
-- An inventory shows just which pieces are missing from a lesson's newest revision.
+- When pieces are stored for a revision that's newer than the open one, they count for every revision
+  that has them, and for no other. So a replaced piece never stands in for a new one.
+- The newest revision that then has all its pieces, kept and new, opens if it's newer than the open one,
+  and that day is recorded as the one on which it became usable. Nothing else opens.
+- An older revision never replaces the open one. No piece is lost of the open revision or a newer one,
+  and none appears that wasn't delivered.
+- An inventory shows just which pieces are missing from a lesson's newest revision, however many
+  corrections have been published since the one that it names.
 
-Turning the recorded days into results such as "3 days late" is only tested.
+Only tested: working out from `changed` how many pieces are kept, that both nodes are told so, the
+report's counts of pieces, and turning the recorded days into results such as "3 days late".
 
 **3. The cap.** Proved: the school's and the family's shares add up to the cap, and neither's meter
 passes its share in a period. Every check-in and every piece is charged, and no step of either node
@@ -109,8 +143,9 @@ that was chosen, what goes on it first, and that it's never empty.
 
 **6. Missing parcels.** Proved:
 - The school's record of a parcel has just the pieces that were chosen for it, and its allowed days.
-- A review gives up on a parcel just when its time is up and the family still lacks some of it.
-  Afterward, every piece that the family lacks is either needed again or in a parcel that has time left.
+- A review gives up on a parcel just when its time is up and the family still lacks a piece of it that
+  the newest revision has, whichever revision it was mailed for. Afterward, every piece that the family
+  lacks of the newest revision is either needed again or in a parcel that has time left.
 - While a piece that the family lacks of a newest revision is in no parcel, the answer to a check-in has
   it, or uses all that the link can spare that day, or has all the rest of an older revision of that
   lesson. A drive that's loaded takes the piece or is full.
@@ -131,6 +166,11 @@ Only tested: that this day is the one before its unit starts, the order of famil
 together, and which lessons need a drive, beyond what's proved under 6. For families with no link, the
 day and the family of every parcel are compared with a plain model, with revisions and lost parcels.
 
+**8. Nothing is sent that the family has reported.** Proved: the link's pieces, and those chosen for a
+drive, have none that the school's newest inventory shows, in the revision that it names or kept from
+that one by every revision since. A generated test also follows the pieces themselves through
+corrections, losses and late parcels, and checks rules 1, 6 and 8 on them.
+
 **The rest is only tested:** reading a scenario, the simulated link, post and crashes, and the report.
 Generated terms with every kind of fault check the rules from end to end. On a faultless link, the
 lessons that are on time, and the day on which each revision opens, are compared with plain models. So
@@ -139,5 +179,5 @@ possible, and nothing proves that the program can't panic.
 
 ## The code
 In src/, `family` and `shelf` are a family's node, and `school`, `account`, `manifest`, `need`, `plan`,
-`forecast` and `pool` are the school's. Both use `meter` and `inventory`. `simulation` runs them over
-`satellite`, `post` and `crashes`.
+`forecast` and `pool` are the school's. Both use `meter`, `inventory` and `history`. `simulation` runs
+them over `satellite`, `post` and `crashes`.

@@ -29,3 +29,8 @@ code=0
 sed 's/"2GB"/"2001MB"/g' year.json | "$PROGRAM" - 2> err || code=$?
 [ "$code" = 1 ]
 grep -qF 'raise piece_size' err
+
+# As many pieces again, with half of them in corrections that come while parcels are on their way.
+sed 's/"size": "2GB"/"size": "1GB", "revised": [{"day": 8, "changed": "20MB"}]/g' year.json |
+  "$PROGRAM" - > report
+[ "$(grep -cE '^ +2 +8 +[0-9]+ +20 of 1000 ' report)" = 50000 ]

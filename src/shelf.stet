@@ -187,11 +187,6 @@ fn spread(
 
   shared = pieces
   for at in sent_for..held.size {
-    invariant last == at
-    invariant every number: Int, piece: Int {
-      first <= number or holds(held, number, piece) == holds(old held, number, piece)
-    }
-
     invariant every piece: Int {
       shared.has(piece) == (pieces.has(piece) and history.shares(sent_for, at, piece))
     }

@@ -1,7 +1,10 @@
 # Notes
 
 ## Open questions about the spec
-None.
+- What becomes of a drive that turns up after it has been replaced? The ticket doesn't say, and the new
+  drive has its number. For now the family copies it as usual, and the school reads its inventory and
+  retires it, so the pool stays at `count`. Should it rejoin the pool as an extra drive, and if so
+  under what number?
 
 ## Rules that must always hold
 1. A lesson opens only when every piece of one revision is on our computer, and then the newest such
@@ -13,12 +16,17 @@ None.
    takes the room that it needs to save another lesson. It sends an older revision only when it can
    finish that on time, and can't save the newest.
 5. The school never mails a drive that it doesn't have, or loads one with more than it holds. Unless
-   the school has crashed, none stays there while a family needs one.
+   the school has crashed, none stays there while a family needs one. A drive that has been replaced is
+   no longer one of the school's, and its return never frees the new one.
 6. When a parcel goes missing, every piece of it that the newest revision has, and the family lacks, is
    sent again, by the link or on another drive.
 7. A drive never goes to one family while another needs one for a unit that starts earlier.
 8. No piece is sent, by either route, that the latest inventory shows the family has, whichever
    revision it came for.
+9. A drive is replaced just when its time is up and the school is running, and never sooner. Its time
+   is up `replace_after` days after it became overdue, if it's still not back.
+10. A scenario without `replace_after` replaces nothing, and its output says nothing of replacements.
+    It runs as quickly as if there were no such setting.
 
 ## Other rules that a user would notice
 - Lessons are simulated by their sizes. Every piece costs a whole `piece_size`, even a lesson's last.
@@ -77,6 +85,10 @@ None.
 - A parcel is missing when an inventory from its last allowed day or later lacks its pieces, or when
   its drive isn't back after twice that time. So a family with no link is sent a second copy if a
   drive is lost on its way back.
-- A lost drive isn't replaced. One that turns up late is copied as usual, and rejoins the pool.
+- A drive that turns up late is copied as usual, and rejoins the pool unless it has been replaced.
+- The school takes in its post before it replaces anything. So a drive that came back during a crash
+  isn't replaced, even if its time ran out first.
+- Giving up on a parcel doesn't start a drive's time any sooner, and hearing that it was copied doesn't
+  stop it.
 - A crash strikes partway through its first day: only some of that day's pieces are sent or saved, and
   nothing is mailed. A half-copied drive is copied again later. Disks survive crashes.

@@ -1,17 +1,23 @@
-// The school's limited pool of drives. A drive that never comes back isn't replaced.
+// The school's limited pool of drives, and the replacing of those that don't come back.
 import ./lessons { Day }
 
 pub type DriveCount = Int where 0 <= it <= 100_000
 
 pub data Loan { family: Int, mailed: Day, back_by: Day }
 
-// A drive's number is its position in `loans`, which has none there while it's at the school.
-pub type Pool { pub readonly loans: List<Loan?> }
+// A drive's number is its position in the lists. A replacement takes over the number.
+pub type Pool {
+  pub readonly loans: List<Loan?>,      // none while the drive is at the school
+  pub readonly generations: List<Int>,  // how many times it has been replaced
+  pub readonly replace_after: Int?,     // days overdue, or none if drives are never replaced
+}
+  claim @generations.size == @loans.size
 
-pub fn Pool.new(count: DriveCount) -> Pool {
+pub fn Pool.new(count: DriveCount, replace_after: Int? = none) -> Pool {
   claim result.loans.size == count and every loan in result.loans { loan is none }
+  claim result.replace_after == replace_after and result.generations.all(each => each == 0)
 
-  Pool { loans: List.filled(count, none) }
+  Pool { loans: List.filled(count, none), generations: List.filled(count, 0), replace_after }
 }
 
 pub fn Pool.has_free_drive(self) -> Bool { @loans.any(loan => loan is none) }
@@ -36,3 +42,24 @@ pub fn Pool.take_back(edit self, drive: Int) {
 
   @loans[drive] = none
 }
+
+// `family` is the one that the old drive was mailed to.
+pub data Replacement { drive: Int, family: Int }
+
+// Replaces each drive whose time is up, lowest number first. The new ones are at the school.
+pub fn Pool.replace_overdue(edit self, today: Day) -> List<Replacement> {
+  var replacements = List<Replacement>()
+  wait = @replace_after else return replacements
+  for drive in 0..@loans.size {
+    if @loans[drive] is some(loan) and today >= loan.back_by + wait {
+      replacements.push(Replacement { drive, family: loan.family })
+      @loans[drive] = none
+      @generations[drive] += 1
+    }
+  }
+
+  replacements
+}
+
+// The number of drives that have been replaced, or none if they never are.
+pub fn Pool.replaced_count(self) -> Int? { @replace_after.map(_ => @generations.sum()) }

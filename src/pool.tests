@@ -8,3 +8,28 @@ test "a drive can't be mailed again until it's back" {
   expect pool.lend(loan) == 1
   expect not pool.has_free_drive()
 }
+
+test "a drive is replaced when its time is up, and so is the new one in its turn" {
+  wait = each(0, 7)
+  var pool = Pool(1, replace_after: wait)
+  for (family, back_by) in [(4, 9), (2, 30)] {
+    expect pool.lend(Loan { family, mailed: back_by - 8, back_by }) == 0
+    expect pool.replace_overdue(back_by + wait - 1).is_empty() and not pool.has_free_drive()
+    expect pool.replace_overdue(back_by + wait) == [Replacement { drive: 0, family }]
+    expect pool.replace_overdue(999).is_empty()
+  }
+
+  expect pool.replaced_count() == 2
+}
+
+test "drives are replaced lowest number first, however long each has been overdue" {
+  var pool = Pool(4, replace_after: 1)
+  for family, back_by in [19, 20, 5] { _ = pool.lend(Loan { family, mailed: 1, back_by }) }
+  expect pool.replace_overdue(20).map(each => each.drive) == [0, 2]
+}
+
+test "without replace_after, no drive is replaced" {
+  var pool = Pool(1)
+  _ = pool.lend(Loan { family: 0, mailed: 1, back_by: 9 })
+  expect pool.replace_overdue(10_000).is_empty() and pool.replaced_count() is none
+}

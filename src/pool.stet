@@ -36,11 +36,17 @@ pub fn Pool.lend(edit self, loan: Loan) -> Int? {
   drive
 }
 
-pub fn Pool.take_back(edit self, drive: Int) {
-  require 0 <= drive < @loans.size and @loans[drive] is not none
-  claim @loans == (old @loans).with_item_at(drive, none)
+// Returns false if the drive has been replaced since it was mailed. It's then retired, and says
+// nothing of where the one that now has its number is.
+pub fn Pool.take_back(edit self, drive: Int, generation: Int) -> Bool {
+  require 0 <= drive < @loans.size and generation <= @generations[drive]
+  require generation < @generations[drive] or @loans[drive] is not none
+  claim result == (generation == old @generations[drive])
+  claim @loans == if result { (old @loans).with_item_at(drive, none) } else { old @loans }
 
+  if generation < @generations[drive] { return false }
   @loans[drive] = none
+  true
 }
 
 // `family` is the one that the old drive was mailed to.

@@ -4,7 +4,7 @@ test "a drive can't be mailed again until it's back" {
   expect pool.lend(loan) == 0 and pool.lend(loan) == 1
   expect pool.lend(loan) is none
 
-  pool.take_back(1)
+  expect pool.take_back(1, generation: 0)
   expect pool.lend(loan) == 1
   expect not pool.has_free_drive()
 }

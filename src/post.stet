@@ -6,7 +6,7 @@ import ./scenario { Mail, ParcelNumber }
 import ./school { Parcel }
 
 pub data Delivery { number: ParcelNumber, arrives: Day, parcel: Parcel }
-pub data Return { arrives: Day, drive: Int, receipt: Inventory }
+pub data Return { arrives: Day, drive: Int, generation: Int, receipt: Inventory }
 
 pub type Post {
   terms: Mail,
@@ -47,7 +47,8 @@ pub fn Post.send_back(edit self, today: Day, delivery: Delivery, take receipt: I
   if @terms.lost_returning.has(delivery.number) { return false }
 
   arrives = @travel(today) else return false
-  @homeward.push(Return { arrives, drive: delivery.parcel.drive, receipt })
+  Parcel { drive, generation, .. } = delivery.parcel
+  @homeward.push(Return { arrives, drive, generation, receipt })
   true
 }
 

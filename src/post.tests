@@ -2,7 +2,7 @@ import ./scenario { Holdup }
 
 const trips = 2000
 
-fn empty_parcel(drive: Int) -> Parcel { Parcel { family: 0, drive, load: [] } }
+fn empty_parcel(drive: Int) -> Parcel { Parcel { family: 0, drive, generation: 0, load: [] } }
 
 // Mails many drives on day 1, and returns the days on which those that weren't lost arrive.
 fn days_out(terms: Mail) -> List<Day> {

@@ -2,7 +2,7 @@
 import ./account { Account }
 import ./inventory { Inventory }
 import ./lessons { Bundle, ByteCount, Day, piece_total }
-import ./pool { DriveCount, Loan, Pool }
+import ./pool { DriveCount, Loan, Pool, Replacement }
 
 // A family's number is its position in `accounts`.
 pub type School { pub accounts: List<Account>, pub readonly pool: Pool, drive_bytes: ByteCount }
@@ -11,11 +11,13 @@ pub fn School.new(
   take accounts: List<Account>,
   drives: DriveCount,
   drive_bytes: ByteCount,
+  replace_after: Int? = none,
 ) -> School {
-  School { accounts, pool: Pool(drives), drive_bytes }
+  School { accounts, pool: Pool(drives, replace_after), drive_bytes }
 }
 
-pub data Parcel { family: Int, drive: Int, load: List<Bundle> }
+// `generation` tells the drive from others that have had its number.
+pub data Parcel { family: Int, drive: Int, generation: Int, load: List<Bundle> }
 
 spec fn School.can_hold(self, parcel: Parcel) -> Bool {
   @accounts.get(parcel.family) is some(account)
@@ -99,7 +101,8 @@ fn School.mail_drive(edit self, family: Int, today: Day) -> Parcel? {
 
   edit account = @accounts[family]
   drive = try @pool.lend(Loan { family, mailed: today, back_by: account.back_by(today) })
-  Parcel { family, drive, load: account.load_drive(today, drive, @drive_bytes) }
+  generation = @pool.generations[drive]
+  Parcel { family, drive, generation, load: account.load_drive(today, drive, @drive_bytes) }
 }
 
 // The least of these is served first, so each field only settles a tie in those above it.
@@ -119,11 +122,24 @@ fn School.request(self, family: Int, today: Day) -> Request? {
   Request { deadline, days_late, parcels_expected: account.parcels_expected(), family }
 }
 
-// A drive comes back with the inventory that the family wrote after copying it.
-pub fn School.take_back(edit self, family: Int, drive: Int, take receipt: Inventory) {
-  claim @pool.loans == (old @pool.loans).with_item_at(drive, none)
+// A drive comes back with the inventory that the family wrote after copying it. Returns false if
+// the drive has been replaced, and so doesn't rejoin the pool.
+pub fn School.take_back(
+  edit self,
+  family: Int,
+  drive: Int,
+  generation: Int,
+  take receipt: Inventory,
+) -> Bool {
+  claim result == (generation == old @pool.generations[drive])
+  claim @pool.loans
+    == if result { (old @pool.loans).with_item_at(drive, none) } else { old @pool.loans }
   claim have_same_meters(old @accounts, @accounts)
 
-  @pool.take_back(drive)
   @accounts[family].learn(receipt)
+  @pool.take_back(drive, generation)
+}
+
+pub fn School.replace_drives(edit self, today: Day) -> List<Replacement> {
+  @pool.replace_overdue(today)
 }

@@ -152,8 +152,9 @@ fn World.publish(edit self, family: Int) {
 
 fn World.take_back_drives(edit self, family: Int) {
   for returned in @homes[family].post.collect_returns(@today) {
-    @school.take_back(family, returned.drive, returned.receipt)
-    @log(family, :returned(Drive(returned.drive)))
+    has_rejoined = @school.take_back(family, returned.drive, returned.generation, returned.receipt)
+    drive = Drive(returned.drive)
+    @log(family, if has_rejoined { :returned(drive) } else { :retired(drive) })
   }
 }
 

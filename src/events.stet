@@ -13,6 +13,7 @@ pub type Happening =
   | lost(Drive)    // what the post did, which no node is told
   | missed(Drive)  // what the school concluded, rightly or not
   | returned(Drive)
+  | replaced(Drive)
   | retired(Drive)  // it came back after it had been replaced
   | crashed
   | restarted
@@ -41,6 +42,7 @@ pub fn Event.line(self) -> Text {
     :lost(lost) => "drive {lost.drive} is lost in the post"
     :missed(missed) => "the school gives up on drive {missed.drive} and reassigns its pieces"
     :returned(returned) => "drive {returned.drive} is back at the school"
+    :replaced(replaced) => "drive {replaced.drive} is replaced"
     :retired(retired) => "an old drive {retired.drive} turns up at the school and is retired"
     :crashed => "crashes"
     :restarted => "restarts"

@@ -10,7 +10,12 @@ pub data Outcome { days: Int, families: List<FamilyOutcome>, drives: Drives, eve
 pub Outcome is Json
 
 // Where the school believes its drives to be at the end. An overdue one should have been back.
-pub data Drives { at_school: Int, away: Int, overdue: Int }
+pub data Drives {
+  at_school: Int,
+  away: Int,
+  overdue: Int,
+  replaced: Int? = none,  // over the whole run, if the scenario gives `replace_after`
+}
 
 pub data FamilyOutcome {
   name: Text,

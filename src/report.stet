@@ -69,7 +69,9 @@ fn link_line(family: FamilyOutcome) -> Text {
 }
 
 fn drive_summary(drives: Drives) -> Text {
-  "Drives: {drives.at_school} at the school, {drives.away} away, {drives.overdue} overdue.\n"
+  places = "{drives.at_school} at the school, {drives.away} away, {drives.overdue} overdue"
+  replaced = if drives.replaced is some(count) { ", {count} replaced" } else { "" }
+  "Drives: {places}{replaced}.\n"
 }
 
 fn lesson_summary(outcome: Outcome) -> Text {

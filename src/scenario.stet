@@ -39,7 +39,10 @@ pub data Scenario {
 
 pub Scenario is Json
 
-pub data Drives { count: DriveCount, size: Amount }
+// With no `replace_after`, the days for which a drive may be overdue, none is ever replaced.
+pub data Drives { count: DriveCount, size: Amount, replace_after: Delay? = none }
+
+pub Drives is Json { null_is_none = false }
 
 pub data Course { name: Name, units: List<Unit> }
 pub data Unit { name: Name, starts: DayCount, lessons: List<Lesson> }

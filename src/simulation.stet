@@ -84,7 +84,8 @@ fn World.new(scenario: Scenario) -> World {
     })
   }
 
-  school = School(accounts, scenario.drives.count, scenario.drives.size.bytes)
+  drives = scenario.drives
+  school = School(accounts, drives.count, drives.size.bytes, drives.replace_after)
   World { school, school_crashes: scenario.school_crashes, homes }
 }
 
@@ -198,6 +199,10 @@ fn World.mail_drives(edit self) {
     }
   }
 
+  for replacement in @school.replace_drives(@today) {
+    @log(replacement.family, :replaced(Drive(replacement.drive)))
+  }
+
   for parcel in @school.mail_drives(@today) {
     family = parcel.family
     drive = Drive(parcel.drive)
@@ -301,6 +306,7 @@ fn World.outcome(self) -> Outcome {
       at_school: @school.pool.loans.size - loans.size,
       away: loans.size - overdue,
       overdue,
+      replaced: @school.pool.replaced_count(),
     },
     events: @events,
   }

@@ -429,3 +429,24 @@ test "a lesson that's revised after its unit began still counts from its unit's 
   expect mailings(outcome) == [(1, 1), (21, 1), (41, 0)]
   expect usable_days(outcome, 0) == [[46]] and usable_days(outcome, 1) == [[11, 31]]
 }
+
+fn replacing_after(days: Int, take scenario: Scenario) -> Scenario {
+  scenario.drives.replace_after = days
+  scenario
+}
+
+test "an old drive that turns up while the new one is at the school doesn't add to the pool" {
+  family = household(no_link, Mail { days: 10, delayed: [Holdup { parcel: 1, days: 50 }] })
+  outcome = run(replacing_after(0, term([unit(50, 100)], [family], drives: 1)))
+  expect mailing_days(outcome) == [1, 27]
+  expect outcome.events.last()?.day == 71 and outcome.events.last()?.what == :retired(Drive(0))
+  expect outcome.drives == Drives { at_school: 1, away: 0, overdue: 0, replaced: 1 }
+}
+
+test "a drive that came back during a crash isn't replaced, though its time ran out first" {
+  // Its time is up on day 27, and it comes back on day 29.
+  family = household(no_link, Mail { days: 10, delayed: [Holdup { parcel: 1, days: 8 }] })
+  scenario = replacing_after(0, term([unit(50, 100)], [family], drives: 1))
+  (restarts, replaced) = each((28, 1), (29, 0), (35, 0))
+  expect run(with_school_crash(scenario, 27, restarts - 1)).drives.replaced == replaced
+}

@@ -181,7 +181,7 @@ test "whatever fails, a node that's off does nothing, and one that's crashing ma
     if event.family is none { continue }
     family = family_of(sketch, event)
     match event.what {
-      :mailed(_) | :missed(_) => expect not is_down(sketch.school_crash, event.day)
+      :mailed(_) | :missed(_) | :replaced(_) => expect not is_down(sketch.school_crash, event.day)
       :returned(_) | :retired(_) => expect not is_off(sketch.school_crash, event.day)
       :copied(_) => expect not is_down(family.crash, event.day)
       :opened(_) => expect not is_off(family.crash, event.day)

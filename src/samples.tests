@@ -1,6 +1,8 @@
 // Small scenarios for tests, and a way to read who got the drives. Sizes are given in pieces.
 import ./outcome { Outcome }
-import ./scenario { Amount, Course, Drives, Household, Lesson, Link, Mail, Release, Scenario, Unit }
+import ./scenario {
+  Amount, Course, Delay, Drives, Household, Lesson, Link, Mail, Release, Scenario, Unit,
+}
 
 pub fn pieces(count: Int) -> Amount { Amount { bytes: count * 1_000_000 } }
 
@@ -40,6 +42,11 @@ pub fn term(
     courses: [Course { name: "geo", units }],
     families,
   }
+}
+
+pub fn replacing_after(days: Delay?, take scenario: Scenario) -> Scenario {
+  scenario.drives.replace_after = days
+  scenario
 }
 
 // Each family takes a course of its own, and both are named by their position.

@@ -1,4 +1,4 @@
-import ./samples { household, link, mailings, revised, separate_terms, term, unit }
+import ./samples { household, link, mailings, replacing_after, revised, separate_terms, term, unit }
 import ./scenario { Amount, Holdup, Household, Link, Mail, ParcelNumber, Scenario, Span, no_link }
 
 // For each of a family's lessons, returns the day on which each revision became usable, or 0.
@@ -428,11 +428,6 @@ test "a lesson that's revised after its unit began still counts from its unit's 
   ]))
   expect mailings(outcome) == [(1, 1), (21, 1), (41, 0)]
   expect usable_days(outcome, 0) == [[46]] and usable_days(outcome, 1) == [[11, 31]]
-}
-
-fn replacing_after(days: Int, take scenario: Scenario) -> Scenario {
-  scenario.drives.replace_after = days
-  scenario
 }
 
 test "an old drive that turns up while the new one is at the school doesn't add to the pool" {

@@ -1,7 +1,7 @@
 // Runs generated terms, with every kind of fault, and checks the rules on what comes out.
-import ./events { Event, Happening }
+import ./events { Drive, Event, Happening }
 import ./outcome { Outcome }
-import ./samples { corrected, link, pieces, revised, separate_terms, term, unit }
+import ./samples { corrected, link, pieces, replacing_after, revised, separate_terms, term, unit }
 import ./scenario { Holdup, Household, Link, Mail, Release, Scenario, Span, Unit, no_link }
 import ./simulation
 
@@ -10,6 +10,7 @@ type Days = Int where 1 <= it <= 12
 type When = Int where 1 <= it <= 40
 type Pieces = Int where 1 <= it <= 60
 type Speed = Int where 0 <= it <= 12
+type Wait = Int where 0 <= it <= 12
 type Chance = Int where 0 <= it <= 60
 
 // It comes `gap` days after the revision before, and keeps up to `keeps` of that one's pieces.
@@ -38,6 +39,7 @@ data Sketch {
   seed: u16,
   drives: Few,
   drive_size: Pieces,
+  replace_after: Wait?,
   grace_days: Few,
   lessons: [LessonSketch; 4],
   families: [FamilySketch; 3],
@@ -87,7 +89,10 @@ fn build(sketch: Sketch) -> Scenario {
   units = sketch.lessons.map(lesson => build_unit(lesson))
   families = List.filled_by(3, at => build_family("{at}", sketch.families[at]))
   Scenario {
-    ..term(units, families, sketch.drives, sketch.drive_size),
+    ..replacing_after(
+      sketch.replace_after,
+      term(units, families, sketch.drives, sketch.drive_size),
+    ),
     seed: sketch.seed,
     grace_days: sketch.grace_days,
     school_crashes: spans(sketch.school_crash),
@@ -136,18 +141,25 @@ test "whatever fails, lessons open whole, and never go back" (sketch: Sketch) {
 
 test "whatever fails, a drive is in one place, and is never empty or overfull" (sketch: Sketch) {
   outcome = simulation.run(build(sketch))
-  var away = Set<Int>(), lost = Set<Int>()
+
+  // `traveling` has the family and number of each drive that could still come back, old or new.
+  var away = Set<Int>(), traveling = List<(Text?, Int)>()
   for event in outcome.events {
+    if event.what is :lost(ended) | :returned(ended) | :retired(ended) {
+      _ = traveling.remove(traveling.find((event.family, ended.drive)) else panic("it was mailed"))
+    }
+
     match event.what {
       :mailed(parcel) => {
         expect 1 <= parcel.drive <= sketch.drives and 1 <= parcel.pieces <= sketch.drive_size
         expect away.add(parcel.drive)
+        traveling.push((event.family, parcel.drive))
       }
-      :lost(gone) => expect away.has(gone.drive) and lost.add(gone.drive)
-      :returned(back) => {
-        expect away.has(back.drive) and not lost.has(back.drive)
-        away.retain(drive => drive != back.drive)
+      :returned(freed) | :replaced(freed) => {
+        expect away.has(freed.drive)
+        away.retain(drive => drive != freed.drive)
       }
+      :retired(_) => expect sketch.replace_after is not none
       else => {}
     }
   }
@@ -233,6 +245,97 @@ test "whatever fails, a parcel is given up between its last allowed day and twic
     mailed = mailed_on[missed.drive]
     expect mailed + allowed <= event.day <= first_day_up(sketch.school_crash, mailed + 2 * allowed)
   }
+}
+
+test "whatever fails, a drive is replaced just when its time is up and the school is running" (
+  sketch: Sketch,
+) {
+  outcome = simulation.run(build(sketch))
+
+  // Each parcel's drive is replaced on a day that follows from its mailing, unless it's back first.
+  var expected = List<(Int, Int, Text?)>()
+  for at, event in outcome.events {
+    :mailed(parcel) = event.what else continue
+    wait = sketch.replace_after else continue
+    overdue = event.day + 2 * family_of(sketch, event).mail_days + 2 * sketch.grace_days
+    day = first_day_up(sketch.school_crash, overdue + wait)
+    is_back = outcome.events[at..].any(later => {
+      later.day <= day and later.what is :returned(back) and back.drive == parcel.drive
+    })
+
+    if day <= outcome.days and not is_back { expected.push((day, parcel.drive, event.family)) }
+  }
+
+  replaced = outcome.events.filter_map(event => {
+    if event.what is :replaced(it) { some((event.day, it.drive, event.family)) } else { none }
+  })
+
+  expect replaced == expected.sorted_by(((day, drive, _)) => (day, drive))
+  expect outcome.drives.replaced == sketch.replace_after.map(_ => expected.size)
+}
+
+test "each day the school gives up on parcels, then replaces drives, then mails" (sketch: Sketch) {
+  steps = simulation.run(build(sketch)).events.filter_map(event => {
+    match event.what {
+      :missed(_) => some((event.day, 1))
+      :replaced(_) => some((event.day, 2))
+      :mailed(_) => some((event.day, 3))
+      else => none
+    }
+  })
+
+  expect steps.is_sorted()
+}
+
+test "when old drives turn up, each is retired just if it was replaced first" (
+  sketch: Sketch,
+  wait: Few,
+  holdups: [Wait; 6],
+) {
+  // With nothing left to chance, the day on which each parcel's own drive is back can be worked
+  // out.
+  var scenario = replacing_after(wait, build(sketch))
+  for edit family in scenario.families {
+    delayed = List.filled_by(holdups.size, at => Holdup { parcel: at + 1, days: 2 * holdups[at] })
+    family.mail = Mail { days: family.mail.days, delayed }
+  }
+
+  outcome = simulation.run(scenario)
+  var expected = List<Event>()
+  for event in outcome.events {
+    :mailed(parcel) = event.what else continue
+    family = family_of(sketch, event)
+    held_up = 2 * (holdups.get(parcel.parcel - 1) else 0)
+    var day = first_day_up(family.crash, event.day + family.mail_days + held_up) + family.mail_days
+    while is_off(sketch.school_crash, day) { day += 1 }
+
+    overdue = event.day + 2 * (family.mail_days + sketch.grace_days)
+    is_in_time = day <= first_day_up(sketch.school_crash, overdue + wait)
+    drive = Drive { drive: parcel.drive }
+    what: Happening = if is_in_time { :returned(drive) } else { :retired(drive) }
+    if day <= outcome.days { expected.push(Event { day, family: event.family, what }) }
+  }
+
+  arrivals = outcome.events.filter(event => event.what is :returned(_) | :retired(_))
+  expect arrivals.map(event => event.line()).sorted()
+    == expected.map(event => event.line()).sorted()
+}
+
+test "with drives being replaced, every family gets everything in the end" (
+  sketch: Sketch,
+  wait: Wait,
+) {
+  var scenario = replacing_after(wait, build(sketch))
+  scenario.days = 3000
+  scenario.drives.count += 1
+  scenario.drives.size.bytes += pieces(60).bytes
+  for edit family in scenario.families {
+    family.mail.loss_percent = 0
+    family.mail.lost = [1, 2, 4]
+  }
+
+  outcome = simulation.run(scenario)
+  expect [0, 1, 2].all(family => has_newest_of_everything(outcome, family))
 }
 
 // One family, whose one lesson is too large for its link, and whose first parcel is lost.
@@ -615,6 +718,7 @@ fn mailed_by_model(
   drives: Int,
   drive_size: Int,
   grace_days: Int,
+  replace_after: Int?,
 ) -> List<(Int, Int)> {
   var ledgers = remotes.map(remote => Ledger {
     remote,
@@ -623,6 +727,7 @@ fn mailed_by_model(
   })
 
   var mailed = List<(Int, Int)>(), returning = List<(Int, Int)>(), at_school = drives
+  var replacement_days = List<Int>()
   for today in 1..=90 {
     for family, edit ledger in ledgers {
       back = returning.count(each => each == (today, family))
@@ -630,6 +735,7 @@ fn mailed_by_model(
       ledger.review(today, last_receipt: if back > 0 { today - ledger.remote.mail_days } else { 0 })
     }
 
+    at_school += replacement_days.count(day => day == today)
     while at_school > 0 {
       ranks = ledgers.map(ledger => ledger.rank(today))
       best = ranks.filter_map(rank => rank).min() else break
@@ -639,6 +745,8 @@ fn mailed_by_model(
       mailed.push((today, family))
       if not parcel.is_lost {
         returning.push((today + 2 * remotes[family].mail_days, family))
+      } else if replace_after is some(wait) {
+        replacement_days.push(today + 2 * remotes[family].mail_days + 2 * grace_days + wait)
       }
     }
   }
@@ -651,6 +759,7 @@ test "each drive goes on the day, and to the family, that a plain model gives" (
   more_drives: Few,
   drive_size: Pieces,
   grace_days: Few,
+  replace_after: Wait?,
 ) {
   families = remotes.map(remote => {
     mail = Mail {
@@ -662,6 +771,7 @@ test "each drive goes on the day, and to the family, that a plain model gives" (
   })
 
   drives = more_drives + 1
-  outcome = simulation.run(Scenario { ..separate_terms(families, drives, drive_size), grace_days })
-  expect samples.mailings(outcome) == mailed_by_model(remotes, drives, drive_size, grace_days)
+  scenario = replacing_after(replace_after, separate_terms(families, drives, drive_size))
+  expect samples.mailings(simulation.run(Scenario { ..scenario, grace_days }))
+    == mailed_by_model(remotes, drives, drive_size, grace_days, replace_after)
 }

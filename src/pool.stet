@@ -12,6 +12,7 @@ pub type Pool {
   pub readonly replace_after: Int?,     // days overdue, or none if drives are never replaced
 }
   claim @generations.size == @loans.size
+  claim every method { @replace_after == old @replace_after }
 
 pub fn Pool.new(count: DriveCount, replace_after: Int? = none) -> Pool {
   claim result.loans.size == count and every loan in result.loans { loan is none }
@@ -31,6 +32,8 @@ pub fn Pool.lend(edit self, loan: Loan) -> Int? {
     @loans == old @loans
   }
 
+  claim @generations == old @generations
+
   drive = try @loans.find_where(each => each is none)
   @loans[drive] = loan
   drive
@@ -43,6 +46,7 @@ pub fn Pool.take_back(edit self, drive: Int, generation: Int) -> Bool {
   require generation < @generations[drive] or @loans[drive] is not none
   claim result == (generation == old @generations[drive])
   claim @loans == if result { (old @loans).with_item_at(drive, none) } else { old @loans }
+  claim @generations == old @generations
 
   if generation < @generations[drive] { return false }
   @loans[drive] = none
@@ -52,8 +56,43 @@ pub fn Pool.take_back(edit self, drive: Int, generation: Int) -> Bool {
 // `family` is the one that the old drive was mailed to.
 pub data Replacement { drive: Int, family: Int }
 
+// The drive is away, and has been overdue for `replace_after` days or more.
+pub spec fn Pool.is_time_up(self, drive: Int, today: Day) -> Bool {
+  @loans.get(drive) is some(some(loan))
+    and @replace_after is some(wait)
+    and today - loan.back_by >= wait
+}
+
+// Since it was as `was`, this drive has been replaced if its time was up, and otherwise left alone.
+spec fn Pool.has_settled(self, drive: Int, was: Pool, today: Day) -> Bool {
+  if was.is_time_up(drive, today) {
+    @loans.get(drive) is some(none)
+      and was.generations.get(drive) is some(before)
+      and @generations.get(drive) is some(now)
+      and now == before + 1
+  } else {
+    @loans.get(drive) == was.loans.get(drive)
+      and @generations.get(drive) == was.generations.get(drive)
+  }
+}
+
 // Replaces each drive whose time is up, lowest number first. The new ones are at the school.
 pub fn Pool.replace_overdue(edit self, today: Day) -> List<Replacement> {
+  // A drive is replaced just when its time is up.
+  claim @loans.size == old @loans.size
+  claim every drive in 0..@loans.size { @has_settled(drive, old self, today) }
+
+  // Each replacement is listed once, in order, with the family that the old drive went to.
+  claim every drive: Int {
+    (old self).is_time_up(drive, today) == any each in result { each.drive == drive }
+  }
+
+  claim every at, each in result {
+    (old @loans).get(each.drive) is some(some(loan))
+      and loan.family == each.family
+      and every earlier in result[..at] { earlier.drive < each.drive }
+  }
+
   var replacements = List<Replacement>()
   wait = @replace_after else return replacements
   for drive in 0..@loans.size {

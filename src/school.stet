@@ -24,6 +24,13 @@ spec fn School.can_hold(self, parcel: Parcel) -> Bool {
     and piece_total(parcel.load) * account.routes.piece_bytes <= @drive_bytes
 }
 
+spec fn School.has_timed(self, parcel: Parcel, today: Day) -> Bool {
+  @pool.generations.get(parcel.drive) == parcel.generation
+    and @pool.loans.get(parcel.drive) is some(some(loan))
+    and @accounts.get(parcel.family) is some(account)
+    and loan.back_by == today + 2 * account.routes.days_allowed_for_post
+}
+
 // Neither end of a link may forget what it has spent, and mailing spends nothing.
 spec fn have_same_meters(was: [Account], now: [Account]) -> Bool {
   now.size == was.size
@@ -47,6 +54,10 @@ pub fn School.mail_drives(edit self, today: Day) -> List<Parcel> {
   claim every drive, loan in @pool.loans {
     loan == (old @pool.loans)[drive] or any parcel in result { parcel.drive == drive }
   }
+
+  // A drive's time runs from today, and a parcel says which drive of that number it's on.
+  claim @pool.generations == old @pool.generations
+  claim every parcel in result { @has_timed(parcel, today) }
 
   claim every parcel in result { (old self).can_hold(parcel) }
   claim have_same_meters(old @accounts, @accounts)
@@ -84,6 +95,8 @@ pub fn School.mail_drives(edit self, today: Day) -> List<Parcel> {
     invariant every drive, loan in @pool.loans {
       loan == (old @pool.loans)[drive] or any parcel in parcels { parcel.drive == drive }
     }
+
+    invariant every parcel in parcels { @has_timed(parcel, today) }
 
     parcels.push(@mail_drive(family, today) else break)
     requests[family] = @request(family, today)

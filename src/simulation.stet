@@ -49,6 +49,9 @@ pub fn run(scenario: Scenario) -> Outcome {
   claim never uses Pool.lend except [School.mail_drives]
   claim never uses Account.load_drive except [School.mail_drives]
 
+  // No drive is replaced in any other way.
+  claim never uses Pool.replace_overdue except [World.run_day]
+
   var world = World(scenario)
   while world.today < scenario.days { world.run_day() }
   world.outcome()
@@ -108,6 +111,15 @@ fn largest_check_in(calendar: [Entry]) -> Int {
 }
 
 fn World.run_day(edit self) {
+  // The school replaces drives on just the days when it's running.
+  claim if @school_power() is :on {
+    Pool.replace_overdue(today: @today) called
+  } else {
+    Pool.replace_overdue never called
+  }
+
+  claim before Pool.replace_overdue(_, day) { day == old @today + 1 }
+
   @today += 1
   @log_crashes()
   if @school_power() is not :off { @open_school() }

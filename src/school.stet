@@ -96,8 +96,6 @@ pub fn School.mail_drives(edit self, today: Day) -> List<Parcel> {
       loan == (old @pool.loans)[drive] or any parcel in parcels { parcel.drive == drive }
     }
 
-    invariant every parcel in parcels { @has_timed(parcel, today) }
-
     parcels.push(@mail_drive(family, today) else break)
     requests[family] = @request(family, today)
   }

@@ -27,9 +27,10 @@ pieces. Then it checks in by sending that inventory over the link.
 
 The **school** knows only what those inventories say. Each day it:
 1. Gives up on any parcel that's overdue, so that its pieces are needed again.
-2. Mails a drive to each family whose link couldn't cope at half strength, beginning with the
+2. Replaces any drive that has been overdue for `replace_after` days, if the scenario gives that.
+3. Mails a drive to each family whose link couldn't cope at half strength, beginning with the
    one that needs it for the earliest unit, however long ago that began.
-3. Answers each check-in with pieces that no parcel can be trusted to bring on time, starting with
+4. Answers each check-in with pieces that no parcel can be trusted to bring on time, starting with
    the earliest lesson that the link can still finish. It backs up a parcel only with room that no
    such lesson needs. If it can't save a lesson's newest revision, it finishes an older one that's
    partly received, provided that will be on time. Lessons that will be late go last.
@@ -48,7 +49,7 @@ includes both days. Fields are required unless a default is given, in parenthese
 | In | Fields |
 |-|-|
 | the scenario | `days`, `courses`, `families`, `drives` (none), `piece_size` (1MB), `seed` (1), `school_crashes` as spans (none), and `grace_days` (3), the delay that the school allows for in the post |
-| `drives` | `count`, `size` |
+| `drives` | `count`, `size`, and `replace_after` (never), from 0 to 10,000 days. See [Replacing drives](#replacing-drives) |
 | a course | `name`, `units` |
 | a unit | `name`, the day that it `starts`, `lessons` |
 | a lesson | `name`, `size`, the day that it's `published` (1), and `revised` (none), as in `[{"day": 20, "size": "5MB"}]` |
@@ -63,7 +64,9 @@ seconds and 650 MB. Time grows with days × families × lessons, and with the sq
 drives that one lesson fills: 20,000 take about 3 seconds. It also grows with days × pieces, so one
 lesson of 100 million pieces takes about 4 seconds to go by link over a year. Each parcel on its way
 takes time for every correction since it was mailed: 2,000 that are out for 6,000 days, while their
-lesson is corrected daily, take about 30 seconds.
+lesson is corrected daily, take about 30 seconds. Time and memory also grow with the parcels mailed,
+which replacements can keep up for ever: 500 drives that are lost and replaced every other day for
+10,000 days take about 20 seconds and 900 MB.
 
 ## Corrections
 A revision that gives `changed` sends only that much again: `{"day": 27, "changed": "5MB"}`. Its `size`
@@ -91,6 +94,31 @@ new pieces came by link while the film was in the post, so the first revision wa
 
 With `--json`, that correction has `"pieces":900,"changed":5`. An event about the link names the
 revision that the pieces were sent for.
+
+## Replacing drives
+A drive is overdue from twice its family's `days` plus twice `grace_days` after it was mailed. With
+`"drives": {"count": 1, "size": "5GB", "replace_after": 7}`, the school replaces one that's still not
+back 7 days after that, whether or not anyone needs it. One that comes back on that very day isn't
+replaced. Without `replace_after`, none ever is.
+
+The new drive has the old one's size and number. It's at the school at once, can be mailed that day, and
+may be replaced in its turn. Drives are replaced lowest number first. A crashed school replaces nothing,
+even on the crash's first day, and catches up when it restarts.
+
+Each replacement is an event of the family that the old drive was mailed to, and the report's last line
+counts them, even if there were none:
+
+    day 24: Hill: drive 1 is replaced
+    ...
+    Drives: 1 at the school, 0 away, 0 overdue, 1 replaced.
+
+With `--json`, the event's type is `replaced`, with `drive`, and `drives` has `replaced` after `overdue`.
+
+The old drive may only have been slow. If it reaches the family, it's copied as usual. If it then reaches
+the school, its inventory is read and it's retired, so the pool never has more than `count` drives. It
+still counts as replaced. In JSON this event's type is `retired`, with `drive`:
+
+    day 25: Hill: an old drive 1 turns up at the school and is retired
 
 ## What's proved, and what isn't
 The numbers are those of the rules in NOTES.md. The proofs are about each step that a node takes.
@@ -137,9 +165,11 @@ of a need's pieces, with and without its backup, on trust.
 
 **5. Drives.** Proved: each parcel goes on a drive that was at the school, no two on the same one, and
 that drive is then on loan to its family. Its load fits. The load that's chosen for a family has only
-pieces that it needs. After a mailing, no drive is left at the school while a family needs one. That a
-returned drive was on loan is checked on every return. Only tested: that the parcel carries the load
-that was chosen, what goes on it first, and that it's never empty.
+pieces that it needs. After a mailing, no drive of the pool is left at the school while a family needs
+one. Taking back a drive that has been replaced changes nothing in the pool. That any other returned
+drive was on loan is checked on every return. Only tested: that the parcel carries the load that was
+chosen, what goes on it first, that it's never empty, and that the post keeps an old drive and its
+replacement apart.
 
 **6. Missing parcels.** Proved:
 - The school's record of a parcel has just the pieces that were chosen for it, and its allowed days.
@@ -164,12 +194,25 @@ that it's due, however long ago that was, and however long the post takes.
 
 Only tested: that this day is the one before its unit starts, the order of families whose units start
 together, and which lessons need a drive, beyond what's proved under 6. For families with no link, the
-day and the family of every parcel are compared with a plain model, with revisions and lost parcels.
+day and the family of every parcel are compared with a plain model, with revisions, lost parcels and
+replacements.
 
 **8. Nothing is sent that the family has reported.** Proved: the link's pieces, and those chosen for a
 drive, have none that the school's newest inventory shows, in the revision that it names or kept from
 that one by every revision since. A generated test also follows the pieces themselves through
 corrections, losses and late parcels, and checks rules 1, 6 and 8 on them.
+
+**9 and 10. Replacements.** Proved:
+- A drive that's mailed is due back after twice the days that the school allows for that family's post.
+- The school looks for drives to replace on just the days when it's running.
+- It then replaces just those that are away and have been overdue for `replace_after` days or more, and
+  none if that isn't given. The new ones are at the school, and the other drives are left alone.
+- It lists each replacement once, lowest number first, with the family that the old drive went to.
+
+Only tested: that the days allowed, `replace_after` and the days when the school is running are the
+scenario's, that replacing comes after the day's returns and giving up and before mailing, the events,
+and the report's count. Generated tests check the exact day on which each drive is replaced, and each
+old one is retired, through crashes and delays.
 
 **The rest is only tested:** reading a scenario, the simulated link, post and crashes, and the report.
 Generated terms with every kind of fault check the rules from end to end. On a faultless link, the

@@ -34,3 +34,10 @@ grep -qF 'raise piece_size' err
 sed 's/"size": "2GB"/"size": "1GB", "revised": [{"day": 8, "changed": "20MB"}]/g' year.json |
   "$PROGRAM" - > report
 [ "$(grep -cE '^ +2 +8 +[0-9]+ +20 of 1000 ' report)" = 50000 ]
+
+# The same year, with drives replaced as soon as they're overdue, so that many old ones turn up later.
+sed 's/"size": "256GB"/&, "replace_after": 0/' year.json | "$PROGRAM" - --events > report
+[ "$(grep -cE '^all/.* (on time|late)$' report)" = 50000 ]
+grep -q 'is retired$' report
+replaced=$(grep -c 'is replaced$' report)
+[ "$(tail -n 1 report)" = "Drives: 300 at the school, 0 away, 0 overdue, $replaced replaced." ]

@@ -124,6 +124,10 @@ still counts as replaced. In JSON this event's type is `retired`, with `drive`:
 The numbers are those of the rules in NOTES.md. The proofs are about each step that a node takes.
 That the simulation takes those steps on the right days, with the right messages, is only tested.
 
+For the school, a family "lacks" a piece if the newest inventory that it has heard says so. A "backup"
+is pieces that the link sends although a parcel should bring them on time. The "reserve" is the part of
+the cap that's kept for lessons due in this billing period.
+
 **1 and 2. Lessons open whole, and never go back.** Proved:
 - When pieces are stored for a revision that's newer than the open one, they count for every revision
   that has them, and for no other. So a replaced piece never stands in for a new one.
@@ -142,43 +146,49 @@ passes its share in a period. Every check-in and every piece is charged, and no 
 forgets a charge. That the link's total stays within the cap is checked on every message: the
 simulated provider keeps its own count, and stops the program if it's over.
 
-**4. What the link sends.** Proved:
-- It sends only pieces that the family lacks by the newest inventory that the school has, and none twice
-  in a day. They're of the revision that was last assigned, or of an older one that the inventory shows
-  partly received, and never of both in a day. Of the newest, it leaves out what a trusted parcel has.
-- The school's list of needs has all of the newest revisions' pieces that it may send, and no others,
-  and its forecast equals running the link a day at a time, at full speed with no losses.
-- It takes on no more than its forecast can deliver in time, backups and older revisions included.
-- It only gives up on a lesson if neither revision will fit beside those that it has taken on and that
-  are due no later, leaving out their backups. So a backup never takes the room to save a lesson.
+**4. What the link sends.** The school goes by a forecast, so a lesson that it chooses to save can still
+be late after losses or an outage. Proved:
+- The link sends only pieces that the family lacks, and none twice in a day. They're of a lesson's newest
+  revision, or of an older one that's partly received, and never of both in a day.
+- For the newest revision, it leaves out pieces that a parcel should bring on time, unless they're a
+  backup. It plans with all the others that the family lacks.
+- The forecast equals running the link a day at a time, at full speed with no losses. The school chooses
+  no more than that can deliver in time, backups and older revisions included.
+- It only gives up on saving a lesson if neither revision fits beside the chosen lessons that are due no
+  later, leaving out their backups. So a backup never takes the room to save a lesson.
 - It only takes up an older revision if the newest won't fit after the lessons already chosen.
 - It only drops a saved lesson's backup if that would be late, or would make something chosen late.
 - If the link sends anything, it begins with the earliest lesson that needs it and that it can save, or
   with a backup that's due no later. The rest of what's chosen follows, earliest first, and each gets all
   that was planned for it before the next starts. Late lessons come last, earliest first.
-- It only draws on its reserve as far as what it has chosen for this period needs it, and the period's
-  other days can still carry what it holds back.
+- It only draws on the reserve as far as the lessons chosen for this period need it. What it holds back
+  could still be sent in the rest of the period.
 
-Only tested: that the newest revision is the one assigned, the order of lessons that are due on the
-same day, the size of the reserve, and when the link races a late parcel. These proofs take the counts
-of a need's pieces, with and without its backup, on trust.
+Only tested: that the school is told of each new revision, how it counts a lesson's pieces with and
+without their backup, the order of lessons that are due on the same day, the size of the reserve, and
+when the link races a late parcel.
 
-**5. Drives.** Proved: each parcel goes on a drive that was at the school, no two on the same one, and
-that drive is then on loan to its family. Its load fits. The load that's chosen for a family has only
-pieces that it needs. After a mailing, no drive of the pool is left at the school while a family needs
-one. Taking back a drive that has been replaced changes nothing in the pool. That any other returned
-drive was on loan is checked on every return. Only tested: that the parcel carries the load that was
-chosen, what goes on it first, that it's never empty, and that the post keeps an old drive and its
-replacement apart.
+**5. Drives.** Proved:
+- Each parcel goes on a drive that was at the school, no two on the same one, and that drive is then on
+  loan to its family.
+- The load that's chosen for a drive fits, and has only pieces that the family lacks.
+- After a mailing, no drive is left at the school while a family needs one. Here and under 7, which
+  lessons need a drive is only proved as far as 6 says.
+- When a drive that has been replaced comes back, that changes nothing in the pool.
+
+That any other returned drive was on loan is checked on every return. Only tested: that the parcel
+carries the load that was chosen, which lessons go on it first, that it's never empty, and that the post
+keeps an old drive and its replacement apart.
 
 **6. Missing parcels.** Proved:
 - The school's record of a parcel has just the pieces that were chosen for it, and its allowed days.
-- A review gives up on a parcel just when its time is up and the family still lacks a piece of it that
-  the newest revision has, whichever revision it was mailed for. Afterward, every piece that the family
-  lacks of the newest revision is either needed again or in a parcel that has time left.
-- While a piece that the family lacks of a newest revision is in no parcel, the answer to a check-in has
-  it, or uses all that the link can spare that day, or has all the rest of an older revision of that
-  lesson. A drive that's loaded takes the piece or is full.
+- A parcel's days run out when an inventory comes from its last allowed day or later, or when its drive
+  is due back. When the school looks over its parcels, it gives up on just those whose days have run out
+  and that have a piece of a newest revision that the family lacks, whichever revision they were mailed
+  for. No piece is then left waiting for such a parcel.
+- If the family lacks a piece of a newest revision and it's in no parcel, the link sends it in answer to
+  a check-in, unless other pieces take all that it can spare that day, or it's finishing an older
+  revision of that lesson. A drive that's loaded takes the piece or is full.
 - A family needs a drive if its link, at half strength and with nothing else to send, couldn't bring
   such pieces of a lesson by its day, or as soon as a drive would if that's later. It never needs one
   while all that it lacks is in the post.
@@ -192,15 +202,18 @@ route, and on which a dead link brings a drive, through outages and crashes.
 and at that moment no family needs one for a lesson that's due sooner. A lesson counts from the day
 that it's due, however long ago that was, and however long the post takes.
 
-Only tested: that this day is the one before its unit starts, the order of families whose units start
-together, and which lessons need a drive, beyond what's proved under 6. For families with no link, the
-day and the family of every parcel are compared with a plain model, with revisions, lost parcels and
-replacements.
+That doesn't mean that the drive carries that lesson, and today it may not. It can be filled with a
+later one, so that a family wins drive after drive for a lesson that stays late, while others wait.
+REVIEWS.md has examples.
+
+Only tested: that a lesson is due the day before its unit starts, and the order of families whose units
+start together. For families with no link, the day and the family of every parcel are compared with a
+plain model, with revisions, lost parcels and replacements.
 
 **8. Nothing is sent that the family has reported.** Proved: the link's pieces, and those chosen for a
-drive, have none that the school's newest inventory shows, in the revision that it names or kept from
-that one by every revision since. A generated test also follows the pieces themselves through
-corrections, losses and late parcels, and checks rules 1, 6 and 8 on them.
+drive, have none that the school's newest inventory shows, even if a correction has kept them since. A
+generated test also follows the pieces themselves through corrections, losses and late parcels, and
+checks rules 1, 6 and 8 on them.
 
 **9 and 10. Replacements.** Proved:
 - A drive that's mailed is due back after twice the days that the school allows for that family's post.
@@ -211,8 +224,9 @@ corrections, losses and late parcels, and checks rules 1, 6 and 8 on them.
 
 Only tested: that the days allowed, `replace_after` and the days when the school is running are the
 scenario's, that replacing comes after the day's returns and giving up and before mailing, the events,
-and the report's count. Generated tests check the exact day on which each drive is replaced, and each
-old one is retired, through crashes and delays.
+and the report's count, which is left out without `replace_after`. Generated tests check the exact day
+on which each drive is replaced, and each old one is retired, through crashes and delays. Rule 10's
+speed is only measured by hand.
 
 **The rest is only tested:** reading a scenario, the simulated link, post and crashes, and the report.
 Generated terms with every kind of fault check the rules from end to end. On a faultless link, the

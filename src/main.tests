@@ -557,3 +557,70 @@ test "a drive that's back a day after it was replaced is retired" with scenarios
     """
   expect_story(scenario, expected)
 }
+
+test "a drive takes the lesson that needs it before a distant one" with scenarios {
+  scenario = `
+    {
+      "days": 120,
+      "drives": {"count": 1, "size": "4GB"},
+      "courses": [{"name": "art", "units": [
+        {"name": "a", "starts": 18, "lessons": [{"name": "film", "size": "1700MB"}]},
+        {"name": "b", "starts": 21, "lessons": [{"name": "film", "size": "900MB"}]},
+        {"name": "c", "starts": 100, "lessons": [{"name": "film", "size": "9GB"}]}
+      ]}],
+      "families": [
+        {"name": "Hill", "courses": ["art"], "link": {"per_day": "100MB", "cap": "10GB"}}
+      ]
+    }
+    `
+  expected = """
+    Hill
+    lesson      starts  rev  published  usable  pieces  by link  by mail  result
+    art/a/film      18    1          1      15    1700     1400      300  on time
+    art/b/film      21    1          1      15     900        0      900  on time
+    art/c/film     100    1          1      50    9000     3600     5400  on time
+    Link use by period: 3.0 GB, 2.0 GB, 1.7 kB, 1.7 kB (cap 10.0 GB). Parcels mailed: 2.
+
+    Lessons after 120 days: 3 on time.
+    Drives: 1 at the school, 0 away, 0 overdue.
+
+    """
+  expect_report(scenario, expected)
+}
+
+test "a drive carries the lesson that won it, and is then free for the next family" with scenarios {
+  scenario = `
+    {
+      "days": 120,
+      "drives": {"count": 1, "size": "1GB"},
+      "courses": [{"name": "art", "units": [
+        {"name": "first", "starts": 2, "lessons": [{"name": "film", "size": "300MB"}]},
+        {"name": "last", "starts": 100, "lessons": [{"name": "film", "size": "9GB"}]}
+      ]}, {"name": "maths", "units": [
+        {"name": "sums", "starts": 20, "lessons": [{"name": "film", "size": "500MB"}]}
+      ]}],
+      "families": [
+        {"name": "Hill", "courses": ["art"], "link": {"per_day": "100MB", "cap": "10GB"},
+         "mail": {"days": 10}},
+        {"name": "Dale", "courses": ["maths"], "mail": {"days": 10}}
+      ]
+    }
+    `
+  expected = """
+    Hill
+    lesson          starts  rev  published  usable  pieces  by link  by mail  result
+    art/first/film       2    1          1      11     300        0      300  10 days late
+    art/last/film      100    1          1      73    9000     7300     1700  on time
+    Link use by period: 3.0 GB, 3.0 GB, 1.3 GB, 1.4 kB (cap 10.0 GB). Parcels mailed: 2.
+
+    Dale
+    lesson           starts  rev  published  usable  pieces  by link  by mail  result
+    maths/sums/film      20    1          1      31     500        0      500  12 days late
+    No link. Parcels mailed: 1.
+
+    Lessons after 120 days: 1 on time, 2 late.
+    Drives: 1 at the school, 0 away, 0 overdue.
+
+    """
+  expect_report(scenario, expected)
+}

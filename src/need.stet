@@ -54,13 +54,15 @@ pub spec fn Need.is_queued(self, queue: [Need]) -> Bool {
   }
 }
 
-// Each of the needs' pieces is in a parcel already, or else in the bundles.
-pub spec fn leave_nothing_unsent(bundles: [Bundle], needs: [Need]) -> Bool {
-  every need in needs {
-    every piece: Size {
-      if need.is_unposted(piece) { has_piece(bundles, need.lesson, need.revision, piece) }
-    }
+// Each of the need's pieces is in a parcel already, or else in the bundles.
+pub spec fn Need.is_sent_in(self, bundles: [Bundle]) -> Bool {
+  every piece: Size {
+    if @is_unposted(piece) { has_piece(bundles, @lesson, @revision, piece) }
   }
+}
+
+pub spec fn leave_nothing_unsent(bundles: [Bundle], needs: [Need]) -> Bool {
+  every need in needs { need.is_sent_in(bundles) }
 }
 
 // The same, but a lesson's newest revision may wait if the bundles finish an older one.

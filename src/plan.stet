@@ -655,6 +655,19 @@ pub fn drive_deadline(needs: [Need], forecast: Forecast, arrives: Day) -> Day? {
     .min()
 }
 
+// The lessons that need a drive go on it before the others, and each kind goes earliest first.
+spec fn loads_before(
+  first: Need,
+  second: Need,
+  needs: [Need],
+  forecast: Forecast,
+  arrives: Day,
+) -> Bool {
+  first_needs_it = needs_drive(first, needs, forecast, arrives)
+  second_needs_it = needs_drive(second, needs, forecast, arrives)
+  if first_needs_it == second_needs_it { first.due < second.due } else { first_needs_it }
+}
+
 // `backups` are the lessons that the link should go on sending, although they may be on the drive.
 pub data DriveLoad { bundles: List<Bundle>, backups: List<LessonId> }
 
@@ -673,6 +686,29 @@ pub fn for_drive(
   claim if are_distinct(needs) { has_each_lesson_once(result.bundles) }
   claim every bundle in result.bundles {
     any need in needs { need.is_served_by(bundle) }
+  }
+
+  // It begins with the lesson that won the drive, and takes all of that or is filled by it.
+  claim if drive_deadline(needs, forecast, arrives) is some(day) and room > 0 {
+    any need in needs {
+      need.due == day
+        and needs_drive(need, needs, forecast, arrives)
+        and result.bundles.first() is some(bundle)
+        and need.is_served_by(bundle)
+        and (bundle.pieces.size == room or need.is_sent_in(result.bundles))
+    }
+  }
+
+  // No lesson is given room until each that goes before it has all that it can use.
+  claim if are_distinct(needs) {
+    every first in needs {
+      every second in needs {
+        if loads_before(first, second, needs, forecast, arrives)
+            and any bundle in result.bundles { bundle.lesson == second.lesson } {
+          first.is_sent_in(result.bundles)
+        }
+      }
+    }
   }
 
   Triage { in_time, too_late, .. } = triage_for_mail(needs, forecast, arrives)

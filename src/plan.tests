@@ -299,19 +299,37 @@ fn chosen_by_model(
   saved.map(((at, revision)) => (at, revision, counts[at])).filter(choice => choice.2 > 0)
 }
 
-test "the link chooses what a plain model of its two rounds does" (
-  lessons: [NeedSketch; 5],
-  older: [Few; 5],
-  terms: LinkSketch,
-) {
+fn needs_of(lessons: [NeedSketch], older: [Few]) -> List<Need> {
   var needs = List<Need>()
   for at, lesson in lessons {
     newest = lesson.need(at, BitSet.new()) else continue
     needs.push(if older[at] > 0 { with_older(newest, older[at]) } else { newest })
   }
 
+  needs
+}
+
+test "the link chooses what a plain model of its two rounds does" (
+  lessons: [NeedSketch; 5],
+  older: [Few; 5],
+  terms: LinkSketch,
+) {
   forecast = terms.first_day()
-  chosen = keep_backups(triage(needs, forecast).in_time, forecast)
+  chosen = keep_backups(triage(needs_of(lessons, older), forecast).in_time, forecast)
   expect chosen.map(each => (Int(each.lesson), each.revision.number, Int(each.size())))
     == chosen_by_model(lessons, older, terms)
+}
+
+test "a drive begins with the lesson that won it, and takes as much of that as fits" (
+  lessons: [NeedSketch; 5],
+  older: [Few; 5],
+  terms: LinkSketch,
+  arrives: Period,
+  room: Period,
+) {
+  needs = needs_of(lessons, older)
+  deadline = drive_deadline(needs, terms.first_day(), arrives) else return
+  first = for_drive(needs, terms.first_day(), arrives, 2 * arrives, room).bundles[0]
+  lesson = lessons[Int(first.lesson)]
+  expect lesson.due == deadline and first.pieces.size == min(lesson.unposted, room)
 }

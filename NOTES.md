@@ -27,6 +27,7 @@
    is up `replace_after` days after it became overdue, if it's still not back.
 10. A scenario without `replace_after` replaces nothing, and its output says nothing of replacements.
     It runs as quickly as if there were no such setting.
+11. A drive always carries the lesson that won it, or as much as fits.
 
 ## Other rules that a user would notice
 - Lessons are simulated by their sizes. Every piece costs a whole `piece_size`, even a lesson's last.
@@ -65,6 +66,8 @@
 - A family needs a drive if its link, at half strength, wouldn't bring a lesson by its day, or as soon
   as a drive would if that's later. All that goes before the lesson on the link counts, and a late one
   can't count on the reserve. Half is rounded down, so a link of one piece a day counts as none.
+- A drive takes first the lessons that need one when it's mailed, earliest unit first. Any room left
+  takes the others, earliest first. Ties are as on the link.
 - A parcel is trusted with a lesson if the usual `days` plus `grace_days` would bring it on time. But
   the link keeps a lesson that it can easily bring if a replacement parcel would be too late. Those
   pieces are its backup.

@@ -618,6 +618,28 @@ spec fn needs_drive(need: Need, needs: [Need], forecast: Forecast, arrives: Day)
     and rest.size() > place.room_by(max(need.due, arrives), forecast)
 }
 
+// A lesson's place in the order for a drive. The least goes first, so each field only settles a tie
+// in those above it.
+data Rank {
+  is_optional: Bool,  // It doesn't need a drive, and would only fill room that's left on one.
+  due: Day,           // which may be long past
+}
+
+Rank is Ordered
+
+// What a drive could take of a lesson.
+data Cargo { rank: Rank, rest: Need }
+
+// Both winning a drive and loading it go by these ranks, so a drive has what it was mailed for.
+fn cargo_of(needs: [Need], forecast: Forecast, arrives: Day) -> List<Cargo> {
+  places = places_on_link(needs, forecast)
+  needs.filter_map(need => {
+    rest = try need.unposted()
+    room = places[need.lesson].room_by(max(need.due, arrives), forecast)
+    Cargo { rank: Rank { is_optional: rest.size() <= room, due: need.due }, rest }
+  })
+}
+
 // Returns the day on which the earliest lesson that needs a drive is due, or none if the link can
 // do without one.
 pub fn drive_deadline(needs: [Need], forecast: Forecast, arrives: Day) -> Day? {
@@ -645,14 +667,8 @@ pub fn drive_deadline(needs: [Need], forecast: Forecast, arrives: Day) -> Day? {
     any need in needs { need.unposted() is not none and day == need.due }
   }
 
-  places = places_on_link(needs, forecast)
-  needs
-    .filter_map(need => {
-      rest = try need.unposted()
-      room = places[need.lesson].room_by(max(need.due, arrives), forecast)
-      if rest.size() > room { some(need.due) } else { none }
-    })
-    .min()
+  first = try cargo_of(needs, forecast, arrives).map(cargo => cargo.rank).min()
+  if first.is_optional { none } else { first.due }
 }
 
 // The lessons that need a drive go on it before the others, and each kind goes earliest first.
@@ -671,8 +687,8 @@ spec fn loads_before(
 // `backups` are the lessons that the link should go on sending, although they may be on the drive.
 pub data DriveLoad { bundles: List<Bundle>, backups: List<LessonId> }
 
-// A drive takes what the link can't bring. Any room that's left costs nothing, so it's filled with
-// what the link could. That spares the cap, but the link keeps any such lesson that's due before a
+// A drive takes the lessons that need one. Any room that's left costs nothing, so it's filled with
+// the others. That spares the cap, but the link keeps any such lesson that's due before a
 // replacement for this parcel could arrive.
 pub fn for_drive(
   needs: [Need],
@@ -711,9 +727,9 @@ pub fn for_drive(
     }
   }
 
-  Triage { in_time, too_late, .. } = triage_for_mail(needs, forecast, arrives)
+  Triage { in_time, .. } = triage_for_mail(needs, forecast, arrives)
   backups = in_time.filter(need => need.due < replacement_arrives).map(need => need.lesson)
-  queue = too_late + in_time
+  queue = cargo_of(needs, forecast, arrives).sorted_by(cargo => cargo.rank).map(cargo => cargo.rest)
   bundles = pack(queue, room)
   proof whole_queue_sent(needs, queue, bundles)
   DriveLoad { bundles, backups }

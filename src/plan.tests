@@ -117,6 +117,12 @@ test "a drive takes the earliest lesson first, even of those that it's too late 
   expect summary(for_drive(needs, link(0), 10, 20, 150).bundles) == [(2, 100), (1, 50)]
 }
 
+test "lessons for the same day go on a drive in the order of the list, as they do on the link" {
+  needs = [need(4, 30, 1), need(3, 5, 90), need(2, 30, 1), need(1, 5, 90)]
+  expect summary(for_drive(needs, link(10), 10, 20, 900).bundles)
+    == [(3, 90), (1, 90), (4, 1), (2, 1)]
+}
+
 type Few = Int where 0 <= it <= 6
 type Soon = Int where 0 <= it <= 9
 type Allowance = Int where 0 <= it <= 30

@@ -648,8 +648,9 @@ data Ledger {
   remote: Remote,
   allowed: Int,  // days for the post, each way
   lessons: List<Progress>,
+  reported: List<Progress>,  // by the latest inventory, which names the revision that's `begun`
   on_the_way: List<Posted> = [],
-  parcels_mailed: Int = 0,
+  sent: List<Posted> = [],  // every parcel so far
 }
 
 fn Progress.newest(self, today: Int) -> Int? { @published.find_last_where(day => day <= today) }
@@ -658,11 +659,33 @@ fn Progress.is_current(self, piece: Piece, today: Int) -> Bool {
   @newest(today) is some(newest) and @pieces[newest].get(piece.1) == piece
 }
 
+fn Ledger.is_back(self, parcel: Posted, today: Int) -> Bool {
+  not parcel.is_lost and today >= parcel.mailed + 2 * @remote.mail_days
+}
+
+// The inventory on a drive that's back has all that the drive brought.
+fn Ledger.read_inventories(edit self, today: Int) {
+  for parcel in @sent.filter(each => @is_back(each, today) and not @is_back(each, today - 1)) {
+    for (at, piece) in parcel.load {
+      @reported[at].had.add(piece)
+      @reported[at].begun = @lessons[at].newest(parcel.mailed)
+    }
+  }
+}
+
+fn Ledger.is_update(self, at: Int, today: Int) -> Bool {
+  lesson = @reported[at]
+  lesson.newest(today) is some(newest)
+    and lesson.published[newest] >= @remote.lessons[at].starts
+    and lesson.begun is some(named)
+    and lesson.missing(named).is_empty()
+}
+
 // Forgets the parcels that are back or out of date, and takes up the pieces of any that's missing.
 fn Ledger.review(edit self, today: Int, last_receipt: Int) {
   var kept = List<Posted>()
   for parcel in copy @on_the_way {
-    if not parcel.is_lost and today == parcel.mailed + 2 * @remote.mail_days { continue }
+    if @is_back(parcel, today) { continue }
     if not parcel.load.any(((at, piece)) => @lessons[at].is_current(piece, today)) { continue }
 
     if last_receipt >= parcel.mailed + @allowed or today >= parcel.mailed + 2 * @allowed {
@@ -675,7 +698,7 @@ fn Ledger.review(edit self, today: Int, last_receipt: Int) {
   @on_the_way = kept
 }
 
-// Returns each lesson and revision that needs a drive, earliest first.
+// Returns each lesson and revision that needs a drive, earliest first, but with updates last.
 fn Ledger.waiting(self, today: Int) -> List<(Int, Int)> {
   var waiting = List<(Int, Int)>()
   for at, lesson in @lessons {
@@ -684,21 +707,23 @@ fn Ledger.waiting(self, today: Int) -> List<(Int, Int)> {
     }
   }
 
-  waiting.sorted_by(((at, _)) => (@lessons[at].due, @lessons[at].published[0]))
+  waiting.sorted_by(((at, _)) => {
+    (@is_update(at, today), @lessons[at].due, @lessons[at].published[0])
+  })
 }
 
-// The order in NOTES.md: the unit's start, then the days by which a drive would be late for it, and
-// then the parcels on the way.
-fn Ledger.rank(self, today: Int) -> (Int, Int, Int)? {
+// The order in NOTES.md: updates last, then the unit's start, then the days by which a drive would
+// be late for it, and then the parcels on the way.
+fn Ledger.rank(self, today: Int) -> (Bool, Int, Int, Int)? {
   (at, _) = try @waiting(today).first()
   starts = @remote.lessons[at].starts
   arrives = today + @allowed
-  (starts, if arrives < starts { 0 } else { arrives - starts + 1 }, @on_the_way.size)
+  days_late = if arrives < starts { 0 } else { arrives - starts + 1 }
+  (@is_update(at, today), starts, days_late, @on_the_way.size)
 }
 
 fn Ledger.mail(edit self, today: Int, drive_size: Int) -> Posted {
-  @parcels_mailed += 1
-  is_lost = @remote.lost is some(skipped) and @parcels_mailed == skipped + 1
+  is_lost = @remote.lost is some(skipped) and @sent.size == skipped
   var parcel = Posted { mailed: today, is_lost, load: [] }
   for (at, revision) in @waiting(today) {
     missing = @lessons[at].missing(revision)
@@ -709,6 +734,7 @@ fn Ledger.mail(edit self, today: Int, drive_size: Int) -> Posted {
   }
 
   @on_the_way.push(parcel)
+  @sent.push(parcel)
   parcel
 }
 
@@ -724,6 +750,7 @@ fn mailed_by_model(
     remote,
     allowed: remote.mail_days + grace_days,
     lessons: remote.lessons.map(lesson => Progress.of(lesson)),
+    reported: remote.lessons.map(lesson => Progress.of(lesson)),
   })
 
   var mailed = List<(Int, Int)>(), returning = List<(Int, Int)>(), at_school = drives
@@ -732,6 +759,7 @@ fn mailed_by_model(
     for family, edit ledger in ledgers {
       back = returning.count(each => each == (today, family))
       at_school += back
+      ledger.read_inventories(today)
       ledger.review(today, last_receipt: if back > 0 { today - ledger.remote.mail_days } else { 0 })
     }
 

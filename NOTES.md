@@ -20,7 +20,8 @@
    no longer one of the school's, and its return never frees the new one.
 6. When a parcel goes missing, every piece of it that the newest revision has, and the family lacks, is
    sent again, by the link or on another drive.
-7. A drive never goes to one family while another needs one for a unit that starts earlier.
+7. A drive never goes to one family while another needs one for a lesson that comes earlier in this
+   order: updates come after all other lessons, and within each kind the earliest unit comes first.
 8. No piece is sent, by either route, that the latest inventory shows the family has, whichever
    revision it came for.
 9. A drive is replaced just when its time is up and the school is running, and never sooner. Its time
@@ -54,11 +55,12 @@
   still be saved. It's released in time to be used before the period ends.
 - A lesson that's already late, or is revised after its unit begins, waits on the link behind every
   lesson that the link can save, even one that isn't due for months.
-- For each family, take the earliest unit start among its lessons that need a drive. The next drive
-  goes to the family for which that's earliest, however long ago it was, however long its post takes,
-  and even if another lesson is then late. A lesson whose parcel went missing, or that's revised after
-  its unit began, still counts from its unit's start. Between units that start on the same day, it
-  goes to:
+- A lesson is an update if its newest revision was published on or after its unit's first day, and the
+  revision that the latest inventory names is whole.
+- For each family, take the first of its lessons that need a drive, in rule 7's order. The next drive
+  goes to the family for which that comes first, however long ago its unit began, however long its post
+  takes, and even if another lesson is then late. A lesson whose parcel went missing, or that's revised
+  after its unit began, still counts from its unit's start. In a tie, it goes to:
   1. The family that a drive should reach soonest, allowing `grace_days`. All that it should reach on
      time are equal.
   2. The one with fewer parcels on the way.
@@ -66,8 +68,8 @@
 - A family needs a drive if its link, at half strength, wouldn't bring a lesson by its day, or as soon
   as a drive would if that's later. All that goes before the lesson on the link counts, and a late one
   can't count on the reserve. Half is rounded down, so a link of one piece a day counts as none.
-- A drive takes first the lessons that need one when it's mailed, earliest unit first. Any room left
-  takes the others, earliest first. Ties are as on the link.
+- A drive takes first the lessons that need one when it's mailed, in rule 7's order. Any room left
+  takes the others, earliest first, updates or not. Ties are as on the link.
 - A parcel is trusted with a lesson if the usual `days` plus `grace_days` would bring it on time. But
   the link keeps a lesson that it can easily bring if a replacement parcel would be too late. Those
   pieces are its backup.

@@ -10,7 +10,7 @@ import ./lessons {
 import ./manifest { Manifest, add_runs, contents_of }
 import ./meter { Meter, only_spends }
 import ./need { Need, Unfinished, are_distinct, has_no_repeats }
-import ./plan { DriveLoad }
+import ./plan { DriveLoad, Rank }
 
 // After this many days without a check-in, the mail is planned as if there were no link.
 const silent_days = 5
@@ -22,9 +22,9 @@ pub data Routes {
   days_allowed_for_post: Int,  // each way, including a margin for small delays
 } where piece_bytes >= 1
 
-// The newest revision of a lesson, the last day on which it would be on time, and all its
-// revisions.
-data Assignment { revision: Revision, due: Day, history: History }
+// The newest revision of a lesson, the day that it was published, the last day on which it would be
+// on time, and all the lesson's revisions.
+data Assignment { revision: Revision, published: Day, due: Day, history: History }
 
 // The parcel has this piece of the lesson's newest revision, though it may be older than that.
 spec fn brings(manifest: Manifest, lesson: LessonId, assignment: Assignment, piece: Int) -> Bool {
@@ -79,9 +79,16 @@ pub fn Account.new(routes: Routes, meter: Meter) -> Account { Account { routes, 
 
 // From now on this is the revision to send, though the link may first finish an older one. Each of
 // a lesson's revisions has to be assigned in turn.
-pub fn Account.assign(edit self, lesson: LessonId, revision: Revision, due: Day) {
+pub fn Account.assign(
+  edit self,
+  lesson: LessonId,
+  revision: Revision,
+  due: Day,
+  published: Day = 1,
+) {
   claim @assigned.get(lesson) is some(now)
     and now.revision == revision
+    and now.published == published
     and now.due == due
     and now.history.revisions
       == if (old @assigned).get(lesson) is some(was) {
@@ -94,9 +101,15 @@ pub fn Account.assign(edit self, lesson: LessonId, revision: Revision, due: Day)
     other == lesson or @assigned.get(other) == (old @assigned).get(other)
   }
 
-  edit assignment =
-    @assigned.get_or_insert(lesson, Assignment { revision, due, history: History.of([]) })
+  edit assignment = @assigned.get_or_insert(lesson, Assignment {
+    revision,
+    published,
+    due,
+    history: History.of([]),
+  })
+
   assignment.revision = revision
+  assignment.published = published
   assignment.due = due
   assignment.history.add(revision)
 }
@@ -203,10 +216,17 @@ spec fn Account.is_true_older(self, lesson: LessonId, older: Unfinished?) -> Boo
   }
 }
 
+// The lesson's newest revision was published once its unit had begun, and the revision that the
+// inventory names is whole.
+fn Account.is_update(self, lesson: LessonId, assignment: Assignment) -> Bool {
+  assignment.published > assignment.due and @inventory.lessons.get(lesson) is some(:whole(_))
+}
+
 spec fn Account.is_true_need(self, need: Need) -> Bool {
   @assigned.get(need.lesson) is some(assignment)
     and assignment.revision == need.revision
     and assignment.due == need.due
+    and need.is_update == @is_update(need.lesson, assignment)
     and @is_true_older(need.lesson, need.older)
     and (every piece: Int { need.pieces.has(piece) == @is_needed(need.lesson, piece) })
     and every piece: Int {
@@ -252,7 +272,7 @@ fn Account.need(self, lesson: LessonId, assignment: Assignment) -> Need? {
     every piece: Int { not @is_needed(lesson, piece) }
   }
 
-  Assignment { revision, due, history } = assignment
+  Assignment { revision, due, history, .. } = assignment
   var pieces = @inventory.missing(lesson, history, revision)
   if pieces.is_empty() { return none }
 
@@ -290,7 +310,8 @@ fn Account.need(self, lesson: LessonId, assignment: Assignment) -> Need? {
   in_post.retain_all(pieces)
   backed_up.retain_all(pieces)
   older = @unfinished(lesson, assignment)
-  Need { lesson, revision, due, pieces, in_post, post_arrives, backed_up, older }
+  is_update = @is_update(lesson, assignment)
+  Need { lesson, revision, due, pieces, in_post, post_arrives, backed_up, older, is_update }
 }
 
 fn Account.unfinished(self, lesson: LessonId, assignment: Assignment) -> Unfinished? {
@@ -330,11 +351,10 @@ pub fn Account.expected_by(self, mailed: Day) -> Day { mailed + @routes.days_all
 
 pub fn Account.back_by(self, mailed: Day) -> Day { mailed + 2 * @routes.days_allowed_for_post }
 
-pub fn Account.drive_deadline(self, today: Day) -> Day? {
-  claim result
-    == plan.drive_deadline(@needs(), @forecast(today), today + @routes.days_allowed_for_post)
+pub fn Account.drive_rank(self, today: Day) -> Rank? {
+  claim result == plan.drive_rank(@needs(), @forecast(today), today + @routes.days_allowed_for_post)
 
-  plan.drive_deadline(@needs(), @forecast(today), @expected_by(today))
+  plan.drive_rank(@needs(), @forecast(today), @expected_by(today))
 }
 
 // Returns the pieces for a drive that's mailed today, and counts on them from now on.

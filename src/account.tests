@@ -74,8 +74,8 @@ test "with no check-ins, a parcel is missing once its drive should have been bac
   var account = account_with(40)
   _ = account.load_drive(1, 7, 40)
   for _ in 1..=20 { account.begin_day() }
-  expect account.review_parcels(20).is_empty() and account.drive_deadline(20) is none
-  expect account.review_parcels(21) == [7] and account.drive_deadline(21) == 40
+  expect account.review_parcels(20).is_empty() and account.drive_rank(20) is none
+  expect account.review_parcels(21) == [7] and account.drive_rank(21)?.due == 40
 }
 
 test "a parcel that has arrived or been revised is forgotten, and isn't missing" {
@@ -101,10 +101,10 @@ test "the mail takes over from a link that has been silent for five days" {
   for _ in 1..=3 { account.begin_day() }
   account.hear_check_in(holding(3, []))
   for _ in 4..=7 { account.begin_day() }
-  expect account.drive_deadline(7) is none
+  expect account.drive_rank(7) is none
 
   account.begin_day()
-  expect account.drive_deadline(8) == 40
+  expect account.drive_rank(8)?.due == 40
 }
 
 test "the link backs up each lesson that's due before a replacement parcel could come" {
@@ -225,4 +225,26 @@ test "a parcel whose pieces were all replaced isn't waited for, raced or missed"
   account.assign(maps, correction, due: 5)
   expect account.needs().map(need => (need.in_post.list(), need.post_arrives)) == [([0, 1, 2], 11)]
   expect account.review_parcels(23) == [0]
+}
+
+test "a lesson is an update if it's revised once its unit has begun, and the inventory is whole" {
+  (published, is_update) = each((9, false), (10, true))
+  var account = account_with(9, cap: 0)
+  account.hear_check_in(holding_all(5, first))
+  account.assign(maps, second, due: 9, published: published)
+  expect account.drive_rank(10) == Rank { is_optional: false, is_update, due: 9 }
+}
+
+test "a lesson isn't an update if the inventory names a partial revision, or none" {
+  var account = account_with(9, cap: 0)
+  account.assign(maps, second, due: 9, published: 10)
+  expect account.drive_rank(10)?.is_update == false
+
+  account.hear_check_in(holding_all(11, first))
+  expect account.drive_rank(11)?.is_update == true
+
+  // The first revision is still open, but this inventory can't show that.
+  lessons = Map.of_pairs([(maps, Stock.partial(second, BitSet.of([0])))])
+  account.hear_check_in(Inventory { written: 12, lessons })
+  expect account.drive_rank(12)?.is_update == false
 }

@@ -620,12 +620,24 @@ spec fn needs_drive(need: Need, needs: [Need], forecast: Forecast, arrives: Day)
 
 // A lesson's place in the order for a drive. The least goes first, so each field only settles a tie
 // in those above it.
-data Rank {
+pub data Rank {
   is_optional: Bool,  // It doesn't need a drive, and would only fill room that's left on one.
+  is_update: Bool,    // It needs one, but only for an update.
   due: Day,           // which may be long past
 }
 
-Rank is Ordered
+pub Rank is Ordered
+
+// The rank that a lesson has if it needs a drive.
+pub spec fn rank_when_needed(need: Need) -> Rank {
+  Rank { is_optional: false, is_update: need.is_update, due: need.due }
+}
+
+// Among lessons that need a drive, updates come after all others, and each kind goes earliest
+// first.
+pub spec fn Rank.comes_before(self, other: Rank) -> Bool {
+  if @is_update == other.is_update { @due < other.due } else { other.is_update }
+}
 
 // What a drive could take of a lesson.
 data Cargo { rank: Rank, rest: Need }
@@ -636,21 +648,24 @@ fn cargo_of(needs: [Need], forecast: Forecast, arrives: Day) -> List<Cargo> {
   needs.filter_map(need => {
     rest = try need.unposted()
     room = places[need.lesson].room_by(max(need.due, arrives), forecast)
-    Cargo { rank: Rank { is_optional: rest.size() <= room, due: need.due }, rest }
+    is_optional = rest.size() <= room
+    is_update = need.is_update and not is_optional
+    Cargo { rank: Rank { is_optional, is_update, due: need.due }, rest }
   })
 }
 
-// Returns the day on which the earliest lesson that needs a drive is due, or none if the link can
-// do without one.
-pub fn drive_deadline(needs: [Need], forecast: Forecast, arrives: Day) -> Day? {
-  // It's that lesson's own day, however long ago that was, and however long the post takes.
+// Returns the rank of the first lesson that needs a drive, or none if the link can do without one.
+pub fn drive_rank(needs: [Need], forecast: Forecast, arrives: Day) -> Rank? {
+  // It has that lesson's own day, however long ago that was, and however long the post takes.
   claim every need in needs {
-    if needs_drive(need, needs, forecast, arrives) { result is some(day) and day <= need.due }
+    if needs_drive(need, needs, forecast, arrives) {
+      result is some(rank) and not rank_when_needed(need).comes_before(rank)
+    }
   }
 
-  claim if result is some(day) {
+  claim if result is some(rank) {
     any need in needs {
-      need.due == day and needs_drive(need, needs, forecast, arrives)
+      rank_when_needed(need) == rank and needs_drive(need, needs, forecast, arrives)
     }
   }
 
@@ -658,20 +673,23 @@ pub fn drive_deadline(needs: [Need], forecast: Forecast, arrives: Day) -> Day? {
   claim every need in needs {
     if need.unposted() is some(rest)
         and rest.size() > forecast.halved().pieces_by(max(need.due, arrives)) {
-      result is some(day) and day <= need.due
+      result is some(rank) and not rank_when_needed(need).comes_before(rank)
     }
   }
 
   // It only asks on behalf of a lesson with pieces that a drive could take.
-  claim if result is some(day) {
-    any need in needs { need.unposted() is not none and day == need.due }
+  claim if result is some(rank) {
+    any need in needs {
+      need.unposted() is not none and rank_when_needed(need) == rank
+    }
   }
 
   first = try cargo_of(needs, forecast, arrives).map(cargo => cargo.rank).min()
-  if first.is_optional { none } else { first.due }
+  if first.is_optional { none } else { first }
 }
 
-// The lessons that need a drive go on it before the others, and each kind goes earliest first.
+// The lessons that need a drive go on it in the order in which they'd win one. The others follow,
+// earliest first.
 spec fn loads_before(
   first: Need,
   second: Need,
@@ -679,9 +697,12 @@ spec fn loads_before(
   forecast: Forecast,
   arrives: Day,
 ) -> Bool {
-  first_needs_it = needs_drive(first, needs, forecast, arrives)
-  second_needs_it = needs_drive(second, needs, forecast, arrives)
-  if first_needs_it == second_needs_it { first.due < second.due } else { first_needs_it }
+  if needs_drive(second, needs, forecast, arrives) {
+    needs_drive(first, needs, forecast, arrives)
+      and rank_when_needed(first).comes_before(rank_when_needed(second))
+  } else {
+    needs_drive(first, needs, forecast, arrives) or first.due < second.due
+  }
 }
 
 // `backups` are the lessons that the link should go on sending, although they may be on the drive.
@@ -705,9 +726,9 @@ pub fn for_drive(
   }
 
   // It begins with the lesson that won the drive, and takes all of that or is filled by it.
-  claim if drive_deadline(needs, forecast, arrives) is some(day) and room > 0 {
+  claim if drive_rank(needs, forecast, arrives) is some(rank) and room > 0 {
     any need in needs {
-      need.due == day
+      rank_when_needed(need) == rank
         and needs_drive(need, needs, forecast, arrives)
         and result.bundles.first() is some(bundle)
         and need.is_served_by(bundle)

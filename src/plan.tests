@@ -68,6 +68,11 @@ test "the link relies on a parcel that it's backing up only once it can't do wit
   expect summary(for_link([need(1, 1, 3), due_today, later], link(5))) == [(1, 3), (3, 2)]
 }
 
+// The day on which the first lesson that needs a drive is due.
+fn drive_deadline(needs: [Need], forecast: Forecast, arrives: Day) -> Day? {
+  drive_rank(needs, forecast, arrives)?.due
+}
+
 test "a drive is wanted when the link would need over half of its strength" {
   expect drive_deadline([need(1, 20, 100)], link(10), 10) is none
   expect drive_deadline([need(1, 20, 101)], link(10), 10) == 20
@@ -121,6 +126,17 @@ test "lessons for the same day go on a drive in the order of the list, as they d
   needs = [need(4, 30, 1), need(3, 5, 90), need(2, 30, 1), need(1, 5, 90)]
   expect summary(for_drive(needs, link(10), 10, 20, 900).bundles)
     == [(3, 90), (1, 90), (4, 1), (2, 1)]
+}
+
+fn update(lesson: Int, due: Day, piece_count: Size) -> Need {
+  Need { ..need(lesson, due, piece_count), is_update: true }
+}
+
+test "an update that needs a drive goes after the other lessons that do, and before the rest" {
+  needs = [update(1, -2, 90), update(2, -3, 90), need(3, 20, 900), need(4, 30, 1), update(5, -4, 1)]
+  expect drive_deadline(needs, link(10), 10) == 20
+  expect summary(for_drive(needs, link(10), 10, 20, 2000).bundles)
+    == [(3, 900), (2, 90), (1, 90), (5, 1), (4, 1)]
 }
 
 type Few = Int where 0 <= it <= 6

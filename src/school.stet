@@ -2,6 +2,7 @@
 import ./account { Account }
 import ./inventory { Inventory }
 import ./lessons { Bundle, ByteCount, Day, piece_total }
+import ./plan { Rank }
 import ./pool { DriveCount, Loan, Pool, Replacement }
 
 // A family's number is its position in `accounts`.
@@ -64,9 +65,9 @@ pub fn School.mail_drives(edit self, today: Day) -> List<Parcel> {
 
   // No drive stays at the school while a family needs one.
   claim not @pool.has_free_drive()
-    or every account in @accounts { account.drive_deadline(today) is none }
+    or every account in @accounts { account.drive_rank(today) is none }
 
-  // Every drive leaves by `mail_drive`, which only serves the earliest need.
+  // Every drive leaves by `mail_drive`, which only serves the need that comes first.
   claim never uses Pool.lend except [School.mail_drive]
   claim never uses Account.load_drive except [School.mail_drive]
 
@@ -77,9 +78,9 @@ pub fn School.mail_drives(edit self, today: Day) -> List<Parcel> {
   while requests.filter_map(request => request).min() is some(Request { family, .. }) {
     invariant every at, request in requests {
       if request is some(asked) {
-        asked.family == at and @accounts[at].drive_deadline(today) == asked.deadline
+        asked.family == at and @accounts[at].drive_rank(today) == asked.rank
       } else {
-        @accounts[at].drive_deadline(today) is none
+        @accounts[at].drive_rank(today) is none
       }
     }
 
@@ -105,9 +106,9 @@ pub fn School.mail_drives(edit self, today: Day) -> List<Parcel> {
 
 // Returns none if all the drives are away.
 fn School.mail_drive(edit self, family: Int, today: Day) -> Parcel? {
-  // A drive never goes to one family while another needs one for a unit that starts earlier.
-  proved require @accounts[family].drive_deadline(today) is some(due) and every other in @accounts {
-    if other.drive_deadline(today) is some(day) { due <= day }
+  // A drive never goes to one family while another needs one for a lesson that comes earlier.
+  proved require @accounts[family].drive_rank(today) is some(won) and every other in @accounts {
+    if other.drive_rank(today) is some(rank) { not rank.comes_before(won) }
   }
 
   edit account = @accounts[family]
@@ -118,7 +119,7 @@ fn School.mail_drive(edit self, family: Int, today: Day) -> Parcel? {
 
 // The least of these is served first, so each field only settles a tie in those above it.
 data Request {
-  deadline: Day,   // which may be long past
+  rank: Rank,
   days_late: Int,  // that a drive mailed today should be, or 0 if it should be on time
   parcels_expected: Int,
   family: Int,
@@ -128,9 +129,9 @@ Request is Ordered
 
 fn School.request(self, family: Int, today: Day) -> Request? {
   account = @accounts[family]
-  deadline = try account.drive_deadline(today)
-  days_late = max(account.expected_by(today) - deadline, 0)
-  Request { deadline, days_late, parcels_expected: account.parcels_expected(), family }
+  rank = try account.drive_rank(today)
+  days_late = max(account.expected_by(today) - rank.due, 0)
+  Request { rank, days_late, parcels_expected: account.parcels_expected(), family }
 }
 
 // A drive comes back with the inventory that the family wrote after copying it. Returns false if

@@ -158,7 +158,7 @@ fn World.publish(edit self, family: Int) {
     published = @homes[family].releases.get(day) else continue
     for (lesson, revision) in published {
       due = @homes[family].calendar[Int(lesson)].unit_starts - 1
-      @school.accounts[family].assign(lesson, revision, due)
+      @school.accounts[family].assign(lesson, revision, due, published: day)
     }
   }
 }

@@ -421,13 +421,31 @@ test "a lesson whose parcel went missing still counts from its unit's start" {
   expect usable_days(outcome, 0) == [[37]] and usable_days(outcome, 1) == [[50]]
 }
 
-test "a lesson that's revised after its unit began still counts from its unit's start" {
-  outcome = run(separate_terms([
-    (by_post(5), [unit(30, 100, published: 21)]),
-    (by_post(10), [unit(15, 100, [revised(21, 100)])]),
-  ]))
+// The second family's lesson is revised on day 21, when the drive is back from bringing it.
+fn term_with_late_revision(first_size: Int) -> Scenario {
+  near = (by_post(5), [unit(30, 100, published: 21)])
+  far = (by_post(10), [unit(15, first_size, [revised(21, 100)])])
+  separate_terms([near, far], drive_size: 100)
+}
+
+test "an update waits for a drive behind a later unit" {
+  outcome = run(term_with_late_revision(100))
+  expect mailings(outcome) == [(1, 1), (21, 0), (31, 1)]
+  expect usable_days(outcome, 0) == [[26]] and usable_days(outcome, 1) == [[11, 41]]
+}
+
+test "a lesson that's revised late, before it's whole, still counts from its unit's start" {
+  outcome = run(term_with_late_revision(101))
   expect mailings(outcome) == [(1, 1), (21, 1), (41, 0)]
-  expect usable_days(outcome, 0) == [[46]] and usable_days(outcome, 1) == [[11, 31]]
+  expect usable_days(outcome, 0) == [[46]] and usable_days(outcome, 1) == [[0, 31]]
+}
+
+test "a revision from before its unit is no update, even if the school was off until the unit began" {
+  scenario = separate_terms([
+    (by_post(5), [unit(30, 100, published: 21)]),
+    (by_post(10), [unit(22, 100, [revised(21, 100)])]),
+  ])
+  expect mailings(run(with_school_crash(scenario, 20, 22))) == [(1, 1), (23, 1), (43, 0)]
 }
 
 test "an old drive that turns up while the new one is at the school doesn't add to the pool" {

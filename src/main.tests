@@ -764,3 +764,83 @@ test "an update waits behind other lessons, both for a drive and on it" with sce
     """
   expect_story(scenario, expected)
 }
+
+// A lesson for day 3 that's too large to be on time. For `count` days, the link is kept busy by a
+// new lesson each day, for a unit that starts a week later.
+fn busy_term(days: Int, count: Int) -> Text {
+  var units: Text = `{"name": "late", "starts": 3, "lessons": [{"name": "film", "size": "250MB"}]}`
+  for day in 1..=count {
+    film = "\{\"name\": \"film\", \"size\": \"100MB\", \"published\": {day}}"
+    units.add(", \{\"name\": \"d{day}\", \"starts\": {day + 7}, \"lessons\": [{film}]}")
+  }
+
+  settings = "\"days\": {days}, " + `"drives": {"count": 5, "size": "5GB"}`
+  art_term(settings, units, `"link": {"per_day": "100MB", "cap": "10GB"}, "mail": {"days": 5}`)
+}
+
+// The link brings each of those lessons on the day that it's published.
+fn daily_events(from: Int, to: Int) -> Text {
+  var events = ""
+  for day in from..=to {
+    events.add("day {day}: Hill: link sends 100 pieces of art/d{day}/film rev 1, 100 received\n")
+    events.add("day {day}: Hill: art/d{day}/film opens in rev 1\n")
+  }
+
+  events.trim_end()
+}
+
+fn daily_rows(count: Int) -> Text {
+  var rows = ""
+  for day in 1..=count {
+    title = "art/d{day}/film".pad_end(13)
+    starts = "{day + 7}".pad_start(6)
+    days = "{day}".pad_start(9) + "{day}".pad_start(8)
+    rows.add("{title}  {starts}    1  {days}     100      100        0  on time\n")
+  }
+
+  rows.trim_end()
+}
+
+test "a late lesson is mailed once it has waited as long as the post for a busy link"
+    with scenarios {
+  expected = """
+    {daily_events(1, 10)}
+    day 11: Hill: parcel 1 is mailed with 350 pieces on drive 1
+    {daily_events(11, 15)}
+    day 16: Hill: art/late/film opens in rev 1
+    day 16: Hill: drive 1 is copied and mailed back
+    {daily_events(16, 20)}
+
+    Hill
+    lesson         starts  rev  published  usable  pieces  by link  by mail  result
+    art/late/film       3    1          1      16     250        0      250  14 days late
+    {daily_rows(20)}
+    Link use by period: 2.0 GB (cap 10.0 GB). Parcels mailed: 1.
+
+    Lessons after 20 days: 20 on time, 1 late.
+    Drives: 4 at the school, 1 away, 0 overdue.
+
+    """
+  expect_story(busy_term(20, 20), expected)
+}
+
+test "a late lesson isn't mailed if the link is free for it by then" with scenarios {
+  expected = """
+    {daily_events(1, 10)}
+    day 11: Hill: link sends 100 pieces of art/late/film rev 1, 100 received
+    day 12: Hill: link sends 100 pieces of art/late/film rev 1, 100 received
+    day 13: Hill: link sends 50 pieces of art/late/film rev 1, 50 received
+    day 13: Hill: art/late/film opens in rev 1
+
+    Hill
+    lesson         starts  rev  published  usable  pieces  by link  by mail  result
+    art/late/film       3    1          1      13     250      250        0  11 days late
+    {daily_rows(10)}
+    Link use by period: 1.3 GB (cap 10.0 GB). Parcels mailed: 0.
+
+    Lessons after 22 days: 10 on time, 1 late.
+    Drives: 5 at the school, 0 away, 0 overdue.
+
+    """
+  expect_story(busy_term(22, 10), expected)
+}

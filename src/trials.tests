@@ -636,6 +636,25 @@ test "with no faults and drives to spare, a lesson is on time, or as soon as a d
   }
 }
 
+test "however busy the link, a late lesson waits no longer for a drive than the post is allowed" (
+  lessons: [LessonSketch; 2],
+  per_day: Pieces,
+  notice: When,
+  mail_days: Days,
+  grace_days: Few,
+) {
+  // Each day a new lesson is published that takes all of the link.
+  daily = List.filled_by(90, at => unit(at + 1 + notice, per_day, published: at + 1))
+  units = lessons.map(lesson => build_unit(lesson)) + daily
+  family = samples.household(link(per_day), Mail { days: mail_days })
+  outcome = simulation.run(Scenario { ..term(units, [family], drives: 200), grace_days })
+  for lesson in outcome.families[0].lessons.first_items(lessons.size) {
+    newest = lesson.revisions.last() else panic("a lesson has a first revision")
+    mailed_by = max(lesson.unit_starts, newest.published) + mail_days + grace_days
+    expect newest.usable is some(day) and day <= mailed_by + mail_days
+  }
+}
+
 // A family with no link and a course of its own. One of its first parcels may be lost.
 data Remote { lessons: [LessonSketch; 3], mail_days: Days, lost: Few? }
 

@@ -68,6 +68,10 @@
 - A family needs a drive if its link, at half strength, wouldn't bring a lesson by its day, or as soon
   as a drive would if that's later. All that goes before the lesson on the link counts, and a late one
   can't count on the reserve. Half is rounded down, so a link of one piece a day counts as none.
+- A lesson with missing pieces that are in no parcel also needs a drive on any day when the link has
+  chosen something to bring on time, even a backup, once its family's `days` plus `grace_days` have
+  passed since its unit's first day, and since its newest revision was published. For the mail, a link
+  makes its choice even on a day without a check-in, until it has been silent for five.
 - A drive takes first the lessons that need one when it's mailed, in rule 7's order. Any room left
   takes the others, earliest first, updates or not. Ties are as on the link.
 - A parcel is trusted with a lesson if the usual `days` plus `grace_days` would bring it on time. But

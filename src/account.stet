@@ -225,6 +225,7 @@ fn Account.is_update(self, lesson: LessonId, assignment: Assignment) -> Bool {
 spec fn Account.is_true_need(self, need: Need) -> Bool {
   @assigned.get(need.lesson) is some(assignment)
     and assignment.revision == need.revision
+    and assignment.published == need.published
     and assignment.due == need.due
     and need.is_update == @is_update(need.lesson, assignment)
     and @is_true_older(need.lesson, need.older)
@@ -272,7 +273,7 @@ fn Account.need(self, lesson: LessonId, assignment: Assignment) -> Need? {
     every piece: Int { not @is_needed(lesson, piece) }
   }
 
-  Assignment { revision, due, history, .. } = assignment
+  Assignment { revision, published, due, history } = assignment
   var pieces = @inventory.missing(lesson, history, revision)
   if pieces.is_empty() { return none }
 
@@ -311,7 +312,18 @@ fn Account.need(self, lesson: LessonId, assignment: Assignment) -> Need? {
   backed_up.retain_all(pieces)
   older = @unfinished(lesson, assignment)
   is_update = @is_update(lesson, assignment)
-  Need { lesson, revision, due, pieces, in_post, post_arrives, backed_up, older, is_update }
+  Need {
+    lesson,
+    revision,
+    due,
+    pieces,
+    in_post,
+    post_arrives,
+    backed_up,
+    older,
+    published,
+    is_update,
+  }
 }
 
 fn Account.unfinished(self, lesson: LessonId, assignment: Assignment) -> Unfinished? {

@@ -585,10 +585,13 @@ fn triage_for_mail(needs: [Need], forecast: Forecast, arrives: Day) -> Triage {
 // Where a lesson stands in the link's queue. `ahead` is the number of pieces that go before it.
 data Place { ahead: Size, is_late: Bool }
 
+// The link `is_busy` if it has chosen anything to bring on time, even a backup.
+data Outlook { places: Map<LessonId, Place>, is_busy: Bool }
+
 // The queue is the one that `for_link` works through, so it may have pieces that are in the post.
 // But a newest revision that's waiting for an older one stands among the late lessons, and that's
 // the place that its lesson is left with.
-fn places_on_link(needs: [Need], forecast: Forecast) -> Map<LessonId, Place> {
+fn link_outlook(needs: [Need], forecast: Forecast) -> Outlook {
   Triage { in_time, too_late, .. } = triage(needs, forecast)
   chosen = keep_backups(in_time, forecast)
   late = catch_up(too_late, chosen, forecast)
@@ -599,7 +602,7 @@ fn places_on_link(needs: [Need], forecast: Forecast) -> Map<LessonId, Place> {
     ahead += need.size()
   }
 
-  places
+  Outlook { places, is_busy: not chosen.is_empty() }
 }
 
 // How many pieces the link can be relied on to bring from this place by `day`. That's at half its
@@ -610,12 +613,21 @@ fn Place.room_by(self, day: Day, forecast: Forecast) -> Int {
   room - @ahead
 }
 
+// As long as the post is allowed has passed since the lesson's unit began, and since its newest
+// revision was published.
+fn has_waited_for_link(need: Need, today: Day, arrives: Day) -> Bool {
+  today - max(need.due + 1, need.published) >= arrives - today
+}
+
 // From its place on the link, the lesson's unposted pieces can't be relied on to come by its day,
-// or as soon as a drive `arrives` if that's later.
+// or as soon as a drive `arrives` if that's later. But a forecast can't see the lessons that are
+// yet to be published, and those can keep a late one waiting for ever, so its wait has a limit too.
 spec fn needs_drive(need: Need, needs: [Need], forecast: Forecast, arrives: Day) -> Bool {
+  outlook = link_outlook(needs, forecast)
   need.unposted() is some(rest)
-    and places_on_link(needs, forecast).get(need.lesson) is some(place)
-    and rest.size() > place.room_by(max(need.due, arrives), forecast)
+    and outlook.places.get(need.lesson) is some(place)
+    and (rest.size() > place.room_by(max(need.due, arrives), forecast)
+      or outlook.is_busy and has_waited_for_link(need, forecast.today, arrives))
 }
 
 // A lesson's place in the order for a drive. The least goes first, so each field only settles a tie
@@ -644,11 +656,12 @@ data Cargo { rank: Rank, rest: Need }
 
 // Both winning a drive and loading it go by these ranks, so a drive has what it was mailed for.
 fn cargo_of(needs: [Need], forecast: Forecast, arrives: Day) -> List<Cargo> {
-  places = places_on_link(needs, forecast)
+  Outlook { places, is_busy } = link_outlook(needs, forecast)
   needs.filter_map(need => {
     rest = try need.unposted()
     room = places[need.lesson].room_by(max(need.due, arrives), forecast)
-    is_optional = rest.size() <= room
+    is_held_up = is_busy and has_waited_for_link(need, forecast.today, arrives)
+    is_optional = rest.size() <= room and not is_held_up
     is_update = need.is_update and not is_optional
     Cargo { rank: Rank { is_optional, is_update, due: need.due }, rest }
   })
@@ -673,6 +686,19 @@ pub fn drive_rank(needs: [Need], forecast: Forecast, arrives: Day) -> Rank? {
   claim every need in needs {
     if need.unposted() is some(rest)
         and rest.size() > forecast.halved().pieces_by(max(need.due, arrives)) {
+      result is some(rank) and not rank_when_needed(need).comes_before(rank)
+    }
+  }
+
+  // It asks for one once a late lesson has waited as long as the post takes, if the link has chosen
+  // anything to bring on time.
+  spec chosen = keep_backups(triage(needs, forecast).in_time, forecast)
+  spec since = forecast.today - (arrives - forecast.today)
+  claim every need in needs {
+    if need.unposted() is not none
+        and need.due < since
+        and need.published <= since
+        and chosen.size > 0 {
       result is some(rank) and not rank_when_needed(need).comes_before(rank)
     }
   }

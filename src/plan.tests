@@ -273,6 +273,29 @@ test "an older revision changes nothing of a drive's load" {
     == for_drive([need(1, 12, 200), need(2, 13, 62)], link(10), 10, 20, 900)
 }
 
+test "a late lesson needs a drive once it's as long as the post since its unit and its revision" {
+  // It's day 1, and a drive would come on day 10. The link could easily bring both lessons.
+  (starts, published, has_waited) = each((-8, -8, true), (-7, -20, false), (-20, -7, false))
+  late = Need { ..need(1, starts - 1, 2), published }
+  expect (drive_rank([late, need(2, 5, 1)], link(10), 10) is not none) == has_waited
+}
+
+fn long_late(lesson: Int) -> Need { Need { ..need(lesson, -20, 2), published: -20 } }
+
+test "that wait only brings a drive if the link has chosen something, even a backup" {
+  expect drive_deadline([long_late(1), backup(2, 5, 1)], link(10), 10) == -20
+  expect drive_deadline([long_late(1), with_older(need(2, 1, 11), 1)], link(10), 10) == -20
+
+  // The link has another late lesson, or a backup that it has no room for.
+  expect drive_deadline([long_late(1), need(2, 0, 1)], link(10), 10) is none
+  expect drive_deadline([long_late(1), backup(2, 1, 11)], link(10), 10) is none
+}
+
+test "that wait only brings a drive for pieces that are in no parcel" {
+  expect drive_deadline([posted(long_late(1), [0], 5), need(2, 5, 1)], link(10), 10) == -20
+  expect drive_deadline([posted(long_late(1), [0, 1], 5), need(2, 5, 1)], link(10), 10) is none
+}
+
 // Would all these pieces be on time, if each lesson had this many to go by link?
 fn are_deliverable(counts: [Int], lessons: [NeedSketch], terms: LinkSketch) -> Bool {
   var forecast = terms.first_day(), carried = 0

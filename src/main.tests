@@ -844,3 +844,53 @@ test "a late lesson isn't mailed if the link is free for it by then" with scenar
     """
   expect_story(busy_term(22, 10), expected)
 }
+
+test "the link backs up a lesson that it can easily bring, though a late one is waiting"
+    with scenarios {
+  scenario = `
+    {
+      "days": 60,
+      "drives": {"count": 3, "size": "16GB"},
+      "courses": [{"name": "art", "units": [
+        {"name": "a", "starts": 2, "lessons": [{"name": "film", "size": "800MB"}]},
+        {"name": "b", "starts": 21, "lessons": [{"name": "film", "size": "700MB"}]}
+      ]}],
+      "families": [
+        {"name": "Hill", "courses": ["art"], "link": {"per_day": "100MB", "cap": "10GB"},
+         "mail": {"lost": [1]}}
+      ]
+    }
+    `
+  expected = """
+    day 1: Hill: parcel 1 is mailed with 1,500 pieces on drive 1
+    day 1: Hill: drive 1 is lost in the post
+    day 1: Hill: link sends 100 pieces of art/b/film rev 1, 100 received
+    day 2: Hill: link sends 100 pieces of art/b/film rev 1, 100 received
+    day 3: Hill: link sends 100 pieces of art/b/film rev 1, 100 received
+    day 4: Hill: link sends 100 pieces of art/b/film rev 1, 100 received
+    day 5: Hill: link sends 100 pieces of art/b/film rev 1, 100 received
+    day 6: Hill: link sends 100 pieces of art/b/film rev 1, 100 received
+    day 7: Hill: link sends 100 pieces of art/b/film rev 1, 100 received
+    day 7: Hill: art/b/film opens in rev 1
+    day 8: Hill: link sends 100 pieces of art/a/film rev 1, 100 received
+    day 9: Hill: link sends 100 pieces of art/a/film rev 1, 100 received
+    day 10: Hill: link sends 100 pieces of art/a/film rev 1, 100 received
+    day 11: Hill: link sends 100 pieces of art/a/film rev 1, 100 received
+    day 12: Hill: link sends 100 pieces of art/a/film rev 1, 100 received
+    day 13: Hill: link sends 100 pieces of art/a/film rev 1, 100 received
+    day 14: Hill: link sends 100 pieces of art/a/film rev 1, 100 received
+    day 15: Hill: link sends 100 pieces of art/a/film rev 1, 100 received
+    day 15: Hill: art/a/film opens in rev 1
+
+    Hill
+    lesson      starts  rev  published  usable  pieces  by link  by mail  result
+    art/a/film       2    1          1      15     800      800        0  14 days late
+    art/b/film      21    1          1       7     700      700        0  on time
+    Link use by period: 1.5 GB, 1.4 kB (cap 10.0 GB). Parcels mailed: 1.
+
+    Lessons after 60 days: 1 on time, 1 late.
+    Drives: 2 at the school, 0 away, 1 overdue.
+
+    """
+  expect_story(scenario, expected)
+}

@@ -29,6 +29,7 @@
 10. A scenario without `replace_after` replaces nothing, and its output says nothing of replacements.
     It runs as quickly as if there were no such setting.
 11. A drive always carries the lesson that won it, or as much as fits.
+12. A late lesson never takes away another's backup.
 
 ## Other rules that a user would notice
 - Lessons are simulated by their sizes. Every piece costs a whole `piece_size`, even a lesson's last.
@@ -77,6 +78,10 @@
 - A parcel is trusted with a lesson if the usual `days` plus `grace_days` would bring it on time. But
   the link keeps a lesson that it can easily bring if a replacement parcel would be too late. Those
   pieces are its backup.
+- When a parcel is mailed, the lessons are taken earliest first, counting only missing pieces that are
+  in no earlier parcel. The link can easily bring one if, at half strength, it fits by its own day after
+  those that already fit. One that doesn't fit, or is already late, takes no room.
+- Backups are given only at mailing. A link that comes back later, or finds room, takes up no new one.
 - Each day the link first chooses the lessons to save, earliest first, without counting backups. Then
   it takes the backups earliest first, and keeps each if all of it fits by its day with everything
   already chosen still on time. Otherwise it relies on the parcel, and brings just the rest of the

@@ -82,12 +82,12 @@ test "--events tells the story of a lost parcel" with scenarios {
     day 1: Ng: link sends 10 pieces of geo/intro/hello rev 1, 10 received
     day 2: Ng: link sends 10 pieces of geo/intro/hello rev 1, 10 received
     day 3: Ng: link sends 5 pieces of geo/intro/hello rev 1, 5 received
+    day 3: Ng: link sends 5 pieces of geo/rivers/maps rev 1, 5 received
     day 3: Ng: geo/intro/hello opens in rev 1
+    day 4: Ng: link sends 10 pieces of geo/rivers/maps rev 1, 10 received
+    day 4: Ng: geo/rivers/maps opens in rev 1
     day 6: Ng: the school gives up on drive 1 and reassigns its pieces
-    day 6: Ng: parcel 2 is mailed with 515 pieces on drive 2
-    day 6: Ng: link sends 10 pieces of geo/rivers/maps rev 1, 10 received
-    day 7: Ng: link sends 5 pieces of geo/rivers/maps rev 1, 5 received
-    day 7: Ng: geo/rivers/maps opens in rev 1
+    day 6: Ng: parcel 2 is mailed with 500 pieces on drive 2
     day 9: Ng: crashes
     day 11: Ng: restarts
     day 11: Ng: geo/coasts/film opens in rev 1
@@ -107,7 +107,7 @@ test "--json has the same results, and the events" with scenarios {
     printed = json.parse(run_command("- --json", input: lost_parcel).stdout)
     maps = printed.at("families").item(0).at("lessons").item(1)
     expect maps.at("title").text() == "geo/rivers/maps"
-    expect maps.at("revisions").item(0).at("usable").int() == 7
+    expect maps.at("revisions").item(0).at("usable").int() == 4
     expect printed.at("events").item(1).at("what").at("type").text() == "lost"
   })
 }

@@ -138,6 +138,10 @@ pub fn Need.unposted(self) -> Need? {
   Need { lesson: @lesson, revision: @revision, due: @due, pieces }
 }
 
+pub spec fn Need.is_unposted_part_of(self, whole: Need) -> Bool {
+  whole.unposted() is some(rest) and identical(self, rest)
+}
+
 // The part of the need that no parcel should bring on time, if a parcel should bring the rest.
 pub fn Need.unbacked(self) -> Need? {
   claim if result is some(rest) {

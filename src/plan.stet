@@ -505,81 +505,26 @@ pub fn for_link(needs: [Need], forecast: Forecast) -> List<Bundle> {
   bundles
 }
 
-fn unposted_parts(needs: [Need]) -> List<Need> {
-  claim every rest in result {
-    rest.backed_up.is_empty() and rest.older is none and any need in needs { rest.is_part_of(need) }
+// Returns what the link is to back up of a parcel that's mailed today: the lessons that it can
+// easily bring, if a replacement for the parcel would be too late for them. That's judged at half
+// its strength, so that it keeps room for rescues.
+fn backups_for(needs: [Need], forecast: Forecast, replacement_arrives: Day) -> List<Need> {
+  claim every backup in result {
+    backup.due < replacement_arrives and any need in needs { backup.is_unposted_part_of(need) }
   }
 
-  claim if are_distinct(needs) { are_distinct(result) }
-  claim every need in needs { need.is_queued(result) }
+  // Each of them would be on time, so none is of a late lesson.
+  claim fit_unbacked(result, forecast.halved())
+
+  // Nothing but the other backups, of lessons that are due no later, can cost a lesson its own.
   claim every need in needs {
-    if need.unposted() is some(rest) {
-      any part in result { identical(part, rest) }
+    if need.unposted() is some(rest) and need.due < replacement_arrives {
+      rest.is_among(result) or is_hopeless(rest, result, forecast.halved())
     }
   }
 
-  var parts = List<Need>()
-  for at, need in needs {
-    // The prover can find this one, but only by its longer search.
-    invariant every done in needs[..at] { done.is_queued(parts) }
-    invariant if are_distinct(needs) {
-      are_distinct(parts) and every rest in parts {
-        every later in needs[at..] { rest.lesson != later.lesson }
-      }
-    }
-
-    if need.unposted() is some(rest) { parts.push(rest) }
-  }
-
-  parts
-}
-
-// A drive can't help before it `arrives`, so the link is given at least that long for each lesson.
-fn needs_for_mail(needs: [Need], arrives: Day) -> List<Need> {
-  claim every wanted in result {
-    wanted.backed_up.is_empty()
-      and wanted.older is none
-      and any need in needs { wanted.is_part_of(need) }
-  }
-
-  claim if are_distinct(needs) { are_distinct(result) }
-  claim every need in needs { need.is_queued(result) }
-  claim every need in needs {
-    if need.unposted() is some(rest) {
-      any wanted in result {
-        wanted.size() == rest.size() and wanted.due == max(need.due, arrives)
-      }
-    }
-  }
-
-  by_due = unposted_parts(needs).sorted_by(need => need.due)
-  prove if are_distinct(needs) { are_distinct(by_due) }
-  by_due.map(need => Need { ..need, due: max(need.due, arrives) })
-}
-
-// Finds what the link can bring at half its strength, so that it keeps room for rescues.
-fn triage_for_mail(needs: [Need], forecast: Forecast, arrives: Day) -> Triage {
-  claim if are_distinct(needs) { are_distinct(result.too_late + result.in_time) }
-  claim every need in needs { need.is_queued(result.too_late + result.in_time) }
-  claim is_earliest_first(result.too_late)
-  claim every need in needs {
-    if need.unposted() is some(rest)
-        and rest.size() > forecast.halved().pieces_by(max(need.due, arrives)) {
-      any wanted in result.too_late { wanted.due == max(need.due, arrives) }
-    }
-  }
-
-  claim every wanted in result.too_late + result.in_time {
-    any need in needs { wanted.is_part_of(need) }
-  }
-
-  for_mail = needs_for_mail(needs, arrives)
-  sorted = triage(for_mail, forecast.halved())
-  prove every wanted in for_mail {
-    any each in sorted.too_late + sorted.in_time { identical(each, wanted) }
-  }
-
-  sorted
+  at_risk = needs.filter(need => need.due < replacement_arrives).filter_map(need => need.unposted())
+  triage(at_risk, forecast.halved()).in_time
 }
 
 // Where a lesson stands in the link's queue. `ahead` is the number of pieces that go before it.
@@ -735,8 +680,7 @@ spec fn loads_before(
 pub data DriveLoad { bundles: List<Bundle>, backups: List<LessonId> }
 
 // A drive takes the lessons that need one. Any room that's left costs nothing, so it's filled with
-// the others. That spares the cap, but the link keeps any such lesson that's due before a
-// replacement for this parcel could arrive.
+// the others, which spares the cap.
 pub fn for_drive(
   needs: [Need],
   forecast: Forecast,
@@ -774,8 +718,7 @@ pub fn for_drive(
     }
   }
 
-  Triage { in_time, .. } = triage_for_mail(needs, forecast, arrives)
-  backups = in_time.filter(need => need.due < replacement_arrives).map(need => need.lesson)
+  backups = backups_for(needs, forecast, replacement_arrives).map(need => need.lesson)
   queue = cargo_of(needs, forecast, arrives).sorted_by(cargo => cargo.rank).map(cargo => cargo.rest)
   bundles = pack(queue, room)
   proof whole_queue_sent(needs, queue, bundles)

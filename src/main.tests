@@ -894,3 +894,54 @@ test "the link backs up a lesson that it can easily bring, though a late one is 
     """
   expect_story(scenario, expected)
 }
+
+test "a drive that's on its way counts in a tie, though its lesson has been revised"
+    with scenarios {
+  scenario = `
+    {
+      "days": 60,
+      "drives": {"count": 2, "size": "5GB"},
+      "courses": [{"name": "art", "units": [
+        {"name": "a", "starts": 30, "lessons": [
+          {"name": "film", "size": "900MB", "revised": [{"day": 5, "size": "900MB"}]}
+        ]}
+      ]}, {"name": "maths", "units": [
+        {"name": "b", "starts": 30, "lessons": [{"name": "film", "size": "900MB", "published": 5}]}
+      ]}],
+      "families": [
+        {"name": "Hill", "courses": ["art"]},
+        {"name": "Dale", "courses": ["maths"]}
+      ]
+    }
+    `
+  expected = """
+    day 1: Hill: parcel 1 is mailed with 900 pieces on drive 1
+    day 5: Dale: parcel 1 is mailed with 900 pieces on drive 2
+    day 15: Hill: art/a/film opens in rev 1
+    day 15: Hill: drive 1 is copied and mailed back
+    day 19: Dale: maths/b/film opens in rev 1
+    day 19: Dale: drive 2 is copied and mailed back
+    day 29: Hill: drive 1 is back at the school
+    day 29: Hill: parcel 2 is mailed with 900 pieces on drive 1
+    day 33: Dale: drive 2 is back at the school
+    day 43: Hill: art/a/film opens in rev 2
+    day 43: Hill: drive 1 is copied and mailed back
+    day 57: Hill: drive 1 is back at the school
+
+    Hill
+    lesson      starts  rev  published  usable  pieces  by link  by mail  result
+    art/a/film      30    1          1      15     900        0      900  on time, in an old revision
+                          2          5      43     900        0      900
+    No link. Parcels mailed: 2.
+
+    Dale
+    lesson        starts  rev  published  usable  pieces  by link  by mail  result
+    maths/b/film      30    1          5      19     900        0      900  on time
+    No link. Parcels mailed: 1.
+
+    Lessons after 60 days: 1 on time, 1 on time in an old revision.
+    Drives: 2 at the school, 0 away, 0 overdue.
+
+    """
+  expect_story(scenario, expected)
+}

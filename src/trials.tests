@@ -732,13 +732,14 @@ fn Ledger.waiting(self, today: Int) -> List<(Int, Int)> {
 }
 
 // The order in NOTES.md: updates last, then the unit's start, then the days by which a drive would
-// be late for it, and then the parcels on the way.
+// be late for it, and then the drives that are away and aren't overdue.
 fn Ledger.rank(self, today: Int) -> (Bool, Int, Int, Int)? {
   (at, _) = try @waiting(today).first()
   starts = @remote.lessons[at].starts
   arrives = today + @allowed
   days_late = if arrives < starts { 0 } else { arrives - starts + 1 }
-  (@is_update(at, today), starts, days_late, @on_the_way.size)
+  away = @sent.count(parcel => not @is_back(parcel, today) and today < parcel.mailed + 2 * @allowed)
+  (@is_update(at, today), starts, days_late, away)
 }
 
 fn Ledger.mail(edit self, today: Int, drive_size: Int) -> Posted {

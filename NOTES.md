@@ -64,7 +64,7 @@
   after its unit began, still counts from its unit's start. In a tie, it goes to:
   1. The family that a drive should reach soonest, allowing `grace_days`. All that it should reach on
      time are equal.
-  2. The one with fewer parcels on the way.
+  2. The one with fewer drives away that aren't overdue, going or returning, whatever they carry.
   3. The one listed first.
 - A family needs a drive if its link, at half strength, wouldn't bring a lesson by its day, or as soon
   as a drive would if that's later. All that goes before the lesson on the link counts, and a late one

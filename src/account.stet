@@ -357,8 +357,6 @@ pub fn Account.answer_check_in(edit self, today: Day) -> List<Bundle> {
   bundles
 }
 
-pub fn Account.parcels_expected(self) -> Int { @manifests.size }
-
 pub fn Account.expected_by(self, mailed: Day) -> Day { mailed + @routes.days_allowed_for_post }
 
 pub fn Account.back_by(self, mailed: Day) -> Day { mailed + 2 * @routes.days_allowed_for_post }

@@ -82,11 +82,11 @@ test "a parcel that has arrived or been revised is forgotten, and isn't missing"
   var account = account_with(40)
   _ = account.load_drive(1, 0, 20)
   account.learn(holding(11, [0, 1]))
-  expect account.review_parcels(21).is_empty() and account.parcels_expected() == 0
+  expect account.review_parcels(21).is_empty() and account.manifests.size == 0
 
   _ = account.load_drive(21, 0, 20)
   account.assign(maps, second, due: 40)
-  expect account.review_parcels(41).is_empty() and account.parcels_expected() == 0
+  expect account.review_parcels(41).is_empty() and account.manifests.size == 0
 }
 
 test "an old inventory on a returned drive doesn't undo a newer check-in" {
@@ -190,7 +190,7 @@ test "a parcel is still trusted with the pieces that a correction keeps" {
   var account = account_with(20, cap: tight_cap)
   _ = account.load_drive(1, 7, 40)
   account.assign(maps, correction, due: 20)
-  expect account.review_parcels(2).is_empty() and account.parcels_expected() == 1
+  expect account.review_parcels(2).is_empty() and account.manifests.size == 1
   expect account.answer_check_in(2) == [bundle(correction, [3])]
   expect account.load_drive(2, 8, 40) == [bundle(correction, [3])]
 }

@@ -23,6 +23,22 @@ pub fn Pool.new(count: DriveCount, replace_after: Int? = none) -> Pool {
 
 pub fn Pool.has_free_drive(self) -> Bool { @loans.any(loan => loan is none) }
 
+// Returns how many drives each family has away, going or returning, that aren't overdue. A family
+// with none is left out.
+pub fn Pool.away_by_family(self, today: Day) -> Map<Int, Int> {
+  claim every family: Int {
+    (result.get(family) else 0)
+      == @loans.count(each => each is some(loan) and loan.family == family and today < loan.back_by)
+  }
+
+  var counts = Map<Int, Int>()
+  for each in @loans {
+    if each is some(loan) and today < loan.back_by { counts.increment(loan.family) }
+  }
+
+  counts
+}
+
 // Returns the drive to mail, or none if they're all away.
 pub fn Pool.lend(edit self, loan: Loan) -> Int? {
   claim (result is not none) == (old self).has_free_drive()

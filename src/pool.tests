@@ -33,3 +33,14 @@ test "without replace_after, no drive is replaced" {
   _ = pool.lend(Loan { family: 0, mailed: 1, back_by: 9 })
   expect pool.replace_overdue(10_000).is_empty() and pool.replaced_count() is none
 }
+
+test "a drive counts as away with its family until it's back or overdue" {
+  var pool = Pool(5)
+  for (family, back_by) in [(4, 9), (2, 8), (4, 10), (4, 10)] {
+    _ = pool.lend(Loan { family, mailed: 1, back_by })
+  }
+
+  expect pool.take_back(3, generation: 0)
+  expect pool.away_by_family(7) == Map.of_pairs([(4, 2), (2, 1)])
+  expect pool.away_by_family(9) == Map.of_pairs([(4, 1)])
+}

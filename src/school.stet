@@ -74,8 +74,16 @@ pub fn School.mail_drives(edit self, today: Day) -> List<Parcel> {
   var parcels = List<Parcel>()
   if not @pool.has_free_drive() { return parcels }
 
-  var requests = List.filled_by(@accounts.size, family => @request(family, today))
-  while requests.filter_map(request => request).min() is some(Request { family, .. }) {
+  // The pool may be large, so it's only counted on a day when a drive is mailed.
+  ranks = @accounts.map(account => account.drive_rank(today))
+  if ranks.all(rank => rank is none) { return parcels }
+  away = @pool.away_by_family(today)
+
+  var requests = List.filled_by(ranks.size, family => {
+    ranks[family].map(rank => @request(family, rank, away.get(family) else 0, today))
+  })
+
+  while requests.filter_map(request => request).min() is some(Request { family, drives_away, .. }) {
     invariant every at, request in requests {
       if request is some(asked) {
         asked.family == at and @accounts[at].drive_rank(today) == asked.rank
@@ -98,7 +106,8 @@ pub fn School.mail_drives(edit self, today: Day) -> List<Parcel> {
     }
 
     parcels.push(@mail_drive(family, today) else break)
-    requests[family] = @request(family, today)
+    requests[family] = @accounts[family].drive_rank(today)
+      .map(rank => @request(family, rank, drives_away + 1, today))
   }
 
   parcels
@@ -120,18 +129,16 @@ fn School.mail_drive(edit self, family: Int, today: Day) -> Parcel? {
 // The least of these is served first, so each field only settles a tie in those above it.
 data Request {
   rank: Rank,
-  days_late: Int,  // that a drive mailed today should be, or 0 if it should be on time
-  parcels_expected: Int,
+  days_late: Int,    // that a drive mailed today should be, or 0 if it should be on time
+  drives_away: Int,  // with that family, and not overdue
   family: Int,
 }
 
 Request is Ordered
 
-fn School.request(self, family: Int, today: Day) -> Request? {
-  account = @accounts[family]
-  rank = try account.drive_rank(today)
-  days_late = max(account.expected_by(today) - rank.due, 0)
-  Request { rank, days_late, parcels_expected: account.parcels_expected(), family }
+fn School.request(self, family: Int, rank: Rank, drives_away: Int, today: Day) -> Request {
+  days_late = max(@accounts[family].expected_by(today) - rank.due, 0)
+  Request { rank, days_late, drives_away, family }
 }
 
 // A drive comes back with the inventory that the family wrote after copying it. Returns false if

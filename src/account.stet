@@ -367,6 +367,17 @@ pub fn Account.drive_rank(self, today: Day) -> Rank? {
   plan.drive_rank(@needs(), @forecast(today), @expected_by(today))
 }
 
+// The load has the lesson with which the family asks for a drive today, or as much of it as fits.
+pub spec fn Account.is_answered_by(
+  self,
+  load: [Bundle],
+  today: Day,
+  drive_bytes: ByteCount,
+) -> Bool {
+  room = drive_bytes / @routes.piece_bytes
+  plan.begin_with_winner(load, @needs(), @forecast(today), @expected_by(today), room)
+}
+
 // Returns the pieces for a drive that's mailed today, and counts on them from now on.
 pub fn Account.load_drive(
   edit self,
@@ -377,6 +388,20 @@ pub fn Account.load_drive(
   claim piece_total(result) * @routes.piece_bytes <= drive_bytes
   claim every bundle in result { (old self).needs_all_of(bundle) }
   claim has_each_lesson_once(result)
+
+  // The load and its backups follow the plan.
+  spec planned = plan.for_drive(
+    (old self).needs(),
+    (old self).forecast(today),
+    today + (old @routes).days_allowed_for_post,
+    today + 2 * (old @routes).days_allowed_for_post,
+    drive_bytes / (old @routes).piece_bytes,
+  )
+  claim result == planned.bundles
+  claim @manifests.last() is some(manifest)
+    and every lesson: LessonId { manifest.backups.has(lesson) == planned.backups.has(lesson) }
+
+  claim (old self).is_answered_by(result, today, drive_bytes)
 
   // The drive is full, or else it takes every piece that isn't in the post already.
   claim (piece_total(result) + 1) * @routes.piece_bytes > drive_bytes

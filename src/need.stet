@@ -139,7 +139,10 @@ pub fn Need.unposted(self) -> Need? {
 }
 
 pub spec fn Need.is_unposted_part_of(self, whole: Need) -> Bool {
-  whole.unposted() is some(rest) and identical(self, rest)
+  @lesson == whole.lesson
+    and @revision == whole.revision
+    and @due == whole.due
+    and every piece: Int { @pieces.has(piece) == whole.is_unposted(piece) }
 }
 
 // The part of the need that no parcel should bring on time, if a parcel should bring the rest.

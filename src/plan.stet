@@ -524,7 +524,14 @@ fn backups_for(needs: [Need], forecast: Forecast, replacement_arrives: Day) -> L
   }
 
   at_risk = needs.filter(need => need.due < replacement_arrives).filter_map(need => need.unposted())
-  triage(at_risk, forecast.halved()).in_time
+  prove every need in needs {
+    if need.unposted() is some(rest) and need.due < replacement_arrives { rest.is_among(at_risk) }
+  }
+
+  prove every rest in at_risk { rest.older is none }
+  sorted = triage(at_risk, forecast.halved())
+  prove every lesson: LessonId { not sorted.outdated.has(lesson) }
+  sorted.in_time
 }
 
 // Where a lesson stands in the link's queue. `ahead` is the number of pieces that go before it.
@@ -569,10 +576,10 @@ fn has_waited_for_link(need: Need, today: Day, arrives: Day) -> Bool {
 // yet to be published, and those can keep a late one waiting for ever, so its wait has a limit too.
 spec fn needs_drive(need: Need, needs: [Need], forecast: Forecast, arrives: Day) -> Bool {
   outlook = link_outlook(needs, forecast)
-  need.unposted() is some(rest)
-    and outlook.places.get(need.lesson) is some(place)
-    and (rest.size() > place.room_by(max(need.due, arrives), forecast)
-      or outlook.is_busy and has_waited_for_link(need, forecast.today, arrives))
+  rest = need.unposted() else return false
+  has_room = outlook.places.get(need.lesson) is some(place)
+    and rest.size() <= place.room_by(max(need.due, arrives), forecast)
+  not has_room or outlook.is_busy and has_waited_for_link(need, forecast.today, arrives)
 }
 
 // A lesson's place in the order for a drive. The least goes first, so each field only settles a tie
@@ -599,17 +606,63 @@ pub spec fn Rank.comes_before(self, other: Rank) -> Bool {
 // What a drive could take of a lesson.
 data Cargo { rank: Rank, rest: Need }
 
-// Both winning a drive and loading it go by these ranks, so a drive has what it was mailed for.
+spec fn Cargo.is_of(self, need: Need, needs: [Need], forecast: Forecast, arrives: Day) -> Bool {
+  @rest.is_unposted_part_of(need)
+    and @rank
+      == if needs_drive(need, needs, forecast, arrives) {
+        rank_when_needed(need)
+      } else {
+        Rank { is_optional: true, is_update: false, due: need.due }
+      }
+}
+
+// The list has what's in no parcel of each of the needs, with its rank, and nothing else.
+spec fn is_cargo_of(list: [Cargo], needs: [Need], forecast: Forecast, arrives: Day) -> Bool {
+  (every cargo in list {
+    any need in needs { cargo.is_of(need, needs, forecast, arrives) }
+  })
+    and every need in needs {
+      need.is_all_posted() or any cargo in list { cargo.is_of(need, needs, forecast, arrives) }
+    }
+}
+
+// Returns the lessons in the order in which a drive would take them. The first is also the one that
+// the family asks for a drive with, so a drive has what it was mailed for.
 fn cargo_of(needs: [Need], forecast: Forecast, arrives: Day) -> List<Cargo> {
+  claim is_cargo_of(result, needs, forecast, arrives)
+  claim every need in needs { need.is_queued(result.map(cargo => cargo.rest)) }
+  claim if are_distinct(needs) { are_distinct(result.map(cargo => cargo.rest)) }
+  claim every later in 0..result.size {
+    every earlier in 0..later { result[earlier].rank <= result[later].rank }
+  }
+
   Outlook { places, is_busy } = link_outlook(needs, forecast)
-  needs.filter_map(need => {
-    rest = try need.unposted()
+  var list = List<Cargo>()
+  for at, need in needs {
+    invariant every cargo in list {
+      any done in needs[..at] { cargo.is_of(done, needs, forecast, arrives) }
+    }
+
+    invariant every done in needs[..at] {
+      done.is_all_posted() or any cargo in list { cargo.is_of(done, needs, forecast, arrives) }
+    }
+
+    invariant if are_distinct(needs) {
+      every later in 0..list.size {
+        every earlier in 0..later { list[earlier].rest.lesson != list[later].rest.lesson }
+      }
+    }
+
+    rest = need.unposted() else continue
     room = places[need.lesson].room_by(max(need.due, arrives), forecast)
     is_held_up = is_busy and has_waited_for_link(need, forecast.today, arrives)
     is_optional = rest.size() <= room and not is_held_up
     is_update = need.is_update and not is_optional
-    Cargo { rank: Rank { is_optional, is_update, due: need.due }, rest }
-  })
+    list.push(Cargo { rank: Rank { is_optional, is_update, due: need.due }, rest })
+  }
+
+  list.sort_by(cargo => cargo.rank)
+  list
 }
 
 // Returns the rank of the first lesson that needs a drive, or none if the link can do without one.
@@ -655,7 +708,7 @@ pub fn drive_rank(needs: [Need], forecast: Forecast, arrives: Day) -> Rank? {
     }
   }
 
-  first = try cargo_of(needs, forecast, arrives).map(cargo => cargo.rank).min()
+  first = try cargo_of(needs, forecast, arrives).first()?.rank
   if first.is_optional { none } else { first }
 }
 
@@ -673,6 +726,26 @@ spec fn loads_before(
       and rank_when_needed(first).comes_before(rank_when_needed(second))
   } else {
     needs_drive(first, needs, forecast, arrives) or first.due < second.due
+  }
+}
+
+// The bundles begin with the lesson that won the drive, and have all of it or fill the room with
+// it.
+pub spec fn begin_with_winner(
+  bundles: [Bundle],
+  needs: [Need],
+  forecast: Forecast,
+  arrives: Day,
+  room: Size,
+) -> Bool {
+  if drive_rank(needs, forecast, arrives) is some(rank) and room > 0 {
+    any need in needs {
+      rank_when_needed(need) == rank
+        and needs_drive(need, needs, forecast, arrives)
+        and bundles.first() is some(bundle)
+        and need.is_served_by(bundle)
+        and (bundle.pieces.size == room or need.is_sent_in(bundles))
+    }
   }
 }
 
@@ -695,16 +768,8 @@ pub fn for_drive(
     any need in needs { need.is_served_by(bundle) }
   }
 
-  // It begins with the lesson that won the drive, and takes all of that or is filled by it.
-  claim if drive_rank(needs, forecast, arrives) is some(rank) and room > 0 {
-    any need in needs {
-      rank_when_needed(need) == rank
-        and needs_drive(need, needs, forecast, arrives)
-        and result.bundles.first() is some(bundle)
-        and need.is_served_by(bundle)
-        and (bundle.pieces.size == room or need.is_sent_in(result.bundles))
-    }
-  }
+  claim begin_with_winner(result.bundles, needs, forecast, arrives, room)
+  claim result.backups == backups_for(needs, forecast, replacement_arrives).map(need => need.lesson)
 
   // No lesson is given room until each that goes before it has all that it can use.
   claim if are_distinct(needs) {
@@ -719,8 +784,23 @@ pub fn for_drive(
   }
 
   backups = backups_for(needs, forecast, replacement_arrives).map(need => need.lesson)
-  queue = cargo_of(needs, forecast, arrives).sorted_by(cargo => cargo.rank).map(cargo => cargo.rest)
+  cargo = cargo_of(needs, forecast, arrives)
+  queue = cargo.map(each => each.rest)
   bundles = pack(queue, room)
   proof whole_queue_sent(needs, queue, bundles)
+  prove if bundles.size > 0 {
+    bundles[0].pieces.size == room or queue[0].is_met_by(bundles[0])
+  } by {
+    cases bundles.size == 1
+  }
+
+  prove every at, bundle in bundles {
+    every need in needs {
+      if cargo[at].rest.is_unposted_part_of(need) and queue[at].is_met_by(bundle) {
+        need.is_sent_in(bundles)
+      }
+    }
+  }
+
   DriveLoad { bundles, backups }
 }

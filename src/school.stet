@@ -120,6 +120,11 @@ fn School.mail_drive(edit self, family: Int, today: Day) -> Parcel? {
     if other.drive_rank(today) is some(rank) { not rank.comes_before(won) }
   }
 
+  // It carries the lesson that won it, or as much as fits.
+  claim if result is some(parcel) {
+    (old @accounts)[family].is_answered_by(parcel.load, today, @drive_bytes)
+  }
+
   edit account = @accounts[family]
   drive = try @pool.lend(Loan { family, mailed: today, back_by: account.back_by(today) })
   generation = @pool.generations[drive]

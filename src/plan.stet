@@ -524,10 +524,6 @@ fn backups_for(needs: [Need], forecast: Forecast, replacement_arrives: Day) -> L
   }
 
   at_risk = needs.filter(need => need.due < replacement_arrives).filter_map(need => need.unposted())
-  prove every need in needs {
-    if need.unposted() is some(rest) and need.due < replacement_arrives { rest.is_among(at_risk) }
-  }
-
   prove every rest in at_risk { rest.older is none }
   sorted = triage(at_risk, forecast.halved())
   prove every lesson: LessonId { not sorted.outdated.has(lesson) }

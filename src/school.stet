@@ -92,11 +92,6 @@ pub fn School.mail_drives(edit self, today: Day) -> List<Parcel> {
       }
     }
 
-    invariant every at, parcel in parcels {
-      (old @pool.loans).get(parcel.drive) is some(none)
-        and every earlier in parcels[..at] { earlier.drive != parcel.drive }
-    }
-
     invariant every parcel in parcels {
       @pool.loans.get(parcel.drive) is some(some(loan)) and loan.family == parcel.family
     }

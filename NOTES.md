@@ -1,10 +1,10 @@
 # Notes
 
 ## Open questions about the spec
-- What becomes of a drive that turns up after it has been replaced? The ticket doesn't say, and the new
-  drive has its number. For now the family copies it as usual, and the school reads its inventory and
-  retires it, so the pool stays at `count`. Should it rejoin the pool as an extra drive, and if so
-  under what number?
+- Should a late lesson get a drive when it's other late pieces that keep the link busy? Its wait only
+  has a limit on a day when the link has something to bring on time. So on a link of 100MB a day, a
+  250MB lesson for day 3 is never usable, while drives sit idle, if a 100MB lesson for day 2 is revised
+  in full every day.
 
 ## Rules that must always hold
 1. A lesson opens only when every piece of one revision is on our computer, and then the newest such
@@ -81,7 +81,7 @@
 - When a parcel is mailed, the lessons are taken earliest first, counting only missing pieces that are
   in no earlier parcel. The link can easily bring one if, at half strength, it fits by its own day after
   those that already fit. One that doesn't fit, or is already late, takes no room.
-- Backups are given only at mailing. A link that comes back later, or finds room, takes up no new one.
+- Backups are given only at mailing. A link that comes back after a parcel has gone takes up none.
 - Each day the link first chooses the lessons to save, earliest first, without counting backups. Then
   it takes the backups earliest first, and keeps each if all of it fits by its day with everything
   already chosen still on time. Otherwise it relies on the parcel, and brings just the rest of the
@@ -100,9 +100,12 @@
   its drive isn't back after twice that time. So a family with no link is sent a second copy if a
   drive is lost on its way back.
 - A drive that turns up late is copied as usual, and rejoins the pool unless it has been replaced.
+  Then it's retired.
 - The school takes in its post before it replaces anything. So a drive that came back during a crash
   isn't replaced, even if its time ran out first.
 - Giving up on a parcel doesn't start a drive's time any sooner, and hearing that it was copied doesn't
   stop it.
 - A crash strikes partway through its first day: only some of that day's pieces are sent or saved, and
   nothing is mailed. A half-copied drive is copied again later. Disks survive crashes.
+- The school pays for a day's pieces before it sends them, so its crash can spend cap on pieces that
+  were never sent.

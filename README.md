@@ -28,8 +28,10 @@ pieces. Then it checks in by sending that inventory over the link.
 The **school** knows only what those inventories say. Each day it:
 1. Gives up on any parcel that's overdue, so that its pieces are needed again.
 2. Replaces any drive that has been overdue for `replace_after` days, if the scenario gives that.
-3. Mails a drive to each family whose link couldn't cope at half strength, beginning with the
-   one that needs it for the earliest unit, however long ago that began.
+3. Mails a drive to each family whose link couldn't cope at half strength, or is still busy with other
+   lessons when a late one has waited as long as the post is allowed. It begins with the family that
+   needs one for the earliest unit, however long ago that began, but updates come last. A drive takes
+   the lessons that need it in that order, and then any others that there's room for.
 4. Answers each check-in with pieces that no parcel can be trusted to bring on time, starting with
    the earliest lesson that the link can still finish. It backs up a parcel only with room that no
    such lesson needs. If it can't save a lesson's newest revision, it finishes an older one that's
@@ -38,6 +40,10 @@ The **school** knows only what those inventories say. Each day it:
 An inventory names only the newest revision of each lesson that anything has arrived for. So once one
 names a newer revision, an older one isn't taken up again, however little it lacks. That happens even
 if the family was listening when the link sent some of the newer one, and it was all lost.
+
+An update is a lesson whose newest revision was published on or after its unit's first day, when the
+revision that the latest inventory names is whole. If the inventory names a partial revision, the lesson
+is no update, even if the family has an older one open. It then waits for a drive like any other lesson.
 
 A lesson is on time if it's usable by the day before its unit begins. NOTES.md has the finer rules.
 
@@ -172,13 +178,13 @@ when the link races a late parcel.
 - Each parcel goes on a drive that was at the school, no two on the same one, and that drive is then on
   loan to its family.
 - The load that's chosen for a drive fits, and has only pieces that the family lacks.
-- After a mailing, no drive is left at the school while a family needs one. Here and under 7, which
-  lessons need a drive is only proved as far as 6 says.
+- After a mailing, no drive is left at the school while a family needs one. Here and under 7 and 11,
+  which lessons need a drive is only proved as far as 6 says.
 - When a drive that has been replaced comes back, that changes nothing in the pool.
 
 That any other returned drive was on loan is checked on every return. Only tested: that the parcel
-carries the load that was chosen, which lessons go on it first, that it's never empty, and that the post
-keeps an old drive and its replacement apart.
+carries the load that was chosen, that it's never empty, and that the post keeps an old drive and its
+replacement apart.
 
 **6. Missing parcels.** Proved:
 - The school's record of a parcel has just the pieces that were chosen for it, and its allowed days.
@@ -192,23 +198,26 @@ keeps an old drive and its replacement apart.
 - A family needs a drive if its link, at half strength and with nothing else to send, couldn't bring
   such pieces of a lesson by its day, or as soon as a drive would if that's later. It never needs one
   while all that it lacks is in the post.
+- It also needs one for such pieces if the link has chosen anything to bring on time, and the days
+  allowed for the post have passed since the lesson's unit began and its newest revision was published.
 
-Only tested: which of a parcel's lessons are given backups, that a drive is mailed when other lessons,
-an older revision or the reserve would hold a lesson up, and that everything arrives in the end.
+Only tested: that this wait brings a drive no sooner, that a drive is mailed when other lessons, an older
+revision or the reserve would hold a lesson up, and that everything arrives in the end.
 Generated tests check the exact day on which a lost parcel is missed and its pieces go again by each
 route, and on which a dead link brings a drive, through outages and crashes.
 
-**7. Who gets a scarce drive.** Proved: each drive goes to a family that needs one for some lesson,
-and at that moment no family needs one for a lesson that's due sooner. A lesson counts from the day
-that it's due, however long ago that was, and however long the post takes.
+**7 and 11. Who gets a scarce drive, and what's on it.** Proved:
+- Each drive goes to a family that needs one for some lesson, and at that moment no family needs one for
+  a lesson that comes earlier. Updates come after all other lessons, and each kind goes by the day that
+  it's due, however long ago that was, and however long the post takes.
+- The load begins with the lesson that won the drive. It has all that the family lacks of that lesson
+  and that's in no parcel, or else that lesson fills it.
+- The other lessons that need a drive follow in the same order, and then the rest, earliest first. None
+  is given room until those before it have all that they can use.
 
-That doesn't mean that the drive carries that lesson, and today it may not. It can be filled with a
-later one, so that a family wins drive after drive for a lesson that stays late, while others wait.
-REVIEWS.md has examples.
-
-Only tested: that a lesson is due the day before its unit starts, and the order of families whose units
-start together. For families with no link, the day and the family of every parcel are compared with a
-plain model, with revisions, lost parcels and replacements.
+Only tested: which lessons are updates, that a lesson is due the day before its unit starts, and the
+order of families, or of a drive's lessons, in a tie. For families with no link, the day and the family
+of every parcel are compared with a plain model, with revisions, updates, lost parcels and replacements.
 
 **8. Nothing is sent that the family has reported.** Proved: the link's pieces, and those chosen for a
 drive, have none that the school's newest inventory shows, even if a correction has kept them since. A
@@ -227,6 +236,15 @@ scenario's, that replacing comes after the day's returns and giving up and befor
 and the report's count, which is left out without `replace_after`. Generated tests check the exact day
 on which each drive is replaced, and each old one is retired, through crashes and delays. Rule 10's
 speed is only measured by hand.
+
+**12. Backups.** Proved, of the pieces that are in no earlier parcel when one is mailed:
+- A lesson is only given a backup if a replacement parcel would be too late for it, and the link at half
+  strength could bring it by its own day, after the backups before it. So a late lesson is given none.
+- If a replacement would be too late, a lesson is only refused a backup when it doesn't fit beside the
+  other backups that are due no later. So a late lesson takes none of its room.
+
+Only tested: that a late lesson changes nothing in the link's daily choice of backups, beyond what 4
+says. A parcel's backups are also compared with a plain model.
 
 **The rest is only tested:** reading a scenario, the simulated link, post and crashes, and the report.
 Generated terms with every kind of fault check the rules from end to end. On a faultless link, the

@@ -515,6 +515,7 @@ fn backups_for(needs: [Need], forecast: Forecast, replacement_arrives: Day) -> L
 
   // Each of them would be on time, so none is of a late lesson.
   claim fit_unbacked(result, forecast.halved())
+  claim every backup in result { backup.backed_up.is_empty() and backup.due >= forecast.today }
 
   // Nothing but the other backups, of lessons that are due no later, can cost a lesson its own.
   claim every need in needs {

@@ -600,6 +600,15 @@ pub spec fn Rank.comes_before(self, other: Rank) -> Bool {
   if @is_update == other.is_update { @due < other.due } else { other.is_update }
 }
 
+// Both winning a drive and loading it go by this rank, so a drive has what it was mailed for.
+// `rest` is the part of the need that's in no parcel.
+fn Outlook.rank(self, need: Need, rest: Need, forecast: Forecast, arrives: Day) -> Rank {
+  room = @places[need.lesson].room_by(max(need.due, arrives), forecast)
+  is_held_up = @is_busy and has_waited_for_link(need, forecast.today, arrives)
+  is_optional = rest.size() <= room and not is_held_up
+  Rank { is_optional, is_update: need.is_update and not is_optional, due: need.due }
+}
+
 // What a drive could take of a lesson.
 data Cargo { rank: Rank, rest: Need }
 
@@ -623,8 +632,7 @@ spec fn is_cargo_of(list: [Cargo], needs: [Need], forecast: Forecast, arrives: D
     }
 }
 
-// Returns the lessons in the order in which a drive would take them. The first is also the one that
-// the family asks for a drive with, so a drive has what it was mailed for.
+// Returns the lessons in the order in which a drive would take them.
 fn cargo_of(needs: [Need], forecast: Forecast, arrives: Day) -> List<Cargo> {
   claim is_cargo_of(result, needs, forecast, arrives)
   claim every need in needs { need.is_queued(result.map(cargo => cargo.rest)) }
@@ -633,7 +641,7 @@ fn cargo_of(needs: [Need], forecast: Forecast, arrives: Day) -> List<Cargo> {
     every earlier in 0..later { result[earlier].rank <= result[later].rank }
   }
 
-  Outlook { places, is_busy } = link_outlook(needs, forecast)
+  outlook = link_outlook(needs, forecast)
   var list = List<Cargo>()
   for at, need in needs {
     invariant every cargo in list {
@@ -651,11 +659,7 @@ fn cargo_of(needs: [Need], forecast: Forecast, arrives: Day) -> List<Cargo> {
     }
 
     rest = need.unposted() else continue
-    room = places[need.lesson].room_by(max(need.due, arrives), forecast)
-    is_held_up = is_busy and has_waited_for_link(need, forecast.today, arrives)
-    is_optional = rest.size() <= room and not is_held_up
-    is_update = need.is_update and not is_optional
-    list.push(Cargo { rank: Rank { is_optional, is_update, due: need.due }, rest })
+    list.push(Cargo { rank: outlook.rank(need, rest, forecast, arrives), rest })
   }
 
   list.sort_by(cargo => cargo.rank)
@@ -705,8 +709,13 @@ pub fn drive_rank(needs: [Need], forecast: Forecast, arrives: Day) -> Rank? {
     }
   }
 
-  first = try cargo_of(needs, forecast, arrives).first()?.rank
-  if first.is_optional { none } else { first }
+  outlook = link_outlook(needs, forecast)
+  needs
+    .filter_map(need => {
+      rank = outlook.rank(need, try need.unposted(), forecast, arrives)
+      if rank.is_optional { none } else { some(rank) }
+    })
+    .min()
 }
 
 // The lessons that need a drive go on it in the order in which they'd win one. The others follow,
@@ -782,6 +791,26 @@ pub fn for_drive(
 
   backups = backups_for(needs, forecast, replacement_arrives).map(need => need.lesson)
   cargo = cargo_of(needs, forecast, arrives)
+
+  // The lesson that won the drive is among the cargo, and nothing there can rank before it.
+  spec won = drive_rank(needs, forecast, arrives)
+  prove is_cargo_of(cargo, needs, forecast, arrives)
+  prove if won is some(rank) {
+    any need in needs {
+      rank_when_needed(need) == rank and needs_drive(need, needs, forecast, arrives)
+    }
+  }
+
+  prove every need in needs {
+    if needs_drive(need, needs, forecast, arrives) { not need.is_all_posted() }
+  }
+
+  prove if won is some(rank) {
+    any each in cargo { each.rank == rank }
+  }
+
+  prove if won is some(rank) { cargo.size > 0 and cargo[0].rank == rank }
+
   queue = cargo.map(each => each.rest)
   bundles = pack(queue, room)
   proof whole_queue_sent(needs, queue, bundles)

@@ -1,11 +1,5 @@
 # Notes
 
-## Open questions about the spec
-- Should a late lesson get a drive when it's other late pieces that keep the link busy? Its wait only
-  has a limit on a day when the link has something to bring on time. So on a link of 100MB a day, a
-  250MB lesson for day 3 is never usable, while drives sit idle, if a 100MB lesson for day 2 is revised
-  in full every day.
-
 ## Rules that must always hold
 1. A lesson opens only when every piece of one revision is on our computer, and then the newest such
    revision does open. A correction needs all its pieces, kept and new, and a piece that it replaced

@@ -45,6 +45,10 @@ An update is a lesson whose newest revision was published on or after its unit's
 revision that the latest inventory names is whole. If the inventory names a partial revision, the lesson
 is no update, even if the family has an older one open. It then waits for a drive like any other lesson.
 
+A late lesson can wait for ever behind other late pieces, since its wait only has a limit on a day when
+the link has something to bring on time. On a link of 100MB a day, a 250MB lesson for day 3 is never
+usable, while drives sit idle, if a 100MB lesson for day 2 is revised in full every day.
+
 A lesson is on time if it's usable by the day before its unit begins. NOTES.md has the finer rules.
 
 ## The scenario

@@ -16,8 +16,15 @@ const term = `
   }
   `
 
-fn with_tool(scene: fn()) {
-  scenarios.run(main, autostart: false, files: [("term.json", term)], scene)
+pub fn with_tool(files: [(Str, [u8])] = [], scene: fn()) {
+  scenarios.run(main, autostart: false, files: files, scene)
+}
+
+// Runs the tool with the scenario as its standard input, and checks all that it prints.
+pub fn expect_output(arguments: Str, scenario: Str, expected: Str) {
+  with_tool(() => {
+    expect run_command(arguments, input: scenario) == CommandResult { stdout: expected }
+  })
 }
 
 test "the report says when each revision of each lesson became usable" with scenarios {
@@ -34,7 +41,7 @@ test "the report says when each revision of each lesson became usable" with scen
     Drives: 0 at the school, 0 away, 0 overdue.
 
     """
-  with_tool(() => {
+  with_tool([("term.json", term)], () => {
     expect run_command("term.json") == CommandResult { stdout: expected }
     expect run_command("-", input: term) == CommandResult { stdout: expected }
   })
@@ -131,204 +138,6 @@ fn art_term(settings: Str, units: Str, routes: Str) -> Text {
   "\{{settings}, {courses}, {families}}"
 }
 
-// The same, with one film and a link of 10MB a day.
-fn film_term(settings: Str, starts: Int, film: Str, mail: Str = `{"days": 10}`) -> Text {
-  unit = "\{\"name\": \"a\", \"starts\": {starts}, \"lessons\": [\{\"name\": \"film\", {film}}]}"
-  art_term(settings, unit, `"link": {"per_day": "10MB", "cap": "10GB"}, "mail": ` + mail)
-}
-
-fn expect_report(scenario: Str, report: Str) {
-  with_tool(() => {
-    expect run_command("-", input: scenario) == CommandResult { stdout: report }
-  })
-}
-
-test "the link brings a correction on the day that it's published" with scenarios {
-  film = `"size": "900MB", "revised": [{"day": 27, "changed": "5MB"}]`
-  scenario = film_term(`"days": 50, "drives": {"count": 1, "size": "5GB"}`, 30, film)
-  expected = """
-    Hill
-    lesson      starts  rev  published  usable    pieces  by link  by mail  result
-    art/a/film      30    1          1      11       900        0      900  on time
-                          2         27      27  5 of 900        5        0
-    Link use by period: 5.0 MB, 800 B (cap 10.0 GB). Parcels mailed: 1.
-
-    Lessons after 50 days: 1 on time.
-    Drives: 1 at the school, 0 away, 0 overdue.
-
-    """
-  expect_report(scenario, expected)
-}
-
-test "a parcel that's on its way completes a correction, which passes over its own revision"
-    with scenarios {
-  film = `"size": "900MB", "revised": [{"day": 4, "changed": "5MB"}]`
-  scenario = film_term(`"days": 50, "drives": {"count": 2, "size": "5GB"}`, 30, film)
-  expected = """
-    Hill
-    lesson      starts  rev  published  usable    pieces  by link  by mail  result
-    art/a/film      30    1          1       -       900        0      900  on time
-                          2          4      11  5 of 900        5        0
-    Link use by period: 5.0 MB, 800 B (cap 10.0 GB). Parcels mailed: 1.
-
-    Lessons after 50 days: 1 on time.
-    Drives: 2 at the school, 0 away, 0 overdue.
-
-    """
-  expect_report(scenario, expected)
-}
-
-test "a lost parcel's kept pieces are mailed again, and its replaced ones aren't" with scenarios {
-  film = `"size": "900MB", "revised": [{"day": 4, "changed": "5MB"}]`
-  scenario = film_term(
-    `"days": 50, "drives": {"count": 2, "size": "5GB"}`,
-    30,
-    film,
-    `{"days": 10, "lost": [1]}`,
-  )
-  expected = """
-    Hill
-    lesson      starts  rev  published  usable    pieces  by link  by mail  result
-    art/a/film      30    1          1       -       900        0      895  on time
-                          2          4      24  5 of 900        5        0
-    Link use by period: 5.0 MB, 800 B (cap 10.0 GB). Parcels mailed: 2.
-
-    Lessons after 50 days: 1 on time.
-    Drives: 1 at the school, 0 away, 1 overdue.
-
-    """
-  expect_report(scenario, expected)
-}
-
-test "a correction keeps what the one before it kept, and the pieces that were new in that one"
-    with scenarios {
-  film = `
-    "size": "100MB",
-    "revised": [
-      {"day": 12, "changed": "50MB"},
-      {"day": 13, "changed": "9.5MB"}
-    ]
-    `
-  scenario = film_term(`"days": 25`, 20, film)
-  expected = """
-    Hill
-    lesson      starts  rev  published  usable     pieces  by link  by mail  result
-    art/a/film      20    1          1      10        100      100        0  on time
-                          2         12       -  50 of 100       40        0
-                          3         13      16  10 of 100       10        0
-    Link use by period: 150.0 MB (cap 10.0 GB). Parcels mailed: 0.
-
-    Lessons after 25 days: 1 on time.
-    Drives: 0 at the school, 0 away, 0 overdue.
-
-    """
-  expect_report(scenario, expected)
-}
-
-test "pieces that are sent for a correction open the earlier revisions that they complete"
-    with scenarios {
-  film = `
-    "size": "60MB",
-    "revised": [
-      {"day": 2, "changed": "20MB", "size": "80MB"},
-      {"day": 3, "changed": "30MB", "size": "110MB"}
-    ]
-    `
-  scenario = film_term(`"days": 25`, 20, film)
-  expected = """
-    Hill
-    lesson      starts  rev  published  usable     pieces  by link  by mail  result
-    art/a/film      20    1          1       6         60       60        0  on time
-                          2          2       8   20 of 80       20        0
-                          3          3      11  30 of 110       30        0
-    Link use by period: 110.0 MB (cap 10.0 GB). Parcels mailed: 0.
-
-    Lessons after 25 days: 1 on time.
-    Drives: 0 at the school, 0 away, 0 overdue.
-
-    """
-  expect_report(scenario, expected)
-}
-
-test "corrections share a drive with a revision that changes everything, which is an ordinary one"
-    with scenarios {
-  units = `
-    {"name": "a", "starts": 60, "lessons": [
-      {"name": "film", "size": "100MB", "revised": [{"day": 40, "changed": "5MB"}]}
-    ]},
-    {"name": "b", "starts": 60, "lessons": [
-      {"name": "film", "size": "100MB", "revised": [{"day": 40, "changed": "15MB", "size": "90MB"}]}
-    ]},
-    {"name": "c", "starts": 60, "lessons": [
-      {"name": "film", "size": "30MB", "revised": [{"day": 40, "changed": "30MB"}]}
-    ]}
-    `
-  scenario =
-    art_term(`"days": 80, "drives": {"count": 3, "size": "100MB"}`, units, `"mail": {"days": 10}`)
-  expected = """
-    Hill
-    lesson      starts  rev  published  usable    pieces  by link  by mail  result
-    art/a/film      60    1          1      11       100        0      100  on time
-                          2         40      50  5 of 100        0        5
-    art/b/film      60    1          1      11       100        0      100  on time
-                          2         40      50  15 of 90        0       15
-    art/c/film      60    1          1      11        30        0       30  on time
-                          2         40      50        30        0       30
-    No link. Parcels mailed: 4.
-
-    Lessons after 80 days: 3 on time.
-    Drives: 3 at the school, 0 away, 0 overdue.
-
-    """
-  expect_report(scenario, expected)
-}
-
-test "a correction can't change more than its size" with scenarios {
-  film = `"size": "100MB", "revised": [{"day": 12, "changed": "101MB"}]`
-  scenario = film_term(`"days": 25`, 20, film)
-  place = `"courses[0].units[0].lessons[0].revised[0].changed"`
-  stderr = "lessons: {place}: can't be more than size\n"
-  with_tool(() => {
-    expect run_command("-", input: scenario) == CommandResult { exit_code: 1, stderr }
-  })
-}
-
-test "a correction can't keep more than the revision before has" with scenarios {
-  film = `
-    "size": "100MB",
-    "revised": [
-      {"day": 12, "changed": "5MB", "size": "50MB"},
-      {"day": 13, "changed": "5MB", "size": "56MB"}
-    ]
-    `
-  scenario = film_term(`"days": 25`, 20, film)
-  place = `"courses[0].units[0].lessons[0].revised[1].changed"`
-  stderr = "lessons: {place}: leaves more unchanged than the revision before has\n"
-  with_tool(() => {
-    expect run_command("-", input: scenario) == CommandResult { exit_code: 1, stderr }
-  })
-}
-
-test "in JSON only a correction has `changed`, and events name what pieces were sent for"
-    with scenarios {
-  film = `"size": "20MB", "revised": [{"day": 2, "changed": "5MB", "size": "25MB"}]`
-  scenario = film_term(`"days": 5`, 5, film)
-  events = """
-    day 1: Hill: link sends 10 pieces of art/a/film rev 1, 10 received
-    day 2: Hill: link sends 10 pieces of art/a/film rev 2, 10 received
-    day 2: Hill: art/a/film opens in rev 1
-    day 3: Hill: link sends 5 pieces of art/a/film rev 2, 5 received
-    day 3: Hill: art/a/film opens in rev 2
-
-    """
-  with_tool(() => {
-    expect run_command("- --events", input: scenario).stdout.starts_with(events + "\n")
-    printed = run_command("- --json", input: scenario).stdout
-    expect printed.contains(`"published":1,"pieces":20,"by_link":20,`)
-    expect printed.contains(`"published":2,"pieces":25,"changed":5,"by_link":5,`)
-  })
-}
-
 // The school has one drive, and Hill takes one film, for day 40.
 fn replacing_term(days: Int, replace_after: Str, routes: Str) -> Text {
   drives = `"drives": {"count": 1, "size": "5GB", "replace_after": ` + replace_after + "}"
@@ -337,12 +146,6 @@ fn replacing_term(days: Int, replace_after: Str, routes: Str) -> Text {
 }
 
 const first_lost = `"mail": {"days": 5, "lost": [1]}`
-
-fn expect_story(scenario: Str, events_and_report: Str) {
-  with_tool(() => {
-    expect run_command("- --events", input: scenario) == CommandResult { stdout: events_and_report }
-  })
-}
 
 test "a lost drive is replaced when its time is up, and the new one is mailed that day"
     with scenarios {
@@ -366,7 +169,7 @@ test "a lost drive is replaced when its time is up, and the new one is mailed th
     Drives: 1 at the school, 0 away, 0 overdue, 1 replaced.
 
     """
-  expect_story(scenario, expected)
+  expect_output("- --events", scenario, expected)
 }
 
 test "a new drive is replaced in its turn" with scenarios {
@@ -394,7 +197,7 @@ test "a new drive is replaced in its turn" with scenarios {
     Drives: 1 at the school, 0 away, 0 overdue, 2 replaced.
 
     """
-  expect_story(scenario, expected)
+  expect_output("- --events", scenario, expected)
 }
 
 test "a drive that comes back on its last day isn't replaced" with scenarios {
@@ -415,7 +218,7 @@ test "a drive that comes back on its last day isn't replaced" with scenarios {
     Drives: 1 at the school, 0 away, 0 overdue, 0 replaced.
 
     """
-  expect_story(scenario, expected)
+  expect_output("- --events", scenario, expected)
 }
 
 test "a crashed school replaces nothing, and catches up when it restarts" with scenarios {
@@ -468,7 +271,7 @@ test "a crashed school replaces nothing, and catches up when it restarts" with s
     Drives: 2 at the school, 0 away, 0 overdue, 2 replaced.
 
     """
-  expect_story(scenario, expected)
+  expect_output("- --events", scenario, expected)
 }
 
 test "a drive is replaced even if nobody needs one" with scenarios {
@@ -490,7 +293,7 @@ test "a drive is replaced even if nobody needs one" with scenarios {
     Drives: 1 at the school, 0 away, 0 overdue, 1 replaced.
 
     """
-  expect_story(scenario, expected)
+  expect_output("- --events", scenario, expected)
 }
 
 test "the report counts replacements even if there are none yet" with scenarios {
@@ -505,7 +308,7 @@ test "the report counts replacements even if there are none yet" with scenarios 
     Drives: 0 at the school, 0 away, 1 overdue, 0 replaced.
 
     """
-  expect_report(scenario, expected)
+  expect_output("-", scenario, expected)
 }
 
 test "replace_after is a whole number from 0 to 10,000" with scenarios {
@@ -555,7 +358,7 @@ test "a drive that's back a day after it was replaced is retired" with scenarios
     Drives: 0 at the school, 1 away, 0 overdue, 1 replaced.
 
     """
-  expect_story(scenario, expected)
+  expect_output("- --events", scenario, expected)
 }
 
 test "a drive takes the lesson that needs it before a distant one" with scenarios {
@@ -585,7 +388,7 @@ test "a drive takes the lesson that needs it before a distant one" with scenario
     Drives: 1 at the school, 0 away, 0 overdue.
 
     """
-  expect_report(scenario, expected)
+  expect_output("-", scenario, expected)
 }
 
 test "a drive carries the lesson that won it, and is then free for the next family" with scenarios {
@@ -622,7 +425,7 @@ test "a drive carries the lesson that won it, and is then free for the next fami
     Drives: 1 at the school, 0 away, 0 overdue.
 
     """
-  expect_report(scenario, expected)
+  expect_output("-", scenario, expected)
 }
 
 test "corrections to a lesson that's open don't keep the drives from another family"
@@ -702,7 +505,7 @@ test "corrections to a lesson that's open don't keep the drives from another fam
     Drives: 0 at the school, 3 away, 0 overdue.
 
     """
-  expect_story(scenario, expected)
+  expect_output("- --events", scenario, expected)
 }
 
 test "an update waits behind other lessons, both for a drive and on it" with scenarios {
@@ -762,7 +565,7 @@ test "an update waits behind other lessons, both for a drive and on it" with sce
     Drives: 1 at the school, 0 away, 0 overdue.
 
     """
-  expect_story(scenario, expected)
+  expect_output("- --events", scenario, expected)
 }
 
 // A lesson for day 3 that's too large to be on time. For `count` days, the link is kept busy by a
@@ -821,7 +624,7 @@ test "a late lesson is mailed once it has waited as long as the post for a busy 
     Drives: 4 at the school, 1 away, 0 overdue.
 
     """
-  expect_story(busy_term(20, 20), expected)
+  expect_output("- --events", busy_term(20, 20), expected)
 }
 
 test "a late lesson isn't mailed if the link is free for it by then" with scenarios {
@@ -842,7 +645,7 @@ test "a late lesson isn't mailed if the link is free for it by then" with scenar
     Drives: 5 at the school, 0 away, 0 overdue.
 
     """
-  expect_story(busy_term(22, 10), expected)
+  expect_output("- --events", busy_term(22, 10), expected)
 }
 
 test "the link backs up a lesson that it can easily bring, though a late one is waiting"
@@ -892,7 +695,7 @@ test "the link backs up a lesson that it can easily bring, though a late one is 
     Drives: 2 at the school, 0 away, 1 overdue.
 
     """
-  expect_story(scenario, expected)
+  expect_output("- --events", scenario, expected)
 }
 
 test "a drive that's on its way counts in a tie, though its lesson has been revised"
@@ -943,5 +746,5 @@ test "a drive that's on its way counts in a tie, though its lesson has been revi
     Drives: 2 at the school, 0 away, 0 overdue.
 
     """
-  expect_story(scenario, expected)
+  expect_output("- --events", scenario, expected)
 }

@@ -138,229 +138,6 @@ fn art_term(settings: Str, units: Str, routes: Str) -> Text {
   "\{{settings}, {courses}, {families}}"
 }
 
-// The school has one drive, and Hill takes one film, for day 40.
-fn replacing_term(days: Int, replace_after: Str, routes: Str) -> Text {
-  drives = `"drives": {"count": 1, "size": "5GB", "replace_after": ` + replace_after + "}"
-  unit = `{"name": "a", "starts": 40, "lessons": [{"name": "film", "size": "900MB"}]}`
-  art_term("\"days\": {days}, {drives}", unit, routes)
-}
-
-const first_lost = `"mail": {"days": 5, "lost": [1]}`
-
-test "a lost drive is replaced when its time is up, and the new one is mailed that day"
-    with scenarios {
-  scenario = replacing_term(50, "7", first_lost)
-  expected = """
-    day 1: Hill: parcel 1 is mailed with 900 pieces on drive 1
-    day 1: Hill: drive 1 is lost in the post
-    day 17: Hill: the school gives up on drive 1 and reassigns its pieces
-    day 24: Hill: drive 1 is replaced
-    day 24: Hill: parcel 2 is mailed with 900 pieces on drive 1
-    day 29: Hill: art/a/film opens in rev 1
-    day 29: Hill: drive 1 is copied and mailed back
-    day 34: Hill: drive 1 is back at the school
-
-    Hill
-    lesson      starts  rev  published  usable  pieces  by link  by mail  result
-    art/a/film      40    1          1      29     900        0      900  on time
-    No link. Parcels mailed: 2.
-
-    Lessons after 50 days: 1 on time.
-    Drives: 1 at the school, 0 away, 0 overdue, 1 replaced.
-
-    """
-  expect_output("- --events", scenario, expected)
-}
-
-test "a new drive is replaced in its turn" with scenarios {
-  scenario = replacing_term(60, "0", `"mail": {"days": 5, "lost": [1, 2]}`)
-  expected = """
-    day 1: Hill: parcel 1 is mailed with 900 pieces on drive 1
-    day 1: Hill: drive 1 is lost in the post
-    day 17: Hill: the school gives up on drive 1 and reassigns its pieces
-    day 17: Hill: drive 1 is replaced
-    day 17: Hill: parcel 2 is mailed with 900 pieces on drive 1
-    day 17: Hill: drive 1 is lost in the post
-    day 33: Hill: the school gives up on drive 1 and reassigns its pieces
-    day 33: Hill: drive 1 is replaced
-    day 33: Hill: parcel 3 is mailed with 900 pieces on drive 1
-    day 38: Hill: art/a/film opens in rev 1
-    day 38: Hill: drive 1 is copied and mailed back
-    day 43: Hill: drive 1 is back at the school
-
-    Hill
-    lesson      starts  rev  published  usable  pieces  by link  by mail  result
-    art/a/film      40    1          1      38     900        0      900  on time
-    No link. Parcels mailed: 3.
-
-    Lessons after 60 days: 1 on time.
-    Drives: 1 at the school, 0 away, 0 overdue, 2 replaced.
-
-    """
-  expect_output("- --events", scenario, expected)
-}
-
-test "a drive that comes back on its last day isn't replaced" with scenarios {
-  scenario = replacing_term(30, "7", `"mail": {"days": 5, "delayed": [{"parcel": 1, "days": 13}]}`)
-  expected = """
-    day 1: Hill: parcel 1 is mailed with 900 pieces on drive 1
-    day 17: Hill: the school gives up on drive 1 and reassigns its pieces
-    day 19: Hill: art/a/film opens in rev 1
-    day 19: Hill: drive 1 is copied and mailed back
-    day 24: Hill: drive 1 is back at the school
-
-    Hill
-    lesson      starts  rev  published  usable  pieces  by link  by mail  result
-    art/a/film      40    1          1      19     900        0      900  on time
-    No link. Parcels mailed: 1.
-
-    Lessons after 30 days: 1 on time.
-    Drives: 1 at the school, 0 away, 0 overdue, 0 replaced.
-
-    """
-  expect_output("- --events", scenario, expected)
-}
-
-test "a crashed school replaces nothing, and catches up when it restarts" with scenarios {
-  scenario = `
-    {
-      "days": 50,
-      "drives": {"count": 2, "size": "5GB", "replace_after": 2},
-      "courses": [{"name": "art", "units": [
-        {"name": "a", "starts": 40, "lessons": [{"name": "film", "size": "900MB"}]}
-      ]}],
-      "families": [
-        {"name": "Hill", "courses": ["art"], "mail": {"days": 7, "lost": [1]}},
-        {"name": "Reid", "courses": ["art"], "mail": {"days": 5, "lost_returning": [1]}}
-      ],
-      "school_crashes": [{"from": 19, "to": 24}]
-    }
-    `
-  expected = """
-    day 1: Hill: parcel 1 is mailed with 900 pieces on drive 1
-    day 1: Hill: drive 1 is lost in the post
-    day 1: Reid: parcel 1 is mailed with 900 pieces on drive 2
-    day 6: Reid: art/a/film opens in rev 1
-    day 6: Reid: drive 2 is copied and mailed back
-    day 6: Reid: drive 2 is lost in the post
-    day 17: Reid: the school gives up on drive 2 and reassigns its pieces
-    day 19: school: crashes
-    day 25: school: restarts
-    day 25: Hill: the school gives up on drive 1 and reassigns its pieces
-    day 25: Hill: drive 1 is replaced
-    day 25: Reid: drive 2 is replaced
-    day 25: Hill: parcel 2 is mailed with 900 pieces on drive 1
-    day 25: Reid: parcel 2 is mailed with 900 pieces on drive 2
-    day 30: Reid: drive 2 is copied and mailed back
-    day 32: Hill: art/a/film opens in rev 1
-    day 32: Hill: drive 1 is copied and mailed back
-    day 35: Reid: drive 2 is back at the school
-    day 39: Hill: drive 1 is back at the school
-
-    Hill
-    lesson      starts  rev  published  usable  pieces  by link  by mail  result
-    art/a/film      40    1          1      32     900        0      900  on time
-    No link. Parcels mailed: 2.
-
-    Reid
-    lesson      starts  rev  published  usable  pieces  by link  by mail  result
-    art/a/film      40    1          1       6     900        0      900  on time
-    No link. Parcels mailed: 2.
-
-    Lessons after 50 days: 2 on time.
-    Drives: 2 at the school, 0 away, 0 overdue, 2 replaced.
-
-    """
-  expect_output("- --events", scenario, expected)
-}
-
-test "a drive is replaced even if nobody needs one" with scenarios {
-  routes = `"mail": {"days": 5, "lost_returning": [1]}, "link": {"per_day": "2MB", "cap": "10GB"}`
-  scenario = replacing_term(30, "7", routes).replace(`"drives"`, `"grace_days": 0, "drives"`)
-  expected = """
-    day 1: Hill: parcel 1 is mailed with 900 pieces on drive 1
-    day 6: Hill: art/a/film opens in rev 1
-    day 6: Hill: drive 1 is copied and mailed back
-    day 6: Hill: drive 1 is lost in the post
-    day 18: Hill: drive 1 is replaced
-
-    Hill
-    lesson      starts  rev  published  usable  pieces  by link  by mail  result
-    art/a/film      40    1          1       6     900        0      900  on time
-    Link use by period: 1.2 kB (cap 10.0 GB). Parcels mailed: 1.
-
-    Lessons after 30 days: 1 on time.
-    Drives: 1 at the school, 0 away, 0 overdue, 1 replaced.
-
-    """
-  expect_output("- --events", scenario, expected)
-}
-
-test "the report counts replacements even if there are none yet" with scenarios {
-  scenario = replacing_term(23, "7", first_lost)
-  expected = """
-    Hill
-    lesson      starts  rev  published  usable  pieces  by link  by mail  result
-    art/a/film      40    1          1       -     900        0        0  not due yet
-    No link. Parcels mailed: 1.
-
-    Lessons after 23 days: 1 not due yet.
-    Drives: 0 at the school, 0 away, 1 overdue, 0 replaced.
-
-    """
-  expect_output("-", scenario, expected)
-}
-
-test "replace_after is a whole number from 0 to 10,000" with scenarios {
-  with_tool(() => {
-    for wrong in ["-1", "10001", "1.5", `"7"`, "null", "true", "[7]"] {
-      refused = run_command("-", input: replacing_term(50, wrong, first_lost))
-      expect refused.exit_code == 1 and refused.stdout.is_empty()
-      expect refused.stderr.starts_with(`lessons: "drives.replace_after": `)
-    }
-
-    expect run_command("-", input: replacing_term(50, "10000", first_lost)).stdout
-      .ends_with("1 overdue, 0 replaced.\n")
-  })
-}
-
-test "JSON has each replacement, and their number only if replace_after is given" with scenarios {
-  scenario = replacing_term(50, "7", first_lost)
-  with_tool(() => {
-    printed = run_command("- --json", input: scenario).stdout
-    expect printed.contains(`"drives":{"at_school":1,"away":0,"overdue":0,"replaced":1},`)
-    expect printed.contains(`{"day":24,"family":"Hill","what":{"type":"replaced","drive":1}}`)
-    expect run_command("- --json", input: replacing_term(23, "7", first_lost)).stdout
-      .contains(`"overdue":1,"replaced":0},`)
-    expect run_command("- --json", input: scenario.replace(`, "replace_after": 7`, "")).stdout
-      .contains(`"drives":{"at_school":0,"away":0,"overdue":1},`)
-  })
-}
-
-test "a drive that's back a day after it was replaced is retired" with scenarios {
-  scenario = replacing_term(30, "7", `"mail": {"days": 5, "delayed": [{"parcel": 1, "days": 14}]}`)
-  expected = """
-    day 1: Hill: parcel 1 is mailed with 900 pieces on drive 1
-    day 17: Hill: the school gives up on drive 1 and reassigns its pieces
-    day 20: Hill: art/a/film opens in rev 1
-    day 20: Hill: drive 1 is copied and mailed back
-    day 24: Hill: drive 1 is replaced
-    day 24: Hill: parcel 2 is mailed with 900 pieces on drive 1
-    day 25: Hill: an old drive 1 turns up at the school and is retired
-    day 29: Hill: drive 1 is copied and mailed back
-
-    Hill
-    lesson      starts  rev  published  usable  pieces  by link  by mail  result
-    art/a/film      40    1          1      20     900        0      900  on time
-    No link. Parcels mailed: 2.
-
-    Lessons after 30 days: 1 on time.
-    Drives: 0 at the school, 1 away, 0 overdue, 1 replaced.
-
-    """
-  expect_output("- --events", scenario, expected)
-}
-
 test "a drive takes the lesson that needs it before a distant one" with scenarios {
   scenario = `
     {

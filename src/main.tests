@@ -1,19 +1,7 @@
-// These tests run the real main on a simulated machine.
+// These tests run the real main on a simulated machine, and check its options and exit codes. Those
+// in stories/ run it on one subject each.
 import server/scenarios { CommandResult, run_command }
-
-const term = `
-  {
-    "days": 12,
-    "courses": [{"name": "geo", "units": [
-      {"name": "rivers", "starts": 5, "lessons": [
-        {"name": "maps", "size": "20MB", "revised": [{"day": 4, "size": "30MB"}]},
-        {"name": "film", "size": "50MB"}
-      ]},
-      {"name": "coasts", "starts": 20, "lessons": [{"name": "tides", "size": 1, "published": 15}]}
-    ]}],
-    "families": [{"name": "Ng", "courses": ["geo"], "link": {"per_day": "10MB", "cap": "1GB"}}]
-  }
-  `
+import ./stories/terms { course, family, lesson, term, unit }
 
 pub fn with_tool(files: [(Str, [u8])] = [], scene: fn()) {
   scenarios.run(main, autostart: false, files: files, scene)
@@ -26,7 +14,18 @@ pub fn expect_output(arguments: Str, scenario: Str, expected: Str) {
   })
 }
 
+const geo: Text = course("geo", [
+  unit("rivers", 5, [
+    lesson("maps", "20MB", `"revised": [{"day": 4, "size": "30MB"}]`),
+    lesson("film", "50MB"),
+  ]),
+  unit("coasts", 20, [lesson("tides", "1", `"published": 15`)]),
+])
+
+const link = `"link": {"per_day": "10MB", "cap": "1GB"}`
+
 test "the report says when each revision of each lesson became usable" with scenarios {
+  scenario = term(`"days": 12`, [geo], [family("Ng", ["geo"], link)])
   expected = """
     Ng
     lesson            starts  rev  published  usable  pieces  by link  by mail  result
@@ -40,15 +39,15 @@ test "the report says when each revision of each lesson became usable" with scen
     Drives: 0 at the school, 0 away, 0 overdue.
 
     """
-  with_tool([("term.json", term)], () => {
+  with_tool([("term.json", scenario)], () => {
     expect run_command("term.json") == CommandResult { stdout: expected }
-    expect run_command("-", input: term) == CommandResult { stdout: expected }
+    expect run_command("-", input: scenario) == CommandResult { stdout: expected }
   })
 }
 
 test "a bad scenario exits with 1, and a missing one with 2" with scenarios {
   with_tool(() => {
-    expect run_command("-", input: term.replace(`["geo"]`, `["gym"]`))
+    expect run_command("-", input: term(`"days": 12`, [geo], [family("Ng", ["gym"], link)]))
       == CommandResult { exit_code: 1, stderr: "lessons: Ng takes gym, which isn't a course\n" }
     expect run_command("x")
       == CommandResult { exit_code: 2, stderr: "lessons: \"x\": no such file or folder\n" }
@@ -56,9 +55,10 @@ test "a bad scenario exits with 1, and a missing one with 2" with scenarios {
 }
 
 test "a seed repeats its losses, and --seed overrides the scenario's" with scenarios {
-  lossy = term.replace(`"cap"`, `"loss_percent": 40, "cap"`)
+  ng = family("Ng", ["geo"], `"link": {"per_day": "10MB", "loss_percent": 40, "cap": "1GB"}`)
+  lossy = term(`"days": 12`, [geo], [ng])
   with_tool(() => {
-    seeded = run_command("-", input: lossy.replace(`"days"`, `"seed": 7, "days"`))
+    seeded = run_command("-", input: term(`"seed": 7, "days": 12`, [geo], [ng]))
     expect seeded.exit_code == 0 and seeded == run_command("- --seed 7", input: lossy)
     expect seeded != run_command("-", input: lossy)
   })

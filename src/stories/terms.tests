@@ -14,8 +14,10 @@ pub fn unit(name: Str, starts: Int, lessons: [Text]) -> Text {
   object([text("name", name), "\"starts\": {starts}", list("lessons", lessons)])
 }
 
+// A size with no unit is written as a number.
 pub fn lesson(name: Str, size: Str, more: Str = "") -> Text {
-  object([text("name", name), text("size", size), more])
+  size_member = if size.to_int() is none { text("size", size) } else { "\"size\": {size}" }
+  object([text("name", name), size_member, more])
 }
 
 pub fn family(name: Str, takes: [Str], routes: Str = "") -> Text {

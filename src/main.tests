@@ -45,12 +45,77 @@ test "the report says when each revision of each lesson became usable" with scen
   })
 }
 
+test "--json prints the whole outcome on one line" with scenarios {
+  settings = `
+    "days": 27,
+    "drives": {"count": 1, "size": "5GB", "replace_after": 0},
+    "school_crashes": [{"from": 23, "to": 24}]
+    `
+  routes = `
+    "link": {"per_day": "10MB", "cap": "10GB"},
+    "mail": {"days": 2, "lost": [2], "delayed": [{"parcel": 1, "days": 14}]}
+    `
+  film = lesson("film", "900MB", `"revised": [{"day": 3, "changed": "5MB"}]`)
+  scenario =
+    term(settings, [course("art", [unit("a", 25, [film])])], [family("Hill", ["art"], routes)])
+  wrapped = `
+    {"days":27,"families":[{"name":"Hill","lessons":[
+    {"title":"art/a/film","unit_starts":25,"revisions":[
+    {"number":1,"published":1,"pieces":900,"by_link":60,"by_mail":840},
+    {"number":2,"published":3,"pieces":900,"changed":5,"by_link":5,"by_mail":0,"usable":17}]}],
+    "link_cap":10000000000,"link_bytes_by_period":[65002525],"parcels_mailed":2}],
+    "drives":{"at_school":1,"away":0,"overdue":0,"replaced":2},"events":[
+    {"day":1,"family":"Hill","what":{"type":"mailed","parcel":1,"drive":1,"pieces":900}},
+    {"day":3,"family":"Hill",
+      "what":{"type":"link_sent","lesson":"art/a/film","revision":2,"pieces":5,"arrived":5}},
+    {"day":6,"family":"Hill","what":{"type":"missed","drive":1}},
+    {"day":6,"family":"Hill",
+      "what":{"type":"link_sent","lesson":"art/a/film","revision":2,"pieces":10,"arrived":10}},
+    {"day":7,"family":"Hill",
+      "what":{"type":"link_sent","lesson":"art/a/film","revision":2,"pieces":10,"arrived":10}},
+    {"day":8,"family":"Hill",
+      "what":{"type":"link_sent","lesson":"art/a/film","revision":2,"pieces":10,"arrived":10}},
+    {"day":9,"family":"Hill",
+      "what":{"type":"link_sent","lesson":"art/a/film","revision":2,"pieces":10,"arrived":10}},
+    {"day":10,"family":"Hill",
+      "what":{"type":"link_sent","lesson":"art/a/film","revision":2,"pieces":10,"arrived":10}},
+    {"day":11,"family":"Hill","what":{"type":"replaced","drive":1}},
+    {"day":11,"family":"Hill","what":{"type":"mailed","parcel":2,"drive":1,"pieces":845}},
+    {"day":11,"family":"Hill","what":{"type":"lost","drive":1}},
+    {"day":16,"family":"Hill","what":{"type":"missed","drive":1}},
+    {"day":16,"family":"Hill",
+      "what":{"type":"link_sent","lesson":"art/a/film","revision":2,"pieces":10,"arrived":10}},
+    {"day":17,"family":"Hill","what":{"type":"opened","lesson":"art/a/film","revision":2}},
+    {"day":17,"family":"Hill","what":{"type":"copied","drive":1}},
+    {"day":19,"family":"Hill","what":{"type":"retired","drive":1}},
+    {"day":21,"family":"Hill","what":{"type":"replaced","drive":1}},
+    {"day":23,"what":{"type":"crashed"}},
+    {"day":25,"what":{"type":"restarted"}}]}
+    `
+  expected = wrapped.lines().map(line => line.trim()).join("") + "\n"
+  with_tool([("term.json", scenario)], () => {
+    expect run_command("term.json --json") == CommandResult { stdout: expected }
+  })
+}
+
 test "a bad scenario exits with 1, and a missing one with 2" with scenarios {
   with_tool(() => {
     expect run_command("-", input: term(`"days": 12`, [geo], [family("Ng", ["gym"], link)]))
       == CommandResult { exit_code: 1, stderr: "lessons: Ng takes gym, which isn't a course\n" }
     expect run_command("x")
       == CommandResult { exit_code: 2, stderr: "lessons: \"x\": no such file or folder\n" }
+  })
+}
+
+test "an unknown course beside a known one is named, and so is a missing file" with scenarios {
+  art = course("art", [unit("a", 9, [lesson("film", "900MB")])])
+  with_tool(() => {
+    expect run_command("-", input: term(`"days": 20`, [art], [family("Hill", ["art", "gym"])]))
+      == CommandResult { exit_code: 1, stderr: "lessons: Hill takes gym, which isn't a course\n" }
+    expect run_command("missing.json") == CommandResult {
+      exit_code: 2,
+      stderr: "lessons: \"missing.json\": no such file or folder\n",
+    }
   })
 }
 

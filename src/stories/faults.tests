@@ -98,3 +98,59 @@ test "the link backs up a lesson that it can easily bring, though a late one is 
     """
   expect_output("- --events", scenario, expected)
 }
+
+test "a link that has been silent for five days brings a drive" with scenarios {
+  routes = `
+    "link": {"per_day": "100MB", "cap": "10GB", "outages": [{"from": 3, "to": 40}]},
+    "mail": {"days": 10}
+    `
+  scenario = term(
+    `"days": 30, "drives": {"count": 1, "size": "5GB"}`,
+    [course("art", [unit("a", 30, [lesson("film", "1GB")])])],
+    [family("Hill", ["art"], routes)],
+  )
+  expected = """
+    day 1: Hill: link sends 100 pieces of art/a/film rev 1, 100 received
+    day 2: Hill: link sends 100 pieces of art/a/film rev 1, 100 received
+    day 7: Hill: parcel 1 is mailed with 900 pieces on drive 1
+    day 17: Hill: art/a/film opens in rev 1
+    day 17: Hill: drive 1 is copied and mailed back
+    day 27: Hill: drive 1 is back at the school
+
+    Hill
+    lesson      starts  rev  published  usable  pieces  by link  by mail  result
+    art/a/film      30    1          1      17    1000      200      800  on time
+    Link use by period: 200.0 MB (cap 10.0 GB). Parcels mailed: 1.
+
+    Lessons after 30 days: 1 on time.
+    Drives: 1 at the school, 0 away, 0 overdue.
+
+    """
+  expect_output("- --events", scenario, expected)
+}
+
+test "a drive waits for a computer that has crashed, and its lesson is a day late" with scenarios {
+  scenario = term(
+    `"days": 20, "drives": {"count": 2, "size": "5GB"}`,
+    [course("art", [unit("a", 9, [lesson("film", "900MB")])])],
+    [family("Hill", ["art"], `"mail": {"days": 5}, "crashes": [{"from": 4, "to": 8}]`)],
+  )
+  expected = """
+    day 1: Hill: parcel 1 is mailed with 900 pieces on drive 1
+    day 4: Hill: crashes
+    day 9: Hill: restarts
+    day 9: Hill: art/a/film opens in rev 1
+    day 9: Hill: drive 1 is copied and mailed back
+    day 14: Hill: drive 1 is back at the school
+
+    Hill
+    lesson      starts  rev  published  usable  pieces  by link  by mail  result
+    art/a/film       9    1          1       9     900        0      900  1 day late
+    No link. Parcels mailed: 1.
+
+    Lessons after 20 days: 1 late.
+    Drives: 2 at the school, 0 away, 0 overdue.
+
+    """
+  expect_output("- --events", scenario, expected)
+}

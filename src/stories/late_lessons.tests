@@ -103,3 +103,36 @@ test "a late lesson isn't mailed if the link is free for it by then" with scenar
     """
   expect_output("- --events", scenario, expected)
 }
+
+test "a late lesson isn't mailed while it's other late pieces that keep the link busy"
+    with scenarios {
+  revisions = List.filled_by(13, at => "\{\"day\": {at + 2}, \"size\": \"100MB\"}")
+  news = unit("news", 2, [lesson("film", "100MB", "\"revised\": [{revisions.join(", ")}]")])
+  art = course("art", [news, unit("a", 3, [lesson("film", "250MB")])])
+  scenario = term(`"days": 14, "drives": {"count": 5, "size": "5GB"}`, [art], [hill])
+  expected = """
+    Hill
+    lesson         starts  rev  published  usable  pieces  by link  by mail  result
+    art/news/film       2    1          1       1     100      100        0  on time
+                             2          2       2     100      100        0
+                             3          3       3     100      100        0
+                             4          4       4     100      100        0
+                             5          5       5     100      100        0
+                             6          6       6     100      100        0
+                             7          7       7     100      100        0
+                             8          8       8     100      100        0
+                             9          9       9     100      100        0
+                            10         10      10     100      100        0
+                            11         11      11     100      100        0
+                            12         12      12     100      100        0
+                            13         13      13     100      100        0
+                            14         14      14     100      100        0
+    art/a/film          3    1          1       -     250        0        0  never usable
+    Link use by period: 1.4 GB (cap 10.0 GB). Parcels mailed: 0.
+
+    Lessons after 14 days: 1 on time, 1 never usable.
+    Drives: 5 at the school, 0 away, 0 overdue.
+
+    """
+  expect_output("-", scenario, expected)
+}

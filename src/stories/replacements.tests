@@ -212,16 +212,16 @@ test "the report counts replacements even if there are none yet" with scenarios 
 
 test "replace_after is a whole number from 0 to 10,000" with scenarios {
   with_tool(() => {
-    for given in ["-1", "10001", "1.5", `"7"`, "null", "true", "[7]", "10000"] {
-      settings = `"days": 50, "drives": {"count": 1, "size": "5GB", "replace_after": ` + given + "}"
-      ran = run_command("-", input: term(settings, [art], [loses_first_parcel]))
-      if given == "10000" {
-        expect ran.stdout.ends_with("1 overdue, 0 replaced.\n")
-      } else {
-        expect ran.exit_code == 1 and ran.stdout.is_empty()
-        expect ran.stderr.starts_with(`lessons: "drives.replace_after": `)
-      }
+    for wrong in ["-1", "10001", "1.5", `"7"`, "null", "true", "[7]"] {
+      settings = `"days": 50, "drives": {"count": 1, "size": "5GB", "replace_after": ` + wrong + "}"
+      refused = run_command("-", input: term(settings, [art], [loses_first_parcel]))
+      expect refused.exit_code == 1 and refused.stdout.is_empty()
+      expect refused.stderr.starts_with(`lessons: "drives.replace_after": `)
     }
+
+    longest = `"days": 50, "drives": {"count": 1, "size": "5GB", "replace_after": 10000}`
+    expect run_command("-", input: term(longest, [art], [loses_first_parcel])).stdout
+      .ends_with("1 overdue, 0 replaced.\n")
   })
 }
 
@@ -238,4 +238,35 @@ test "JSON has each replacement, and their number only if replace_after is given
     expect run_command("- --json", input: not_given).stdout
       .contains(`"drives":{"at_school":0,"away":0,"overdue":1},`)
   })
+}
+
+test "a drive whose lesson was revised is replaced without being missed, and later retired"
+    with scenarios {
+  revised = `"revised": [{"day": 10, "size": "800MB"}]`
+  scenario = term(
+    `"days": 40, "drives": {"count": 1, "size": "5GB", "replace_after": 2}`,
+    [course("art", [unit("a", 30, [lesson("film", "900MB", revised)])])],
+    [family("Hill", ["art"], `"mail": {"days": 5, "delayed": [{"parcel": 1, "days": 25}]}`)],
+  )
+  expected = """
+    day 1: Hill: parcel 1 is mailed with 900 pieces on drive 1
+    day 19: Hill: drive 1 is replaced
+    day 19: Hill: parcel 2 is mailed with 800 pieces on drive 1
+    day 24: Hill: art/a/film opens in rev 2
+    day 24: Hill: drive 1 is copied and mailed back
+    day 29: Hill: drive 1 is back at the school
+    day 31: Hill: drive 1 is copied and mailed back
+    day 36: Hill: an old drive 1 turns up at the school and is retired
+
+    Hill
+    lesson      starts  rev  published  usable  pieces  by link  by mail  result
+    art/a/film      30    1          1       -     900        0        0  on time
+                          2         10      24     800        0      800
+    No link. Parcels mailed: 2.
+
+    Lessons after 40 days: 1 on time.
+    Drives: 1 at the school, 0 away, 0 overdue, 1 replaced.
+
+    """
+  expect_output("- --events", scenario, expected)
 }

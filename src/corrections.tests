@@ -8,13 +8,13 @@ import ./meter { divide_cap }
 const film = LessonId(0)
 const days_for_post = 3
 
-type Few = Int where 0 <= it <= 7
+type UpToSeven = Int where 0 <= it <= 7
 
 type Step =
-  | publish(keeps: Few, more: Few)
+  | publish(keeps: UpToSeven, more: UpToSeven)
   | use_link(arrive: [Bool; 2])
-  | mail(room: Few)
-  | deliver(parcel: Few)  // A parcel that's never delivered is lost.
+  | mail(room: UpToSeven)
+  | deliver(parcel: UpToSeven)  // A parcel that's never delivered is lost.
   | end_day
 
 type Trial {
@@ -39,7 +39,7 @@ fn Trial.new(due: Day) -> Trial {
   trial
 }
 
-fn Trial.publish(edit self, keeps: Few, more: Few) {
+fn Trial.publish(edit self, keeps: UpToSeven, more: UpToSeven) {
   var content: List<Int> = if @contents.last() is some(before) {
     copy before.first_items(keeps)
   } else {
@@ -100,7 +100,7 @@ fn Trial.perform(edit self, step: Step) {
 }
 
 test "in any order of events, just what's lacked is sent, and the newest whole revision opens" (
-  due: Few,
+  due: UpToSeven,
   steps: List<Step>,
 ) {
   var trial = Trial(due)

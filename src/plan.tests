@@ -69,34 +69,34 @@ test "the link relies on a parcel that it's backing up only once it can't do wit
 }
 
 // The day on which the first lesson that needs a drive is due.
-fn drive_deadline(needs: [Need], forecast: Forecast, arrives: Day) -> Day? {
+fn winning_due_day(needs: [Need], forecast: Forecast, arrives: Day) -> Day? {
   drive_rank(needs, forecast, arrives)?.due
 }
 
 test "a drive is wanted when the link would need over half of its strength" {
-  expect drive_deadline([need(1, 20, 100)], link(10), 10) is none
-  expect drive_deadline([need(1, 20, 101)], link(10), 10) == 20
+  expect winning_due_day([need(1, 20, 100)], link(10), 10) is none
+  expect winning_due_day([need(1, 20, 101)], link(10), 10) == 20
 }
 
 test "no drive is wanted for a late lesson that the link would bring as soon" {
-  expect drive_deadline([need(1, 2, 50)], link(10), 10) is none
-  expect drive_deadline([need(1, 2, 51)], link(10), 10) == 2
+  expect winning_due_day([need(1, 2, 50)], link(10), 10) is none
+  expect winning_due_day([need(1, 2, 51)], link(10), 10) == 2
 }
 
 test "a lesson only has the part of the link that's left after those that go before it" {
-  expect drive_deadline([need(1, 0, 20), need(2, 90, 30)], link(10), 10) is none
-  expect drive_deadline([need(1, 0, 20), need(2, 90, 31)], link(10), 10) == 0
+  expect winning_due_day([need(1, 0, 20), need(2, 90, 30)], link(10), 10) is none
+  expect winning_due_day([need(1, 0, 20), need(2, 90, 31)], link(10), 10) == 0
 
   rescue = posted(need(1, 9, 80), List.filled_by(80, piece => piece), 10)
-  expect drive_deadline([rescue, need(2, 20, 20)], link(10), 10) is none
-  expect drive_deadline([rescue, need(2, 20, 21)], link(10), 10) == 20
+  expect winning_due_day([rescue, need(2, 20, 20)], link(10), 10) is none
+  expect winning_due_day([rescue, need(2, 20, 21)], link(10), 10) == 20
 }
 
 test "only a lesson that can be on time counts on the reserve to spare it a drive" {
   nearly_spent = link(100, left: 260)
-  expect drive_deadline([need(1, 0, 10)], nearly_spent, 10) is none
-  expect drive_deadline([need(1, 0, 11)], nearly_spent, 10) == 0
-  expect drive_deadline([need(1, 5, 11)], nearly_spent, 10) is none
+  expect winning_due_day([need(1, 0, 10)], nearly_spent, 10) is none
+  expect winning_due_day([need(1, 0, 11)], nearly_spent, 10) == 0
+  expect winning_due_day([need(1, 5, 11)], nearly_spent, 10) is none
 }
 
 test "a drive takes what the link can't bring first, and nothing that's in the post" {
@@ -134,19 +134,19 @@ fn update(lesson: Int, due: Day, piece_count: Size) -> Need {
 
 test "an update that needs a drive goes after the other lessons that do, and before the rest" {
   needs = [update(1, -2, 90), update(2, -3, 90), need(3, 20, 900), need(4, 30, 1), update(5, -4, 1)]
-  expect drive_deadline(needs, link(10), 10) == 20
+  expect winning_due_day(needs, link(10), 10) == 20
   expect summary(for_drive(needs, link(10), 10, 20, 2000).bundles)
     == [(3, 900), (2, 90), (1, 90), (5, 1), (4, 1)]
 }
 
-type Few = Int where 0 <= it <= 6
+type PieceCount = Int where 0 <= it <= 6
 type Soon = Int where 0 <= it <= 9
 type Allowance = Int where 0 <= it <= 30
 type Period = Int where 1 <= it <= 9
 
 // A lesson's pieces are numbered in this order: those that a parcel should bring on time, those
 // that one will bring too late, and those in no parcel.
-data NeedSketch { due: Soon, backed_up: Few, posted_late: Few, unposted: Few }
+data NeedSketch { due: Soon, backed_up: PieceCount, posted_late: PieceCount, unposted: PieceCount }
 
 fn pieces_between(from: Size, to: Size) -> BitSet {
   var pieces = BitSet.new()
@@ -169,7 +169,7 @@ fn NeedSketch.need(self, lesson: Int, held: BitSet) -> Need? {
   Need { ..need(lesson, @due, @size()), pieces, in_post, post_arrives, backed_up }
 }
 
-data LinkSketch { per_day: Few, left: Allowance, per_period: Allowance, period_days: Period }
+data LinkSketch { per_day: PieceCount, left: Allowance, per_period: Allowance, period_days: Period }
 
 fn LinkSketch.first_day(self) -> Forecast {
   Forecast {
@@ -235,8 +235,8 @@ test "a backup is kept whole or not at all, and the earliest has first call on t
 
 test "a backup that has given way doesn't count toward a drive" {
   // By day 30 the link has room for 300 pieces, and can be relied on for 150.
-  expect drive_deadline([backup(1, 20, 190), need(2, 30, 110)], link(10), 10) == 30
-  expect drive_deadline([backup(1, 20, 190), need(2, 30, 111)], link(10), 10) is none
+  expect winning_due_day([backup(1, 20, 190), need(2, 30, 110)], link(10), 10) == 30
+  expect winning_due_day([backup(1, 20, 190), need(2, 30, 111)], link(10), 10) is none
 }
 
 // The family also lacks this many pieces of an older revision, which is numbered 0.
@@ -257,15 +257,15 @@ test "an older revision may use the reserve, and goes before a backup that it le
 }
 
 test "a drive is wanted for a newest revision as for a late lesson, behind the older one" {
-  expect drive_deadline([with_older(need(1, 2, 40), 10)], link(10), 10) is none
-  expect drive_deadline([with_older(need(1, 2, 40), 11)], link(10), 10) == 2
+  expect winning_due_day([with_older(need(1, 2, 40), 10)], link(10), 10) is none
+  expect winning_due_day([with_older(need(1, 2, 40), 11)], link(10), 10) == 2
 
   // It's also behind a distant lesson, and ahead of a later one that's late.
   outdated = with_older(need(1, 2, 30), 10)
-  expect drive_deadline([outdated, need(2, 90, 10)], link(10), 10) is none
-  expect drive_deadline([outdated, need(2, 90, 11)], link(10), 10) == 2
-  expect drive_deadline([outdated, need(2, 3, 60)], link(10), 20) is none
-  expect drive_deadline([outdated, need(2, 3, 61)], link(10), 20) == 3
+  expect winning_due_day([outdated, need(2, 90, 10)], link(10), 10) is none
+  expect winning_due_day([outdated, need(2, 90, 11)], link(10), 10) == 2
+  expect winning_due_day([outdated, need(2, 3, 60)], link(10), 20) is none
+  expect winning_due_day([outdated, need(2, 3, 61)], link(10), 20) == 3
 }
 
 test "an older revision changes nothing of a drive's load" {
@@ -283,17 +283,17 @@ test "a late lesson needs a drive once it's as long as the post since its unit a
 fn long_late(lesson: Int) -> Need { Need { ..need(lesson, -20, 2), published: -20 } }
 
 test "that wait only brings a drive if the link has chosen something, even a backup" {
-  expect drive_deadline([long_late(1), backup(2, 5, 1)], link(10), 10) == -20
-  expect drive_deadline([long_late(1), with_older(need(2, 1, 11), 1)], link(10), 10) == -20
+  expect winning_due_day([long_late(1), backup(2, 5, 1)], link(10), 10) == -20
+  expect winning_due_day([long_late(1), with_older(need(2, 1, 11), 1)], link(10), 10) == -20
 
   // The link has another late lesson, or a backup that it has no room for.
-  expect drive_deadline([long_late(1), need(2, 0, 1)], link(10), 10) is none
-  expect drive_deadline([long_late(1), backup(2, 1, 11)], link(10), 10) is none
+  expect winning_due_day([long_late(1), need(2, 0, 1)], link(10), 10) is none
+  expect winning_due_day([long_late(1), backup(2, 1, 11)], link(10), 10) is none
 }
 
 test "that wait only brings a drive for pieces that are in no parcel" {
-  expect drive_deadline([posted(long_late(1), [0], 5), need(2, 5, 1)], link(10), 10) == -20
-  expect drive_deadline([posted(long_late(1), [0, 1], 5), need(2, 5, 1)], link(10), 10) is none
+  expect winning_due_day([posted(long_late(1), [0], 5), need(2, 5, 1)], link(10), 10) == -20
+  expect winning_due_day([posted(long_late(1), [0, 1], 5), need(2, 5, 1)], link(10), 10) is none
 }
 
 // Would all these pieces be on time, if each lesson had this many to go by link?
@@ -318,7 +318,7 @@ fn are_deliverable(counts: [Int], lessons: [NeedSketch], terms: LinkSketch) -> B
 // the lesson, the revision and the number of pieces of each choice, in the order that they go.
 fn chosen_by_model(
   lessons: [NeedSketch],
-  older: [Few],
+  older: [PieceCount],
   terms: LinkSketch,
 ) -> List<(Int, Int, Int)> {
   order = List.filled_by(lessons.size, at => at).sorted_by(at => lessons[at].due)
@@ -344,7 +344,7 @@ fn chosen_by_model(
   saved.map(((at, revision)) => (at, revision, counts[at])).filter(choice => choice.2 > 0)
 }
 
-fn needs_of(lessons: [NeedSketch], older: [Few]) -> List<Need> {
+fn needs_of(lessons: [NeedSketch], older: [PieceCount]) -> List<Need> {
   var needs = List<Need>()
   for at, lesson in lessons {
     newest = lesson.need(at, BitSet.new()) else continue
@@ -356,7 +356,7 @@ fn needs_of(lessons: [NeedSketch], older: [Few]) -> List<Need> {
 
 test "the link chooses what a plain model of its two rounds does" (
   lessons: [NeedSketch; 5],
-  older: [Few; 5],
+  older: [PieceCount; 5],
   terms: LinkSketch,
 ) {
   forecast = terms.first_day()
@@ -367,16 +367,16 @@ test "the link chooses what a plain model of its two rounds does" (
 
 test "a drive begins with the lesson that won it, and takes as much of that as fits" (
   lessons: [NeedSketch; 5],
-  older: [Few; 5],
+  older: [PieceCount; 5],
   terms: LinkSketch,
   arrives: Period,
   room: Period,
 ) {
   needs = needs_of(lessons, older)
-  deadline = drive_deadline(needs, terms.first_day(), arrives) else return
+  due = winning_due_day(needs, terms.first_day(), arrives) else return
   first = for_drive(needs, terms.first_day(), arrives, 2 * arrives, room).bundles[0]
   lesson = lessons[Int(first.lesson)]
-  expect lesson.due == deadline and first.pieces.size == min(lesson.unposted, room)
+  expect lesson.due == due and first.pieces.size == min(lesson.unposted, room)
 }
 
 // A slow model of the backups that a parcel is mailed with, which tries each lesson against the
@@ -405,7 +405,7 @@ fn backups_by_model(
 
 test "a parcel has the backups that a plain model gives" (
   lessons: [NeedSketch; 5],
-  older: [Few; 5],
+  older: [PieceCount; 5],
   terms: LinkSketch,
   arrives: Period,
 ) {
@@ -415,7 +415,7 @@ test "a parcel has the backups that a plain model gives" (
 
 test "a late lesson never takes away another's backup, at mailing or on the link" (
   lessons: [NeedSketch; 4],
-  older: [Few; 4],
+  older: [PieceCount; 4],
   late_due: Soon,
   pieces_over: Period,
   terms: LinkSketch,

@@ -1,4 +1,5 @@
-// Small scenarios for tests, and a way to read who got the drives. Sizes are given in pieces.
+// Small scenarios for tests, and ways to read their events. Sizes are given in pieces.
+import ./events { Event, Happening }
 import ./outcome { Outcome }
 import ./scenario {
   Amount, Course, Delay, Drives, Household, Lesson, Link, Mail, Release, Scenario, Unit,
@@ -64,9 +65,19 @@ pub fn separate_terms(
   scenario
 }
 
+fn events_of(outcome: Outcome, is_wanted: fn(Happening) -> Bool) -> List<Event> {
+  outcome.events.filter(event => is_wanted(event.what))
+}
+
+pub fn days_of(outcome: Outcome, is_wanted: fn(Happening) -> Bool) -> List<Int> {
+  events_of(outcome, is_wanted).map(event => event.day)
+}
+
+pub fn is_mailing(what: Happening) -> Bool { what is :mailed(_) }
+
 // Returns the day on which each parcel was mailed, and the family that it was for.
 pub fn mailings(outcome: Outcome) -> List<(Int, Int)> {
-  outcome.events.filter(event => event.what is :mailed(_)).map(event => {
+  events_of(outcome, is_mailing).map(event => {
     (event.day, event.family?.to_int() else panic("a family is named by its position"))
   })
 }

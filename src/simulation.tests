@@ -1,4 +1,7 @@
-import ./samples { household, link, mailings, replacing_after, revised, separate_terms, term, unit }
+import ./samples {
+  days_of, household, is_mailing, link, mailings, replacing_after, revised, separate_terms, term,
+  unit,
+}
 import ./scenario { Amount, Holdup, Household, Link, Mail, ParcelNumber, Scenario, Span, no_link }
 
 // For each of a family's lessons, returns the day on which each revision became usable, or 0.
@@ -157,15 +160,11 @@ fn with_school_crash(take scenario: Scenario, from: Int, to: Int) -> Scenario {
   scenario
 }
 
-fn mailing_days(outcome: Outcome) -> List<Day> {
-  outcome.events.filter(event => event.what is :mailed(_)).map(event => event.day)
-}
-
 test "a school mails nothing on the day that it crashes, or until it restarts" {
   last_day = each(1, 4)
   scenario = term([unit(30, 100)], [household(no_link)], drives: 1)
   outcome = run(with_school_crash(scenario, 1, last_day))
-  expect mailing_days(outcome) == [last_day + 1]
+  expect days_of(outcome, is_mailing) == [last_day + 1]
   expect usable_days(outcome) == [[last_day + 11]]
 }
 
@@ -186,7 +185,7 @@ test "a school that's off doesn't hear the check-ins that would show a parcel to
     Mail { days: 10, lost: [1] },
   )
   outcome = run(with_school_crash(term([unit(60, 500)], [family], drives: 2), 13, 16))
-  expect mailing_days(outcome) == [1, 27]
+  expect days_of(outcome, is_mailing) == [1, 27]
 }
 
 test "a drive that comes back while the school is off waits for it" {
@@ -239,14 +238,14 @@ test "a returned drive shows another to be missing only if it was copied on that
   (held_up, noticed) = each((0, 23), (1, 22))
   mail = Mail { days: 10, lost: [1], delayed: [Holdup { parcel: 2, days: held_up }] }
   scenario = term([unit(60, 100)], [household(no_link, mail)], drives: 2, drive_size: 50)
-  expect mailing_days(run(Scenario { ..scenario, grace_days: 1 })) == [1, 1, noticed]
+  expect days_of(run(Scenario { ..scenario, grace_days: 1 }), is_mailing) == [1, 1, noticed]
 }
 
 test "a school listens for five days before it turns to the mail, however long it was off" {
   // It listens on day 1, as it crashes, and then from day 10.
   family = household(Link { ..link(10), outages: [Span { from: 1, to: 90 }] })
   outcome = run(with_school_crash(term([unit(60, 50)], [family], drives: 1), 1, 9))
-  expect mailing_days(outcome) == [13]
+  expect days_of(outcome, is_mailing) == [13]
 }
 
 test "a school takes in its post on the day that it crashes" {
@@ -451,7 +450,7 @@ test "a revision from before its unit is no update, even if the school was off u
 test "an old drive that turns up while the new one is at the school doesn't add to the pool" {
   family = household(no_link, Mail { days: 10, delayed: [Holdup { parcel: 1, days: 50 }] })
   outcome = run(replacing_after(0, term([unit(50, 100)], [family], drives: 1)))
-  expect mailing_days(outcome) == [1, 27]
+  expect days_of(outcome, is_mailing) == [1, 27]
   expect outcome.events.last()?.day == 71 and outcome.events.last()?.what == :retired(Drive(0))
   expect outcome.drives == Drives { at_school: 1, away: 0, overdue: 0, replaced: 1 }
 }

@@ -1,7 +1,10 @@
 // Runs generated terms, with every kind of fault, and checks the rules on what comes out.
 import ./events { Drive, Event, Happening }
 import ./outcome { Outcome }
-import ./samples { corrected, link, pieces, replacing_after, revised, separate_terms, term, unit }
+import ./samples {
+  corrected, days_of, is_mailing, link, pieces, replacing_after, revised, separate_terms, term,
+  unit,
+}
 import ./scenario { Holdup, Household, Link, Mail, Release, Scenario, Span, Unit, no_link }
 import ./simulation
 
@@ -379,16 +382,12 @@ fn Loss.noticed(self, has_link: Bool) -> Int {
   first_day_up(@school_crash, day)
 }
 
-fn days_of(outcome: Outcome, is_wanted: fn(Happening) -> Bool) -> List<Int> {
-  outcome.events.filter(event => is_wanted(event.what)).map(event => event.day)
-}
-
 test "a lost parcel is mailed again on the very day that it's missed" (loss: Loss, has_link: Bool) {
   // This link carries check-ins alone.
   outcome = loss.run(if has_link { link(0) } else { no_link }, drives: 2)
   noticed = loss.noticed(has_link)
   expect days_of(outcome, what => what is :missed(_)).first() == noticed
-  expect days_of(outcome, what => what is :mailed(_)) == [loss.mailed(), noticed]
+  expect days_of(outcome, is_mailing) == [loss.mailed(), noticed]
   expect days_of(outcome, what => what is :opened(_))
     == [first_day_up(loss.crash, noticed + loss.mail_days)]
 }
@@ -434,7 +433,7 @@ test "however the school crashes, a dead link brings a drive after five days of 
     if unheard >= 5 and day >= published and not is_down_today { mailing_days.push(day) }
   }
 
-  expect days_of(outcome, what => what is :mailed(_)) == mailing_days.first_items(1)
+  expect days_of(outcome, is_mailing) == mailing_days.first_items(1)
 }
 
 // A slow model of the rescue rule, on a link that loses nothing: go through the lessons earliest
@@ -626,7 +625,7 @@ test "with no faults and drives to spare, a lesson is on time, or as soon as a d
   // A new lesson can change the link's plans, and so can a parcel that was mailed before it.
   last_published = sketch.lessons.map(lesson => Int(lesson.0)).max() else panic("there are four")
   var settled = last_published
-  for mailed in days_of(outcome, what => what is :mailed(_)) {
+  for mailed in days_of(outcome, is_mailing) {
     if mailed < last_published { settled = max(settled, mailed + sketch.mail_days) }
   }
 

@@ -22,9 +22,9 @@ pub data Routes {
   days_allowed_for_post: Int,  // each way, including a margin for small delays
 } where piece_bytes >= 1
 
-// The newest revision of a lesson, the day that it was published, the last day on which it would be
-// on time, and all the lesson's revisions.
-data Assignment { revision: Revision, published: Day, due: Day, history: History }
+// The newest revision of a lesson, the last day on which it would be on time, and all the lesson's
+// revisions.
+data Assignment { revision: Revision, due: Day, history: History }
 
 // The parcel has this piece of the lesson's newest revision, though it may be older than that.
 spec fn brings(manifest: Manifest, lesson: LessonId, assignment: Assignment, piece: Int) -> Bool {
@@ -79,16 +79,9 @@ pub fn Account.new(routes: Routes, meter: Meter) -> Account { Account { routes, 
 
 // From now on this is the revision to send, though the link may first finish an older one. Each of
 // a lesson's revisions has to be assigned in turn.
-pub fn Account.assign(
-  edit self,
-  lesson: LessonId,
-  revision: Revision,
-  due: Day,
-  published: Day = 1,
-) {
+pub fn Account.assign(edit self, lesson: LessonId, revision: Revision, due: Day) {
   claim @assigned.get(lesson) is some(now)
     and now.revision == revision
-    and now.published == published
     and now.due == due
     and now.history.revisions
       == if (old @assigned).get(lesson) is some(was) {
@@ -101,15 +94,10 @@ pub fn Account.assign(
     other == lesson or @assigned.get(other) == (old @assigned).get(other)
   }
 
-  edit assignment = @assigned.get_or_insert(lesson, Assignment {
-    revision,
-    published,
-    due,
-    history: History.of([]),
-  })
+  edit assignment =
+    @assigned.get_or_insert(lesson, Assignment { revision, due, history: History.of([]) })
 
   assignment.revision = revision
-  assignment.published = published
   assignment.due = due
   assignment.history.add(revision)
 }
@@ -219,13 +207,13 @@ spec fn Account.is_true_older(self, lesson: LessonId, older: Unfinished?) -> Boo
 // The lesson's newest revision was published once its unit had begun, and the revision that the
 // inventory names is whole.
 fn Account.is_update(self, lesson: LessonId, assignment: Assignment) -> Bool {
-  assignment.published > assignment.due and @inventory.lessons.get(lesson) is some(:whole(_))
+  assignment.revision.published > assignment.due
+    and @inventory.lessons.get(lesson) is some(:whole(_))
 }
 
 spec fn Account.is_true_need(self, need: Need) -> Bool {
   @assigned.get(need.lesson) is some(assignment)
     and assignment.revision == need.revision
-    and assignment.published == need.published
     and assignment.due == need.due
     and need.is_update == @is_update(need.lesson, assignment)
     and @is_true_older(need.lesson, need.older)
@@ -273,7 +261,7 @@ fn Account.need(self, lesson: LessonId, assignment: Assignment) -> Need? {
     every piece: Int { not @is_needed(lesson, piece) }
   }
 
-  Assignment { revision, published, due, history } = assignment
+  Assignment { revision, due, history } = assignment
   var pieces = @inventory.missing(lesson, history, revision)
   if pieces.is_empty() { return none }
 
@@ -312,18 +300,7 @@ fn Account.need(self, lesson: LessonId, assignment: Assignment) -> Need? {
   backed_up.retain_all(pieces)
   older = @unfinished(lesson, assignment)
   is_update = @is_update(lesson, assignment)
-  Need {
-    lesson,
-    revision,
-    due,
-    pieces,
-    in_post,
-    post_arrives,
-    backed_up,
-    older,
-    published,
-    is_update,
-  }
+  Need { lesson, revision, due, pieces, in_post, post_arrives, backed_up, older, is_update }
 }
 
 fn Account.unfinished(self, lesson: LessonId, assignment: Assignment) -> Unfinished? {

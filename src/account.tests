@@ -3,8 +3,8 @@ import ./inventory { Stock }
 import ./meter { divide_cap }
 
 const maps = LessonId(0)
-const first = Revision { number: 1, piece_count: 4 }
-const second = Revision { number: 2, piece_count: 4 }
+const first = Revision { number: 1, published: 1, piece_count: 4 }
+const second = Revision { number: 2, published: 2, piece_count: 4 }
 
 // The link carries two pieces a day, and the family needs four.
 fn account_with(due: Day, cap: ByteCount = 1000) -> Account {
@@ -122,7 +122,7 @@ test "a late lesson that's in several parcels is expected with the last of them"
   expect account.needs().map(need => need.post_arrives) == [13]
 }
 
-const large_second = Revision { number: 2, piece_count: 40 }
+const large_second = Revision { number: 2, published: 2, piece_count: 40 }
 
 test "an older revision is finished only if some of it has been received" {
   var account = account_with(9)
@@ -151,7 +151,7 @@ test "an older revision is left unfinished if a parcel should bring the newest o
   expect account.answer_check_in(1).is_empty()
 }
 
-const correction = Revision { number: 2, piece_count: 4, kept: 3 }
+const correction = Revision { number: 2, published: 2, piece_count: 4, kept: 3 }
 
 fn holding_all(written: Day, revision: Revision) -> Inventory {
   Inventory { written, lessons: Map.of_pairs([(maps, Stock.whole(revision))]) }
@@ -169,7 +169,7 @@ test "a correction needs its new pieces, and only those kept ones that the famil
 
 test "an inventory from several corrections back counts for what every one of them kept" {
   (kept_by_second, kept_by_third) = each((1, 3), (3, 1))
-  third = Revision { number: 3, piece_count: 5, kept: kept_by_third }
+  third = Revision { number: 3, published: 3, piece_count: 5, kept: kept_by_third }
   var account = account_with(9)
   account.hear_check_in(holding_all(1, first))
   account.assign(maps, Revision { ..correction, kept: kept_by_second }, due: 9)
@@ -178,7 +178,7 @@ test "an inventory from several corrections back counts for what every one of th
 }
 
 test "a correction of an ordinary revision has nothing of the one before that" {
-  third = Revision { number: 3, piece_count: 4, kept: 3 }
+  third = Revision { number: 3, published: 3, piece_count: 4, kept: 3 }
   var account = account_with(9)
   account.hear_check_in(holding_all(1, first))
   account.assign(maps, second, due: 9)
@@ -204,7 +204,7 @@ test "a parcel's kept pieces are still backed up, after the correction's new one
 }
 
 test "a missing parcel's kept pieces go again, and its replaced ones don't" {
-  shorter = Revision { number: 2, piece_count: 3, kept: 2 }
+  shorter = Revision { number: 2, published: 2, piece_count: 3, kept: 2 }
   var account = account_with(20, cap: tight_cap)
   _ = account.load_drive(1, 7, 40)
   account.assign(maps, shorter, due: 20)
@@ -231,20 +231,21 @@ test "a lesson is an update if it's revised once its unit has begun, and the inv
   (published, is_update) = each((9, false), (10, true))
   var account = account_with(9, cap: 0)
   account.hear_check_in(holding_all(5, first))
-  account.assign(maps, second, due: 9, published: published)
+  account.assign(maps, Revision { ..second, published }, due: 9)
   expect account.drive_rank(10) == Rank { is_optional: false, is_update, due: 9 }
 }
 
 test "a lesson isn't an update if the inventory names a partial revision, or none" {
+  revised_late = Revision { ..second, published: 10 }
   var account = account_with(9, cap: 0)
-  account.assign(maps, second, due: 9, published: 10)
+  account.assign(maps, revised_late, due: 9)
   expect account.drive_rank(10)?.is_update == false
 
   account.hear_check_in(holding_all(11, first))
   expect account.drive_rank(11)?.is_update == true
 
   // The first revision is still open, but this inventory can't show that.
-  lessons = Map.of_pairs([(maps, Stock.partial(second, BitSet.of([0])))])
+  lessons = Map.of_pairs([(maps, Stock.partial(revised_late, BitSet.of([0])))])
   account.hear_check_in(Inventory { written: 12, lessons })
   expect account.drive_rank(12)?.is_update == false
 }

@@ -52,7 +52,13 @@ fn Trial.publish(edit self, keeps: UpToSeven, more: UpToSeven) {
     @pieces_made += 1
   }
 
-  revision = Revision { number: @revisions.size + 1, piece_count: content.size, kept }
+  revision = Revision {
+    number: @revisions.size + 1,
+    published: @today,
+    piece_count: content.size,
+    kept,
+  }
+
   @revisions.push(revision)
   @contents.push(content)
   @account.assign(film, revision, @due)

@@ -11,7 +11,7 @@ test "a node restarts on the day after its crash, and only then" {
 }
 
 test "a transfer that's cut short can stop at any piece before its end" {
-  revision = Revision { number: 1, piece_count: 9 }
+  revision = Revision { number: 1, published: 1, piece_count: 9 }
   bundles = [
     Bundle { lesson: LessonId(0), revision, pieces: [4, 2] },
     Bundle { lesson: LessonId(1), revision, pieces: [7, 8] },

@@ -2,8 +2,8 @@ import ./inventory { largest_inventory_bytes }
 import ./meter { divide_cap }
 
 const maps = LessonId(0)
-const first = Revision { number: 1, piece_count: 2 }
-const second = Revision { number: 2, piece_count: 9 }
+const first = Revision { number: 1, published: 1, piece_count: 2 }
+const second = Revision { number: 2, published: 2, piece_count: 9 }
 
 fn family_with(allowance: Size) -> Family { Family(divide_cap(allowance, 30, allowance).family) }
 

@@ -8,7 +8,8 @@ pub type LessonId = distinct Int
 // One version of a lesson, cut into pieces that are numbered from 0. A higher number is newer.
 // Its first `kept` pieces are those of the revision just before. If it keeps any, it's a
 // correction.
-pub data Revision { number: Int, piece_count: Size, kept: Size = 0 } where kept < piece_count
+pub data Revision { number: Int, published: Day, piece_count: Size, kept: Size = 0 }
+  where kept < piece_count
 
 // The number of new pieces in a correction, or none for an ordinary revision.
 pub fn Revision.changed(self) -> Int? {

@@ -15,7 +15,6 @@ pub data Need {
   post_arrives: Day = 0,             // when the last such parcel should have come
   backed_up: BitSet = BitSet.new(),  // those in the post that should come on time
   older: Unfinished? = none,         // to fall back on, if this revision can't be on time
-  published: Day = 1,                // when this revision was
   is_update: Bool = false,           // published too late, to a family that has a whole revision
 } where pieces.count() > 0 and pieces.has_all(in_post) and in_post.has_all(backed_up)
 

@@ -40,15 +40,15 @@ pub data RevisionOutcome {
 
 // Leaves out the revisions that are published after the simulation ends.
 pub fn LessonOutcome.new(entry: Entry, last_day: Day) -> LessonOutcome {
-  published = entry.editions.filter(edition => edition.published <= last_day)
+  published = entry.revisions.filter(revision => revision.published <= last_day)
   LessonOutcome {
     title: entry.title,
     unit_starts: entry.unit_starts,
-    revisions: published.map(edition => RevisionOutcome {
-      number: edition.revision.number,
-      published: edition.published,
-      pieces: edition.revision.piece_count,
-      changed: edition.revision.changed(),
+    revisions: published.map(revision => RevisionOutcome {
+      number: revision.number,
+      published: revision.published,
+      pieces: revision.piece_count,
+      changed: revision.changed(),
     }),
   }
 }

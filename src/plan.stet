@@ -565,7 +565,7 @@ fn Place.room_by(self, day: Day, forecast: Forecast) -> Int {
 // As long as the post is allowed has passed since the lesson's unit began, and since its newest
 // revision was published.
 fn has_waited_for_link(need: Need, today: Day, arrives: Day) -> Bool {
-  today - max(need.due + 1, need.published) >= arrives - today
+  today - max(need.due + 1, need.revision.published) >= arrives - today
 }
 
 // From its place on the link, the lesson's unposted pieces can't be relied on to come by its day,
@@ -696,7 +696,7 @@ pub fn drive_rank(needs: [Need], forecast: Forecast, arrives: Day) -> Rank? {
   claim every need in needs {
     if need.unposted() is not none
         and need.due < since
-        and need.published <= since
+        and need.revision.published <= since
         and chosen.size > 0 {
       result is some(rank) and not rank_when_needed(need).comes_before(rank)
     }

@@ -2,10 +2,10 @@ import bitset { BitSet }
 import ./lessons { Revision }
 import ./need { Unfinished }
 
-fn need(lesson: Int, due: Day, piece_count: Size) -> Need {
+fn need(lesson: Int, due: Day, piece_count: Size, published: Day = 1) -> Need {
   Need {
     lesson: LessonId(lesson),
-    revision: Revision { number: 1, piece_count },
+    revision: Revision { number: 1, published, piece_count },
     due,
     pieces: BitSet.new().complement(piece_count),
   }
@@ -241,7 +241,7 @@ test "a backup that has given way doesn't count toward a drive" {
 
 // The family also lacks this many pieces of an older revision, which is numbered 0.
 fn with_older(take newest: Need, missing: Size) -> Need {
-  revision = Revision { number: 0, piece_count: missing + 1 }
+  revision = Revision { number: 0, published: 0, piece_count: missing + 1 }
   Need { ..newest, older: Unfinished { revision, pieces: pieces_between(0, missing) } }
 }
 
@@ -276,11 +276,11 @@ test "an older revision changes nothing of a drive's load" {
 test "a late lesson needs a drive once it's as long as the post since its unit and its revision" {
   // It's day 1, and a drive would come on day 10. The link could easily bring both lessons.
   (starts, published, has_waited) = each((-8, -8, true), (-7, -20, false), (-20, -7, false))
-  late = Need { ..need(1, starts - 1, 2), published }
+  late = need(1, starts - 1, 2, published)
   expect (drive_rank([late, need(2, 5, 1)], link(10), 10) is not none) == has_waited
 }
 
-fn long_late(lesson: Int) -> Need { Need { ..need(lesson, -20, 2), published: -20 } }
+fn long_late(lesson: Int) -> Need { need(lesson, -20, 2, published: -20) }
 
 test "that wait only brings a drive if the link has chosen something, even a backup" {
   expect winning_due_day([long_late(1), backup(2, 5, 1)], link(10), 10) == -20

@@ -106,9 +106,7 @@ fn are_in_order(published: Int, revised: [Release]) -> Bool {
 }
 
 // One lesson in a family's calendar. Its title is "course/unit/lesson".
-pub data Entry { title: Text, unit_starts: DayCount, editions: List<Edition> }
-
-pub data Edition { published: DayCount, revision: Revision }
+pub data Entry { title: Text, unit_starts: DayCount, revisions: List<Revision> }
 
 // Lists a family's lessons. A lesson's position here is its id for that family.
 pub fn Scenario.calendar(self, household: Household) -> List<Entry> {
@@ -118,7 +116,7 @@ pub fn Scenario.calendar(self, household: Household) -> List<Entry> {
     for unit in course.units {
       for lesson in unit.lessons {
         title = "{course.name}/{unit.name}/{lesson.name}"
-        entries.push(Entry { title, unit_starts: unit.starts, editions: @editions(lesson) })
+        entries.push(Entry { title, unit_starts: unit.starts, revisions: @revisions(lesson) })
       }
     }
   }
@@ -126,21 +124,22 @@ pub fn Scenario.calendar(self, household: Household) -> List<Entry> {
   entries
 }
 
-fn Scenario.editions(self, lesson: Lesson) -> List<Edition> {
+// Returns the size of each revision, from the first on. One that gives none keeps the size before.
+fn Lesson.sizes(self) -> List<Amount> {
+  var sizes: List<Amount> = [@size]
+  for before, release in @revised { sizes.push(release.size else sizes[before]) }
+  sizes
+}
+
+fn Scenario.revisions(self, lesson: Lesson) -> List<Revision> {
   var releases: List<Release> = [Release { day: lesson.published }]
   releases.extend(lesson.revised)
-  var editions = List<Edition>(), size = lesson.size
-  for at, release in releases {
-    size = release.size else size
-    piece_count = @pieces_in(size)
-    kept = piece_count - @pieces_in(release.changed else size)
-    editions.push(Edition {
-      published: release.day,
-      revision: Revision { number: at + 1, piece_count, kept },
-    })
-  }
-
-  editions
+  sizes = lesson.sizes()
+  List.filled_by(releases.size, at => {
+    piece_count = @pieces_in(sizes[at])
+    kept = piece_count - @pieces_in(releases[at].changed else sizes[at])
+    Revision { number: at + 1, published: releases[at].day, piece_count, kept }
+  })
 }
 
 fn Scenario.pieces_in(self, amount: Amount) -> Size { amount.bytes.ceil_div(@piece_size.bytes) }
@@ -160,14 +159,12 @@ fn check_releases(scenario: Scenario) {
   for course_at, course in scenario.courses {
     for unit_at, unit in course.units {
       for lesson_at, lesson in unit.lessons {
-        var before = lesson.size
+        sizes = lesson.sizes()
         for at, release in lesson.revised {
-          if release.problem(before) is some(problem) {
+          if release.problem(before: sizes[at], size: sizes[at + 1]) is some(problem) {
             place = "courses[{course_at}].units[{unit_at}].lessons[{lesson_at}].revised[{at}]"
             fail Invalid { message: "\"{place}.{problem.field}\": {problem.reason}" }
           }
-
-          before = release.size else before
         }
       }
     }
@@ -180,10 +177,10 @@ table Problem      | field: Str | reason: Str {
   keeps_too_much   | "changed"  | "leaves more unchanged than the revision before has"
 }
 
-// `before` is the size of the revision just before.
-fn Release.problem(self, before: Amount) -> Problem? {
+// `before` is the size of the revision just before, and `size` is this one's, given or not.
+fn Release.problem(self, before: Amount, size: Amount) -> Problem? {
   changed = @changed else return if @size is none { :no_size } else { none }
-  unchanged = (@size else before).bytes - changed.bytes
+  unchanged = size.bytes - changed.bytes
   if unchanged < 0 {
     :changes_too_much
   } else if unchanged > before.bytes {
@@ -222,8 +219,8 @@ fn check_piece_total(scenario: Scenario) {
   var total = 0
   for household in scenario.families {
     for entry in scenario.calendar(household) {
-      for edition in entry.editions {
-        total += edition.revision.piece_count
+      for revision in entry.revisions {
+        total += revision.piece_count
         if total > max_pieces {
           fail Invalid {
             message: "the families need over {max_pieces.with_commas()} pieces: raise piece_size",

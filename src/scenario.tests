@@ -21,9 +21,9 @@ test "a family's calendar has each revision of its lessons, in whole pieces" {
   scenario = parse(sample)
   [entry] = scenario.calendar(scenario.families[0]) else panic("Ng has one lesson")
   expect entry.title == "geo/rivers/maps" and entry.unit_starts == 9
-  expect entry.editions == [
-    Edition { published: 1, revision: Revision { number: 1, piece_count: 3 } },
-    Edition { published: 4, revision: Revision { number: 2, piece_count: 1 } },
+  expect entry.revisions == [
+    Revision { number: 1, published: 1, piece_count: 3 },
+    Revision { number: 2, published: 4, piece_count: 1 },
   ]
 }
 
@@ -49,9 +49,8 @@ test "a mistake in a scenario is named" {
 // Returns each revision's number of pieces, and how many of them it keeps.
 fn pieces_and_kept(source: Str) -> List<(Int, Int)> {
   scenario = parse(source)
-  scenario.calendar(scenario.families[0])[0].editions.map(edition => {
-    (Int(edition.revision.piece_count), Int(edition.revision.kept))
-  })
+  scenario.calendar(scenario.families[0])[0].revisions
+    .map(revision => { (Int(revision.piece_count), Int(revision.kept)) })
 }
 
 test "what's changed is rounded up to whole pieces, and a size carries on until another is given" {

@@ -7,7 +7,7 @@ import ./meter { divide_cap }
 fn family_due(due: Day) -> Account {
   routes = Routes { piece_bytes: 1, link_bytes_per_day: 0, days_allowed_for_post: 10 }
   var account = Account(routes, divide_cap(0, 30, 0).school)
-  account.assign(LessonId(0), Revision { number: 1, piece_count: 10 }, due)
+  account.assign(LessonId(0), Revision { number: 1, published: 1, piece_count: 10 }, due)
   account
 }
 

@@ -1,5 +1,5 @@
-const first = Revision { number: 1, piece_count: 2 }
-const second = Revision { number: 2, piece_count: 2 }
+const first = Revision { number: 1, published: 1, piece_count: 2 }
+const second = Revision { number: 2, published: 2, piece_count: 2 }
 
 test "pieces of different revisions don't add up to a lesson" {
   var shelf = Shelf {}
@@ -35,9 +35,10 @@ test "the open revision is the newest one that was delivered whole" (
 ) {
   var shelf = Shelf {}, delivered = Set<(Int, Int)>()
   for (number, piece) in deliveries {
-    _ = shelf.store(List.filled_by(number, at => Revision { number: at + 1, piece_count: 3 }), [
-      piece,
-    ])
+    _ = shelf.store(
+      List.filled_by(number, at => Revision { number: at + 1, published: at + 1, piece_count: 3 }),
+      [piece],
+    )
     delivered.add((number, piece))
 
     whole = [1, 2, 3].filter(each => [0, 1, 2].all(part => delivered.has((each, part))))
@@ -45,7 +46,7 @@ test "the open revision is the newest one that was delivered whole" (
   }
 }
 
-const correction = Revision { number: 2, piece_count: 2, kept: 1 }
+const correction = Revision { number: 2, published: 2, piece_count: 2, kept: 1 }
 
 test "a piece that a correction replaced doesn't stand in for its new one" {
   var shelf = Shelf {}
@@ -63,7 +64,7 @@ test "a correction whose new pieces came first opens with the revision that it c
 
 test "a revision that nothing was sent for opens if a correction's pieces complete it" {
   var shelf = Shelf {}
-  _ = shelf.store([first, Revision { number: 2, piece_count: 3, kept: 2 }], [0, 1])
+  _ = shelf.store([first, Revision { number: 2, published: 2, piece_count: 3, kept: 2 }], [0, 1])
   expect shelf.open == first
 }
 
@@ -80,7 +81,7 @@ test "with corrections too, the newest revision whose very pieces were all deliv
     var own: List<(Int, Int)> = if at == 0 { [] } else { copy names[at - 1].first_items(wanted) }
     kept = own.size
     while own.size <= max(kept, more) { own.push((at, own.size)) }
-    revisions.push(Revision { number: at + 1, piece_count: own.size, kept })
+    revisions.push(Revision { number: at + 1, published: at + 1, piece_count: own.size, kept })
     names.push(own)
   }
 

@@ -22,7 +22,6 @@ type Releases = Map<Day, List<(LessonId, Revision)>>
 type Home {
   household: Household,
   calendar: List<Entry>,
-  revisions: List<List<Revision>>,  // of each lesson in the calendar
   releases: Releases,
   node: Family,
   link: Satellite,
@@ -77,7 +76,6 @@ fn World.new(scenario: Scenario) -> World {
     homes.push(Home {
       household,
       calendar,
-      revisions: calendar.map(entry => entry.editions.map(edition => edition.revision)),
       releases: releases_of(calendar),
       node: Family(meters.family),
       link: Satellite(terms, piece_bytes, scenario.days, random.new(seeds.next())),
@@ -95,8 +93,8 @@ fn World.new(scenario: Scenario) -> World {
 fn releases_of(calendar: [Entry]) -> Releases {
   var releases: Releases = Map()
   for lesson, entry in calendar {
-    for edition in entry.editions {
-      releases.get_or_insert(edition.published, []).push((LessonId(lesson), edition.revision))
+    for revision in entry.revisions {
+      releases.get_or_insert(revision.published, []).push((LessonId(lesson), revision))
     }
   }
 
@@ -105,7 +103,7 @@ fn releases_of(calendar: [Entry]) -> Releases {
 
 fn largest_check_in(calendar: [Entry]) -> Int {
   largest_inventory_bytes(calendar.map(entry => {
-    entry.editions.map(edition => edition.revision.piece_count).max()
+    entry.revisions.map(revision => revision.piece_count).max()
       else panic("a lesson has a first revision")
   }))
 }
@@ -158,7 +156,7 @@ fn World.publish(edit self, family: Int) {
     published = @homes[family].releases.get(day) else continue
     for (lesson, revision) in published {
       due = @homes[family].calendar[Int(lesson)].unit_starts - 1
-      @school.accounts[family].assign(lesson, revision, due, published: day)
+      @school.accounts[family].assign(lesson, revision, due)
     }
   }
 }
@@ -280,7 +278,7 @@ fn World.store(edit self, family: Int, bundle: Bundle, route: Route) {
 
   edit home = @homes[family]
   at = Int(bundle.lesson)
-  stored = home.node.store(bundle, home.revisions[at][..bundle.revision.number])
+  stored = home.node.store(bundle, home.calendar[at].revisions[..bundle.revision.number])
   home.lessons[at].count_pieces(bundle.revision.number, stored.new_pieces, route)
   if stored.opened is some(opened) {
     home.lessons[at].revisions[opened.number - 1].usable = @today

@@ -22,13 +22,14 @@ pub data Routes {
   days_allowed_for_post: Int,  // each way, including a margin for small delays
 } where piece_bytes >= 1
 
-// The newest revision of a lesson, the last day on which it would be on time, and all the lesson's
-// revisions.
-data Assignment { revision: Revision, due: Day, history: History }
+// A lesson's revisions so far, and the last day on which it would be on time.
+data Assignment { history: History, due: Day } where history.revisions.size > 0
+
+fn Assignment.newest(self) -> Revision { @history.revisions[@history.revisions.size - 1] }
 
 // The parcel has this piece of the lesson's newest revision, though it may be older than that.
 spec fn brings(manifest: Manifest, lesson: LessonId, assignment: Assignment, piece: Int) -> Bool {
-  manifest.brings(lesson, assignment.history, assignment.revision, piece)
+  manifest.brings(lesson, assignment.history, assignment.newest(), piece)
 }
 
 spec fn is_in_post(
@@ -81,7 +82,7 @@ pub fn Account.new(routes: Routes, meter: Meter) -> Account { Account { routes, 
 // a lesson's revisions has to be assigned in turn.
 pub fn Account.assign(edit self, lesson: LessonId, revision: Revision, due: Day) {
   claim @assigned.get(lesson) is some(now)
-    and now.revision == revision
+    and now.newest() == revision
     and now.due == due
     and now.history.revisions
       == if (old @assigned).get(lesson) is some(was) {
@@ -94,12 +95,12 @@ pub fn Account.assign(edit self, lesson: LessonId, revision: Revision, due: Day)
     other == lesson or @assigned.get(other) == (old @assigned).get(other)
   }
 
-  edit assignment =
-    @assigned.get_or_insert(lesson, Assignment { revision, due, history: History.of([]) })
-
-  assignment.revision = revision
-  assignment.due = due
-  assignment.history.add(revision)
+  if edit @assigned.get(lesson) is some(assignment) {
+    assignment.history.add(revision)
+    assignment.due = due
+  } else {
+    @assigned[lesson] = Assignment { history: History.of([revision]), due }
+  }
 }
 
 spec fn newer(known: Inventory, heard: Inventory) -> Inventory {
@@ -146,7 +147,7 @@ spec fn Account.lacks_of(self, lesson: LessonId, revision: Revision, piece: Int)
 
 // It lacks this piece of the lesson's newest revision.
 spec fn Account.lacks(self, lesson: LessonId, piece: Int) -> Bool {
-  @assigned.get(lesson) is some(assignment) and @lacks_of(lesson, assignment.revision, piece)
+  @assigned.get(lesson) is some(assignment) and @lacks_of(lesson, assignment.newest(), piece)
 }
 
 // It lacks the piece, and no parcel can be trusted to bring it on time.
@@ -156,7 +157,7 @@ spec fn Account.is_needed(self, lesson: LessonId, piece: Int) -> Bool {
 
 // The bundle is of its lesson's newest revision, and has only needed pieces, once each.
 pub spec fn Account.needs_all_of(self, bundle: Bundle) -> Bool {
-  @assigned.get(bundle.lesson)?.revision == bundle.revision
+  @assigned.get(bundle.lesson)?.newest() == bundle.revision
     and has_no_repeats(bundle.pieces)
     and every piece in bundle.pieces { @is_needed(bundle.lesson, piece) }
 }
@@ -164,7 +165,7 @@ pub spec fn Account.needs_all_of(self, bundle: Bundle) -> Bool {
 // The revision is older than the lesson's newest, and the family has some of it.
 spec fn Account.is_unfinished(self, lesson: LessonId, revision: Revision) -> Bool {
   @assigned.get(lesson) is some(assignment)
-    and revision.number < assignment.revision.number
+    and revision.number < assignment.newest().number
     and @inventory.has_part_of(lesson, revision)
 }
 
@@ -181,7 +182,7 @@ spec fn Account.is_supplied_by(self, bundles: [Bundle], lesson: LessonId) -> Boo
   every piece: Size {
     if @lacks(lesson, piece) {
       is_in_post(@manifests, lesson, @assigned[lesson], piece)
-        or has_piece(bundles, lesson, @assigned[lesson].revision, piece)
+        or has_piece(bundles, lesson, @assigned[lesson].newest(), piece)
     }
   }
 }
@@ -207,13 +208,13 @@ spec fn Account.is_true_older(self, lesson: LessonId, older: Unfinished?) -> Boo
 // The lesson's newest revision was published once its unit had begun, and the revision that the
 // inventory names is whole.
 fn Account.is_update(self, lesson: LessonId, assignment: Assignment) -> Bool {
-  assignment.revision.published > assignment.due
+  assignment.newest().published > assignment.due
     and @inventory.lessons.get(lesson) is some(:whole(_))
 }
 
 spec fn Account.is_true_need(self, need: Need) -> Bool {
   @assigned.get(need.lesson) is some(assignment)
-    and assignment.revision == need.revision
+    and assignment.newest() == need.revision
     and assignment.due == need.due
     and need.is_update == @is_update(need.lesson, assignment)
     and @is_true_older(need.lesson, need.older)
@@ -261,7 +262,8 @@ fn Account.need(self, lesson: LessonId, assignment: Assignment) -> Need? {
     every piece: Int { not @is_needed(lesson, piece) }
   }
 
-  Assignment { revision, due, history } = assignment
+  Assignment { history, due } = assignment
+  revision = assignment.newest()
   var pieces = @inventory.missing(lesson, history, revision)
   if pieces.is_empty() { return none }
 
@@ -304,7 +306,7 @@ fn Account.need(self, lesson: LessonId, assignment: Assignment) -> Need? {
 }
 
 fn Account.unfinished(self, lesson: LessonId, assignment: Assignment) -> Unfinished? {
-  revision = try @inventory.unfinished(lesson, assignment.revision)
+  revision = try @inventory.unfinished(lesson, assignment.newest())
   Unfinished { revision, pieces: @inventory.missing(lesson, assignment.history, revision) }
 }
 
@@ -471,13 +473,14 @@ fn Account.is_awaited(self, manifest: Manifest) -> Bool {
   claim result == @still_needs(manifest)
 
   manifest.contents.any((lesson, carried) => {
-    Assignment { revision, history, .. } = @assigned[lesson]
-    kept = history.shared_count(carried.revision.number, revision)
+    assignment = @assigned[lesson]
+    revision = assignment.newest()
+    kept = assignment.history.shared_count(carried.revision.number, revision)
     if kept == 0 { return false }
 
     var pieces = BitSet.new()
     add_runs(edit pieces, carried.runs, kept)
-    pieces.has_any(@inventory.missing(lesson, history, revision))
+    pieces.has_any(@inventory.missing(lesson, assignment.history, revision))
   })
 }
 

@@ -135,6 +135,7 @@ pub fn Family.inventory(self, today: Day) -> Inventory {
   claim result.written == today and @is_described_by(result)
 
   var lessons = Map<LessonId, Stock>()
+  lessons.reserve(@shelves.size)
   for lesson, shelf in @shelves {
     invariant every each: LessonId {
       if @shelves.get(each) is some(saved) and not _rest.has(each) {

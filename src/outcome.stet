@@ -2,7 +2,7 @@
 import bitset { BitSet }
 import json { Json }
 import ./events { Event }
-import ./lessons { Day }
+import ./lessons { Day, Revision }
 import ./scenario { Entry }
 
 pub data Outcome { days: Int, families: List<FamilyOutcome>, drives: Drives, events: List<Event> }
@@ -55,26 +55,25 @@ pub fn LessonOutcome.new(entry: Entry, last_day: Day) -> LessonOutcome {
 
 pub type Route = link | mail
 
-// Counts pieces that have just been saved for the first time, and were sent for this revision.
-pub fn LessonOutcome.count_pieces(edit self, sent_for: Int, pieces: BitSet, route: Route) {
+// Counts pieces that have just been saved for the first time. `revisions` are the lesson's, up to
+// the one that the pieces were sent for.
+pub fn LessonOutcome.count_pieces(edit self, revisions: [Revision], pieces: BitSet, route: Route) {
   claim @revisions.size == old @revisions.size
     and every at, revision in @revisions { revision.usable == (old @revisions)[at].usable }
 
   // The pieces from `end` on have been counted for later revisions.
-  var end = @revisions[sent_for - 1].pieces
+  var end = revisions[revisions.size - 1].piece_count
   first = pieces.first_from(0) else return
-  for at in reverse 0..sent_for {
+  for at, revision in reverse revisions {
     if end <= first { break }
-    edit revision = @revisions[at]
-    kept = revision.pieces - (revision.changed else revision.pieces)
-    if kept >= end { continue }
+    if revision.kept >= end { continue }
 
     match route {
-      :link => revision.by_link += pieces.count_in(kept, end)
-      :mail => revision.by_mail += pieces.count_in(kept, end)
+      :link => @revisions[at].by_link += pieces.count_in(revision.kept, end)
+      :mail => @revisions[at].by_mail += pieces.count_in(revision.kept, end)
     }
 
-    end = kept
+    end = revision.kept
   }
 }
 

@@ -6,7 +6,7 @@ import ./crashes { Power, cut_short, power, restarts }
 import ./events { Drive, Event, Happening, Mailing, Opening, Transfer }
 import ./family { Family }
 import ./inventory { largest_inventory_bytes }
-import ./lessons { Bundle, Day, LessonId, Revision }
+import ./lessons { Bundle, Day, LessonId }
 import ./meter { divide_cap }
 import ./outcome { Drives, FamilyOutcome, LessonOutcome, Outcome, Route }
 import ./pool { Pool }
@@ -15,14 +15,14 @@ import ./satellite { Satellite }
 import ./scenario { Entry, Household, Scenario, Span }
 import ./school { School }
 
-// What's published on each day.
-type Releases = Map<Day, List<(LessonId, Revision)>>
+// Where a revision is in a family's calendar.
+data RevisionPlace { lesson: Int, revision: Int }
 
 // A family's node, its routes, and the record of what reached it.
 type Home {
   household: Household,
   calendar: List<Entry>,
-  releases: Releases,
+  unassigned: List<RevisionPlace>,  // what the school has yet to be told of, with the next last
   node: Family,
   link: Satellite,
   post: Post,
@@ -35,7 +35,6 @@ type World {
   today: Day = 0,
   school: School,
   school_crashes: List<Span>,
-  school_last_ran: Day = 0,
   homes: List<Home>,
   events: List<Event> = [],
 }
@@ -76,7 +75,7 @@ fn World.new(scenario: Scenario) -> World {
     homes.push(Home {
       household,
       calendar,
-      releases: releases_of(calendar),
+      unassigned: publishing_order(calendar).reversed(),
       node: Family(meters.family),
       link: Satellite(terms, piece_bytes, scenario.days, random.new(seeds.next())),
       post: Post(household.mail, random.new(seeds.next())),
@@ -90,15 +89,15 @@ fn World.new(scenario: Scenario) -> World {
   World { school, school_crashes: scenario.school_crashes, homes }
 }
 
-fn releases_of(calendar: [Entry]) -> Releases {
-  var releases: Releases = Map()
+// Revisions of the same day are in the calendar's order.
+fn publishing_order(calendar: [Entry]) -> List<RevisionPlace> {
+  var places = List<RevisionPlace>()
   for lesson, entry in calendar {
-    for revision in entry.revisions {
-      releases.get_or_insert(revision.published, []).push((LessonId(lesson), revision))
-    }
+    for revision in 0..entry.revisions.size { places.push(RevisionPlace { lesson, revision }) }
   }
 
-  releases
+  places.sort_by_int(place => calendar[place.lesson].revisions[place.revision].published)
+  places
 }
 
 fn largest_check_in(calendar: [Entry]) -> Int {
@@ -146,18 +145,18 @@ fn World.open_school(edit self) {
     @publish(family)
     @take_back_drives(family)
   }
-
-  @school_last_ran = @today
 }
 
-// This goes a day at a time, since lessons that are due together are sent in the order published.
+// The order matters, since lessons that are due together are sent in the order of assignment.
 fn World.publish(edit self, family: Int) {
-  for day in @school_last_ran + 1..=@today {
-    published = @homes[family].releases.get(day) else continue
-    for (lesson, revision) in published {
-      due = @homes[family].calendar[Int(lesson)].unit_starts - 1
-      @school.accounts[family].assign(lesson, revision, due)
-    }
+  edit home = @homes[family]
+  while home.unassigned.last() is some(next) {
+    entry = home.calendar[next.lesson]
+    revision = entry.revisions[next.revision]
+    if revision.published > @today { return }
+
+    @school.accounts[family].assign(LessonId(next.lesson), revision, due: entry.unit_starts - 1)
+    _ = home.unassigned.pop()
   }
 }
 
@@ -278,8 +277,9 @@ fn World.store(edit self, family: Int, bundle: Bundle, route: Route) {
 
   edit home = @homes[family]
   at = Int(bundle.lesson)
-  stored = home.node.store(bundle, home.calendar[at].revisions[..bundle.revision.number])
-  home.lessons[at].count_pieces(bundle.revision.number, stored.new_pieces, route)
+  revisions = home.calendar[at].revisions[..bundle.revision.number]
+  stored = home.node.store(bundle, revisions)
+  home.lessons[at].count_pieces(revisions, stored.new_pieces, route)
   if stored.opened is some(opened) {
     home.lessons[at].revisions[opened.number - 1].usable = @today
     @log(family, :opened(Opening { lesson: home.calendar[at].title, revision: opened.number }))

@@ -9,13 +9,13 @@ pub data Unfinished { revision: Revision, pieces: BitSet } where pieces.count() 
 pub data Need {
   lesson: LessonId,
   revision: Revision,
-  due: Day,  // the last day that's on time
+  due: Day,         // the last day that's on time
+  is_update: Bool,  // the lesson was revised too late, for a family that has a whole revision
   pieces: BitSet,
   in_post: BitSet = BitSet.new(),    // those of the pieces that are in a parcel all the same
   post_arrives: Day = 0,             // when the last such parcel should have come
   backed_up: BitSet = BitSet.new(),  // those in the post that should come on time
   older: Unfinished? = none,         // to fall back on, if this revision can't be on time
-  is_update: Bool = false,           // published too late, to a family that has a whole revision
 } where pieces.count() > 0 and pieces.has_all(in_post) and in_post.has_all(backed_up)
 
 // No lesson is listed twice.
@@ -62,16 +62,14 @@ pub spec fn Need.is_sent_in(self, bundles: [Bundle]) -> Bool {
   }
 }
 
-pub spec fn leave_nothing_unsent(bundles: [Bundle], needs: [Need]) -> Bool {
+pub spec fn send_every_need(bundles: [Bundle], needs: [Need]) -> Bool {
   every need in needs { need.is_sent_in(bundles) }
 }
 
 // The same, but a lesson's newest revision may wait if the bundles finish an older one.
-pub spec fn leave_no_lesson_unsent(bundles: [Bundle], needs: [Need]) -> Bool {
+pub spec fn send_every_need_or_older(bundles: [Bundle], needs: [Need]) -> Bool {
   every need in needs {
-    finish_older(bundles, needs, need.lesson) or every piece: Size {
-      if need.is_unposted(piece) { has_piece(bundles, need.lesson, need.revision, piece) }
-    }
+    need.is_sent_in(bundles) or finish_older(bundles, needs, need.lesson)
   }
 }
 
@@ -118,12 +116,19 @@ pub spec fn has_no_repeats(pieces: [Size]) -> Bool {
   }
 }
 
+// A need of the same lesson for just these pieces, with none in the post and nothing to fall back
+// on.
+fn Need.with_only(self, revision: Revision, take pieces: BitSet) -> Need {
+  Need { lesson: @lesson, revision, due: @due, is_update: @is_update, pieces }
+}
+
 // The part of the need that isn't in any parcel.
 pub fn Need.unposted(self) -> Need? {
   claim if result is some(rest) {
     rest.lesson == @lesson
       and rest.revision == @revision
       and rest.due == @due
+      and rest.is_update == @is_update
       and rest.backed_up.is_empty()
       and rest.older is none
       and every piece: Int { rest.pieces.has(piece) == @is_unposted(piece) }
@@ -134,13 +139,14 @@ pub fn Need.unposted(self) -> Need? {
   var pieces = copy @pieces
   pieces.remove_all(@in_post)
   if pieces.is_empty() { return none }
-  Need { lesson: @lesson, revision: @revision, due: @due, pieces }
+  @with_only(@revision, pieces)
 }
 
 pub spec fn Need.is_unposted_part_of(self, whole: Need) -> Bool {
   @lesson == whole.lesson
     and @revision == whole.revision
     and @due == whole.due
+    and @is_update == whole.is_update
     and every piece: Int { @pieces.has(piece) == whole.is_unposted(piece) }
 }
 
@@ -150,6 +156,7 @@ pub fn Need.unbacked(self) -> Need? {
     rest.lesson == @lesson
       and rest.revision == @revision
       and rest.due == @due
+      and rest.is_update == @is_update
       and every piece: Int {
         rest.pieces.has(piece) == (@pieces.has(piece) and not @backed_up.has(piece))
       }
@@ -165,14 +172,7 @@ pub fn Need.unbacked(self) -> Need? {
   pieces.remove_all(@backed_up)
   if pieces.is_empty() { return none }
   in_post.remove_all(@backed_up)
-  Need {
-    lesson: @lesson,
-    revision: @revision,
-    due: @due,
-    pieces,
-    in_post,
-    post_arrives: @post_arrives,
-  }
+  Need { ..@with_only(@revision, pieces), in_post, post_arrives: @post_arrives }
 }
 
 // The number of pieces that no parcel should bring on time.
@@ -185,7 +185,7 @@ pub fn Need.unbacked_size(self) -> Size {
 // What the link has to bring to finish the older revision, whatever is in the post.
 pub fn Need.fallback(self) -> Need? {
   older = try @older
-  Need { lesson: @lesson, revision: older.revision, due: @due, pieces: older.pieces }
+  @with_only(older.revision, older.pieces)
 }
 
 pub spec fn Need.is_fallback_of(self, newest: Need) -> Bool {

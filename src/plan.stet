@@ -2,8 +2,8 @@
 import ./forecast { Forecast }
 import ./lessons { Bundle, Day, LessonId, has_each_lesson_once, piece_total }
 import ./need {
-  Need, are_distinct, is_earliest_first, leave_no_lesson_unsent, leave_nothing_unsent,
-  pieces_due_by, unbacked_due_by,
+  Need, are_distinct, is_earliest_first, send_every_need_or_older, send_every_need, pieces_due_by,
+  unbacked_due_by,
 }
 
 spec fn can_finish(need: Need, forecast: Forecast) -> Bool {
@@ -408,7 +408,7 @@ proof fn every_lesson_sent(needs: [Need], queue: [Need], bundles: [Bundle]) {
   claim if bundles.size == queue.size and every at, bundle in bundles {
     queue[at].is_served_by(bundle) and queue[at].is_met_by(bundle)
   } {
-    leave_no_lesson_unsent(bundles, needs)
+    send_every_need_or_older(bundles, needs)
   }
 }
 
@@ -417,7 +417,7 @@ proof fn whole_queue_sent(needs: [Need], queue: [Need], bundles: [Bundle]) {
   claim if bundles.size == queue.size and every at, bundle in bundles {
     queue[at].is_served_by(bundle) and queue[at].is_met_by(bundle)
   } {
-    leave_nothing_unsent(bundles, needs)
+    send_every_need(bundles, needs)
   }
 }
 
@@ -464,11 +464,11 @@ pub fn for_link(needs: [Need], forecast: Forecast) -> List<Bundle> {
   spec at_stake = pieces_due_by(planned, forecast.period_end)
   claim piece_total(result) <= max(at_stake, forecast.spare_today())
   claim piece_total(result) >= min(at_stake, forecast.pieces_today())
-    or leave_no_lesson_unsent(result, needs)
+    or send_every_need_or_older(result, needs)
 
   // It has no room to spare while a needed piece is in no parcel, unless that piece is waiting for
   // an older revision.
-  claim piece_total(result) >= forecast.spare_today() or leave_no_lesson_unsent(result, needs)
+  claim piece_total(result) >= forecast.spare_today() or send_every_need_or_older(result, needs)
 
   Triage { in_time, too_late, outdated } = triage(needs, forecast)
   chosen = keep_backups(in_time, forecast)
@@ -498,7 +498,7 @@ pub fn for_link(needs: [Need], forecast: Forecast) -> List<Bundle> {
 
   queue = chosen + late
   bundles = pack(queue, room)
-  prove piece_total(bundles) == room or leave_no_lesson_unsent(bundles, needs) by {
+  prove piece_total(bundles) == room or send_every_need_or_older(bundles, needs) by {
     every_lesson_sent(needs, queue, bundles)
   }
 
@@ -601,12 +601,12 @@ pub spec fn Rank.comes_before(self, other: Rank) -> Bool {
 }
 
 // Both winning a drive and loading it go by this rank, so a drive has what it was mailed for.
-// `rest` is the part of the need that's in no parcel.
-fn Outlook.rank(self, need: Need, rest: Need, forecast: Forecast, arrives: Day) -> Rank {
-  room = @places[need.lesson].room_by(max(need.due, arrives), forecast)
-  is_held_up = @is_busy and has_waited_for_link(need, forecast.today, arrives)
+// `rest` is the part of a need that's in no parcel.
+fn Outlook.rank(self, rest: Need, forecast: Forecast, arrives: Day) -> Rank {
+  room = @places[rest.lesson].room_by(max(rest.due, arrives), forecast)
+  is_held_up = @is_busy and has_waited_for_link(rest, forecast.today, arrives)
   is_optional = rest.size() <= room and not is_held_up
-  Rank { is_optional, is_update: need.is_update and not is_optional, due: need.due }
+  Rank { is_optional, is_update: rest.is_update and not is_optional, due: rest.due }
 }
 
 // What a drive could take of a lesson.
@@ -659,7 +659,7 @@ fn cargo_of(needs: [Need], forecast: Forecast, arrives: Day) -> List<Cargo> {
     }
 
     rest = need.unposted() else continue
-    list.push(Cargo { rank: outlook.rank(need, rest, forecast, arrives), rest })
+    list.push(Cargo { rank: outlook.rank(rest, forecast, arrives), rest })
   }
 
   list.sort_by(cargo => cargo.rank)
@@ -712,7 +712,7 @@ pub fn drive_rank(needs: [Need], forecast: Forecast, arrives: Day) -> Rank? {
   outlook = link_outlook(needs, forecast)
   needs
     .filter_map(need => {
-      rank = outlook.rank(need, try need.unposted(), forecast, arrives)
+      rank = outlook.rank(try need.unposted(), forecast, arrives)
       if rank.is_optional { none } else { some(rank) }
     })
     .min()
@@ -768,7 +768,7 @@ pub fn for_drive(
   room: Size,
 ) -> DriveLoad {
   claim piece_total(result.bundles) <= room
-  claim piece_total(result.bundles) == room or leave_nothing_unsent(result.bundles, needs)
+  claim piece_total(result.bundles) == room or send_every_need(result.bundles, needs)
   claim if are_distinct(needs) { has_each_lesson_once(result.bundles) }
   claim every bundle in result.bundles {
     any need in needs { need.is_served_by(bundle) }

@@ -7,6 +7,7 @@ fn need(lesson: Int, due: Day, piece_count: Size, published: Day = 1) -> Need {
     lesson: LessonId(lesson),
     revision: Revision { number: 1, published, piece_count },
     due,
+    is_update: false,
     pieces: BitSet.new().complement(piece_count),
   }
 }

@@ -3,9 +3,14 @@ import ./lessons { Day }
 
 pub type DriveCount = Int where 0 <= it <= 100_000
 
-pub data Loan { family: Int, mailed: Day, back_by: Day }
+// One drive. A replacement takes over the number, and is of the next generation.
+pub data DriveId { number: Int, generation: Int }
 
-// A drive's number is its position in the lists. A replacement takes over the number.
+pub data Loan { family: Int, back_by: Day }
+
+fn Loan.is_overdue(self, today: Day) -> Bool { today >= @back_by }
+
+// A drive's number is its position in the lists.
 pub type Pool {
   pub readonly loans: List<Loan?>,      // none while the drive is at the school
   pub readonly generations: List<Int>,  // how many times it has been replaced
@@ -33,39 +38,50 @@ pub fn Pool.away_by_family(self, today: Day) -> Map<Int, Int> {
 
   var counts = Map<Int, Int>()
   for each in @loans {
-    if each is some(loan) and today < loan.back_by { counts.increment(loan.family) }
+    if each is some(loan) and not loan.is_overdue(today) { counts.increment(loan.family) }
   }
 
   counts
 }
 
+// `away` leaves out those that are overdue.
+pub data Whereabouts { at_school: Int, away: Int, overdue: Int }
+
+pub fn Pool.whereabouts(self, today: Day) -> Whereabouts {
+  lent = @loans.filter_map(loan => loan)
+  overdue = lent.count(loan => loan.is_overdue(today))
+  Whereabouts { at_school: @loans.size - lent.size, away: lent.size - overdue, overdue }
+}
+
 // Returns the drive to mail, or none if they're all away.
-pub fn Pool.lend(edit self, loan: Loan) -> Int? {
+pub fn Pool.lend(edit self, loan: Loan) -> DriveId? {
   claim (result is not none) == (old self).has_free_drive()
-  claim if result is some(drive) {
-    old @loans[drive] is none and @loans == (old @loans).with_item_at(drive, some(loan))
+  claim if result is some(DriveId { number, generation }) {
+    old @loans[number] is none
+      and @loans == (old @loans).with_item_at(number, some(loan))
+      and generation == @generations[number]
   } else {
     @loans == old @loans
   }
 
   claim @generations == old @generations
 
-  drive = try @loans.find_where(each => each is none)
-  @loans[drive] = loan
-  drive
+  number = try @loans.find_where(each => each is none)
+  @loans[number] = loan
+  DriveId { number, generation: @generations[number] }
 }
 
 // Returns false if the drive has been replaced since it was mailed. It's then retired, and says
 // nothing of where the one that now has its number is.
-pub fn Pool.take_back(edit self, drive: Int, generation: Int) -> Bool {
-  require 0 <= drive < @loans.size and generation <= @generations[drive]
-  require generation < @generations[drive] or @loans[drive] is not none
-  claim result == (generation == old @generations[drive])
-  claim @loans == if result { (old @loans).with_item_at(drive, none) } else { old @loans }
+pub fn Pool.take_back(edit self, drive: DriveId) -> Bool {
+  require 0 <= drive.number < @loans.size and drive.generation <= @generations[drive.number]
+  require drive.generation < @generations[drive.number] or @loans[drive.number] is not none
+  claim result == (drive.generation == old @generations[drive.number])
+  claim @loans == if result { (old @loans).with_item_at(drive.number, none) } else { old @loans }
   claim @generations == old @generations
 
-  if generation < @generations[drive] { return false }
-  @loans[drive] = none
+  if drive.generation < @generations[drive.number] { return false }
+  @loans[drive.number] = none
   true
 }
 

@@ -2,11 +2,12 @@
 import random { Rng }
 import ./inventory { Inventory }
 import ./lessons { Day }
+import ./pool { DriveId }
 import ./scenario { Mail, ParcelNumber }
 import ./school { Parcel }
 
 pub data Delivery { number: ParcelNumber, arrives: Day, parcel: Parcel }
-pub data Return { arrives: Day, drive: Int, generation: Int, receipt: Inventory }
+pub data Return { arrives: Day, drive: DriveId, receipt: Inventory }
 
 pub type Post {
   terms: Mail,
@@ -47,8 +48,7 @@ pub fn Post.send_back(edit self, today: Day, delivery: Delivery, take receipt: I
   if @terms.lost_returning.has(delivery.number) { return false }
 
   arrives = @travel(today) else return false
-  Parcel { drive, generation, .. } = delivery.parcel
-  @homeward.push(Return { arrives, drive, generation, receipt })
+  @homeward.push(Return { arrives, drive: delivery.parcel.drive, receipt })
   true
 }
 

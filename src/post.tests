@@ -2,7 +2,9 @@ import ./scenario { Holdup }
 
 const trips = 2000
 
-fn empty_parcel(drive: Int) -> Parcel { Parcel { family: 0, drive, generation: 0, load: [] } }
+fn empty_parcel(number: Int) -> Parcel {
+  Parcel { family: 0, drive: DriveId { number, generation: 0 }, load: [] }
+}
 
 // Mails many drives on day 1, and returns the days on which those that weren't lost arrive.
 fn days_out(terms: Mail) -> List<Day> {
@@ -62,6 +64,6 @@ test "a parcel's fate follows its number, and its delays add up" {
   [second, third] = post.delivered(16) else panic("two parcels have come")
   expect not post.send_back(16, second, Inventory {}) and post.send_back(16, third, Inventory {})
   expect post.delivered(16).is_empty() and post.collect_returns(25).is_empty()
-  expect post.collect_returns(26).map(each => each.drive) == [9]
+  expect post.collect_returns(26).map(each => each.drive.number) == [9]
   expect post.collect_returns(27).is_empty()
 }

@@ -3,7 +3,7 @@ import ./account { Account }
 import ./inventory { Inventory }
 import ./lessons { Bundle, ByteCount, Day, piece_total }
 import ./plan { Rank }
-import ./pool { DriveCount, Loan, Pool, Replacement }
+import ./pool { DriveCount, DriveId, Loan, Pool, Replacement }
 
 // A family's number is its position in `accounts`.
 pub type School { pub accounts: List<Account>, pub readonly pool: Pool, drive_bytes: ByteCount }
@@ -17,8 +17,7 @@ pub fn School.new(
   School { accounts, pool: Pool(drives, replace_after), drive_bytes }
 }
 
-// `generation` tells the drive from others that have had its number.
-pub data Parcel { family: Int, drive: Int, generation: Int, load: List<Bundle> }
+pub data Parcel { family: Int, drive: DriveId, load: List<Bundle> }
 
 spec fn School.can_hold(self, parcel: Parcel) -> Bool {
   @accounts.get(parcel.family) is some(account)
@@ -26,8 +25,8 @@ spec fn School.can_hold(self, parcel: Parcel) -> Bool {
 }
 
 spec fn School.has_timed(self, parcel: Parcel, today: Day) -> Bool {
-  @pool.generations.get(parcel.drive) == parcel.generation
-    and @pool.loans.get(parcel.drive) is some(some(loan))
+  @pool.generations.get(parcel.drive.number) == parcel.drive.generation
+    and @pool.loans.get(parcel.drive.number) is some(some(loan))
     and @accounts.get(parcel.family) is some(account)
     and loan.back_by == today + 2 * account.routes.days_allowed_for_post
 }
@@ -42,18 +41,18 @@ spec fn have_same_meters(was: [Account], now: [Account]) -> Bool {
 pub fn School.mail_drives(edit self, today: Day) -> List<Parcel> {
   // Each parcel is on a drive that was at the school, and no two are on the same one.
   claim every at, parcel in result {
-    (old @pool.loans).get(parcel.drive) is some(none)
-      and every earlier in result[..at] { earlier.drive != parcel.drive }
+    (old @pool.loans).get(parcel.drive.number) is some(none)
+      and every earlier in result[..at] { earlier.drive.number != parcel.drive.number }
   }
 
   // Those drives are now on loan to their families, and the others are where they were.
   claim @pool.loans.size == old @pool.loans.size
   claim every parcel in result {
-    @pool.loans.get(parcel.drive) is some(some(loan)) and loan.family == parcel.family
+    @pool.loans.get(parcel.drive.number) is some(some(loan)) and loan.family == parcel.family
   }
 
   claim every drive, loan in @pool.loans {
-    loan == (old @pool.loans)[drive] or any parcel in result { parcel.drive == drive }
+    loan == (old @pool.loans)[drive] or any parcel in result { parcel.drive.number == drive }
   }
 
   // A drive's time runs from today, and a parcel says which drive of that number it's on.
@@ -93,11 +92,11 @@ pub fn School.mail_drives(edit self, today: Day) -> List<Parcel> {
     }
 
     invariant every parcel in parcels {
-      @pool.loans.get(parcel.drive) is some(some(loan)) and loan.family == parcel.family
+      @pool.loans.get(parcel.drive.number) is some(some(loan)) and loan.family == parcel.family
     }
 
     invariant every drive, loan in @pool.loans {
-      loan == (old @pool.loans)[drive] or any parcel in parcels { parcel.drive == drive }
+      loan == (old @pool.loans)[drive] or any parcel in parcels { parcel.drive.number == drive }
     }
 
     parcels.push(@mail_drive(family, today) else break)
@@ -121,9 +120,8 @@ fn School.mail_drive(edit self, family: Int, today: Day) -> Parcel? {
   }
 
   edit account = @accounts[family]
-  drive = try @pool.lend(Loan { family, mailed: today, back_by: account.back_by(today) })
-  generation = @pool.generations[drive]
-  Parcel { family, drive, generation, load: account.load_drive(today, drive, @drive_bytes) }
+  drive = try @pool.lend(Loan { family, back_by: account.back_by(today) })
+  Parcel { family, drive, load: account.load_drive(today, drive.number, @drive_bytes) }
 }
 
 // The least of these is served first, so each field only settles a tie in those above it.
@@ -143,20 +141,14 @@ fn School.request(self, family: Int, rank: Rank, drives_away: Int, today: Day) -
 
 // A drive comes back with the inventory that the family wrote after copying it. Returns false if
 // the drive has been replaced, and so doesn't rejoin the pool.
-pub fn School.take_back(
-  edit self,
-  family: Int,
-  drive: Int,
-  generation: Int,
-  take receipt: Inventory,
-) -> Bool {
-  claim result == (generation == old @pool.generations[drive])
+pub fn School.take_back(edit self, family: Int, drive: DriveId, take receipt: Inventory) -> Bool {
+  claim result == (drive.generation == old @pool.generations[drive.number])
   claim @pool.loans
-    == if result { (old @pool.loans).with_item_at(drive, none) } else { old @pool.loans }
+    == if result { (old @pool.loans).with_item_at(drive.number, none) } else { old @pool.loans }
   claim have_same_meters(old @accounts, @accounts)
 
   @accounts[family].learn(receipt)
-  @pool.take_back(drive, generation)
+  @pool.take_back(drive)
 }
 
 pub fn School.replace_drives(edit self, today: Day) -> List<Replacement> {

@@ -18,7 +18,7 @@ test "scarce drives go to the earliest needs, and a returned drive to the next" 
   expect recipients(school.mail_drives(1)) == [1, 2]
   expect school.mail_drives(2).is_empty()
 
-  expect school.take_back(2, 1, 0, Inventory {})
+  expect school.take_back(2, DriveId { number: 1, generation: 0 }, Inventory {})
   expect recipients(school.mail_drives(3)) == [0]
 }
 
@@ -33,10 +33,10 @@ test "an old drive that turns up doesn't free the one that replaced it" {
   expect school.replace_drives(21) == [Replacement { drive: 0, family: 0 }]
 
   [second] = school.mail_drives(21) else panic("there's one drive")
-  expect not school.take_back(first.family, first.drive, first.generation, Inventory {})
+  expect not school.take_back(first.family, first.drive, Inventory {})
   expect school.mail_drives(22).is_empty()
 
-  expect school.take_back(second.family, second.drive, second.generation, Inventory {})
+  expect school.take_back(second.family, second.drive, Inventory {})
   expect recipients(school.mail_drives(23)) == [2]
 }
 
@@ -46,6 +46,6 @@ test "the school still reads the inventory on a drive that it has replaced" {
   expect school.accounts[0].review_parcels(21) == [0] and school.replace_drives(21).size == 1
 
   lessons = Map.of_pairs([(LessonId(0), Stock.whole(parcel.load[0].revision))])
-  expect not school.take_back(0, 0, parcel.generation, Inventory { written: 12, lessons })
+  expect not school.take_back(0, parcel.drive, Inventory { written: 12, lessons })
   expect school.mail_drives(22).is_empty()
 }

@@ -9,7 +9,7 @@ import ./inventory { largest_inventory_bytes }
 import ./lessons { Bundle, Day, LessonId }
 import ./meter { divide_cap }
 import ./outcome { Drives, FamilyOutcome, LessonOutcome, Outcome, Route }
-import ./pool { Pool }
+import ./pool { Pool, Whereabouts }
 import ./post { Post }
 import ./satellite { Satellite }
 import ./scenario { Entry, Household, Scenario, Span }
@@ -162,8 +162,8 @@ fn World.publish(edit self, family: Int) {
 
 fn World.take_back_drives(edit self, family: Int) {
   for returned in @homes[family].post.collect_returns(@today) {
-    has_rejoined = @school.take_back(family, returned.drive, returned.generation, returned.receipt)
-    drive = Drive(returned.drive)
+    has_rejoined = @school.take_back(family, returned.drive, returned.receipt)
+    drive = Drive(returned.drive.number)
     @log(family, if has_rejoined { :returned(drive) } else { :retired(drive) })
   }
 }
@@ -182,7 +182,7 @@ fn World.copy_drives(edit self, family: Int) -> Bool {
 
   receipt = @homes[family].node.inventory(@today)
   for delivery in deliveries {
-    drive = Drive(delivery.parcel.drive)
+    drive = Drive(delivery.parcel.drive.number)
     @log(family, :copied(drive))
     if not @homes[family].post.send_back(@today, delivery, receipt) { @log(family, :lost(drive)) }
   }
@@ -214,7 +214,7 @@ fn World.mail_drives(edit self) {
 
   for parcel in @school.mail_drives(@today) {
     family = parcel.family
-    drive = Drive(parcel.drive)
+    drive = Drive(parcel.drive.number)
     pieces = parcel.load.sum(bundle => bundle.pieces.size)
     will_arrive = @homes[family].post.send(@today, parcel)
     number = @homes[family].post.parcels_mailed
@@ -301,8 +301,7 @@ fn World.log_crashes(edit self) {
 }
 
 fn World.outcome(self) -> Outcome {
-  loans = @school.pool.loans.filter_map(loan => loan)
-  overdue = loans.count(loan => loan.back_by <= @today)
+  Whereabouts { at_school, away, overdue } = @school.pool.whereabouts(@today)
   Outcome {
     days: @today,
     families: @homes.map(home => FamilyOutcome {
@@ -312,12 +311,7 @@ fn World.outcome(self) -> Outcome {
       link_bytes_by_period: home.link.billed,
       parcels_mailed: home.post.parcels_mailed,
     }),
-    drives: Drives {
-      at_school: @school.pool.loans.size - loans.size,
-      away: loans.size - overdue,
-      overdue,
-      replaced: @school.pool.replaced_count(),
-    },
+    drives: Drives { at_school, away, overdue, replaced: @school.pool.replaced_count() },
     events: @events,
   }
 }

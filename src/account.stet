@@ -399,14 +399,16 @@ pub fn Account.load_drive(
 
   claim identical(self, Account { ..old self, manifests: @manifests })
 
+  // A second parcel, mailed when this one is missed, would arrive as this one's drive is due back.
   expected_by = @expected_by(today)
+  back_by = @back_by(today)
   room = drive_bytes / @routes.piece_bytes
   DriveLoad { bundles, backups } =
-    plan.for_drive(@needs(), @forecast(today), expected_by, @expected_by(expected_by), room)
+    plan.for_drive(@needs(), @forecast(today), expected_by, back_by, room)
   @manifests.push(Manifest {
     drive,
     expected_by,
-    back_by: @back_by(today),
+    back_by,
     contents: contents_of(bundles),
     backups: Set.of(backups),
   })
@@ -464,8 +466,8 @@ pub fn Account.review_parcels(edit self, today: Day) -> List<Int> {
   }
 
   awaited = @manifests.filter(manifest => @is_awaited(manifest))
-  @manifests = awaited.filter(manifest => not @is_overdue(manifest, today))
-  awaited.filter(manifest => @is_overdue(manifest, today)).map(manifest => manifest.drive)
+  @manifests = awaited.filter(manifest => not @is_missing(manifest, today))
+  awaited.filter(manifest => @is_missing(manifest, today)).map(manifest => manifest.drive)
 }
 
 // Is there anything in the parcel that the family still needs?
@@ -484,7 +486,8 @@ fn Account.is_awaited(self, manifest: Manifest) -> Bool {
   })
 }
 
-// If the family can't be heard, the only sign of a missing parcel is that its drive isn't back.
-fn Account.is_overdue(self, manifest: Manifest, today: Day) -> Bool {
+// This is only asked of a parcel that's awaited. If the family can't be heard, the only sign that
+// it's missing is that its drive isn't back.
+fn Account.is_missing(self, manifest: Manifest, today: Day) -> Bool {
   @inventory.written >= manifest.expected_by or today >= manifest.back_by
 }

@@ -128,7 +128,12 @@ fn World.run_day(edit self) {
 
   // Drives are loaded first, so that the link doesn't start on what they'll bring. A school that
   // crashes today misses the post.
-  if @school_power() is :on { @mail_drives() }
+  if @school_power() is :on {
+    @give_up_on_parcels()
+    @replace_drives()
+    @mail_drives()
+  }
+
   for family in heard { @answer(family) }
 }
 
@@ -201,17 +206,21 @@ fn World.check_in(edit self, family: Int) -> Bool {
   true
 }
 
-fn World.mail_drives(edit self) {
+fn World.give_up_on_parcels(edit self) {
   for family in 0..@homes.size {
     for drive in @school.accounts[family].review_parcels(@today) {
       @log(family, :missed(Drive(drive)))
     }
   }
+}
 
+fn World.replace_drives(edit self) {
   for replacement in @school.replace_drives(@today) {
     @log(replacement.family, :replaced(Drive(replacement.drive)))
   }
+}
 
+fn World.mail_drives(edit self) {
   for parcel in @school.mail_drives(@today) {
     family = parcel.family
     drive = Drive(parcel.drive.number)

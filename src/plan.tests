@@ -1,25 +1,7 @@
 import bitset { BitSet }
-import ./lessons { Revision }
-import ./need { Unfinished }
-
-fn need(lesson: Int, due: Day, piece_count: Size, published: Day = 1) -> Need {
-  Need {
-    lesson: LessonId(lesson),
-    revision: Revision { number: 1, published, piece_count },
-    due,
-    is_update: false,
-    pieces: BitSet.new().complement(piece_count),
-  }
-}
-
-// A link on day 1 of a 30-day period.
-fn link(per_day: Size, left: Size = 1000) -> Forecast {
-  Forecast { today: 1, per_day, left, period_end: 30, per_period: 1000, period_days: 30 }
-}
-
-// Returns each bundle's lesson and its number of pieces.
-fn summary(bundles: [Bundle]) -> List<(Int, Int)> {
-  bundles.map(bundle => (Int(bundle.lesson), Int(bundle.pieces.size)))
+import ./plan/sample_needs {
+  LinkSketch, NeedSketch, Period, PieceCount, Soon, are_deliverable, backup, link, need, needs_of,
+  next_day, pieces_between, posted, summary, with_older,
 }
 
 test "the earliest lesson goes first, whatever the order of the list" {
@@ -44,10 +26,6 @@ test "the reserve is only for lessons that can be saved in this period" {
   expect summary(for_link([need(1, 31, 50)], nearly_spent)) == [(1, 2)]
   expect summary(for_link([need(1, 0, 50)], nearly_spent)) == [(1, 2)]
   expect summary(for_link([need(1, 0, 50), need(2, 5, 3)], nearly_spent)) == [(2, 3)]
-}
-
-fn posted(take wanted: Need, pieces: [Size], post_arrives: Day) -> Need {
-  Need { ..wanted, in_post: BitSet.of(pieces), post_arrives }
 }
 
 test "the link races a late parcel only if it can win" {
@@ -140,57 +118,6 @@ test "an update that needs a drive goes after the other lessons that do, and bef
     == [(3, 900), (2, 90), (1, 90), (5, 1), (4, 1)]
 }
 
-type PieceCount = Int where 0 <= it <= 6
-type Soon = Int where 0 <= it <= 9
-type Allowance = Int where 0 <= it <= 30
-type Period = Int where 1 <= it <= 9
-
-// A lesson's pieces are numbered in this order: those that a parcel should bring on time, those
-// that one will bring too late, and those in no parcel.
-data NeedSketch { due: Soon, backed_up: PieceCount, posted_late: PieceCount, unposted: PieceCount }
-
-fn pieces_between(from: Size, to: Size) -> BitSet {
-  var pieces = BitSet.new()
-  _ = pieces.add_range(from, to)
-  pieces
-}
-
-fn NeedSketch.size(self) -> Size { @backed_up + @posted_late + @unposted }
-
-// What's left of the lesson once the family has the `held` pieces.
-fn NeedSketch.need(self, lesson: Int, held: BitSet) -> Need? {
-  pieces = held.complement(@size())
-  if pieces.is_empty() { return none }
-
-  var in_post = pieces_between(0, @backed_up + @posted_late)
-  var backed_up = pieces_between(0, @backed_up)
-  in_post.remove_all(held)
-  backed_up.remove_all(held)
-  post_arrives = if @posted_late > 0 { @due + 3 } else { @due }
-  Need { ..need(lesson, @due, @size()), pieces, in_post, post_arrives, backed_up }
-}
-
-data LinkSketch { per_day: PieceCount, left: Allowance, per_period: Allowance, period_days: Period }
-
-fn LinkSketch.first_day(self) -> Forecast {
-  Forecast {
-    today: 1,
-    per_day: @per_day,
-    left: min(@left, @per_period),
-    period_end: @period_days,
-    per_period: @per_period,
-    period_days: @period_days,
-  }
-}
-
-fn Forecast.next_day(self, sent: Size) -> Forecast {
-  if @today < @period_end {
-    return Forecast { ..self, today: @today + 1, left: @left - sent }
-  }
-
-  Forecast { ..self, today: @today + 1, left: @per_period, period_end: @period_end + @period_days }
-}
-
 // Runs a link that loses nothing, and says which lessons are on time if their parcels are.
 fn lessons_on_time(lessons: [NeedSketch], terms: LinkSketch) -> List<Bool> {
   var held = lessons.map(_ => BitSet.new()), forecast = terms.first_day()
@@ -206,7 +133,7 @@ fn lessons_on_time(lessons: [NeedSketch], terms: LinkSketch) -> List<Bool> {
       }
     }
 
-    forecast = forecast.next_day(bundles.sum(bundle => bundle.pieces.size))
+    forecast = next_day(forecast, bundles.sum(bundle => bundle.pieces.size))
   }
 
   on_time
@@ -218,12 +145,6 @@ test "the same lessons are on time with backups as without, if no parcel fails" 
 ) {
   left_to_post = lessons.map(lesson => NeedSketch { ..lesson, backed_up: 0 })
   expect lessons_on_time(lessons, terms) == lessons_on_time(left_to_post, terms)
-}
-
-// A lesson that's all in a parcel, which should come on its last day.
-fn backup(lesson: Int, due: Day, piece_count: Size) -> Need {
-  whole = need(lesson, due, piece_count)
-  Need { ..whole, in_post: whole.pieces, post_arrives: due, backed_up: whole.pieces }
 }
 
 test "a backup is kept whole or not at all, and the earliest has first call on the room" {
@@ -238,12 +159,6 @@ test "a backup that has given way doesn't count toward a drive" {
   // By day 30 the link has room for 300 pieces, and can be relied on for 150.
   expect winning_due_day([backup(1, 20, 190), need(2, 30, 110)], link(10), 10) == 30
   expect winning_due_day([backup(1, 20, 190), need(2, 30, 111)], link(10), 10) is none
-}
-
-// The family also lacks this many pieces of an older revision, which is numbered 0.
-fn with_older(take newest: Need, missing: Size) -> Need {
-  revision = Revision { number: 0, published: 0, piece_count: missing + 1 }
-  Need { ..newest, older: Unfinished { revision, pieces: pieces_between(0, missing) } }
 }
 
 test "room to spare after an older revision goes to other late lessons, and not to the newest" {
@@ -295,75 +210,6 @@ test "that wait only brings a drive if the link has chosen something, even a bac
 test "that wait only brings a drive for pieces that are in no parcel" {
   expect winning_due_day([posted(long_late(1), [0], 5), need(2, 5, 1)], link(10), 10) == -20
   expect winning_due_day([posted(long_late(1), [0, 1], 5), need(2, 5, 1)], link(10), 10) is none
-}
-
-// Would all these pieces be on time, if each lesson had this many to go by link?
-fn are_deliverable(counts: [Int], lessons: [NeedSketch], terms: LinkSketch) -> Bool {
-  var forecast = terms.first_day(), carried = 0
-  for day in 0..=9 {
-    if day > 0 {
-      sent = min(forecast.per_day, forecast.left)
-      carried += sent
-      forecast = forecast.next_day(sent)
-    }
-
-    due = List.filled_by(counts.size, at => if lessons[at].due <= day { counts[at] } else { 0 })
-    if due.sum() > carried { return false }
-  }
-
-  true
-}
-
-// A slow model of the two rounds, which tries each choice against the whole calendar. `older` has
-// the number of pieces that each lesson lacks of an older revision, or 0 if it has none. Returns
-// the lesson, the revision and the number of pieces of each choice, in the order that they go.
-fn chosen_by_model(
-  lessons: [NeedSketch],
-  older: [PieceCount],
-  terms: LinkSketch,
-) -> List<(Int, Int, Int)> {
-  order = List.filled_by(lessons.size, at => at).sorted_by(at => lessons[at].due)
-  var counts = List.filled(lessons.size, 0), saved = List<(Int, Int)>()
-  for at in order {
-    for (revision, count) in [(1, lessons[at].posted_late + lessons[at].unposted), (0, older[at])] {
-      counts[at] = count
-      if are_deliverable(counts, lessons, terms) {
-        saved.push((at, revision))
-        break
-      }
-
-      counts[at] = 0
-    }
-  }
-
-  for (at, revision) in saved {
-    if revision == 0 { continue }
-    counts[at] += lessons[at].backed_up
-    if not are_deliverable(counts, lessons, terms) { counts[at] -= lessons[at].backed_up }
-  }
-
-  saved.map(((at, revision)) => (at, revision, counts[at])).filter(choice => choice.2 > 0)
-}
-
-fn needs_of(lessons: [NeedSketch], older: [PieceCount]) -> List<Need> {
-  var needs = List<Need>()
-  for at, lesson in lessons {
-    newest = lesson.need(at, BitSet.new()) else continue
-    needs.push(if older[at] > 0 { with_older(newest, older[at]) } else { newest })
-  }
-
-  needs
-}
-
-test "the link chooses what a plain model of its two rounds does" (
-  lessons: [NeedSketch; 5],
-  older: [PieceCount; 5],
-  terms: LinkSketch,
-) {
-  forecast = terms.first_day()
-  chosen = keep_backups(triage(needs_of(lessons, older), forecast).in_time, forecast)
-  expect chosen.map(each => (Int(each.lesson), each.revision.number, Int(each.size())))
-    == chosen_by_model(lessons, older, terms)
 }
 
 test "a drive begins with the lesson that won it, and takes as much of that as fits" (

@@ -11,6 +11,7 @@ import ./manifest { Manifest, add_runs, contents_of }
 import ./meter { Meter, only_spends }
 import ./need { Need, Unfinished, are_distinct, has_no_repeats }
 import ./plan { DriveLoad, Rank }
+import ./plan/link { for_link }
 
 // After this many days without a check-in, the mail is planned as if there were no link.
 const silent_days = 5
@@ -322,14 +323,14 @@ pub fn Account.answer_check_in(edit self, today: Day) -> List<Bundle> {
 
   // The link follows the plan, and has no room to spare while a piece is on neither route, except
   // on the day that it finishes an older revision of that piece's lesson.
-  claim result == plan.for_link((old self).needs(), (old self).forecast(today))
+  claim result == for_link((old self).needs(), (old self).forecast(today))
   claim piece_total(result) >= (old self).forecast(today).spare_today() or every lesson: LessonId {
     (old self).is_supplied_by(result, lesson) or (old self).is_finished_by(result, lesson)
   }
 
   claim identical(self, Account { ..old self, meter: @meter })
 
-  bundles = plan.for_link(@needs(), @forecast(today))
+  bundles = for_link(@needs(), @forecast(today))
   bytes = bundles.sum(bundle => bundle.pieces.size) * @routes.piece_bytes
   prove bytes <= @meter.left(today)  // So the panic below can't happen.
   if not @meter.charge(today, bytes) { panic("a plan fits in what's left of the allowance") }

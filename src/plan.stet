@@ -1,263 +1,11 @@
 // Chooses which pieces travel by each route, for one family.
 import ./forecast { Forecast }
 import ./lessons { Bundle, Day, LessonId, has_each_lesson_once, piece_total }
-import ./need {
-  Need, are_distinct, is_earliest_first, pieces_due_by, send_every_need, send_every_need_or_older,
-}
-import ./plan/packing { pack }
-import ./plan/rounds {
-  Triage, are_parts_of, can_rescue, fit_unbacked, has_fallback, is_hopeless, keep_backups, triage,
-}
-
-spec fn can_finish(need: Need, forecast: Forecast) -> Bool {
-  room = forecast.pieces_by(need.due)
-  need.fits(room) or need.fallback_fits(room)
-}
-
-// The link holds a newest revision back while it's finishing an older one, since one piece of it
-// would hide the older one from the next inventory.
-fn without_outdated(take too_late: List<Need>, outdated: Set<LessonId>) -> List<Need> {
-  claim every need in old too_late { outdated.has(need.lesson) or need.is_among(result) }
-  claim every need in result {
-    need.is_among(old too_late) and not outdated.has(need.lesson)
-  }
-
-  claim if are_distinct(old too_late) { are_distinct(result) }
-  claim if is_earliest_first(old too_late) { is_earliest_first(result) }
-
-  too_late.retain(need => not outdated.has(need.lesson))
-  too_late
-}
-
-// Of the lessons that will be late, the link repeats what's in the post only if it can finish
-// first.
-fn catch_up(too_late: [Need], chosen: [Need], forecast: Forecast) -> List<Need> {
-  proved require is_earliest_first(too_late)
-  claim is_earliest_first(result)
-  claim every need in too_late { need.is_queued(result) }
-  claim if are_distinct(too_late) { are_distinct(result) }
-  claim every wanted in result {
-    any need in too_late { wanted.is_part_of(need) and wanted.due == need.due }
-  }
-
-  var queue = List<Need>(), ahead = chosen.sum(need => need.size())
-  for at, need in too_late {
-    invariant every done in too_late[..at] { done.is_queued(queue) }
-    invariant if are_distinct(too_late) {
-      are_distinct(queue) and every queued in queue {
-        every later in too_late[at..] { queued.lesson != later.lesson }
-      }
-    }
-
-    invariant every queued in queue {
-      every later in too_late[at..] { queued.due <= later.due }
-    }
-
-    beats_post = ahead + need.size() <= forecast.pieces_by(need.post_arrives - 1)
-    wanted = (if beats_post { some(need) } else { need.unposted() }) else continue
-    ahead += wanted.size()
-    queue.push(wanted)
-  }
-
-  queue
-}
-
-// Both bundles are for lessons among these needs, and the first is due no later than the second.
-spec fn are_in_order(first: Bundle, second: Bundle, needs: [Need]) -> Bool {
-  any early in needs {
-    early.lesson == first.lesson
-      and any late in needs { late.lesson == second.lesson and early.due <= late.due }
-  }
-}
-
-// The bundle serves one of the needs, or its older revision if the link can finish that on time.
-spec fn is_drawn_from(bundle: Bundle, needs: [Need], forecast: Forecast) -> Bool {
-  opaque
-  any need in needs {
-    need.is_served_by(bundle)
-      or need.fallback() is some(older)
-        and older.is_served_by(bundle)
-        and need.fallback_fits(forecast.pieces_by(need.due))
-  }
-}
-
-spec fn is_drawn_queue(queue: [Need], needs: [Need], forecast: Forecast) -> Bool {
-  every queued in queue {
-    any need in needs {
-      queued.is_part_of(need)
-        or queued.is_fallback_of(need) and need.fallback_fits(forecast.pieces_by(need.due))
-    }
-  }
-}
-
-proof fn queue_is_drawn_from(needs: [Need], chosen: [Need], late: [Need], forecast: Forecast) {
-  require every part in chosen {
-    part.size() <= forecast.pieces_by(part.due)
-      and any need in needs { part.saves(need) or part.is_fallback_of(need) }
-  }
-
-  require every wanted in late {
-    any need in needs { wanted.is_part_of(need) }
-  }
-
-  claim is_drawn_queue(chosen + late, needs, forecast)
-}
-
-proof fn queue_has_each_need(needs: [Need], chosen: [Need], unsaved: [Need], late: [Need]) {
-  require every need in needs {
-    need.is_queued(chosen) or need.is_among(unsaved) or has_fallback(need.lesson, needs, chosen)
-  }
-
-  require every need in unsaved { need.is_queued(late) }
-  claim every need in needs {
-    need.is_queued(chosen + late) or has_fallback(need.lesson, needs, chosen + late)
-  }
-}
-
-proof fn queue_has_no_lesson_twice(sorted: Triage, chosen: [Need], unsaved: [Need], late: [Need]) {
-  require sorted.has_no_clash() and are_distinct(chosen) and are_distinct(late)
-  require are_parts_of(chosen, sorted.in_time)
-  require every need in unsaved {
-    need.is_among(sorted.too_late) and not sorted.outdated.has(need.lesson)
-  }
-
-  require every wanted in late {
-    any need in unsaved { wanted.is_part_of(need) }
-  }
-
-  claim are_distinct(chosen + late)
-}
-
-proof fn every_lesson_sent(needs: [Need], queue: [Need], bundles: [Bundle]) {
-  require every need in needs {
-    need.is_queued(queue) or has_fallback(need.lesson, needs, queue)
-  }
-
-  claim if bundles.size == queue.size and every at, bundle in bundles {
-    queue[at].is_served_by(bundle) and queue[at].is_met_by(bundle)
-  } {
-    send_every_need_or_older(bundles, needs)
-  }
-}
-
-proof fn whole_queue_sent(needs: [Need], queue: [Need], bundles: [Bundle]) {
-  require every need in needs { need.is_queued(queue) }
-  claim if bundles.size == queue.size and every at, bundle in bundles {
-    queue[at].is_served_by(bundle) and queue[at].is_met_by(bundle)
-  } {
-    send_every_need(bundles, needs)
-  }
-}
-
-// Returns today's pieces for the link: first for what it chooses in its two rounds, and then for
-// the lessons that will be late. Only what's chosen, and is due in this billing period, may use the
-// link's reserve.
-pub fn for_link(needs: [Need], forecast: Forecast) -> List<Bundle> {
-  claim piece_total(result) <= forecast.pieces_today()
-  claim if are_distinct(needs) { has_each_lesson_once(result) }
-  claim every bundle in result { is_drawn_from(bundle, needs, forecast) }
-
-  // If the link sends anything, it begins with the earliest lesson that it can rescue, or with a
-  // backup that's due no later.
-  claim every need in needs {
-    if can_rescue(need, forecast) and result.size > 0 {
-      any first in needs {
-        first.lesson == result[0].lesson and can_finish(first, forecast) and first.due <= need.due
-      }
-    }
-  }
-
-  // What it has chosen goes in the order of its days, and each goes whole before anything follows.
-  spec sorted = triage(needs, forecast)
-  spec planned = keep_backups(sorted.in_time, forecast)
-  claim every at in 0..min(result.size, planned.size) {
-    planned[at].is_served_by(result[at])
-      and (at == result.size - 1 or planned[at].is_met_by(result[at]))
-  }
-
-  // Those that will be late come after all of them, and also earliest first.
-  claim every later in planned.size..result.size {
-    every earlier in planned.size..=later {
-      are_in_order(result[earlier], result[later], sorted.too_late)
-    }
-  }
-
-  // It doesn't sit idle while it could be rescuing a lesson that's due in this billing period.
-  claim every need in needs {
-    if can_rescue(need, forecast) and need.due <= forecast.period_end { result.size > 0 }
-  }
-
-  // It uses its reserve for what it has chosen for this period, as far as that needs it, and for
-  // nothing else.
-  spec at_stake = pieces_due_by(planned, forecast.period_end)
-  claim piece_total(result) <= max(at_stake, forecast.spare_today())
-  claim piece_total(result) >= min(at_stake, forecast.pieces_today())
-    or send_every_need_or_older(result, needs)
-
-  // It has no room to spare while a needed piece is in no parcel, unless that piece is waiting for
-  // an older revision.
-  claim piece_total(result) >= forecast.spare_today() or send_every_need_or_older(result, needs)
-
-  Triage { in_time, too_late, outdated } = triage(needs, forecast)
-  chosen = keep_backups(in_time, forecast)
-
-  prove every part in chosen { part.size() <= forecast.pieces_by(part.due) }
-  prove every part in chosen {
-    any need in needs { part.saves(need) or part.is_fallback_of(need) }
-  }
-
-  unsaved = without_outdated(too_late, outdated)
-  late = catch_up(unsaved, chosen, forecast)
-  urgent = chosen.filter(need => need.due <= forecast.period_end).sum(need => need.size())
-  prove urgent == at_stake
-  room = max(min(urgent, forecast.pieces_today()), forecast.spare_today())
-  prove if chosen.size > 0 { chosen[0].size() > 0 }
-
-  prove every wanted in late {
-    any need in sorted.too_late { wanted.is_part_of(need) and wanted.due == need.due }
-  }
-
-  prove every lesson in outdated { has_fallback(lesson, needs, chosen) }
-  proof queue_has_each_need(needs, chosen, unsaved, late)
-  proof queue_is_drawn_from(needs, chosen, late, forecast)
-  prove if are_distinct(needs) { are_distinct(chosen + late) } by {
-    queue_has_no_lesson_twice(sorted, chosen, unsaved, late)
-  }
-
-  queue = chosen + late
-  bundles = pack(queue, room)
-  prove piece_total(bundles) == room or send_every_need_or_older(bundles, needs) by {
-    every_lesson_sent(needs, queue, bundles)
-  }
-
-  bundles
-}
-
-// Returns what the link is to back up of a parcel that's mailed today: the lessons that it can
-// easily bring, if a replacement for the parcel would be too late for them. That's judged at half
-// its strength, so that it keeps room for rescues.
-fn backups_for(needs: [Need], forecast: Forecast, replacement_arrives: Day) -> List<Need> {
-  claim every backup in result {
-    backup.due < replacement_arrives and any need in needs { backup.is_unposted_part_of(need) }
-  }
-
-  // Each of them would be on time, so none is of a late lesson.
-  claim fit_unbacked(result, forecast.halved())
-  claim every backup in result { backup.backed_up.is_empty() and backup.due >= forecast.today }
-
-  // Nothing but the other backups, of lessons that are due no later, can cost a lesson its own.
-  claim every need in needs {
-    if need.unposted() is some(rest) and need.due < replacement_arrives {
-      rest.is_among(result) or is_hopeless(rest, result, forecast.halved())
-    }
-  }
-
-  at_risk = needs.filter(need => need.due < replacement_arrives).filter_map(need => need.unposted())
-  prove every rest in at_risk { rest.older is none }
-  sorted = triage(at_risk, forecast.halved())
-  prove every lesson: LessonId { not sorted.outdated.has(lesson) }
-  sorted.in_time
-}
+import ./need { Need, are_distinct, send_every_need }
+import ./plan/backups { backups_for }
+import ./plan/packing { pack, whole_queue_sent }
+import ./plan/queue { catch_up }
+import ./plan/rounds { Triage, keep_backups, triage }
 
 // Where a lesson stands in the link's queue. `ahead` is the number of pieces that go before it.
 data Place { ahead: Size, is_late: Bool }

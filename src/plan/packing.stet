@@ -1,6 +1,6 @@
 // Turns a queue of needs into bundles, for either route.
 import ../lessons { Bundle, piece_total }
-import ../need { Need }
+import ../need { Need, send_every_need }
 
 // Takes pieces from the front of the queue until there's no more room.
 pub fn pack(queue: [Need], room: Size) -> List<Bundle> {
@@ -29,4 +29,13 @@ pub fn pack(queue: [Need], room: Size) -> List<Bundle> {
   }
 
   bundles
+}
+
+pub proof fn whole_queue_sent(needs: [Need], queue: [Need], bundles: [Bundle]) {
+  require every need in needs { need.is_queued(queue) }
+  claim if bundles.size == queue.size and every at, bundle in bundles {
+    queue[at].is_served_by(bundle) and queue[at].is_met_by(bundle)
+  } {
+    send_every_need(bundles, needs)
+  }
 }

@@ -10,8 +10,9 @@ import ./lessons {
 import ./manifest { Manifest, add_runs, contents_of }
 import ./meter { Meter, only_spends }
 import ./need { Need, Unfinished, are_distinct, has_no_repeats }
-import ./plan { DriveLoad, Rank }
 import ./plan/link { for_link }
+import ./plan/loading { DriveLoad, begin_with_winner, for_drive }
+import ./plan/ranking { Rank }
 
 // After this many days without a check-in, the mail is planned as if there were no link.
 const silent_days = 5
@@ -342,9 +343,10 @@ pub fn Account.expected_by(self, mailed: Day) -> Day { mailed + @routes.days_all
 pub fn Account.back_by(self, mailed: Day) -> Day { mailed + 2 * @routes.days_allowed_for_post }
 
 pub fn Account.drive_rank(self, today: Day) -> Rank? {
-  claim result == plan.drive_rank(@needs(), @forecast(today), today + @routes.days_allowed_for_post)
+  claim result
+    == ranking.drive_rank(@needs(), @forecast(today), today + @routes.days_allowed_for_post)
 
-  plan.drive_rank(@needs(), @forecast(today), @expected_by(today))
+  ranking.drive_rank(@needs(), @forecast(today), @expected_by(today))
 }
 
 // The load has the lesson with which the family asks for a drive today, or as much of it as fits.
@@ -355,7 +357,7 @@ pub spec fn Account.is_answered_by(
   drive_bytes: ByteCount,
 ) -> Bool {
   room = drive_bytes / @routes.piece_bytes
-  plan.begin_with_winner(load, @needs(), @forecast(today), @expected_by(today), room)
+  begin_with_winner(load, @needs(), @forecast(today), @expected_by(today), room)
 }
 
 // Returns the pieces for a drive that's mailed today, and counts on them from now on.
@@ -370,7 +372,7 @@ pub fn Account.load_drive(
   claim has_each_lesson_once(result)
 
   // The load and its backups follow the plan.
-  spec planned = plan.for_drive(
+  spec planned = for_drive(
     (old self).needs(),
     (old self).forecast(today),
     today + (old @routes).days_allowed_for_post,
@@ -404,8 +406,7 @@ pub fn Account.load_drive(
   expected_by = @expected_by(today)
   back_by = @back_by(today)
   room = drive_bytes / @routes.piece_bytes
-  DriveLoad { bundles, backups } =
-    plan.for_drive(@needs(), @forecast(today), expected_by, back_by, room)
+  DriveLoad { bundles, backups } = for_drive(@needs(), @forecast(today), expected_by, back_by, room)
   @manifests.push(Manifest {
     drive,
     expected_by,

@@ -2,7 +2,7 @@
 import ./account { Account }
 import ./inventory { Inventory }
 import ./lessons { Bundle, ByteCount, Day, piece_total }
-import ./plan { Rank }
+import ./plan/ranking { Rank }
 import ./pool { DriveCount, DriveId, Loan, Pool, Replacement }
 
 // A family's number is its position in `accounts`.

@@ -3,6 +3,7 @@ import bitset { BitSet }
 import ../forecast { Forecast }
 import ../lessons { Bundle, Day, LessonId, Revision }
 import ../need { Need, Unfinished }
+import ./ranking { drive_rank }
 
 pub fn need(lesson: Int, due: Day, piece_count: Size, published: Day = 1) -> Need {
   Need {
@@ -131,4 +132,9 @@ pub fn are_deliverable(counts: [Int], lessons: [NeedSketch], terms: LinkSketch) 
   }
 
   true
+}
+
+// The day on which the first lesson that needs a drive is due.
+pub fn winning_due_day(needs: [Need], forecast: Forecast, arrives: Day) -> Day? {
+  drive_rank(needs, forecast, arrives)?.due
 }

@@ -1,0 +1,136 @@
+// Decides which of a family's lessons need a drive, and where they stand in the order for one.
+import ../forecast { Forecast }
+import ../lessons { Day, LessonId }
+import ../need { Need }
+import ./queue { catch_up }
+import ./rounds { Triage, keep_backups, triage }
+
+// Where a lesson stands in the link's queue. `ahead` is the number of pieces that go before it.
+pub data Place { ahead: Size, is_late: Bool }
+
+// The link `is_busy` if it has chosen anything to bring on time, even a backup.
+pub data Outlook { places: Map<LessonId, Place>, is_busy: Bool }
+
+// The queue is the one that `for_link` works through, so it may have pieces that are in the post.
+// But a newest revision that's waiting for an older one stands among the late lessons, and that's
+// the place that its lesson is left with.
+pub fn link_outlook(needs: [Need], forecast: Forecast) -> Outlook {
+  Triage { in_time, too_late, .. } = triage(needs, forecast)
+  chosen = keep_backups(in_time, forecast)
+  late = catch_up(too_late, chosen, forecast)
+  first_late = chosen.size
+  var places = Map<LessonId, Place>(), ahead = 0
+  for at, need in chosen + late {
+    places[need.lesson] = Place { ahead, is_late: at >= first_late }
+    ahead += need.size()
+  }
+
+  Outlook { places, is_busy: not chosen.is_empty() }
+}
+
+// How many pieces the link can be relied on to bring from this place by `day`. That's at half its
+// strength, and without the reserve if the lesson is late.
+fn Place.room_by(self, day: Day, forecast: Forecast) -> Int {
+  at_half = forecast.halved().pieces_by(day)
+  room = if @is_late { min(at_half, forecast.spare_by(day)) } else { at_half }
+  room - @ahead
+}
+
+// As long as the post is allowed has passed since the lesson's unit began, and since its newest
+// revision was published.
+fn has_waited_for_link(need: Need, today: Day, arrives: Day) -> Bool {
+  today - max(need.due + 1, need.revision.published) >= arrives - today
+}
+
+// From its place on the link, the lesson's unposted pieces can't be relied on to come by its day,
+// or as soon as a drive `arrives` if that's later. But a forecast can't see the lessons that are
+// yet to be published, and those can keep a late one waiting for ever, so its wait has a limit too.
+pub spec fn needs_drive(need: Need, needs: [Need], forecast: Forecast, arrives: Day) -> Bool {
+  outlook = link_outlook(needs, forecast)
+  rest = need.unposted() else return false
+  has_room = outlook.places.get(need.lesson) is some(place)
+    and rest.size() <= place.room_by(max(need.due, arrives), forecast)
+  not has_room or outlook.is_busy and has_waited_for_link(need, forecast.today, arrives)
+}
+
+// A lesson's place in the order for a drive. The least goes first, so each field only settles a tie
+// in those above it.
+pub data Rank {
+  is_optional: Bool,  // It doesn't need a drive, and would only fill room that's left on one.
+  is_update: Bool,    // It needs one, but only for an update.
+  due: Day,           // which may be long past
+}
+
+pub Rank is Ordered
+
+// The rank that a lesson has if it needs a drive.
+pub spec fn rank_when_needed(need: Need) -> Rank {
+  Rank { is_optional: false, is_update: need.is_update, due: need.due }
+}
+
+// Among lessons that need a drive, updates come after all others, and each kind goes earliest
+// first.
+pub spec fn Rank.comes_before(self, other: Rank) -> Bool {
+  if @is_update == other.is_update { @due < other.due } else { other.is_update }
+}
+
+// Both winning a drive and loading it go by this rank, so a drive has what it was mailed for.
+// `rest` is the part of a need that's in no parcel.
+pub fn Outlook.rank(self, rest: Need, forecast: Forecast, arrives: Day) -> Rank {
+  room = @places[rest.lesson].room_by(max(rest.due, arrives), forecast)
+  is_held_up = @is_busy and has_waited_for_link(rest, forecast.today, arrives)
+  is_optional = rest.size() <= room and not is_held_up
+  Rank { is_optional, is_update: rest.is_update and not is_optional, due: rest.due }
+}
+
+// Returns the rank of the first lesson that needs a drive, or none if the link can do without one.
+pub fn drive_rank(needs: [Need], forecast: Forecast, arrives: Day) -> Rank? {
+  // It has that lesson's own day, however long ago that was, and however long the post takes.
+  claim every need in needs {
+    if needs_drive(need, needs, forecast, arrives) {
+      result is some(rank) and not rank_when_needed(need).comes_before(rank)
+    }
+  }
+
+  claim if result is some(rank) {
+    any need in needs {
+      rank_when_needed(need) == rank and needs_drive(need, needs, forecast, arrives)
+    }
+  }
+
+  // It asks for one whenever the link at half strength can't bring a need's unposted pieces.
+  claim every need in needs {
+    if need.unposted() is some(rest)
+        and rest.size() > forecast.halved().pieces_by(max(need.due, arrives)) {
+      result is some(rank) and not rank_when_needed(need).comes_before(rank)
+    }
+  }
+
+  // It asks for one once a late lesson has waited as long as the post takes, if the link has chosen
+  // anything to bring on time.
+  spec chosen = keep_backups(triage(needs, forecast).in_time, forecast)
+  spec since = forecast.today - (arrives - forecast.today)
+  claim every need in needs {
+    if need.unposted() is not none
+        and need.due < since
+        and need.revision.published <= since
+        and chosen.size > 0 {
+      result is some(rank) and not rank_when_needed(need).comes_before(rank)
+    }
+  }
+
+  // It only asks on behalf of a lesson with pieces that a drive could take.
+  claim if result is some(rank) {
+    any need in needs {
+      need.unposted() is not none and rank_when_needed(need) == rank
+    }
+  }
+
+  outlook = link_outlook(needs, forecast)
+  needs
+    .filter_map(need => {
+      rank = outlook.rank(try need.unposted(), forecast, arrives)
+      if rank.is_optional { none } else { some(rank) }
+    })
+    .min()
+}

@@ -1,12 +1,10 @@
 // Chooses the pieces that go by link today, for one family.
-part proofs/link
-
 import ../forecast { Forecast }
 import ../lessons { Bundle, has_each_lesson_once, piece_total }
 import ../need { Need, are_distinct, pieces_due_by, send_every_need_or_older }
 import ./packing { pack }
-import ./queue { catch_up, without_outdated }
-import ./rounds { Triage, are_parts_of, can_rescue, has_fallback, keep_backups, triage }
+import ./queue { Queue, link_queue }
+import ./rounds { can_rescue, has_fallback, keep_backups, triage }
 
 spec fn can_finish(need: Need, forecast: Forecast) -> Bool {
   room = forecast.pieces_by(need.due)
@@ -81,31 +79,11 @@ pub fn for_link(needs: [Need], forecast: Forecast) -> List<Bundle> {
   // an older revision.
   claim piece_total(result) >= forecast.spare_today() or send_every_need_or_older(result, needs)
 
-  Triage { in_time, too_late, outdated } = triage(needs, forecast)
-  chosen = keep_backups(in_time, forecast)
-
-  prove every part in chosen { part.size() <= forecast.pieces_by(part.due) }
-  prove every part in chosen {
-    any need in needs { part.saves(need) or part.is_fallback_of(need) }
-  }
-
-  unsaved = without_outdated(too_late, outdated)
-  late = catch_up(unsaved, chosen, forecast)
+  Queue { chosen, late } = link_queue(needs, forecast, :held_back)
   urgent = chosen.filter(need => need.due <= forecast.period_end).sum(need => need.size())
   prove urgent == at_stake
   room = max(min(urgent, forecast.pieces_today()), forecast.spare_today())
   prove if chosen.size > 0 { chosen[0].size() > 0 }
-
-  prove every wanted in late {
-    any need in sorted.too_late { wanted.is_part_of(need) and wanted.due == need.due }
-  }
-
-  prove every lesson in outdated { has_fallback(lesson, needs, chosen) }
-  proof queue_has_each_need(needs, chosen, unsaved, late)
-  proof queue_is_drawn_from(needs, chosen, late, forecast)
-  prove if are_distinct(needs) { are_distinct(chosen + late) } by {
-    queue_has_no_lesson_twice(sorted, chosen, unsaved, late)
-  }
 
   queue = chosen + late
   bundles = pack(queue, room)
@@ -114,4 +92,16 @@ pub fn for_link(needs: [Need], forecast: Forecast) -> List<Bundle> {
   }
 
   bundles
+}
+
+proof fn every_lesson_sent(needs: [Need], queue: [Need], bundles: [Bundle]) {
+  require every need in needs {
+    need.is_queued(queue) or has_fallback(need.lesson, needs, queue)
+  }
+
+  claim if bundles.size == queue.size and every at, bundle in bundles {
+    queue[at].is_served_by(bundle) and queue[at].is_met_by(bundle)
+  } {
+    send_every_need_or_older(bundles, needs)
+  }
 }

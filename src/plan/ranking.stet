@@ -2,8 +2,8 @@
 import ../forecast { Forecast }
 import ../lessons { Day, LessonId }
 import ../need { Need }
-import ./queue { catch_up }
-import ./rounds { Triage, keep_backups, triage }
+import ./queue { Queue, link_queue }
+import ./rounds { keep_backups, triage }
 
 // Where a lesson stands in the link's queue. `ahead` is the number of pieces that go before it.
 pub data Place { ahead: Size, is_late: Bool }
@@ -11,13 +11,9 @@ pub data Place { ahead: Size, is_late: Bool }
 // The link `is_busy` if it has chosen anything to bring on time, even a backup.
 pub data Outlook { places: Map<LessonId, Place>, is_busy: Bool }
 
-// The queue is the one that `for_link` works through, so it may have pieces that are in the post.
-// But a newest revision that's waiting for an older one stands among the late lessons, and that's
-// the place that its lesson is left with.
+// A lesson that's in the queue in two revisions is left with the place of its newest.
 pub fn link_outlook(needs: [Need], forecast: Forecast) -> Outlook {
-  Triage { in_time, too_late, .. } = triage(needs, forecast)
-  chosen = keep_backups(in_time, forecast)
-  late = catch_up(too_late, chosen, forecast)
+  Queue { chosen, late } = link_queue(needs, forecast, :among_the_late)
   first_late = chosen.size
   var places = Map<LessonId, Place>(), ahead = 0
   for at, need in chosen + late {

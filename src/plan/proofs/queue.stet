@@ -1,13 +1,4 @@
-part of link
-
-spec fn is_drawn_queue(queue: [Need], needs: [Need], forecast: Forecast) -> Bool {
-  every queued in queue {
-    any need in needs {
-      queued.is_part_of(need)
-        or queued.is_fallback_of(need) and need.fallback_fits(forecast.pieces_by(need.due))
-    }
-  }
-}
+part of queue
 
 proof fn queue_is_drawn_from(needs: [Need], chosen: [Need], late: [Need], forecast: Forecast) {
   require every part in chosen {
@@ -45,16 +36,4 @@ proof fn queue_has_no_lesson_twice(sorted: Triage, chosen: [Need], unsaved: [Nee
   }
 
   claim are_distinct(chosen + late)
-}
-
-proof fn every_lesson_sent(needs: [Need], queue: [Need], bundles: [Bundle]) {
-  require every need in needs {
-    need.is_queued(queue) or has_fallback(need.lesson, needs, queue)
-  }
-
-  claim if bundles.size == queue.size and every at, bundle in bundles {
-    queue[at].is_served_by(bundle) and queue[at].is_met_by(bundle)
-  } {
-    send_every_need_or_older(bundles, needs)
-  }
 }

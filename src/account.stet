@@ -12,7 +12,7 @@ import ./meter { Meter, only_spends }
 import ./need { Need, Unfinished, are_distinct, has_no_repeats }
 import ./plan/link { for_link }
 import ./plan/loading { DriveLoad, begin_with_winner, for_drive }
-import ./plan/ranking { Rank }
+import ./plan/ranking { Rank, Situation }
 
 // After this many days without a check-in, the mail is planned as if there were no link.
 const silent_days = 5
@@ -342,11 +342,17 @@ pub fn Account.expected_by(self, mailed: Day) -> Day { mailed + @routes.days_all
 
 pub fn Account.back_by(self, mailed: Day) -> Day { mailed + 2 * @routes.days_allowed_for_post }
 
-pub fn Account.drive_rank(self, today: Day) -> Rank? {
-  claim result
-    == ranking.drive_rank(@needs(), @forecast(today), today + @routes.days_allowed_for_post)
+fn Account.situation(self, today: Day) -> Situation {
+  claim identical(result.needs, @needs()) and result.forecast == @forecast(today)
+  claim result.arrives == today + @routes.days_allowed_for_post
 
-  ranking.drive_rank(@needs(), @forecast(today), @expected_by(today))
+  Situation { needs: @needs(), forecast: @forecast(today), arrives: @expected_by(today) }
+}
+
+pub fn Account.drive_rank(self, today: Day) -> Rank? {
+  claim result == ranking.drive_rank(@situation(today))
+
+  ranking.drive_rank(@situation(today))
 }
 
 // The load has the lesson with which the family asks for a drive today, or as much of it as fits.
@@ -357,7 +363,7 @@ pub spec fn Account.is_answered_by(
   drive_bytes: ByteCount,
 ) -> Bool {
   room = drive_bytes / @routes.piece_bytes
-  begin_with_winner(load, @needs(), @forecast(today), @expected_by(today), room)
+  begin_with_winner(load, @situation(today), room)
 }
 
 // Returns the pieces for a drive that's mailed today, and counts on them from now on.
@@ -373,9 +379,7 @@ pub fn Account.load_drive(
 
   // The load and its backups follow the plan.
   spec planned = for_drive(
-    (old self).needs(),
-    (old self).forecast(today),
-    today + (old @routes).days_allowed_for_post,
+    (old self).situation(today),
     today + 2 * (old @routes).days_allowed_for_post,
     drive_bytes / (old @routes).piece_bytes,
   )
@@ -403,13 +407,12 @@ pub fn Account.load_drive(
   claim identical(self, Account { ..old self, manifests: @manifests })
 
   // A second parcel, mailed when this one is missed, would arrive as this one's drive is due back.
-  expected_by = @expected_by(today)
   back_by = @back_by(today)
   room = drive_bytes / @routes.piece_bytes
-  DriveLoad { bundles, backups } = for_drive(@needs(), @forecast(today), expected_by, back_by, room)
+  DriveLoad { bundles, backups } = for_drive(@situation(today), back_by, room)
   @manifests.push(Manifest {
     drive,
-    expected_by,
+    expected_by: @expected_by(today),
     back_by,
     contents: contents_of(bundles),
     backups: Set.of(backups),

@@ -5,6 +5,13 @@ import ../need { Need }
 import ./queue { Queue, link_queue }
 import ./rounds { keep_backups, triage }
 
+// What the school goes by as it decides on a drive for one family today.
+pub data Situation {
+  needs: List<Need>,
+  forecast: Forecast,
+  arrives: Day,  // when a drive that's mailed today should have come
+}
+
 // Where a lesson stands in the link's queue. `ahead` is the number of pieces that go before it.
 pub data Place { ahead: Size, is_late: Bool }
 
@@ -12,8 +19,8 @@ pub data Place { ahead: Size, is_late: Bool }
 pub data Outlook { places: Map<LessonId, Place>, is_busy: Bool }
 
 // A lesson that's in the queue in two revisions is left with the place of its newest.
-pub fn link_outlook(needs: [Need], forecast: Forecast) -> Outlook {
-  Queue { chosen, late } = link_queue(needs, forecast, :among_the_late)
+pub fn link_outlook(situation: Situation) -> Outlook {
+  Queue { chosen, late } = link_queue(situation.needs, situation.forecast, :among_the_late)
   first_late = chosen.size
   var places = Map<LessonId, Place>(), ahead = 0
   for at, need in chosen + late {
@@ -34,19 +41,20 @@ fn Place.room_by(self, day: Day, forecast: Forecast) -> Int {
 
 // As long as the post is allowed has passed since the lesson's unit began, and since its newest
 // revision was published.
-fn has_waited_for_link(need: Need, today: Day, arrives: Day) -> Bool {
-  today - max(need.due + 1, need.revision.published) >= arrives - today
+fn has_waited_for_link(need: Need, situation: Situation) -> Bool {
+  today = situation.forecast.today
+  today - max(need.due + 1, need.revision.published) >= situation.arrives - today
 }
 
 // From its place on the link, the lesson's unposted pieces can't be relied on to come by its day,
 // or as soon as a drive `arrives` if that's later. But a forecast can't see the lessons that are
 // yet to be published, and those can keep a late one waiting for ever, so its wait has a limit too.
-pub spec fn needs_drive(need: Need, needs: [Need], forecast: Forecast, arrives: Day) -> Bool {
-  outlook = link_outlook(needs, forecast)
+pub spec fn needs_drive(need: Need, situation: Situation) -> Bool {
+  outlook = link_outlook(situation)
   rest = need.unposted() else return false
   has_room = outlook.places.get(need.lesson) is some(place)
-    and rest.size() <= place.room_by(max(need.due, arrives), forecast)
-  not has_room or outlook.is_busy and has_waited_for_link(need, forecast.today, arrives)
+    and rest.size() <= place.room_by(max(need.due, situation.arrives), situation.forecast)
+  not has_room or outlook.is_busy and has_waited_for_link(need, situation)
 }
 
 // A lesson's place in the order for a drive. The least goes first, so each field only settles a tie
@@ -72,41 +80,42 @@ pub spec fn Rank.comes_before(self, other: Rank) -> Bool {
 
 // Both winning a drive and loading it go by this rank, so a drive has what it was mailed for.
 // `rest` is the part of a need that's in no parcel.
-pub fn Outlook.rank(self, rest: Need, forecast: Forecast, arrives: Day) -> Rank {
-  room = @places[rest.lesson].room_by(max(rest.due, arrives), forecast)
-  is_held_up = @is_busy and has_waited_for_link(rest, forecast.today, arrives)
+pub fn Outlook.rank(self, rest: Need, situation: Situation) -> Rank {
+  room = @places[rest.lesson].room_by(max(rest.due, situation.arrives), situation.forecast)
+  is_held_up = @is_busy and has_waited_for_link(rest, situation)
   is_optional = rest.size() <= room and not is_held_up
   Rank { is_optional, is_update: rest.is_update and not is_optional, due: rest.due }
 }
 
 // Returns the rank of the first lesson that needs a drive, or none if the link can do without one.
-pub fn drive_rank(needs: [Need], forecast: Forecast, arrives: Day) -> Rank? {
+pub fn drive_rank(situation: Situation) -> Rank? {
   // It has that lesson's own day, however long ago that was, and however long the post takes.
-  claim every need in needs {
-    if needs_drive(need, needs, forecast, arrives) {
+  claim every need in situation.needs {
+    if needs_drive(need, situation) {
       result is some(rank) and not rank_when_needed(need).comes_before(rank)
     }
   }
 
   claim if result is some(rank) {
-    any need in needs {
-      rank_when_needed(need) == rank and needs_drive(need, needs, forecast, arrives)
+    any need in situation.needs {
+      rank_when_needed(need) == rank and needs_drive(need, situation)
     }
   }
 
   // It asks for one whenever the link at half strength can't bring a need's unposted pieces.
-  claim every need in needs {
+  claim every need in situation.needs {
     if need.unposted() is some(rest)
-        and rest.size() > forecast.halved().pieces_by(max(need.due, arrives)) {
+        and rest.size() > situation.forecast.halved().pieces_by(max(need.due, situation.arrives)) {
       result is some(rank) and not rank_when_needed(need).comes_before(rank)
     }
   }
 
   // It asks for one once a late lesson has waited as long as the post takes, if the link has chosen
   // anything to bring on time.
-  spec chosen = keep_backups(triage(needs, forecast).in_time, forecast)
-  spec since = forecast.today - (arrives - forecast.today)
-  claim every need in needs {
+  spec chosen =
+    keep_backups(triage(situation.needs, situation.forecast).in_time, situation.forecast)
+  spec since = situation.forecast.today - (situation.arrives - situation.forecast.today)
+  claim every need in situation.needs {
     if need.unposted() is not none
         and need.due < since
         and need.revision.published <= since
@@ -117,15 +126,15 @@ pub fn drive_rank(needs: [Need], forecast: Forecast, arrives: Day) -> Rank? {
 
   // It only asks on behalf of a lesson with pieces that a drive could take.
   claim if result is some(rank) {
-    any need in needs {
+    any need in situation.needs {
       need.unposted() is not none and rank_when_needed(need) == rank
     }
   }
 
-  outlook = link_outlook(needs, forecast)
-  needs
+  outlook = link_outlook(situation)
+  situation.needs
     .filter_map(need => {
-      rank = outlook.rank(try need.unposted(), forecast, arrives)
+      rank = outlook.rank(try need.unposted(), situation)
       if rank.is_optional { none } else { some(rank) }
     })
     .min()

@@ -1,4 +1,4 @@
-import ./sample_needs { backup, link, need, posted, winning_due_day, with_older }
+import ./sample_needs { backup, link, need, posted, situation, winning_due_day, with_older }
 
 test "a drive is wanted when the link would need over half of its strength" {
   expect winning_due_day([need(1, 20, 100)], link(10), 10) is none
@@ -48,7 +48,7 @@ test "a late lesson needs a drive once it's as long as the post since its unit a
   // It's day 1, and a drive would come on day 10. The link could easily bring both lessons.
   (starts, published, has_waited) = each((-8, -8, true), (-7, -20, false), (-20, -7, false))
   late = need(1, starts - 1, 2, published)
-  expect (drive_rank([late, need(2, 5, 1)], link(10), 10) is not none) == has_waited
+  expect (drive_rank(situation([late, need(2, 5, 1)], link(10), 10)) is not none) == has_waited
 }
 
 fn long_late(lesson: Int) -> Need { need(lesson, -20, 2, published: -20) }

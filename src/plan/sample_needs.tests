@@ -3,7 +3,7 @@ import bitset { BitSet }
 import ../forecast { Forecast }
 import ../lessons { Bundle, Day, LessonId, Revision }
 import ../need { Need, Unfinished }
-import ./ranking { drive_rank }
+import ./ranking { Situation, drive_rank }
 
 pub fn need(lesson: Int, due: Day, piece_count: Size, published: Day = 1) -> Need {
   Need {
@@ -134,7 +134,11 @@ pub fn are_deliverable(counts: [Int], lessons: [NeedSketch], terms: LinkSketch) 
   true
 }
 
+pub fn situation(needs: [Need], forecast: Forecast, arrives: Day) -> Situation {
+  Situation { needs: copy needs, forecast, arrives }
+}
+
 // The day on which the first lesson that needs a drive is due.
 pub fn winning_due_day(needs: [Need], forecast: Forecast, arrives: Day) -> Day? {
-  drive_rank(needs, forecast, arrives)?.due
+  drive_rank(situation(needs, forecast, arrives))?.due
 }

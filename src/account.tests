@@ -232,7 +232,7 @@ test "a lesson is an update if it's revised once its unit has begun, and the inv
   var account = account_with(9, cap: 0)
   account.hear_check_in(holding_all(5, first))
   account.assign(maps, Revision { ..second, published }, due: 9)
-  expect account.drive_rank(10) == Rank { is_optional: false, is_update, due: 9 }
+  expect account.drive_rank(10) == Rank { is_update, due: 9 }
 }
 
 test "a lesson isn't an update if the inventory names a partial revision, or none" {

@@ -1,65 +1,65 @@
 // Chooses what goes on a drive that's mailed to a family today.
 import ../lessons { Bundle, Day, LessonId, has_each_lesson_once, piece_total }
-import ../need { Need, are_distinct, send_every_need }
+import ../need { Need, are_distinct, is_earliest_first, send_every_need }
 import ./backups { backups_for }
 import ./packing { pack, whole_queue_sent }
 import ./ranking { Rank, Situation, drive_rank, link_outlook, needs_drive, rank_when_needed }
 
-// What a drive could take of a lesson.
-data Cargo { rank: Rank, rest: Need }
+// What a drive could take of each lesson, in the order in which it would take them. The `optional`
+// lessons don't need a drive, and only fill room that's left on one.
+data Cargo { needed: List<Need> = [], optional: List<Need> = [] }
 
-spec fn Cargo.is_of(self, need: Need, situation: Situation) -> Bool {
-  @rest.is_unposted_part_of(need)
-    and @rank
-      == if needs_drive(need, situation) {
-        rank_when_needed(need)
-      } else {
-        Rank { is_optional: true, is_update: false, due: need.due }
-      }
-}
-
-// The list has what's in no parcel of each of the needs, with its rank, and nothing else.
-spec fn is_cargo_of(list: [Cargo], situation: Situation) -> Bool {
-  (every cargo in list {
-    any need in situation.needs { cargo.is_of(need, situation) }
+// The list has what's in no parcel of each of the needs that does or doesn't need a drive, and
+// nothing else.
+spec fn are_rests_of(list: [Need], needs: [Need], is_needed: Bool, situation: Situation) -> Bool {
+  (every rest in list {
+    any need in needs {
+      rest.is_unposted_part_of(need) and needs_drive(need, situation) == is_needed
+    }
   })
-    and every need in situation.needs {
-      need.is_all_posted() or any cargo in list { cargo.is_of(need, situation) }
+    and every need in needs {
+      if needs_drive(need, situation) == is_needed and not need.is_all_posted() {
+        any rest in list { rest.is_unposted_part_of(need) }
+      }
     }
 }
 
-// Returns the lessons in the order in which a drive would take them.
-fn cargo_of(situation: Situation) -> List<Cargo> {
-  claim is_cargo_of(result, situation)
-  claim every need in situation.needs { need.is_queued(result.map(cargo => cargo.rest)) }
-  claim if are_distinct(situation.needs) { are_distinct(result.map(cargo => cargo.rest)) }
-  claim every later in 0..result.size {
-    every earlier in 0..later { result[earlier].rank <= result[later].rank }
+spec fn Cargo.has_no_clash(self) -> Bool {
+  are_distinct(@needed) and are_distinct(@optional) and every first in @needed {
+    every second in @optional { first.lesson != second.lesson }
+  }
+}
+
+fn cargo_of(situation: Situation) -> Cargo {
+  claim are_rests_of(result.needed, situation.needs, true, situation)
+  claim are_rests_of(result.optional, situation.needs, false, situation)
+  claim if are_distinct(situation.needs) { result.has_no_clash() }
+  claim is_earliest_first(result.optional)
+  claim every later in 0..result.needed.size {
+    every earlier in 0..later {
+      not rank_when_needed(result.needed[later])
+        .comes_before(rank_when_needed(result.needed[earlier]))
+    }
   }
 
   outlook = link_outlook(situation)
-  var list = List<Cargo>()
+  var cargo = Cargo {}
   for at, need in situation.needs {
-    invariant every cargo in list {
-      any done in situation.needs[..at] { cargo.is_of(done, situation) }
-    }
-
-    invariant every done in situation.needs[..at] {
-      done.is_all_posted() or any cargo in list { cargo.is_of(done, situation) }
-    }
-
-    invariant if are_distinct(situation.needs) {
-      every later in 0..list.size {
-        every earlier in 0..later { list[earlier].rest.lesson != list[later].rest.lesson }
-      }
-    }
+    invariant are_rests_of(cargo.needed, situation.needs[..at], true, situation)
+    invariant are_rests_of(cargo.optional, situation.needs[..at], false, situation)
+    invariant if are_distinct(situation.needs) { cargo.has_no_clash() }
 
     rest = need.unposted() else continue
-    list.push(Cargo { rank: outlook.rank(rest, situation), rest })
+    if outlook.calls_for_drive(rest, situation) {
+      cargo.needed.push(rest)
+    } else {
+      cargo.optional.push(rest)
+    }
   }
 
-  list.sort_by(cargo => cargo.rank)
-  list
+  cargo.needed.sort_by(rest => Rank.of(rest))
+  cargo.optional.sort_by(rest => rest.due)
+  cargo
 }
 
 // The lessons that need a drive go on it in the order in which they'd win one. The others follow,
@@ -117,11 +117,10 @@ pub fn for_drive(situation: Situation, replacement_arrives: Day, room: Size) -> 
 
   backups =
     backups_for(situation.needs, situation.forecast, replacement_arrives).map(need => need.lesson)
-  cargo = cargo_of(situation)
+  Cargo { needed, optional } = cargo_of(situation)
 
   // The lesson that won the drive is among the cargo, and nothing there can rank before it.
   spec won = drive_rank(situation)
-  prove is_cargo_of(cargo, situation)
   prove if won is some(rank) {
     any need in situation.needs {
       rank_when_needed(need) == rank and needs_drive(need, situation)
@@ -133,12 +132,13 @@ pub fn for_drive(situation: Situation, replacement_arrives: Day, room: Size) -> 
   }
 
   prove if won is some(rank) {
-    any each in cargo { each.rank == rank }
+    any rest in needed { rank_when_needed(rest) == rank }
   }
 
-  prove if won is some(rank) { cargo.size > 0 and cargo[0].rank == rank }
+  prove if won is some(rank) { needed.size > 0 and rank_when_needed(needed[0]) == rank }
 
-  queue = cargo.map(each => each.rest)
+  queue = needed + optional
+  prove every need in situation.needs { need.is_queued(queue) }
   bundles = pack(queue, room)
   proof whole_queue_sent(situation.needs, queue, bundles)
   prove if bundles.size > 0 {
@@ -149,7 +149,7 @@ pub fn for_drive(situation: Situation, replacement_arrives: Day, room: Size) -> 
 
   prove every at, bundle in bundles {
     every need in situation.needs {
-      if cargo[at].rest.is_unposted_part_of(need) and queue[at].is_met_by(bundle) {
+      if queue[at].is_unposted_part_of(need) and queue[at].is_met_by(bundle) {
         need.is_sent_in(bundles)
       }
     }

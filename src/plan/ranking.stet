@@ -57,34 +57,30 @@ pub spec fn needs_drive(need: Need, situation: Situation) -> Bool {
   not has_room or outlook.is_busy and has_waited_for_link(need, situation)
 }
 
-// A lesson's place in the order for a drive. The least goes first, so each field only settles a tie
-// in those above it.
-pub data Rank {
-  is_optional: Bool,  // It doesn't need a drive, and would only fill room that's left on one.
-  is_update: Bool,    // It needs one, but only for an update.
-  due: Day,           // which may be long past
+// The code's own test of `needs_drive`. `rest` is the part of a need that's in no parcel. Asking
+// for a drive and loading it both go by this, so a drive has what it was mailed for.
+pub fn Outlook.calls_for_drive(self, rest: Need, situation: Situation) -> Bool {
+  room = @places[rest.lesson].room_by(max(rest.due, situation.arrives), situation.forecast)
+  rest.size() > room or @is_busy and has_waited_for_link(rest, situation)
 }
+
+// Where a lesson that needs a drive stands in the order for one. The least goes first, so `due`
+// only settles a tie. It may be long past.
+pub data Rank { is_update: Bool, due: Day }
 
 pub Rank is Ordered
 
-// The rank that a lesson has if it needs a drive.
+pub fn Rank.of(need: Need) -> Rank { Rank { is_update: need.is_update, due: need.due } }
+
+// The claims use this in place of `Rank.of`, and `comes_before` in place of `<`, so that a slip in
+// either of those can't change the claims too.
 pub spec fn rank_when_needed(need: Need) -> Rank {
-  Rank { is_optional: false, is_update: need.is_update, due: need.due }
+  Rank { is_update: need.is_update, due: need.due }
 }
 
-// Among lessons that need a drive, updates come after all others, and each kind goes earliest
-// first.
+// Updates come after all other lessons, and each kind goes earliest first.
 pub spec fn Rank.comes_before(self, other: Rank) -> Bool {
   if @is_update == other.is_update { @due < other.due } else { other.is_update }
-}
-
-// Both winning a drive and loading it go by this rank, so a drive has what it was mailed for.
-// `rest` is the part of a need that's in no parcel.
-pub fn Outlook.rank(self, rest: Need, situation: Situation) -> Rank {
-  room = @places[rest.lesson].room_by(max(rest.due, situation.arrives), situation.forecast)
-  is_held_up = @is_busy and has_waited_for_link(rest, situation)
-  is_optional = rest.size() <= room and not is_held_up
-  Rank { is_optional, is_update: rest.is_update and not is_optional, due: rest.due }
 }
 
 // Returns the rank of the first lesson that needs a drive, or none if the link can do without one.
@@ -124,18 +120,13 @@ pub fn drive_rank(situation: Situation) -> Rank? {
     }
   }
 
-  // It only asks on behalf of a lesson with pieces that a drive could take.
-  claim if result is some(rank) {
-    any need in situation.needs {
-      need.unposted() is not none and rank_when_needed(need) == rank
-    }
-  }
-
+  // This doesn't take the first of `cargo_of`, because it runs for every family on each day that a
+  // drive is free, and sorting the whole load made a year with few drives a quarter slower.
   outlook = link_outlook(situation)
   situation.needs
     .filter_map(need => {
-      rank = outlook.rank(try need.unposted(), situation)
-      if rank.is_optional { none } else { some(rank) }
+      rest = try need.unposted()
+      if outlook.calls_for_drive(rest, situation) { some(Rank.of(rest)) } else { none }
     })
     .min()
 }

@@ -350,7 +350,9 @@ fn Account.situation(self, today: Day) -> Situation {
 }
 
 pub fn Account.drive_rank(self, today: Day) -> Rank? {
-  claim result == ranking.drive_rank(@situation(today))
+  spec arrives = today + @routes.days_allowed_for_post
+  claim result
+    == ranking.drive_rank(Situation { needs: @needs(), forecast: @forecast(today), arrives })
 
   ranking.drive_rank(@situation(today))
 }

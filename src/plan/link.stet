@@ -80,6 +80,23 @@ pub fn for_link(needs: [Need], forecast: Forecast) -> List<Bundle> {
   claim piece_total(result) >= forecast.spare_today() or send_every_need_or_older(result, needs)
 
   Queue { chosen, late } = link_queue(needs, forecast, :held_back)
+  prove every part in chosen { part.size() <= forecast.pieces_by(part.due) }
+  prove every part in chosen {
+    any need in needs { part.saves(need) or part.is_fallback_of(need) }
+  }
+
+  prove every need in needs {
+    if can_rescue(need, forecast) { chosen.size > 0 and chosen[0].due <= need.due }
+  }
+
+  prove if chosen.size > 0 {
+    any first in needs {
+      first.lesson == chosen[0].lesson
+        and first.due == chosen[0].due
+        and can_finish(first, forecast)
+    }
+  }
+
   urgent = chosen.filter(need => need.due <= forecast.period_end).sum(need => need.size())
   prove urgent == at_stake
   room = max(min(urgent, forecast.pieces_today()), forecast.spare_today())

@@ -137,6 +137,7 @@ pub fn for_drive(situation: Situation, replacement_arrives: Day, room: Size) -> 
 
   prove if won is some(rank) { needed.size > 0 and rank_when_needed(needed[0]) == rank }
 
+  spec first_optional = needed.size
   queue = needed + optional
   prove every need in situation.needs { need.is_queued(queue) }
   bundles = pack(queue, room)
@@ -151,6 +152,31 @@ pub fn for_drive(situation: Situation, replacement_arrives: Day, room: Size) -> 
     every need in situation.needs {
       if queue[at].is_unposted_part_of(need) and queue[at].is_met_by(bundle) {
         need.is_sent_in(bundles)
+      }
+    }
+  }
+
+  // A lesson that goes before another stands before it in the queue.
+  prove if are_distinct(situation.needs) {
+    every at, rest in queue {
+      every need in situation.needs {
+        if rest.lesson == need.lesson {
+          rest.is_unposted_part_of(need) and needs_drive(need, situation) == (at < first_optional)
+        }
+      }
+    }
+  }
+
+  prove if are_distinct(situation.needs) {
+    every first in situation.needs {
+      every second in situation.needs {
+        every later, rest in queue {
+          if loads_before(first, second, situation)
+              and rest.lesson == second.lesson
+              and not first.is_all_posted() {
+            any earlier in 0..later { queue[earlier].is_unposted_part_of(first) }
+          }
+        }
       }
     }
   }

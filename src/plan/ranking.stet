@@ -123,10 +123,25 @@ pub fn drive_rank(situation: Situation) -> Rank? {
   // This doesn't take the first of `cargo_of`, because it runs for every family on each day that a
   // drive is free, and sorting the whole load made a year with few drives a quarter slower.
   outlook = link_outlook(situation)
-  situation.needs
-    .filter_map(need => {
-      rest = try need.unposted()
-      if outlook.calls_for_drive(rest, situation) { some(Rank.of(rest)) } else { none }
-    })
-    .min()
+  var first: Rank? = none
+  for at, need in situation.needs {
+    invariant every done in situation.needs[..at] {
+      if needs_drive(done, situation) {
+        first is some(rank) and not rank_when_needed(done).comes_before(rank)
+      }
+    }
+
+    invariant if first is some(rank) {
+      any done in situation.needs[..at] {
+        rank_when_needed(done) == rank and needs_drive(done, situation)
+      }
+    }
+
+    rest = need.unposted() else continue
+    if not outlook.calls_for_drive(rest, situation) { continue }
+    own = Rank.of(rest)
+    first = min(own, first else own)
+  }
+
+  first
 }

@@ -205,6 +205,23 @@ spec fn has_no_room_for(at: Int, saved: [Need], chosen: [Need], forecast: Foreca
   }
 }
 
+proof fn no_room_past_limit(
+  at: Int,
+  saved: [Need],
+  chosen: [Need],
+  limit: Int,
+  forecast: Forecast,
+) {
+  require 0 <= at < saved.size and are_parts_of(chosen, saved[..at])
+  require not may_finish_after(limit + 1, saved, at, forecast)
+
+  spec sent = chosen.sum(each => each.size()) + saved[at].size()
+  claim sent <= limit or has_no_room_for(at, saved, chosen, forecast)
+
+  prove identical(chosen[..chosen.size], chosen)
+  prove sent <= limit or not may_finish_after(sent, saved, at, forecast)
+}
+
 // The link's second round takes the backups of the saved lessons earliest first, and keeps each if
 // all of it fits with everything that's already chosen still on time. Returns what the link is to
 // bring of those lessons, in the same order.
@@ -232,6 +249,12 @@ pub fn keep_backups(saved: [Need], forecast: Forecast) -> List<Need> {
     invariant ahead == chosen.sum(each => each.size())
     invariant at == saved.size or ahead + saved[at].unbacked_size() <= limits[at]
     invariant are_parts_of(chosen, saved[..at])
+    invariant if are_distinct(saved) {
+      are_distinct(chosen) and every part in chosen {
+        every later in saved[at..] { part.lesson != later.lesson }
+      }
+    }
+
     invariant every done in saved[..at] {
       (done.is_all_posted() and done.unbacked_size() == 0)
         or any part in chosen { part.saves(done) }
@@ -241,6 +264,7 @@ pub fn keep_backups(saved: [Need], forecast: Forecast) -> List<Need> {
       whole.is_among(chosen) or has_no_room_for(done, saved, chosen, forecast)
     }
 
+    proof no_room_past_limit(at, saved, chosen, limits[at], forecast)
     part = need.part_within(limits[at] - ahead) else continue
     ahead += part.size()
     chosen.push(part)

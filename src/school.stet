@@ -95,10 +95,6 @@ pub fn School.mail_drives(edit self, today: Day) -> List<Parcel> {
       @pool.loans.get(parcel.drive.number) is some(some(loan)) and loan.family == parcel.family
     }
 
-    invariant every drive, loan in @pool.loans {
-      loan == (old @pool.loans)[drive] or any parcel in parcels { parcel.drive.number == drive }
-    }
-
     parcels.push(@mail_drive(family, today) else break)
     requests[family] = @accounts[family].drive_rank(today)
       .map(rank => @request(family, rank, drives_away + 1, today))

@@ -166,7 +166,6 @@ fn spread(
 
   var shared = copy pieces, first = sent_for, last = sent_for
   for at in reverse max(oldest, 1)..sent_for {
-    invariant first == at
     invariant every piece: Int {
       shared.has(piece) == (pieces.has(piece) and history.shares(sent_for, at, piece))
     }

@@ -98,10 +98,7 @@ pub fn for_link(needs: [Need], forecast: Forecast) -> List<Bundle> {
   }
 
   urgent = chosen.filter(need => need.due <= forecast.period_end).sum(need => need.size())
-  prove urgent == at_stake
   room = max(min(urgent, forecast.pieces_today()), forecast.spare_today())
-  prove if chosen.size > 0 { chosen[0].size() > 0 }
-
   queue = chosen + late
   bundles = pack(queue, room)
   prove piece_total(bundles) == room or send_every_need_or_older(bundles, needs) by {

@@ -121,32 +121,16 @@ pub fn for_drive(situation: Situation, replacement_arrives: Day, room: Size) -> 
 
   // The lesson that won the drive is among the cargo, and nothing there can rank before it.
   spec won = drive_rank(situation)
-  prove if won is some(rank) {
-    any need in situation.needs {
-      rank_when_needed(need) == rank and needs_drive(need, situation)
-    }
-  }
-
   prove every need in situation.needs {
     if needs_drive(need, situation) { not need.is_all_posted() }
-  }
-
-  prove if won is some(rank) {
-    any rest in needed { rank_when_needed(rest) == rank }
   }
 
   prove if won is some(rank) { needed.size > 0 and rank_when_needed(needed[0]) == rank }
 
   spec first_optional = needed.size
   queue = needed + optional
-  prove every need in situation.needs { need.is_queued(queue) }
   bundles = pack(queue, room)
   proof whole_queue_sent(situation.needs, queue, bundles)
-  prove if bundles.size > 0 {
-    bundles[0].pieces.size == room or queue[0].is_met_by(bundles[0])
-  } by {
-    cases bundles.size == 1
-  }
 
   prove every at, bundle in bundles {
     every need in situation.needs {

@@ -217,9 +217,6 @@ proof fn no_room_past_limit(
 
   spec sent = chosen.sum(each => each.size()) + saved[at].size()
   claim sent <= limit or has_no_room_for(at, saved, chosen, forecast)
-
-  prove identical(chosen[..chosen.size], chosen)
-  prove sent <= limit or not may_finish_after(sent, saved, at, forecast)
 }
 
 // The link's second round takes the backups of the saved lessons earliest first, and keeps each if

@@ -129,9 +129,21 @@ test "a seed repeats its losses, and --seed overrides the scenario's" with scena
   })
 }
 
+const readme: [u8] = embed "../README.md"
+
+fn between(text: Str, before: Str, after: Str) -> Str {
+  rest = text.cut_text(before).1 else panic("the README has this block")
+  rest.cut_text(after).0
+}
+
+test "the README's scenario gives the whole report that it shows" with scenarios {
+  page = readme.utf8_lossy()
+  expect_output("-", between(page, "<<'END'\n", "END\n"), between(page, "```text\n", "```"))
+}
+
 const example: [u8] = embed "../examples/term.json"
 
-test "the README's example gives what the README shows" with scenarios {
+test "the example term has one late lesson and one overdue drive" with scenarios {
   with_tool(() => {
     printed = run_command("-", input: example.utf8_lossy()).stdout
     expect printed.contains("\nNo link. Parcels mailed: 1.\n")

@@ -40,7 +40,7 @@ fn Loss.is_heard(self, day: Int) -> Bool {
 
 fn Loss.mailed(self) -> Int { first_day_up(@school_crash, @published) }
 
-// The day on which NOTES.md says that the school gives up on the parcel.
+// The day on which README.md says that the school gives up on the parcel.
 fn Loss.noticed(self, has_link: Bool) -> Int {
   mailed = @mailed()
   allowed = @mail_days + @grace_days

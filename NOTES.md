@@ -18,9 +18,10 @@
    always carries the lesson that won it, or as much as fits.
 8. No piece is sent, by either route, that the latest inventory shows the family has, whichever
    revision it came for.
-9. A drive is replaced just when the school is running and it has been overdue for `replace_after` days.
-   It's then no longer one of the school's, and its return never frees the new one. Without
-   `replace_after`, nothing is replaced, and a run neither mentions replacements nor spends time on them.
+9. A drive is replaced just when it has been overdue for `replace_after` days and the school is running,
+   and never sooner. The drive is then no longer one of the school's, and its return never frees the new
+   one. Without `replace_after`, nothing is replaced, and a run neither mentions replacements nor spends
+   time on them.
 
 ## Other rules that a user would notice
 These use README.md's words, and leave out what it says.
@@ -48,7 +49,7 @@ These use README.md's words, and leave out what it says.
   - That's settled only at mailing, so a link that comes back later takes up no backups. The lessons are
     taken earliest first, counting only missing pieces that are in no earlier parcel. The link can easily
     bring one if, at half strength, it fits by its own day after those that already fit. One that doesn't
-    fit takes no room.
+    fit, or is already late, takes no room.
   - Each day the link first chooses the lessons to save, without counting backups. Then it takes the
     backups earliest first, and keeps each if all of it fits by its day with everything already chosen
     still on time. Otherwise it brings just the rest of the lesson, which may be late if the parcel is lost.

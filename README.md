@@ -63,11 +63,12 @@ The rules that the school and the families follow are proved for every input, on
   material.
 - The school and the family each pay for what they send from their own share of the link's cap, and
   neither can overspend. The total is also checked on every message.
-- The link begins with the earliest lesson that it can still save, or with a backup that's due no later.
+- If the link sends anything, it begins with the earliest lesson that needs it and that it can still save,
+  or with a lesson that's due no later and that it's sending in case a parcel is lost.
 - Neither route is given a piece that the family's latest inventory shows it has.
 - The school gives up on a missing parcel once its time has run out, and its pieces are then needed again.
-- A scarce drive goes to the family that needs one for the earliest lesson, with updates last, and the
-  load that's chosen for it begins with that lesson.
+- A scarce drive goes to the family that needs one for the earliest lesson, and the load that's chosen
+  for it begins with that lesson. Late revisions of lessons that a family already has come last.
 - When the school looks over its drives, it replaces just those whose time is up.
 
 The rest is only tested. That includes reading a scenario, the simulated link, post and crashes, taking
@@ -93,9 +94,9 @@ The **school** knows only what those inventories say. Each day it takes these st
 
 These words have exact meanings, and NOTES.md has the finer rules:
 - The post is **allowed** a family's `days` plus `grace_days` each way.
-- A parcel is **missing** when an inventory from its last allowed day or later lacks its pieces. If the
-  school hears nothing, it's missing once its drive is overdue. So a family with no link is sent a second
-  copy if a drive is lost on its way back.
+- A parcel that's still needed is **missing** when an inventory from its last allowed day or later lacks
+  its pieces, or failing that, once its drive is overdue. So a family with no link is sent a second copy
+  if a drive is lost on its way back.
 - A drive is **overdue** if it isn't back twice the allowed days after it was mailed.
 - A **backup** is pieces that the link sends although a parcel should bring them on time.
 - The **reserve** is the part of the cap that's kept for lessons that are due in this billing period.

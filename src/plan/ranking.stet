@@ -13,10 +13,10 @@ pub data Situation {
 }
 
 // Where a lesson stands in the link's queue. `ahead` is the number of pieces that go before it.
-pub data Place { ahead: Size, is_late: Bool }
+data Place { ahead: Size, is_late: Bool }
 
 // The link `is_busy` if it has chosen anything to bring on time, even a backup.
-pub data Outlook { places: Map<LessonId, Place>, is_busy: Bool }
+pub type Outlook { places: Map<LessonId, Place>, is_busy: Bool }
 
 // A lesson that's in the queue in two revisions is left with the place of its newest.
 pub fn link_outlook(situation: Situation) -> Outlook {

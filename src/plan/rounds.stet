@@ -10,7 +10,7 @@ pub spec fn can_rescue(need: Need, forecast: Forecast) -> Bool {
 }
 
 // Sent in this order, each of these would be on time.
-pub spec fn are_on_time(queue: [Need], forecast: Forecast) -> Bool {
+spec fn are_on_time(queue: [Need], forecast: Forecast) -> Bool {
   every at, need in queue {
     queue[..at + 1].sum(each => each.size()) <= forecast.pieces_by(need.due)
   }

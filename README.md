@@ -200,9 +200,9 @@ all families, counting each revision in full. Within those limits, these are wha
 |-|-|-|
 | days × families × lessons | a year of 250 lessons for 200 families | 2 seconds and 650 MB |
 | the parcels in the post at once | that year with 100,000 drives of 700MB | 70 seconds and 3 GB |
-| days × pieces | one lesson of 100 million pieces, by link over a year | 4 seconds |
-| the square of the drives that one lesson fills | 20,000 drives | 3 seconds |
-| parcels × the corrections since each was mailed | 2,000 parcels that are out for 6,000 days, while their lesson is corrected daily | 30 seconds |
+| days × pieces | one lesson of 100 million pieces, by link over a year | 8 seconds |
+| the square of the drives that one lesson fills | 20,000 drives | 8 seconds |
+| parcels × the corrections since each was mailed | 2,000 parcels that are out for 6,000 days, while their lesson is corrected daily | 35 seconds |
 | the parcels mailed, which replacements can keep up for ever | 500 drives that are lost and replaced every other day for 10,000 days | 20 seconds and 900 MB |
 
 ## The proofs in detail
